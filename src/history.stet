@@ -1,0 +1,75 @@
+// One sensor's readings, and what they say about any given second.
+
+// A second, counted from the start of 1970 in UTC.
+pub type Second = Int
+
+// A freshness limit, in seconds.
+pub type Limit = Int where it >= 1
+
+// A flow in mL/s, a temperature in thousandths of a degree Celsius, or a power in watts. The range
+// is far beyond any chiller's: 100 m³/s, or 100 MW.
+pub type Value = Int where -100_000_000 <= it <= 100_000_000
+
+// The seconds from `start` up to, but not including, `end`.
+pub data Span { start: Second, end: Second } where start < end
+
+pub fn Span.seconds(self) -> Int { @end - @start }
+
+// A reading with no value is the sensor reporting a fault.
+pub data Reading { at: Second, value: Value? }
+
+pub type Signal = fresh(Value) | faulty | silent
+
+// A signal, and the first second at which it may be different.
+pub data Held { signal: Signal, until: Second }
+
+pub type History { pub readonly readings: List<Reading>, pub readonly limit: Limit }
+  claim every i in 0..@readings.size, j in 0..i { @readings[j].at < @readings[i].at }
+
+pub data OutOfOrder {}
+
+pub fn History.new(limit: Limit) -> History { History { readings: [], limit } }
+
+// Adds the next reading. Of several in one second, the last is kept.
+pub fn History.add(edit self, reading: Reading) {
+  if @readings.last() is some(latest) {
+    if reading.at < latest.at { fail OutOfOrder {} }
+    if reading.at == latest.at { _ = @readings.pop() }
+  }
+
+  @readings.push(reading)
+}
+
+// Whether the sensor's latest reading, as of `second`, is `value` and is still within its limit.
+pub spec fn History.is_fresh(self, second: Int, value: Int) -> Bool {
+  any i in 0..@readings.size {
+    @readings[i].value is some(read)
+      and read == value
+      and @readings[i].at <= second < @readings[i].at + @limit
+      and (i + 1 == @readings.size or second < @readings[i + 1].at)
+  }
+}
+
+pub fn History.at(self, second: Second) -> Held {
+  require second < Int.max_value()
+  claim result.until > second
+
+  // A value is never carried past its limit, or past a newer reading.
+  claim if result.signal is :fresh(value) {
+    every held in second..result.until { @is_fresh(held, value) }
+  }
+
+  // A sensor is only called silent while every earlier reading has expired.
+  claim if result.signal is :silent {
+    every reading in @readings { reading.at + @limit <= second or reading.at >= result.until }
+  }
+
+  count = @readings.partition_point(reading => reading.at <= second)
+  next = @readings.get(count)?.at else Int.max_value()
+  latest = @readings.get(count - 1) else return Held { signal: :silent, until: next }
+  expiry = latest.at + @limit
+  if second >= expiry { return Held { signal: :silent, until: next } }
+
+  signal: Signal = if latest.value is some(value) { :fresh(value) } else { :faulty }
+  Held { signal, until: min(next, expiry) }
+}
