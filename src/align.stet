@@ -1,0 +1,135 @@
+// Lines up a chiller's four histories, and cuts the period into stretches that are each either used
+// or excluded.
+import ./history { History, Second, Signal, Span, Value }
+import ./operation { Operation, Phase }
+
+// Water takes 4.19 J to warm 1 mL by 1 K, to within 0.5% from 0 to 20 °C.
+const centijoules_per_ml_kelvin = 419
+
+// The best chillers reach about 12 on a cold day, so more than this means that a sensor is wrong.
+const max_plausible_cop = 20
+
+// A second that has several of these gets the first.
+pub table Reason  | label: Str {
+  power_missing   | "no power reading"
+  off             | "chiller off"
+  starting        | "starting up"
+  stopping        | "shutting down"
+  near_power_gap  | "next to a gap in power readings"
+  flow_silent     | "flow sensor silent"
+  flow_faulty     | "flow sensor faulty"
+  entering_silent | "entering temperature sensor silent"
+  entering_faulty | "entering temperature sensor faulty"
+  leaving_silent  | "leaving temperature sensor silent"
+  leaving_faulty  | "leaving temperature sensor faulty"
+  no_flow         | "no water flowing"
+  not_cooling     | "water not being cooled"
+  implausible     | "efficiency too high to be true"
+}
+
+// The flow through a chiller's evaporator, and the temperatures of the water that enters and
+// leaves.
+pub data Water { flow: History, entering: History, leaving: History }
+
+// The readings that a used stretch rests on.
+pub data Sample { flow: Value, entering: Value, leaving: Value, watts: Value }
+
+pub type Verdict = used(Sample) | excluded(Reason)
+
+// `interval_end` tells one of the meter's intervals from another, in a stretch that's used.
+pub data Stretch { span: Span, verdict: Verdict, interval_end: Second }
+
+pub fn Sample.cooling_watts(self) -> Int {
+  @flow * (@entering - @leaving) * centijoules_per_ml_kelvin / 100_000
+}
+
+// Whether all that `sample` holds was fresh at `second`, with the chiller well inside a run.
+spec fn is_trustworthy(sample: Sample, chiller: Operation, water: Water, second: Int) -> Bool {
+  water.flow.is_fresh(second, sample.flow)
+    and water.entering.is_fresh(second, sample.entering)
+    and water.leaving.is_fresh(second, sample.leaving)
+    and chiller.power.is_fresh(second, sample.watts)
+    and chiller.is_settled(second)
+}
+
+pub fn stretches(chiller: Operation, water: Water, period: Span) -> List<Stretch> {
+  // The stretches cover the period with no gap and no overlap.
+  claim result.size > 0
+  claim result[0].span.start == period.start and result[result.size - 1].span.end == period.end
+  claim every i in 1..result.size { result[i].span.start == result[i - 1].span.end }
+  claim result.sum(stretch => stretch.span.end - stretch.span.start) == period.end - period.start
+
+  claim every stretch in result {
+    if stretch.verdict is :used(sample) {
+      every second in stretch.span.start..stretch.span.end {
+        is_trustworthy(sample, chiller, water, second)
+      }
+    }
+  }
+
+  var found = List<Stretch>(), start = period.start
+  while start < period.end {
+    stretch = first_stretch(chiller, water, Span { start, end: period.end })
+    start = stretch.span.end
+    found.push(stretch)
+  }
+
+  found
+}
+
+// Returns the beginning of `rest`, up to the first change in any history.
+fn first_stretch(chiller: Operation, water: Water, rest: Span) -> Stretch {
+  claim result.span.start == rest.start and result.span.end <= rest.end
+  claim if result.verdict is :used(sample) {
+    every second in result.span.start..result.span.end {
+      is_trustworthy(sample, chiller, water, second)
+    }
+  }
+
+  power = chiller.at(rest.start)
+  flow = water.flow.at(rest.start)
+  entering = water.entering.at(rest.start)
+  leaving = water.leaving.at(rest.start)
+  end = min(min(rest.end, power.until), min(flow.until, min(entering.until, leaving.until)))
+  Stretch {
+    span: Span { start: rest.start, end },
+    verdict: judge(power.phase, flow.signal, entering.signal, leaving.signal),
+    interval_end: power.until,
+  }
+}
+
+fn judge(phase: Phase, flow: Signal, entering: Signal, leaving: Signal) -> Verdict {
+  sample = Sample {
+    watts: steady_watts(phase),
+    flow: fresh_value(flow, silent: :flow_silent, faulty: :flow_faulty),
+    entering: fresh_value(entering, silent: :entering_silent, faulty: :entering_faulty),
+    leaving: fresh_value(leaving, silent: :leaving_silent, faulty: :leaving_faulty),
+  } catch reason {
+    return :excluded(reason)
+  }
+
+  if sample.flow <= 0 { return :excluded(:no_flow) }
+  cooling = sample.cooling_watts()
+  if cooling <= 0 { return :excluded(:not_cooling) }
+  if cooling > max_plausible_cop * sample.watts { return :excluded(:implausible) }
+  :used(sample)
+}
+
+fn steady_watts(phase: Phase) -> Value {
+  match phase {
+    :steady(watts) => watts
+    :no_reading => fail Reason.power_missing
+    :off => fail Reason.off
+    :starting => fail Reason.starting
+    :stopping => fail Reason.stopping
+    :near_gap => fail Reason.near_power_gap
+  }
+}
+
+fn fresh_value(signal: Signal, silent: Reason, faulty: Reason) -> Value {
+  match signal {
+    :fresh(value) => value
+    :silent => fail silent
+    :faulty => fail faulty
+  }
+}

@@ -1,0 +1,124 @@
+import ./history { Limit, Reading }
+import ./samples { history_of }
+
+test "10 L/s that's cooled by 5 K is 209.5 kW of cooling" {
+  sample = Sample { flow: 10_000, entering: 12_000, leaving: 7_000, watts: 1 }
+  expect sample.cooling_watts() == 209_500
+}
+
+test "readings that make no physical sense are excluded" {
+  expect judge(:steady(50_000), :fresh(0), :fresh(12_000), :fresh(7_000)) == :excluded(:no_flow)
+  expect judge(:steady(50_000), :fresh(-9), :fresh(7_000), :fresh(12_000)) == :excluded(:no_flow)
+  expect judge(:steady(50_000), :fresh(10_000), :fresh(7_000), :fresh(7_000))
+    == :excluded(:not_cooling)
+  expect judge(:steady(10_475), :fresh(10_000), :fresh(12_000), :fresh(7_000)) is :used(_)
+  expect judge(:steady(10_474), :fresh(10_000), :fresh(12_000), :fresh(7_000))
+    == :excluded(:implausible)
+}
+
+test "any values can be judged" (watts: Value, flow: Value, entering: Value, leaving: Value) {
+  if judge(:steady(watts), :fresh(flow), :fresh(entering), :fresh(leaving)) is :used(sample) {
+    expect watts > 0 and flow > 0 and entering > leaving and sample.cooling_watts() > 0
+  }
+}
+
+// ## A model that judges each second by itself
+
+// Each generated list holds the exceptions to a healthy plant, so that most runs reach every rule.
+type Tick = Int where 0 <= it <= 39
+type Short = Int where 1 <= it <= 4
+type Mishap = skipped | fault | zero | high
+
+const running_watts = 10
+
+// A reading every `step` seconds, apart from the mishaps.
+fn readings_with(mishaps: [(Tick, Mishap)], step: Int, usual: Value, limit: Limit) -> History {
+  var readings = List<(Int, Value?)>()
+  for at in 0..40 by step {
+    match mishaps.first_where(((tick, _)) => tick / step == at / step)?.1 {
+      none => readings.push((at, usual))
+      some(:skipped) => {}
+      some(:fault) => readings.push((at, none))
+      some(:zero) => readings.push((at, 0))
+      some(:high) => readings.push((at, usual * 5))
+    }
+  }
+
+  history_of(limit, readings)
+}
+
+fn unexpired(sensor: History, second: Int) -> Reading? {
+  sensor.readings.filter(reading => reading.at <= second < reading.at + sensor.limit).last()
+}
+
+// Looks `count` seconds away from `second` in `direction`, for a time when the chiller wasn't seen
+// to run.
+fn break_within(
+  power: History,
+  second: Int,
+  direction: Int,
+  count: Int,
+  if_off: Reason,
+) -> Reason? {
+  for distance in 1..=count {
+    watts = unexpired(power, second + direction * distance)?.value else return :near_power_gap
+    if watts < running_watts { return if_off }
+  }
+
+  none
+}
+
+fn model_verdict(power: History, startup: Int, water: Water, second: Int) -> Verdict {
+  watts = unexpired(power, second)?.value else return :excluded(:power_missing)
+  if watts < running_watts { return :excluded(:off) }
+  unsettled = break_within(power, second, -1, power.limit + startup, :starting)
+    else break_within(power, second, 1, power.limit, :stopping)
+  if unsettled is some(reason) { return :excluded(reason) }
+
+  flow_reading = unexpired(water.flow, second) else return :excluded(:flow_silent)
+  flow = flow_reading.value else return :excluded(:flow_faulty)
+  entering_reading = unexpired(water.entering, second) else return :excluded(:entering_silent)
+  entering = entering_reading.value else return :excluded(:entering_faulty)
+  leaving_reading = unexpired(water.leaving, second) else return :excluded(:leaving_silent)
+  leaving = leaving_reading.value else return :excluded(:leaving_faulty)
+  if flow <= 0 { return :excluded(:no_flow) }
+  if entering <= leaving { return :excluded(:not_cooling) }
+  if 4.19 * F64(flow) * F64(entering - leaving) / 1000.0 / F64(watts) > 20.0 {
+    return :excluded(:implausible)
+  }
+
+  :used(Sample { flow, entering, leaving, watts })
+}
+
+data Mishaps {
+  power: List<(Tick, Mishap)>,
+  flow: List<(Tick, Mishap)>,
+  entering: List<(Tick, Mishap)>,
+  leaving: List<(Tick, Mishap)>,
+}
+
+test "every second gets the model's verdict" (
+  mishaps: Mishaps,
+  interval: Short,
+  startup: Short,
+  slack: Short,
+  start: Tick,
+) {
+  power = readings_with(mishaps.power, interval, 40_000, interval)
+  water = Water {
+    flow: readings_with(mishaps.flow, 2, 10_000, 1 + slack),
+    entering: readings_with(mishaps.entering, 3, 12_000, 2 + slack),
+    leaving: readings_with(mishaps.leaving, 5, 7_000, 3 + slack),
+  }
+
+  period = Span { start: start - 5, end: 50 }
+  var verdicts = List<Verdict>()
+  for stretch in stretches(Operation(power, running_watts, startup - 1), water, period) {
+    verdicts.grow_by(stretch.span.seconds(), stretch.verdict)
+  }
+
+  expect verdicts == List.filled_by(
+    period.seconds(),
+    i => model_verdict(power, startup - 1, water, start - 5 + i),
+  )
+}
