@@ -1,0 +1,34 @@
+fn converted(number: F64, name: Str, quantity: Quantity) -> Value? {
+  (find(name, quantity) else panic("not a unit")).convert(number)
+}
+
+test converted {
+  10.0, "L/s", :flow          => 10_000
+  600.0, "L/min", :flow       => 10_000
+  36.0, "m³/h", :flow         => 10_000
+  0.01, "m3/s", :flow         => 10_000
+  1000.0, "gpm", :flow        => 63_090
+  6.5, "degC", :temperature   => 6_500
+  44.0, "°F", :temperature    => 6_667
+  212.0, "degF", :temperature => 100_000
+  279.65, "K", :temperature   => 6_500
+  1500.0, "W", :power         => 1_500
+  1.5, "kW", :power           => 1_500
+  0.0015, "MW", :power        => 1_500
+}
+
+test "an impossible number has no value" {
+  expect converted(each(-999.0, -0.1, 327.67), "degC", :temperature) is none
+  expect converted(each(1e300, F64.infinity()), "gpm", :flow) is none
+}
+
+test "energy is spread over its interval, and power isn't" {
+  expect find("kWh", :power)?.average_watts(25.0, 900) == 100_000
+  expect find("Wh", :power)?.average_watts(25.0, 60) == 1_500
+  expect find("kW", :power)?.average_watts(25.0, 900) == 25_000
+}
+
+test "a unit is never guessed" {
+  expect find("kW", :flow) is none
+  expect find(each("mW", "kVA", ""), :power) is none
+}
