@@ -1,0 +1,66 @@
+// The period is the second hour of 1970, and the freshness limit is ten minutes.
+fn read_from(edit http: web.FakeHttp) -> List<Reading> {
+  server = Trends { api: web.Client { site: web.site("https://trends.example") } }
+  with Http = edit http {
+    server.history("CH 1/flow&x", :flow, 600, Span { start: 3600, end: 7200 }).readings
+  }
+}
+
+fn read_pages(pages: [Text]) -> List<Reading> {
+  var http = web.FakeHttp { replies: pages.map(body => web.reply(200, body)) }
+  read_from(edit http)
+}
+
+fn refusal(pages: [Text]) -> Text {
+  _ = read_pages(pages) catch e { return e.operator_message() }
+  "not refused"
+}
+
+fn page(samples: [Text], next: Str = "null", unit: Str = "L/s") -> Text {
+  "\{\"unit\": \"{unit}\", \"samples\": [{samples.join(",")}], \"next\": {next}\}"
+}
+
+fn sample(time: Str, rest: Str = `"value": 1`) -> Text {
+  "\{\"time\": \"1970-01-01T{time}\", {rest}\}"
+}
+
+test "it asks from one freshness limit before the period, and follows the cursor" {
+  var http = web.FakeHttp {
+    replies: [web.reply(200, page([], `"a+b=&"`)), web.reply(200, page([]))],
+  }
+
+  expect read_from(edit http) == []
+
+  first = "https://trends.example/history?point=CH%201%2Fflow%26x"
+    + "&from=1970-01-01T00%3A50%3A00.000Z&to=1970-01-01T02%3A00%3A00.000Z"
+  expect http.sent.map(call => call.url) == [first, first + "&cursor=a%2Bb%3D%26"]
+}
+
+test "each page has its own unit, and may repeat the sample before it" {
+  pages = [
+    page([sample("01:00:00Z")], `"2"`),
+    page([sample("01:00:00Z", `"value": 60`), sample("01:00:05Z", `"value": 120`)], unit: "L/min"),
+  ]
+  expect read_pages(pages) == [Reading { at: 3600, value: 1000 }, Reading { at: 3605, value: 2000 }]
+}
+
+test "a time may have an offset, and is rounded down" {
+  expect read_pages([page([sample("03:00:00.9999999+02:00")])])[0].at == 3600
+}
+
+test "a null, a bad status and an impossible number are faults" {
+  rest = each(`"value": null`, `"value": 1, "status": "overridden"`, `"value": 1e30`)
+  expect read_pages([page([sample("01:00:00Z", rest)])]) == [Reading { at: 3600, value: none }]
+}
+
+test "it stops at the end of the period, even if the server would go on" {
+  expect read_pages([page([sample("02:00:00Z")], `"2"`)]).size == 1
+}
+
+test "a history that can't be trusted is refused" {
+  expect refusal([page([], unit: "degC")]) == `"degC" isn't a known unit of flow`
+  expect refusal([page([sample("01:00:01Z")], `"2"`), page([sample("01:00:00Z")])])
+    == "the sample at 1970-01-01T01:00:00.000Z is out of order"
+  expect refusal([`{"unit": "L/s", "samples": []}`]) == "a page doesn't say whether it's the last"
+  expect refusal(List.filled(101, page([sample("01:00:00Z")], `"2"`))) == "its pages never move on"
+}
