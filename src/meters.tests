@@ -1,0 +1,61 @@
+// The period is from 03:00 to 04:00 on the first day of 1970, and startup takes ten minutes.
+fn read_from(edit http: web.FakeHttp) -> History {
+  server = Meters { api: web.Client { site: web.site("https://meters.example") } }
+  with Http = edit http {
+    server.history("M1", Span { start: 10_800, end: 14_400 }, 600)
+  }
+}
+
+fn answering(pages: [Text]) -> web.FakeHttp {
+  web.FakeHttp { replies: pages.map(body => web.reply(200, body)) }
+}
+
+fn refusal(pages: [Text]) -> Text {
+  var http = answering(pages)
+  _ = read_from(edit http) catch e { return e.operator_message() }
+  "not refused"
+}
+
+fn page(start: Str, values: Str, has_more: Bool, unit: Str = "kW", interval: Int = 900) -> Text {
+  """
+    \{"unit": "{unit}", "interval_seconds": {interval}, "start": "1970-01-01T{start}:00Z",
+    "values": [{values}], "has_more": {has_more}\}
+    """
+}
+
+test "it asks for more than the period, and for each page from the end of the last" {
+  var http = answering([page("01:00", "1, null, 2", true), page("02:00", "1", false, unit: "kWh")])
+  power = read_from(edit http)
+  expect power.limit == 900
+  expect power.readings == [
+    Reading { at: 3600, value: 1000 },
+    Reading { at: 5400, value: 2000 },
+    Reading { at: 7200, value: 4000 },
+  ]
+
+  asked = "https://meters.example/intervals?meter=M1"
+    + "&from=1970-01-01TFROM%3A00.000Z&to=1970-01-01T06%3A00%3A00.000Z"
+  expect http.sent.map(call => call.url)
+    == [asked.replace("FROM", "00%3A50"), asked.replace("FROM", "01%3A45")]
+}
+
+test "a value isn't carried into an interval that the meter missed" {
+  var http = answering([page("01:00", "1, null, 2", false)])
+  power = read_from(edit http)
+  expect power.at(4499).signal == :fresh(1000)
+  expect power.at(4500).signal == :silent
+}
+
+test "it stops at the end of what it asked for, even if the server would go on" {
+  expect refusal([page("05:45", "1", true)]) == "not refused"
+}
+
+test "a history that can't be trusted is refused" {
+  first = page("01:00", "1, 2", true)
+  expect refusal([page("01:00", "1", false, unit: "A")]) == `"A" isn't a known unit of power`
+  expect refusal([first, first]) == "its pages overlap at 1970-01-01T01:00:00.000Z"
+  expect refusal([first, page("01:30", "1", false, interval: 60)])
+    == "its interval changes at 1970-01-01T01:30:00.000Z"
+  expect refusal([page("01:00", "", true)]) == "its pages never move on"
+  expect refusal([page("01:00", "1", false, interval: each(0, 3601))]).contains("interval_seconds")
+}
