@@ -1,8 +1,8 @@
 // These tests run the real main against two fake servers, on a simulated network and clock.
 import time
 import server/scenarios {
-  CommandResult, FakeResponse, PeerRequest, Peers, checkpoint, peer_address, run_command,
-  write_file,
+  CommandResult, FakeResponse, PeerRequest, Peers, checkpoint, peer_address, run_command, set_peer,
+  set_peer_behavior, Behavior, write_file,
 }
 
 with scenarios
@@ -195,5 +195,56 @@ test "a point that the server doesn't have isn't taken for a silent one" {
     write_file("plant.json", plant_file.replace("B-out", "unknown"))
     expect run_command(half_day)
       == refusal(1, "can't read unknown from the trend server: the peer refused it: 404")
+  })
+}
+
+// ## Servers that fail
+
+fn is_whole_or_nothing(run: CommandResult) -> Bool {
+  if run.exit_code == 0 { run.stdout == half_day_report } else { run.stdout.is_empty() }
+}
+
+test "whatever fails, the report is right or there isn't one" {
+  Peers.page_size = 40
+  with_building([], () => {
+    expect is_whole_or_nothing(simulate(() => run_command(half_day)))
+  })
+}
+
+test "a server that fails now and then is asked again" {
+  with_building([], () => {
+    set_peer(each("trends", "meters"), :flaky(10))
+    run = run_command(half_day)
+    expect run.exit_code == 0 and run.stdout == half_day_report
+  })
+}
+
+test "a server that stays broken is named, and there's no report" {
+  with_building([], () => {
+    (peer, source) = each(("trends", "A-flow from the trend"), ("meters", "A from the meter"))
+    set_peer_behavior(
+      peer,
+      each(
+        Behavior { response: :down },
+        Behavior { response: :stall },
+        Behavior { response: :status(401) },
+        Behavior { response: :status(500) },
+        Behavior { body: "<html>" },
+      ),
+    )
+    run = run_command(half_day)
+    expect run.exit_code == 1 and run.stdout.is_empty()
+    expect run.stderr.contains("chillers: can't read {source} server: ")
+  })
+}
+
+test "each token goes to its own server and nowhere else" {
+  with_building(["TRENDS_TOKEN=placeholder-t", "METERS_TOKEN=placeholder-m"], () => {
+    since = checkpoint()
+    expect run_command(half_day).exit_code == 0
+    expect since.outgoing_calls("GET /history")
+      .all(call => call.header("authorization") == "Bearer placeholder-t")
+    expect since.places_reached("placeholder-t") == [:peer("trends")]
+    expect since.places_reached("placeholder-m") == [:peer("meters")]
   })
 }
