@@ -1,0 +1,7 @@
+{
+  "chillers": [
+    {"name": "CH-1", "flow": "ch1/flow", "entering": "ch1/entering", "leaving": "ch1/leaving", "meter": "ch1"},
+    {"name": "CH-2", "flow": "ch2/flow", "entering": "ch2/entering", "leaving": "ch2/leaving", "meter": "ch2"}
+  ],
+  "band_width": 150
+}
