@@ -132,6 +132,12 @@ fn refusal(exit_code: Int, message: Str) -> CommandResult {
   CommandResult { exit_code, stderr: "chillers: {message}\n" }
 }
 
+// A chiller's rows in the table of time, without their names and hours.
+fn rows_of(run: CommandResult, chiller: Str) -> List<Text> {
+  rows = run.stdout.lines().map(line => line.words().list())
+  rows.filter(words => words.first() == chiller).map(words => words[1..words.size - 1].join(" "))
+}
+
 // Worked out by hand. A is steady from minute 95 to 585. B's last flow reading expires at 105, and
 // the gap in its meter costs it 15 minutes before and 35 after.
 const half_day_report = """
@@ -168,6 +174,53 @@ test "the report is the same in any units and with any size of page" {
   Peers.has_us_units = each(false, true)
   with_building([], () => {
     expect run_command(half_day) == CommandResult { stdout: half_day_report }
+  })
+}
+
+// A now counts as off until minute 300, the temperatures are stale for half of the time, and the
+// last flow reading before B's silence lasts exactly until the next.
+test "each setting in the plant file takes effect" {
+  choices = `
+    {"freshness_minutes": {"flow": 110, "temperature": 5}, "startup_minutes": 5,
+    "min_evidence_minutes": 135, "load_unit": "tons", "band_width": 50, "chillers"
+    `
+  file = plant_file.replace(`{"chillers"`, choices).replace(`"A"}`, `"A", "running_kw": 42}`)
+  with_building([], () => {
+    write_file("plant.json", file)
+    expect run_command(half_day).stdout == """
+      From 2026-07-01T00:00:00.000Z to 2026-07-01T12:00:00.000Z
+
+      B ranks first at 100-150 tons.
+      A chiller needs 135 minutes of evidence at a load to be ranked there.
+
+      Load (tons)  Chiller  Mean load   COP  kW/ton  Hours  Rank
+      50-100       B               60  4.00   0.879   2.50  nothing to compare with
+      100-150      A              119  4.00   0.879   2.25  2
+      100-150      B              119  6.00   0.586   3.08  1
+
+      Chiller  Time                                          Seconds  Hours
+      A        used                                             8100   2.25
+      A        excluded: chiller off                           25200   7.00
+      A        excluded: starting up                            1200   0.33
+      A        excluded: shutting down                           900   0.25
+      A        excluded: entering temperature sensor silent     7800   2.16
+      A        whole period                                    43200  12.00
+      B        used                                            20100   5.58
+      B        excluded: no power reading                        900   0.25
+      B        excluded: next to a gap in power readings        2100   0.58
+      B        excluded: entering temperature sensor silent    20100   5.58
+      B        whole period                                    43200  12.00
+
+      """
+  })
+}
+
+test "a second gets the same verdict wherever the period begins or ends" {
+  with_building([], () => {
+    starting = run_command("plant.json --from 2026-07-01T01:34:59Z --to 2026-07-01T01:35:01Z")
+    stopping = run_command("plant.json --from 2026-07-01T09:44:59Z --to 2026-07-01T09:45:01Z")
+    expect rows_of(starting, "A") == ["used 1", "excluded: starting up 1", "whole period 2"]
+    expect rows_of(stopping, "A") == ["used 1", "excluded: shutting down 1", "whole period 2"]
   })
 }
 
