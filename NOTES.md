@@ -19,3 +19,27 @@
 5. The same plant gets the same figures, whatever units and page sizes its servers use.
 6. If a history can't be read to its end, there's no report. A failing server never passes for a
    silent sensor.
+
+## Other rules
+- A reading counts from the start of the second that it's in. Of several in one second, the last wins.
+- A power value's freshness limit is its own interval, so a missed interval is never filled in.
+- A meter can't say when in an interval a chiller started or stopped. So a run's first and last
+  intervals are excluded, and the startup time is counted from the end of the first.
+- A chiller may have stopped during a gap in its power readings, so the time on each side of a gap is
+  excluded as for a shutdown and a startup.
+- Readings from before and after the period are fetched too, so that its edges are judged like the
+  rest.
+- A temperature outside 0 to 100 °C is a fault, as is a flow beyond 100 m³/s. A power beyond 100 MW is
+  a missed interval.
+- Cooling is worked out for plain water, at 4.19 kJ per liter and kelvin. Glycol isn't allowed for.
+- A second is excluded if no water flows, the water isn't cooled, or the COP would be over 20.
+- A second with several reasons to be excluded gets the first of: the power and the chiller's state,
+  the flow sensor, the entering sensor, the leaving sensor, and the checks in the line above.
+- The used seconds of one meter interval all count at their average load, and at the whole interval's
+  average power. A load on the edge of two bands is in the upper one.
+- A COP is total cooling over total electricity. Chillers are ranked by it as it's printed, and equal
+  ones share a place. With three or more, those that have enough evidence are ranked among themselves.
+- Hours are rounded down. The seconds are exact.
+- A call gets 60 s and up to four tries. An unknown unit, samples out of order, pages that overlap or
+  never move on, and a meter whose interval changes all mean that a history can't be read.
+- Two chillers can't share a name or a meter, and an unknown field in the plant file is refused.
