@@ -40,6 +40,7 @@
 - A COP is total cooling over total electricity. Chillers are ranked by it as it's printed, and equal
   ones share a place. With three or more, those that have enough evidence are ranked among themselves.
 - Hours are rounded down. The seconds are exact.
-- A call gets 60 s and up to four tries. An unknown unit, samples out of order, pages that overlap or
-  never move on, and a meter whose interval changes all mean that a history can't be read.
+- A call gets 60 s and up to four tries. An unknown unit, samples out of order, a sample whose status
+  is "ok" but that has no `value` field, pages that overlap or never move on, and a meter whose
+  interval changes all mean that a history can't be read.
 - Two chillers can't share a name or a meter, and an unknown field in the plant file is refused.

@@ -291,6 +291,15 @@ test "a server that stays broken is named, and there's no report" {
   })
 }
 
+test "a server that has another name for `value` isn't taken for a faulty sensor" {
+  body = `{"unit": "L/s", "samples": [{"time": "2026-07-01T00:00:00Z", "val": 1}], "next": null}`
+  with_building([], () => {
+    set_peer_behavior("trends", Behavior { body })
+    why = "the sample at 2026-07-01T00:00:00.000Z has no value"
+    expect run_command(half_day) == refusal(1, "can't read A-flow from the trend server: {why}")
+  })
+}
+
 test "each token goes to its own server and nowhere else" {
   with_building(["TRENDS_TOKEN=placeholder-t", "METERS_TOKEN=placeholder-m"], () => {
     since = checkpoint()

@@ -14,7 +14,9 @@ pub data Trends { api: web.Client }
 // would seem to have gone silent after its first page.
 data Page is Json { unit: Text, samples: List<Sample>, next: Text?? }
 
-data Sample is Json { time: Moment, value: F64?, status: Text = "ok" }
+// `value` is null for a fault. A good sample can't leave it out, or a server that has another name
+// for it would seem to have a faulty sensor.
+data Sample is Json { time: Moment, value: F64??, status: Text = "ok" }
 
 // Reads all that bears on `period`, which includes earlier readings that are still fresh in it.
 pub fn Trends.history(self, point: Str, quantity: Quantity, limit: Limit, period: Span) -> History {
@@ -28,7 +30,8 @@ pub fn Trends.history(self, point: Str, quantity: Quantity, limit: Limit, period
       else fail error.other("{page.unit} isn't a known unit of {quantity}")
     size_before = found.readings.size
     for sample in page.samples {
-      found.add(sample.reading(unit)) catch _ {
+      reading = sample.reading(unit)
+      found.add(reading) catch _ {
         fail error.other("the sample at {sample.time} is out of order")
       }
     }
@@ -45,6 +48,9 @@ pub fn Trends.history(self, point: Str, quantity: Quantity, limit: Limit, period
 
 // A time is rounded down to its second, so a reading may expire a little early but never late.
 fn Sample.reading(self, unit: Unit) -> Reading {
-  value = if @status == "ok" and @value is some(number) { unit.convert(number) } else { none }
-  Reading { at: @time.seconds(), value }
+  at = @time.seconds()
+  if @status != "ok" { return Reading { at, value: none } }
+  recorded = @value else fail error.other("the sample at {@time} has no value")
+  number = recorded else return Reading { at, value: none }
+  Reading { at, value: unit.convert(number) }
 }
