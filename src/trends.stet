@@ -23,22 +23,25 @@ pub fn Trends.history(self, point: Str, quantity: Quantity, limit: Limit, period
   from = Moment.from_seconds(period.start - limit)
   to = Moment.from_seconds(period.end)
 
-  var found = History(limit), stalled_pages = 0
+  var found = History(limit), latest: Moment? = none, stalled_pages = 0
   var page = @api.get_json<Page>("/history?point={point}&from={from}&to={to}")
   loop {
     unit = units.find(page.unit, quantity)
       else fail error.other("{page.unit} isn't a known unit of {quantity}")
     size_before = found.readings.size
     for sample in page.samples {
-      reading = sample.reading(unit)
-      found.add(reading) catch _ {
+      if latest is some(time) and sample.time < time {
         fail error.other("the sample at {sample.time} is out of order")
       }
+
+      latest = sample.time
+      reading = sample.reading(unit)
+      found.add(reading) catch _ { panic("a later time isn't in an earlier second") }
     }
 
     next = page.next else fail error.other("a page doesn't say whether it's the last")
     cursor = next else return found
-    if page.samples.last() is some(latest) and latest.time >= to { return found }
+    if latest is some(time) and time >= to { return found }
 
     stalled_pages = if found.readings.size == size_before { stalled_pages + 1 } else { 0 }
     if stalled_pages == max_stalled_pages { fail error.other("its pages never move on") }

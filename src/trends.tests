@@ -60,6 +60,15 @@ test "a sample with no value at all is refused, unless its status says why" {
     == [Reading { at: 3600, value: none }]
 }
 
+test "samples in one second have to be in order too, so that an older one never wins" {
+  (newer, older) = (sample("01:00:00.9Z"), sample("01:00:00.1Z", `"value": 2`))
+  expect read_pages([page([older, newer])]) == [Reading { at: 3600, value: 1000 }]
+
+  why = "the sample at 1970-01-01T01:00:00.100Z is out of order"
+  expect refusal([page([newer, older])]) == why
+  expect refusal([page([newer], `"2"`), page([], `"3"`), page([older])]) == why
+}
+
 test "it stops at the end of the period, even if the server would go on" {
   expect read_pages([page([sample("02:00:00Z")], `"2"`)]).size == 1
 }
