@@ -28,10 +28,26 @@ pub type History { pub readonly readings: List<Reading>, pub readonly limit: Lim
 
 pub data OutOfOrder {}
 
-pub fn History.new(limit: Limit) -> History { History { readings: [], limit } }
+pub fn History.new(limit: Limit) -> History {
+  claim result.readings.is_empty() and result.limit == limit
+
+  History { readings: [], limit }
+}
 
 // Adds the next reading. Of several in one second, the last is kept.
 pub fn History.add(edit self, reading: Reading) {
+  claim @limit == old @limit
+
+  // Only a reading that's out of order is refused, and that changes nothing.
+  claim fails == (old @readings).any(earlier => earlier.at > reading.at)
+  claim if fails { @readings == old @readings }
+
+  // The reading is kept with its own time and value or fault, and so is each from an earlier
+  // second.
+  claim if succeeds {
+    @readings == (old @readings).filter(earlier => earlier.at < reading.at) + [reading]
+  }
+
   if @readings.last() is some(latest) {
     if reading.at < latest.at { fail OutOfOrder {} }
     if reading.at == latest.at { _ = @readings.pop() }
@@ -40,14 +56,39 @@ pub fn History.add(edit self, reading: Reading) {
   @readings.push(reading)
 }
 
-// Whether the sensor's latest reading, as of `second`, is `value` and is still within its limit.
+// Whether reading `i` is the sensor's latest as of `second`, and is still within its limit.
+pub spec fn History.holds(self, i: Int, second: Int) -> Bool {
+  0 <= i < @readings.size
+    and @readings[i].at <= second < @readings[i].at + @limit
+    and (i + 1 == @readings.size or second < @readings[i + 1].at)
+}
+
 pub spec fn History.is_fresh(self, second: Int, value: Int) -> Bool {
   any i in 0..@readings.size {
-    @readings[i].value is some(read)
-      and read == value
-      and @readings[i].at <= second < @readings[i].at + @limit
-      and (i + 1 == @readings.size or second < @readings[i + 1].at)
+    @holds(i, second) and @readings[i].value is some(read) and read == value
   }
+}
+
+pub spec fn History.is_faulty(self, second: Int) -> Bool {
+  any i in 0..@readings.size { @holds(i, second) and @readings[i].value is none }
+}
+
+// Whether every reading up to `second` has expired.
+pub spec fn History.is_silent(self, second: Int) -> Bool {
+  every reading in @readings { reading.at + @limit <= second or reading.at > second }
+}
+
+pub spec fn History.shows(self, second: Int, signal: Signal) -> Bool {
+  match signal {
+    :fresh(value) => @is_fresh(second, value)
+    :faulty => @is_faulty(second)
+    :silent => @is_silent(second)
+  }
+}
+
+// A sensor is never in two states at once, so a claim about one of them rules out the others.
+pub proof fn History.shows_one_signal(self, second: Int, one: Signal, other: Signal) {
+  claim if @shows(second, one) and @shows(second, other) { one == other }
 }
 
 pub fn History.at(self, second: Second) -> Held {
@@ -57,6 +98,11 @@ pub fn History.at(self, second: Second) -> Held {
   // A value is never carried past its limit, or past a newer reading.
   claim if result.signal is :fresh(value) {
     every held in second..result.until { @is_fresh(held, value) }
+  }
+
+  // A sensor is only called faulty while its latest reading is a fault.
+  claim if result.signal is :faulty {
+    every held in second..result.until { @is_faulty(held) }
   }
 
   // A sensor is only called silent while every earlier reading has expired.
