@@ -56,6 +56,10 @@ pub fn History.add(edit self, reading: Reading) {
   @readings.push(reading)
 }
 
+pub spec fn History.has_reading_at(self, second: Int) -> Bool {
+  any reading in @readings { reading.at == second }
+}
+
 // Whether reading `i` is the sensor's latest as of `second`, and is still within its limit.
 pub spec fn History.holds(self, i: Int, second: Int) -> Bool {
   0 <= i < @readings.size

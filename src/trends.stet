@@ -20,37 +20,114 @@ data Sample is Json { time: Moment, value: F64??, status: Text = "ok" }
 
 // Reads all that bears on `period`, which includes earlier readings that are still fresh in it.
 pub fn Trends.history(self, point: Str, quantity: Quantity, limit: Limit, period: Span) -> History {
+  claim if succeeds { result.limit == limit }
+
+  // It asks for this point and all of that time, and follows each page's cursor.
+  claim before Trends.page(_, asked, from, to, _) {
+    asked == point and from.seconds() == period.start - limit and to.seconds() == period.end
+  }
+
+  claim before Trends.page(_, _, _, _, cursor) {
+    if cursor is none {
+      not Trends.page called
+    } else {
+      last Trends.page returned page and page.next == some(cursor)
+    }
+  }
+
+  // There's only a history if no page failed, and the last one said so or got past the period.
+  claim if succeeds { Trends.page never failed }
+  claim if succeeds { last Trends.page returned page and page.is_last(period) }
+
+  // It has a reading for each second that has a sample, and each of its readings is a sample.
+  claim if succeeds {
+    every Trends.page returned page {
+      every sample in page.samples { result.has_reading_at(sample.time.seconds()) }
+    }
+  }
+
+  claim if succeeds {
+    every reading in result.readings {
+      any Trends.page returned page { page.has(reading, quantity) }
+    }
+  }
+
   from = Moment.from_seconds(period.start - limit)
   to = Moment.from_seconds(period.end)
 
-  var found = History(limit), latest: Moment? = none, stalled_pages = 0
-  var page = @api.get_json<Page>("/history?point={point}&from={from}&to={to}")
+  var found = History(limit), latest: Moment? = none, cursor: Text? = none, stalled_pages = 0
   loop {
-    unit = units.find(page.unit, quantity)
-      else fail error.other("{page.unit} isn't a known unit of {quantity}")
+    page = @page(point, from, to, cursor)
     size_before = found.readings.size
-    for sample in page.samples {
-      if latest is some(time) and sample.time < time {
-        fail error.other("the sample at {sample.time} is out of order")
-      }
+    page.add_to(edit found, edit latest, quantity)
 
-      latest = sample.time
-      reading = sample.reading(unit)
-      found.add(reading) catch _ { panic("a later time isn't in an earlier second") }
+    cursor = page.next else fail error.other("a page doesn't say whether it's the last")
+    if cursor is none or (page.samples.last() is some(sample) and sample.time >= to) {
+      return found
     }
-
-    next = page.next else fail error.other("a page doesn't say whether it's the last")
-    cursor = next else return found
-    if latest is some(time) and time >= to { return found }
 
     stalled_pages = if found.readings.size == size_before { stalled_pages + 1 } else { 0 }
     if stalled_pages == max_stalled_pages { fail error.other("its pages never move on") }
-    page = @api.get_json<Page>("/history?point={point}&from={from}&to={to}&cursor={cursor}")
   }
+}
+
+fn Trends.page(self, point: Str, from: Moment, to: Moment, cursor: Text?) -> Page {
+  next = cursor else return @api.get_json<Page>("/history?point={point}&from={from}&to={to}")
+  @api.get_json<Page>("/history?point={point}&from={from}&to={to}&cursor={next}")
+}
+
+spec fn Page.is_last(self, period: Span) -> Bool {
+  @next is some(none) or (@samples.last() is some(sample) and sample.time.seconds() >= period.end)
+}
+
+// Whether `reading` is one of this page's samples, in this page's unit.
+spec fn Page.has(self, reading: Reading, quantity: Quantity) -> Bool {
+  units.find(@unit, quantity) is some(unit)
+    and any sample in @samples { sample.is_read_as(reading, unit) }
+}
+
+// `latest` is the exact time of the sample before this page.
+fn Page.add_to(self, edit found: History, edit latest: Moment?, quantity: Quantity) {
+  claim found.limit == old found.limit
+  claim if succeeds {
+    every sample in @samples { found.has_reading_at(sample.time.seconds()) }
+  }
+
+  claim if succeeds {
+    every second: Int {
+      if (old found).has_reading_at(second) { found.has_reading_at(second) }
+    }
+  }
+
+  claim if succeeds {
+    every reading in found.readings { (old found.readings).has(reading) or @has(reading, quantity) }
+  }
+
+  unit =
+    units.find(@unit, quantity) else fail error.other("{@unit} isn't a known unit of {quantity}")
+  for sample in @samples {
+    if latest is some(time) and sample.time < time {
+      fail error.other("the sample at {sample.time} is out of order")
+    }
+
+    latest = sample.time
+    reading = sample.reading(unit)
+    found.add(reading) catch _ { panic("a later time isn't in an earlier second") }
+  }
+}
+
+// A reading is only a fault if the server says so, or its number is impossible.
+spec fn Sample.is_read_as(self, reading: Reading, unit: Unit) -> Bool {
+  if reading.at != @time.seconds() { return false }
+  if @status != "ok" or @value is some(none) { return reading.value is none }
+  @value is some(some(number)) and reading.value == unit.convert(number)
 }
 
 // A time is rounded down to its second, so a reading may expire a little early but never late.
 fn Sample.reading(self, unit: Unit) -> Reading {
+  claim fails == (@status == "ok" and @value is none)
+  claim if succeeds { @is_read_as(result, unit) }
+
   at = @time.seconds()
   if @status != "ok" { return Reading { at, value: none } }
   recorded = @value else fail error.other("the sample at {@time} has no value")
