@@ -56,7 +56,43 @@ fn patient_client(url: Url) -> web.Client {
   web.Client { site: web.site(url), timeout: 60s, retry }
 }
 
+// Whether `found` is what the trend server had for `point`, and has this freshness limit.
+spec fn is_trend(
+  found: History,
+  point: Str,
+  quantity: Quantity,
+  minutes: Int,
+  period: Span,
+) -> Bool {
+  found.limit == minutes * 60
+    and any Trends.history(_, asked, kind, _, span) returned answer {
+      asked == point and kind == quantity and span == period and identical(answer, found)
+    }
+}
+
+// Whether each history is its own sensor's, with the plant file's limit for that sensor.
+spec fn is_water_of(water: Water, plant: Plant, chiller: Chiller, period: Span) -> Bool {
+  limits = plant.freshness_minutes
+  is_trend(water.flow, chiller.flow, :flow, limits.flow, period)
+    and is_trend(water.entering, chiller.entering, :temperature, limits.temperature, period)
+    and is_trend(water.leaving, chiller.leaving, :temperature, limits.temperature, period)
+}
+
+// Whether `running` has this chiller's own meter, and the plant file's settings for it.
+spec fn is_operation_of(running: Operation, plant: Plant, chiller: Chiller, period: Span) -> Bool {
+  running.running_watts == chiller.running_kw.units
+    and running.startup_seconds == plant.startup_minutes * 60
+    and any Meters.history(_, meter, span, startup_seconds) returned power {
+      meter == chiller.meter
+        and span == period
+        and startup_seconds == running.startup_seconds
+        and identical(power, running.power)
+    }
+}
+
 fn read_water(server: Trends, plant: Plant, chiller: Chiller, period: Span) -> Water {
+  claim if succeeds { is_water_of(result, plant, chiller, period) }
+
   limits = plant.freshness_minutes
   Water {
     flow: read_point(server, chiller.flow, :flow, limits.flow, period),
@@ -78,6 +114,8 @@ fn read_point(
 }
 
 fn read_operation(server: Meters, plant: Plant, chiller: Chiller, period: Span) -> Operation {
+  claim if succeeds { is_operation_of(result, plant, chiller, period) }
+
   startup_seconds = plant.startup_minutes * 60
   power = server.history(chiller.meter, period, startup_seconds) catch e {
     fail Unreadable { source: "{chiller.meter} from the meter server", why: e.operator_message() }
@@ -88,6 +126,19 @@ fn read_operation(server: Meters, plant: Plant, chiller: Chiller, period: Span) 
 
 // The two servers are read at the same time, but each is asked for only one page at a time.
 fn study(servers: Servers, plant: Plant, chiller: Chiller, period: Span) -> Account {
+  // An account rests only on histories that were read to their end, under the plant file's
+  // settings.
+  claim before account.of_period(running, water, span, band_watts) {
+    is_operation_of(running, plant, chiller, period)
+      and is_water_of(water, plant, chiller, period)
+      and span == period
+      and band_watts == plant.band_watts()
+  }
+
+  claim if succeeds {
+    last account.of_period returned found and identical(found, result)
+  }
+
   (water, running) = tasks.all(
     () => read_water(servers.trends, plant, chiller, period),
     () => read_operation(servers.meters, plant, chiller, period),
@@ -100,6 +151,31 @@ fn complain(exit_code: u8, message: Str) -> u8 {
 }
 
 fn main() -> u8 {
+  // The report is for the plant and the period that were asked for.
+  claim before report.text(plant, period, _) {
+    any settings.json_file<Plant> returned file { identical(file, plant) }
+      and any cli.read<Options> returned options {
+        period.start == options.from.seconds() and period.end == options.to.seconds()
+      }
+  }
+
+  // It's written as it is, and has each chiller's own account, in the order of the plant file.
+  claim before io.write_stdout(printed) { last report.text returned text and printed == text.bytes }
+  claim before report.text(plant, period, accounts) {
+    every index, chiller in plant.chillers {
+      any study(_, used_plant, studied, span) returned found {
+        identical(used_plant, plant)
+          and studied == chiller
+          and span == period
+          and index < accounts.size
+          and identical(found, accounts[index])
+      }
+    }
+  }
+
+  // If a history can't be read, there's no report, and the exit code says so.
+  claim if study failed _ { result == 1 and not io.write_stdout called }
+
   options = cli.read<Options>("chillers") catch e { return cli.report(e) }
   plant = settings.json_file<Plant>(options.plant.path()) catch e { return complain(2, "{e}") }
   servers = connect() catch e { return io.report(2, "chillers: {e}") }
