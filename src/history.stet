@@ -67,6 +67,14 @@ pub spec fn History.holds(self, i: Int, second: Int) -> Bool {
     and (i + 1 == @readings.size or second < @readings[i + 1].at)
 }
 
+// When reading `i` expires, or is replaced if that's sooner.
+pub spec fn History.end_of(self, i: Int) -> Int {
+  require 0 <= i < @readings.size
+
+  expiry = @readings[i].at + @limit
+  if i + 1 < @readings.size { min(expiry, @readings[i + 1].at) } else { expiry }
+}
+
 pub spec fn History.is_fresh(self, second: Int, value: Int) -> Bool {
   any i in 0..@readings.size {
     @holds(i, second) and @readings[i].value is some(read) and read == value
@@ -102,6 +110,11 @@ pub fn History.at(self, second: Second) -> Held {
   // A value is never carried past its limit, or past a newer reading.
   claim if result.signal is :fresh(value) {
     every held in second..result.until { @is_fresh(held, value) }
+  }
+
+  // Nor is it dropped early.
+  claim if result.signal is not :silent {
+    any i in 0..@readings.size { @holds(i, second) and result.until == @end_of(i) }
   }
 
   // A sensor is only called faulty while its latest reading is a fault.

@@ -14,9 +14,7 @@ pub type Operation {
   pub readonly startup_seconds: Size,
   runs: List<Span>,
 }
-  claim every run in @runs {
-    every second in run.start..run.end { is_running(@power, @running_watts, second) }
-  }
+  claim are_runs(@runs, @power, @running_watts)
 
 pub fn Operation.new(
   take power: History,
@@ -31,14 +29,47 @@ pub spec fn is_running(power: History, running_watts: Int, second: Int) -> Bool 
   any watts: Int { watts >= running_watts and power.is_fresh(second, watts) }
 }
 
+// Whether `runs` are in order and apart, and have just the seconds in which the chiller is running.
+spec fn are_runs(runs: [Span], power: History, running_watts: Int) -> Bool {
+  are_apart(runs)
+    and every run in runs {
+      every second in run.start..run.end { is_running(power, running_watts, second) }
+    }
+    and every second: Int {
+      if is_running(power, running_watts, second) { covers(runs, second) }
+    }
+}
+
+spec fn are_apart(runs: [Span]) -> Bool {
+  every i in 0..runs.size, j in 0..i { runs[j].end < runs[i].start }
+}
+
+spec fn covers(runs: [Span], second: Int) -> Bool {
+  any run in runs { run.start <= second < run.end }
+}
+
 // A gap in the meter ends a run, since the chiller may have stopped and started again during it.
 fn find_runs(power: History, running_watts: Value) -> List<Span> {
-  claim every run in result {
-    every second in run.start..run.end { is_running(power, running_watts, second) }
-  }
+  claim are_runs(result, power, running_watts)
 
   var runs = List<Span>()
-  for reading in power.readings {
+  for index, reading in power.readings {
+    invariant are_apart(runs)
+    invariant every run in runs {
+      every second in run.start..run.end { is_running(power, running_watts, second) }
+    }
+
+    invariant every run in runs {
+      index == power.readings.size or run.end <= power.readings[index].at
+    }
+
+    invariant every second: Int {
+      if is_running(power, running_watts, second)
+          and (index == power.readings.size or second < power.readings[index].at) {
+        covers(runs, second)
+      }
+    }
+
     held = power.at(reading.at)
     :fresh(watts) = held.signal else continue
     if watts < running_watts { continue }
@@ -63,11 +94,39 @@ pub spec fn Operation.is_settled(self, second: Int) -> Bool {
   }
 }
 
+pub spec fn Operation.is_on(self, second: Int) -> Bool {
+  is_running(@power, @running_watts, second)
+}
+
+pub spec fn Operation.is_off(self, second: Int) -> Bool {
+  any watts: Int { watts < @running_watts and @power.is_fresh(second, watts) }
+}
+
+pub spec fn Operation.is_gap(self, second: Int) -> Bool {
+  @power.is_silent(second) or @power.is_faulty(second)
+}
+
+// What each phase says about `second`.
+pub spec fn Operation.is_in(self, phase: Phase, second: Int) -> Bool {
+  before = second - @startup_seconds - @power.limit
+  after = second + @power.limit
+  match phase {
+    :steady(watts) => @power.is_fresh(second, watts) and @is_settled(second)
+    :off => @is_off(second)
+    :starting => @is_on(second) and any near in before..second { @is_off(near) }
+    :stopping => @is_on(second) and any near in second + 1..=after { @is_off(near) }
+    :near_gap => @is_on(second) and any near in before..=after { @is_gap(near) }
+    :no_reading => @is_gap(second)
+  }
+}
+
 pub fn Operation.at(self, second: Second) -> HeldPhase {
   claim result.until > second
   claim if result.phase is :steady(watts) {
     every held in second..result.until { @power.is_fresh(held, watts) and @is_settled(held) }
   }
+
+  claim every held in second..result.until { @is_in(result.phase, held) }
 
   Held { signal, until } = @power.at(second)
   :fresh(watts) = signal else return HeldPhase { phase: :no_reading, until }
@@ -90,6 +149,13 @@ pub fn Operation.at(self, second: Second) -> HeldPhase {
 }
 
 fn Operation.run_at(self, second: Second) -> Span? {
+  claim (result is none) == not @is_on(second)
+  claim if result is some(run) {
+    run.start <= second < run.end and every held in run.start..run.end { @is_on(held) }
+  }
+
+  claim if result is some(run) { not @is_on(run.start - 1) and not @is_on(run.end) }
+
   run = try @runs.get(@runs.partition_point(run => run.end <= second))
   if run.start <= second { run } else { none }
 }
