@@ -9,7 +9,8 @@ const centijoules_per_ml_kelvin = 419
 // The best chillers reach about 12 on a cold day, so more than this means that a sensor is wrong.
 const max_plausible_cop = 20
 
-// A second that has several of these gets the first.
+// A second that has several of these gets the first, except that the five about the power and the
+// chiller's state count as one.
 pub table Reason  | label: Str {
   power_missing   | "no power reading"
   off             | "chiller off"
@@ -39,7 +40,19 @@ pub type Verdict = used(Sample) | excluded(Reason)
 // `interval_end` tells one of the meter's intervals from another, in a stretch that's used.
 pub data Stretch { span: Span, verdict: Verdict, interval_end: Second }
 
+// The cooling in whole watts: 4.19 J for each mL and kelvin. The claims have their own figures, so
+// that they don't follow a slip in the constants above.
+pub spec fn cooling_of(sample: Sample) -> Int {
+  sample.flow * (sample.entering - sample.leaving) * 419 / (100 * 1000)
+}
+
+pub spec fn is_plausible(sample: Sample) -> Bool {
+  sample.flow > 0 and 0 < cooling_of(sample) <= 20 * sample.watts
+}
+
 pub fn Sample.cooling_watts(self) -> Int {
+  claim result == cooling_of(self)
+
   @flow * (@entering - @leaving) * centijoules_per_ml_kelvin / 100_000
 }
 
@@ -50,6 +63,57 @@ spec fn is_trustworthy(sample: Sample, chiller: Operation, water: Water, second:
     and water.leaving.is_fresh(second, sample.leaving)
     and chiller.power.is_fresh(second, sample.watts)
     and chiller.is_settled(second)
+}
+
+// Whether `reason` is true of `second`.
+spec fn applies(reason: Reason, chiller: Operation, water: Water, second: Int) -> Bool {
+  match reason {
+    :power_missing => chiller.is_in(:no_reading, second)
+    :off => chiller.is_in(:off, second)
+    :starting => chiller.is_in(:starting, second)
+    :stopping => chiller.is_in(:stopping, second)
+    :near_power_gap => chiller.is_in(:near_gap, second)
+    :flow_silent => water.flow.is_silent(second)
+    :flow_faulty => water.flow.is_faulty(second)
+    :entering_silent => water.entering.is_silent(second)
+    :entering_faulty => water.entering.is_faulty(second)
+    :leaving_silent => water.leaving.is_silent(second)
+    :leaving_faulty => water.leaving.is_faulty(second)
+    :no_flow | :not_cooling | :implausible => any sample: Sample {
+      is_trustworthy(sample, chiller, water, second) and fails_check(reason, sample)
+    }
+  }
+}
+
+spec fn fails_check(reason: Reason, sample: Sample) -> Bool {
+  match reason {
+    :no_flow => sample.flow <= 0
+    :not_cooling => sample.flow > 0 and cooling_of(sample) <= 0
+    :implausible => sample.flow > 0 and cooling_of(sample) > 20 * sample.watts
+    else => false
+  }
+}
+
+// A sensor is only blamed if the chiller is steady, and the sensors before it are fresh.
+spec fn comes_first(reason: Reason, chiller: Operation, water: Water, second: Int) -> Bool {
+  is_steady = chiller.is_settled(second)
+  has_flow = any flow: Int { water.flow.is_fresh(second, flow) }
+  has_entering = any entering: Int { water.entering.is_fresh(second, entering) }
+  match reason {
+    :flow_silent | :flow_faulty => is_steady
+    :entering_silent | :entering_faulty => is_steady and has_flow
+    :leaving_silent | :leaving_faulty => is_steady and has_flow and has_entering
+    else => true
+  }
+}
+
+// Whether `verdict` is the one that `second` deserves.
+spec fn is_fair(verdict: Verdict, chiller: Operation, water: Water, second: Int) -> Bool {
+  match verdict {
+    :used(sample) => is_trustworthy(sample, chiller, water, second) and is_plausible(sample)
+    :excluded(reason) =>
+      applies(reason, chiller, water, second) and comes_first(reason, chiller, water, second)
+  }
 }
 
 pub fn stretches(chiller: Operation, water: Water, period: Span) -> List<Stretch> {
@@ -64,6 +128,20 @@ pub fn stretches(chiller: Operation, water: Water, period: Span) -> List<Stretch
       every second in stretch.span.start..stretch.span.end {
         is_trustworthy(sample, chiller, water, second)
       }
+    }
+  }
+
+  // A used second makes physical sense, and an excluded second's reason is true of it.
+  claim every stretch in result {
+    every second in stretch.span.start..stretch.span.end {
+      is_fair(stretch.verdict, chiller, water, second)
+    }
+  }
+
+  // No good second is left out.
+  claim every stretch in result, second in stretch.span.start..stretch.span.end, sample: Sample {
+    if is_trustworthy(sample, chiller, water, second) and is_plausible(sample) {
+      stretch.verdict == :used(sample)
     }
   }
 
@@ -84,6 +162,10 @@ fn first_stretch(chiller: Operation, water: Water, rest: Span) -> Stretch {
     every second in result.span.start..result.span.end {
       is_trustworthy(sample, chiller, water, second)
     }
+  }
+
+  claim every second in result.span.start..result.span.end {
+    is_fair(result.verdict, chiller, water, second)
   }
 
   power = chiller.at(rest.start)
