@@ -116,6 +116,26 @@ spec fn is_fair(verdict: Verdict, chiller: Operation, water: Water, second: Int)
   }
 }
 
+// A good second can't fairly be excluded, or be used with any other readings.
+proof fn good_second_is_used(
+  verdict: Verdict,
+  sample: Sample,
+  chiller: Operation,
+  water: Water,
+  second: Int,
+) {
+  require is_fair(verdict, chiller, water, second)
+  claim if is_trustworthy(sample, chiller, water, second) and is_plausible(sample) {
+    verdict == :used(sample)
+  }
+}
+
+spec fn is_in_its_interval(stretch: Stretch, chiller: Operation) -> Bool {
+  stretch.verdict is :excluded(_)
+    or (stretch.span.end <= stretch.interval_end
+      and chiller.power.lasts_until(stretch.span.start, stretch.interval_end))
+}
+
 pub fn stretches(chiller: Operation, water: Water, period: Span) -> List<Stretch> {
   // The stretches cover the period with no gap and no overlap.
   claim result.size > 0
@@ -143,7 +163,12 @@ pub fn stretches(chiller: Operation, water: Water, period: Span) -> List<Stretch
     if is_trustworthy(sample, chiller, water, second) and is_plausible(sample) {
       stretch.verdict == :used(sample)
     }
+  } by {
+    good_second_is_used(stretch.verdict, sample, chiller, water, second)
   }
+
+  // A used stretch lies within one of the meter's intervals, and says which.
+  claim every stretch in result { is_in_its_interval(stretch, chiller) }
 
   var found = List<Stretch>(), start = period.start
   while start < period.end {
@@ -168,6 +193,8 @@ fn first_stretch(chiller: Operation, water: Water, rest: Span) -> Stretch {
     is_fair(result.verdict, chiller, water, second)
   }
 
+  claim is_in_its_interval(result, chiller)
+
   power = chiller.at(rest.start)
   flow = water.flow.at(rest.start)
   entering = water.entering.at(rest.start)
@@ -176,7 +203,7 @@ fn first_stretch(chiller: Operation, water: Water, rest: Span) -> Stretch {
   Stretch {
     span: Span { start: rest.start, end },
     verdict: judge(power.phase, flow.signal, entering.signal, leaving.signal),
-    interval_end: power.until,
+    interval_end: power.interval_end,
   }
 }
 

@@ -67,12 +67,14 @@ pub spec fn History.holds(self, i: Int, second: Int) -> Bool {
     and (i + 1 == @readings.size or second < @readings[i + 1].at)
 }
 
-// When reading `i` expires, or is replaced if that's sooner.
-pub spec fn History.end_of(self, i: Int) -> Int {
-  require 0 <= i < @readings.size
-
-  expiry = @readings[i].at + @limit
-  if i + 1 < @readings.size { min(expiry, @readings[i + 1].at) } else { expiry }
+// Whether the reading that holds at `second` expires at `end`, or is replaced then if that's
+// sooner.
+pub spec fn History.lasts_until(self, second: Int, end: Int) -> Bool {
+  any i in 0..@readings.size {
+    expiry = @readings[i].at + @limit
+    @holds(i, second)
+      and end == if i + 1 < @readings.size { min(expiry, @readings[i + 1].at) } else { expiry }
+  }
 }
 
 pub spec fn History.is_fresh(self, second: Int, value: Int) -> Bool {
@@ -113,9 +115,7 @@ pub fn History.at(self, second: Second) -> Held {
   }
 
   // Nor is it dropped early.
-  claim if result.signal is not :silent {
-    any i in 0..@readings.size { @holds(i, second) and result.until == @end_of(i) }
-  }
+  claim if result.signal is not :silent { @lasts_until(second, result.until) }
 
   // A sensor is only called faulty while its latest reading is a fault.
   claim if result.signal is :faulty {

@@ -4,7 +4,7 @@ import ./history { Held, History, Second, Span, Value }
 pub type Phase = steady(watts: Value) | off | starting | stopping | near_gap | no_reading
 
 // A phase, and the first second at which it, or the meter's interval, may be different.
-pub data HeldPhase { phase: Phase, until: Second }
+pub data HeldPhase { phase: Phase, until: Second, interval_end: Second }
 
 // Each power reading is the average over one of the meter's intervals, so the history's freshness
 // limit is that interval.
@@ -127,10 +127,14 @@ pub fn Operation.at(self, second: Second) -> HeldPhase {
   }
 
   claim every held in second..result.until { @is_in(result.phase, held) }
+  claim if result.phase is :steady(_) {
+    result.until <= result.interval_end and @power.lasts_until(second, result.interval_end)
+  }
 
   Held { signal, until } = @power.at(second)
-  :fresh(watts) = signal else return HeldPhase { phase: :no_reading, until }
-  run = @run_at(second) else return HeldPhase { phase: :off, until }
+  interval_end = until
+  :fresh(watts) = signal else return HeldPhase { phase: :no_reading, until, interval_end }
+  run = @run_at(second) else return HeldPhase { phase: :off, until, interval_end }
 
   // The meter can't say when in an interval the chiller started or stopped, and such an interval's
   // average would flatter it. So a run's first and last intervals are never steady.
@@ -138,14 +142,15 @@ pub fn Operation.at(self, second: Second) -> HeldPhase {
   settled_until = run.end - @power.limit
   if second < settled_from {
     phase: Phase = if @is_metered(run.start - 1) { :starting } else { :near_gap }
-    return HeldPhase { phase, until: min(until, settled_from) }
+    return HeldPhase { phase, until: min(until, settled_from), interval_end }
   }
 
   if second >= settled_until {
-    return HeldPhase { phase: if @is_metered(run.end) { :stopping } else { :near_gap }, until }
+    phase: Phase = if @is_metered(run.end) { :stopping } else { :near_gap }
+    return HeldPhase { phase, until, interval_end }
   }
 
-  HeldPhase { phase: :steady(watts), until: min(until, settled_until) }
+  HeldPhase { phase: :steady(watts), until: min(until, settled_until), interval_end }
 }
 
 fn Operation.run_at(self, second: Second) -> Span? {
