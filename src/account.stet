@@ -1,7 +1,7 @@
 // Adds up a chiller's stretches: the evidence at each load, and the time lost for each reason.
 part proofs/account
 
-import ./align { Reason, Stretch, Water }
+import ./align { Reason, Sample, Stretch, Water }
 import ./history { Second, Span }
 import ./operation { Operation }
 
@@ -12,6 +12,12 @@ pub type BandWatts = Int where it >= 1
 pub data Evidence { seconds: Int = 0, cooling_joules: i128 = 0, electric_joules: i128 = 0 }
 
 pub fn Evidence.mean_load_watts(self) -> Int { Int(@cooling_joules / @seconds) }
+
+fn Evidence.band(self, band_watts: BandWatts) -> Band {
+  claim if is_sound(self) { is_within(self, result, band_watts) }
+
+  @mean_load_watts() / band_watts
+}
 
 fn Evidence.add(edit self, other: Evidence) {
   @seconds += other.seconds
@@ -32,6 +38,12 @@ pub fn of_period(chiller: Operation, water: Water, period: Span, band_watts: Ban
   // It's counted in its own band or under its own reason, and its energy goes with it.
   claim is_by_band(result.used, align.stretches(chiller, water, period), band_watts)
   claim is_by_reason(result.excluded_seconds, align.stretches(chiller, water, period))
+
+  // The engineer never sees a row with no time behind it, an impossible COP, or a mean load that's
+  // outside its own band.
+  claim every band, evidence in result.used {
+    is_sound(evidence) and is_within(evidence, band, band_watts)
+  }
 
   of_stretches(align.stretches(chiller, water, period), band_watts)
 }
@@ -112,6 +124,22 @@ spec fn is_by_band(used: Map<Band, Evidence>, stretches: [Stretch], band_watts: 
   }
 }
 
+spec fn is_sound(evidence: Evidence) -> Bool {
+  evidence.seconds > 0 and 0 < evidence.cooling_joules <= 20 * evidence.electric_joules
+}
+
+spec fn is_within(evidence: Evidence, band: Int, band_watts: Int) -> Bool {
+  band * band_watts * evidence.seconds
+    <= evidence.cooling_joules
+    < (band + 1) * band_watts * evidence.seconds
+}
+
+spec fn are_plausible(stretches: [Stretch]) -> Bool {
+  every stretch in stretches {
+    if stretch.verdict is :used(sample) { align.is_plausible(sample) }
+  }
+}
+
 spec fn is_by_reason(totals: Map<Reason, Int>, stretches: [Stretch]) -> Bool {
   every reason: Reason {
     (totals.get(reason) else 0)
@@ -128,6 +156,11 @@ fn of_stretches(stretches: [Stretch], band_watts: BandWatts) -> Account {
   claim result.excluded_seconds.values().sum() == stretches.sum(seconds_in) - stretches.sum(used_in)
   claim is_by_band(result.used, stretches, band_watts)
   claim is_by_reason(result.excluded_seconds, stretches)
+  claim if are_plausible(stretches) {
+    every band, evidence in result.used {
+      is_sound(evidence) and is_within(evidence, band, band_watts)
+    }
+  }
 
   intervals = evidence_by_interval(stretches)
   prove every band: Band, measure: Measure {
@@ -160,6 +193,10 @@ fn evidence_by_band(intervals: [Evidence], band_watts: BandWatts) -> Map<Band, E
       == intervals.sum(interval => share(interval, band_watts, band, measure))
   }
 
+  claim if intervals.all(is_sound) {
+    every band, evidence in result { is_sound(evidence) and is_within(evidence, band, band_watts) }
+  }
+
   var used = Map<Band, Evidence>()
   for index, interval in intervals {
     invariant used.values().sum(evidence => evidence.seconds)
@@ -169,7 +206,11 @@ fn evidence_by_band(intervals: [Evidence], band_watts: BandWatts) -> Map<Band, E
         == intervals[..index].sum(done => share(done, band_watts, band, measure))
     }
 
-    used.get_or_insert(interval.mean_load_watts() / band_watts, Evidence {}).add(interval)
+    invariant if intervals.all(is_sound) {
+      every band, evidence in used { is_sound(evidence) and is_within(evidence, band, band_watts) }
+    }
+
+    used.get_or_insert(interval.band(band_watts), Evidence {}).add(interval)
   }
 
   used
@@ -186,19 +227,37 @@ spec fn is_by_interval(intervals: Map<Second, Evidence>, stretches: [Stretch]) -
 fn evidence_by_interval(stretches: [Stretch]) -> Map<Second, Evidence> {
   claim result.values().sum(evidence => evidence.seconds) == stretches.sum(used_in)
   claim is_by_interval(result, stretches)
+  claim if are_plausible(stretches) { result.values().all(is_sound) }
 
   var intervals = Map<Second, Evidence>()
-  for stretch in stretches {
+  for index, stretch in stretches {
+    invariant intervals.values().sum(evidence => evidence.seconds)
+      == stretches[..index].sum(used_in)
+    invariant is_by_interval(intervals, stretches[..index])
+    invariant if are_plausible(stretches) {
+      every _, interval in intervals { is_sound(interval) }
+    }
+
     :used(sample) = stretch.verdict else continue
-    seconds = stretch.span.seconds()
-    intervals.get_or_insert(stretch.interval_end, Evidence {}).add(Evidence {
-      seconds,
-      cooling_joules: i128(sample.cooling_watts()) * seconds,
-      electric_joules: i128(sample.watts) * seconds,
-    })
+    intervals.get_or_insert(stretch.interval_end, Evidence {})
+      .add(evidence_of(sample, stretch.span))
   }
 
   intervals
+}
+
+fn evidence_of(sample: Sample, span: Span) -> Evidence {
+  claim result.seconds == span.end - span.start
+  claim result.cooling_joules == align.cooling_of(sample) * (span.end - span.start)
+  claim result.electric_joules == sample.watts * (span.end - span.start)
+  claim if align.is_plausible(sample) { is_sound(result) }
+
+  seconds = span.seconds()
+  Evidence {
+    seconds,
+    cooling_joules: i128(sample.cooling_watts()) * seconds,
+    electric_joules: i128(sample.watts) * seconds,
+  }
 }
 
 fn seconds_by_reason(stretches: [Stretch]) -> Map<Reason, Int> {

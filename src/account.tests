@@ -1,4 +1,3 @@
-import ./align { Sample }
 import ./history { Value }
 
 // Each L/s is 41.9 kW of cooling.

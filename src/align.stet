@@ -158,6 +158,10 @@ pub fn stretches(chiller: Operation, water: Water, period: Span) -> List<Stretch
     }
   }
 
+  claim every stretch in result {
+    if stretch.verdict is :used(sample) { is_plausible(sample) }
+  }
+
   // No good second is left out.
   claim every stretch in result, second in stretch.span.start..stretch.span.end, sample: Sample {
     if is_trustworthy(sample, chiller, water, second) and is_plausible(sample) {
@@ -193,6 +197,7 @@ fn first_stretch(chiller: Operation, water: Water, rest: Span) -> Stretch {
     is_fair(result.verdict, chiller, water, second)
   }
 
+  claim if result.verdict is :used(sample) { is_plausible(sample) }
   claim is_in_its_interval(result, chiller)
 
   power = chiller.at(rest.start)
