@@ -8,8 +8,22 @@ pub type Cop = Decimal(2)
 // that look the same are tied.
 pub data Score { seconds: Int, cop: Cop }
 
+// Total cooling over total electricity, to the nearest hundredth.
+pub spec fn hundredths_of(evidence: Evidence) -> Int {
+  electric: Int = evidence.electric_joules
+  if electric <= 0 { 0 } else { (evidence.cooling_joules * 200 / electric + 1) / 2 }
+}
+
 pub fn score(evidence: Evidence) -> Score {
   require evidence.electric_joules > 0
+  claim result.seconds == evidence.seconds and result.cop.units == hundredths_of(evidence)
+
+  // The COP is never out by more than half of its last digit.
+  claim if evidence.cooling_joules >= 0 {
+    (2 * result.cop.units - 1) * evidence.electric_joules
+      <= 200 * evidence.cooling_joules
+      < (2 * result.cop.units + 1) * evidence.electric_joules
+  }
 
   half_hundredths = Int(evidence.cooling_joules * 200 / evidence.electric_joules)
   Score { seconds: evidence.seconds, cop: Cop.units((half_hundredths + 1) / 2) }
@@ -18,7 +32,7 @@ pub fn score(evidence: Evidence) -> Score {
 // The best place is 1. `unopposed` is a chiller that's the only one with enough evidence.
 pub type Rank = place(Int) | too_little_evidence | unopposed
 
-// Ranks one of `scores`, which has an item for each chiller that ran at this load.
+// Ranks one of `scores`, which has an item for each chiller's time at this load.
 pub fn rank(scores: [Score], index: Size, min_seconds: Int) -> Rank {
   require index < scores.size
 
