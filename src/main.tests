@@ -17,26 +17,42 @@ with scenarios
 
 const midnight = Moment.from_seconds(1_782_864_000)
 
-shared type Building { page_size: Int = 25, has_us_units: Bool = false }
+// From its page number `page` on, counting from 0, `source` has `wrong` in place of `right`.
+data Damage { source: Text, page: Int, right: Text, wrong: Text }
+
+shared type Building {
+  page_size: Int = 25,
+  has_us_units: Bool = false,
+  damage: Damage? = none,
+  pages_served: Map<Text, Int> = Map(),
+}
 
 Building is Peers {
   fn respond(edit self, request: PeerRequest) -> FakeResponse {
-    from = minute_in(request, "from")
-    to = minute_in(request, "to")
-    match (request.peer[..], request.route) {
-      ("trends", ["GET", "history"]) => {
-        first = request.query.get("cursor")?.to_int() else from.round_up(10)
-        trend_page(parameter(request, "point"), first, to, @page_size, @has_us_units)
-      }
-      ("meters", ["GET", "intervals"]) => meter_page(
-        parameter(request, "meter"),
-        from.ceil_div(15) * 15,
-        to,
-        @page_size,
-        @has_us_units,
-      )
-      else => FakeResponse { status: 404 }
+    var response = healthy_response(request, @page_size, @has_us_units)
+    source = request.query.get("point") else parameter(request, "meter")
+    if @damage is some(damage)
+        and damage.source == source
+        and (@pages_served.get(source) else 0) >= damage.page {
+      response.body = response.body.replace(damage.right, damage.wrong)
     }
+
+    @pages_served.increment(source)
+    response
+  }
+}
+
+fn healthy_response(request: PeerRequest, page_size: Int, has_us_units: Bool) -> FakeResponse {
+  from = minute_in(request, "from")
+  to = minute_in(request, "to")
+  match (request.peer[..], request.route) {
+    ("trends", ["GET", "history"]) => {
+      first = request.query.get("cursor")?.to_int() else from.round_up(10)
+      trend_page(parameter(request, "point"), first, to, page_size, has_us_units)
+    }
+    ("meters", ["GET", "intervals"]) =>
+      meter_page(parameter(request, "meter"), from.ceil_div(15) * 15, to, page_size, has_us_units)
+    else => FakeResponse { status: 404 }
   }
 }
 
@@ -243,6 +259,19 @@ test "both servers have to be named" {
   })
 }
 
+test "the trend server alone isn't enough" {
+  trends_url = "TRENDS_URL={peer_address("trends")}"
+  scenarios.run(
+    main,
+    autostart: false,
+    settings: [trends_url],
+    files: [("plant.json", plant_file)],
+    () => {
+      expect run_command(half_day) == refusal(2, "METERS_URL: isn't set")
+    },
+  )
+}
+
 test "a point that the server doesn't have isn't taken for a silent one" {
   with_building([], () => {
     write_file("plant.json", plant_file.replace("B-out", "unknown"))
@@ -298,6 +327,48 @@ test "a server that has another name for `value` isn't taken for a faulty sensor
     why = "the sample at 2026-07-01T00:00:00.000Z has no value"
     expect run_command(half_day) == refusal(1, "can't read A-flow from the trend server: {why}")
   })
+}
+
+// These are the last chiller's, so by then there's a whole account that could have been printed.
+fn expect_unreadable(damage: Damage, server: Str) {
+  Peers.damage = damage
+  with_building([], () => {
+    run = run_command(half_day)
+    expect run.exit_code == 1 and run.stdout.is_empty()
+    expect run.stderr.starts_with("chillers: can't read {damage.source} from the {server} server: ")
+  })
+}
+
+test "a trend page that's malformed is refused, whether it's the first, the last or one between" {
+  (right, wrong) = each(
+    (`"unit"`, `"other"`),
+    (`"samples"`, `"other"`),
+    (`"samples"`, `"samples": null, "other"`),
+    (`"next"`, `"other"`),
+    (`"time"`, `"other"`),
+    (`"time"`, `"time": null, "other"`),
+    (`"value"`, `"other"`),
+    (`"value"`, `"value": "7", "other"`),
+    (`degC`, `L/s`),
+    ("]", ""),
+  )
+  expect_unreadable(Damage { source: "B-out", page: each(0, 1, 2), right, wrong }, "trend")
+}
+
+test "a meter page that's malformed is refused, whether it's the first, the last or one between" {
+  (right, wrong) = each(
+    (`"unit"`, `"other"`),
+    (`"interval_seconds"`, `"other"`),
+    (`"start"`, `"other"`),
+    (`"values"`, `"other"`),
+    (`"values"`, `"values": null, "other"`),
+    (`"values"`, `"values": ["52"], "other"`),
+    (`"has_more"`, `"other"`),
+    (`"has_more"`, `"has_more": null, "other"`),
+    (`kW`, `kVA`),
+    ("]", ""),
+  )
+  expect_unreadable(Damage { source: "B", page: each(0, 1, 2), right, wrong }, "meter")
 }
 
 test "each token goes to its own server and nowhere else" {
