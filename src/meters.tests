@@ -59,3 +59,39 @@ test "a history that can't be trusted is refused" {
   expect refusal([page("01:00", "", true)]) == "its pages never move on"
   expect refusal([page("01:00", "1", false, interval: each(0, 3601))]).contains("interval_seconds")
 }
+
+// ## Any values, in any pages
+
+data Slot { kilowatts: u8?, ends_page: Bool, is_next_page_energy: Bool }
+type Slots = List<Slot> where it.size < 60
+
+test "a history is the same however it's paged, and whether it's in power or energy" (
+  slots: Slots,
+) {
+  var pages = List<Text>(), values = List<Text>(), first_minute = 0, is_energy = false
+  var expected = List<Reading>()
+  for minute, slot in slots {
+    if slot.kilowatts is some(kilowatts) {
+      values.push("{F64(kilowatts) / if is_energy { 60.0 } else { 1.0 }}")
+      expected.push(Reading { at: 3600 + minute * 60, value: Int(kilowatts) * 1000 })
+    } else {
+      values.push("null")
+    }
+
+    if slot.ends_page {
+      pages.push(minutes_page(first_minute, values, is_energy, has_more: true))
+      values.clear()
+      first_minute = minute + 1
+      is_energy = slot.is_next_page_energy
+    }
+  }
+
+  pages.push(minutes_page(first_minute, values, is_energy, has_more: false))
+  var http = answering(pages)
+  expect read_from(edit http).readings == expected
+}
+
+fn minutes_page(first_minute: Int, values: [Text], is_energy: Bool, has_more: Bool) -> Text {
+  unit = if is_energy { "kWh" } else { "kW" }
+  page("01:{first_minute.zero_pad(2)}", values.join(","), has_more, unit, interval: 60)
+}

@@ -80,3 +80,52 @@ test "a history that can't be trusted is refused" {
   expect refusal([`{"unit": "L/s", "samples": []}`]) == "a page doesn't say whether it's the last"
   expect refusal(List.filled(101, page([sample("01:00:00Z")], `"2"`))) == "its pages never move on"
 }
+
+test "a quiet sensor may have many empty pages, as long as there aren't 100 in a row" {
+  quiet = List.filled(99, page([], `"2"`))
+  pages = quiet + [page([sample("01:00:00Z")], `"2"`)] + quiet + [page([sample("01:00:01Z")])]
+  expect read_pages(pages).size == 2
+  expect refusal(quiet + [page([], `"2"`), page([])]) == "its pages never move on"
+}
+
+// ## Any samples, in any pages
+
+// Steps of under a second put several samples in one, on either side of a page's end.
+type Tenths = Int where 0 <= it <= 15
+
+table FlowUnit | label: Str | per_liter_a_second: F64 {
+  liters       | "L/s"      | 1.0
+  cubic_meters | "m3/h"     | 3.6
+  gallons      | "gpm"      | 15.850323141
+}
+
+type Event = flow(Tenths, liters: u8) | null(Tenths) | bad_status(Tenths) | new_page(FlowUnit)
+type Events = List<Event> where it.size < 100
+
+test "a history is each second's last sample, however it's paged and whatever its units" (
+  events: Events,
+) {
+  var pages = List<Text>(), samples = List<Text>(), unit = FlowUnit.liters
+  var ms = 3_600_000, last_by_second = Map<Int, Int?>()
+  for event in events {
+    (tenths, fields, value): (Int, Text, Int?) = match event {
+      :flow(step, liters) =>
+        (step, "\"value\": {F64(liters) * unit.per_liter_a_second}", Int(liters) * 1000)
+      :null(step) => (step, `"value": null`, none)
+      :bad_status(step) => (step, `"value": 1, "status": "stale"`, none)
+      :new_page(next_unit) => {
+        pages.push(page(samples, `"more"`, unit.label))
+        samples.clear()
+        unit = next_unit
+        continue
+      }
+    }
+
+    ms += tenths * 100
+    samples.push("\{\"time\": \"{Moment.from_ms(ms)}\", {fields}\}")
+    last_by_second[ms / 1000] = value
+  }
+
+  pages.push(page(samples, "null", unit.label))
+  expect read_pages(pages) == last_by_second.map((at, value) => Reading { at, value })
+}

@@ -17,6 +17,37 @@ test converted {
   0.0015, "MW", :power        => 1_500
 }
 
+test "each spelling of a unit means the same" {
+  (one, other) = each(
+    ("L/s", "l/s"),
+    ("L/min", "l/min"),
+    ("m3/h", "m³/h"),
+    ("m3/s", "m³/s"),
+    ("degC", "°C"),
+    ("degF", "°F"),
+  )
+  expect unit_named(one) is not none and unit_named(one) == unit_named(other)
+}
+
+type Millidegrees = Int where 0 <= it <= 100_000
+
+test "a temperature is the same on every scale" (millidegrees: Millidegrees) {
+  celsius = F64(millidegrees) / 1000.0
+  expect converted(celsius, "degC", :temperature) == millidegrees
+  expect converted(celsius * 9.0 / 5.0 + 32.0, "degF", :temperature) == millidegrees
+  expect converted(celsius + 273.15, "K", :temperature) == millidegrees
+}
+
+test "the possible numbers end just where the notes say" {
+  expect converted(0.0, "degC", :temperature) == 0
+  expect converted(each(-0.001, 100.001), "degC", :temperature) is none
+  sign = each(-1, 1)
+  expect converted(F64(sign) * 100.0, "m3/s", :flow) == sign * 100_000_000
+  expect converted(F64(sign) * 100.000001, "m3/s", :flow) is none
+  expect converted(F64(sign) * 100.0, "MW", :power) == sign * 100_000_000
+  expect converted(F64(sign) * 100.000001, "MW", :power) is none
+}
+
 test "an impossible number has no value" {
   expect converted(each(-999.0, -0.1, 327.67), "degC", :temperature) is none
   expect converted(each(1e300, F64.infinity()), "gpm", :flow) is none
