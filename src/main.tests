@@ -240,6 +240,18 @@ test "a second gets the same verdict wherever the period begins or ends" {
   })
 }
 
+// A starts at minute 60, so after one interval and eight hours it's steady from 555.
+test "a long startup time is judged from before the period too" {
+  with_building([], () => {
+    write_file(
+      "plant.json",
+      plant_file.replace(`{"chillers"`, `{"startup_minutes": 480, "chillers"`),
+    )
+    run = run_command("plant.json --from 2026-07-01T09:14:59Z --to 2026-07-01T09:15:01Z")
+    expect rows_of(run, "A") == ["used 1", "excluded: starting up 1", "whole period 2"]
+  })
+}
+
 test "a mistake in the command line or the plant file is refused before any call" {
   with_building([], () => {
     since = checkpoint()

@@ -62,3 +62,67 @@ test "chillers that never ran at the same load aren't ranked" {
 test "with no evidence there's no table of loads" {
   expect not text(two_chillers(), day, [day_of([]), day_of([])]).contains("COP")
 }
+
+test "a chiller that never ran at a load takes nobody's place there" {
+  plant = Plant { chillers: [chiller("A"), chiller("B"), chiller("C")] }
+  a = day_of([(7200, 350, 50)])
+  b = day_of([(7200, 250, 60), (7199, 350, 35)])
+  c = day_of([(7200, 250, 50), (7200, 350, 70)])
+  sections = text(plant, day, [a, b, c]).split_text("\n\n").list()
+  expect sections[1] == """
+    A ranks first at 300-400 kW.
+    C ranks first at 200-300 kW.
+    A chiller needs 120 minutes of evidence at a load to be ranked there.
+    """
+  expect sections[2] == """
+    Load (kW)  Chiller  Mean load    COP  kW/ton  Hours  Rank
+    200-300    B              250   4.17   0.844   2.00  2
+    200-300    C              250   5.00   0.703   2.00  1
+    300-400    A              350   7.00   0.502   2.00  1
+    300-400    B              350  10.00   0.352   1.99  too little evidence
+    300-400    C              350   5.00   0.703   2.00  2
+    """
+}
+
+test "each reason is printed in its own words, beside its own seconds" {
+  excluded_seconds = Map.of_pairs([
+    (Reason.implausible, 14),
+    (Reason.not_cooling, 13),
+    (Reason.no_flow, 12),
+    (Reason.leaving_faulty, 11),
+    (Reason.leaving_silent, 10),
+    (Reason.entering_faulty, 9),
+    (Reason.entering_silent, 8),
+    (Reason.flow_faulty, 7),
+    (Reason.flow_silent, 6),
+    (Reason.near_power_gap, 5),
+    (Reason.stopping, 4),
+    (Reason.starting, 3),
+    (Reason.off, 2),
+    (Reason.power_missing, 1),
+  ])
+  expect excluded_seconds.size == Reason.all.size
+
+  plant = Plant { chillers: [chiller("A")] }
+  expect time_table(plant, Span { start: 0, end: 105 }, [Account { used: Map(), excluded_seconds }])
+    == """
+      Chiller  Time                                          Seconds  Hours
+      A        used                                                0   0.00
+      A        excluded: no power reading                          1   0.00
+      A        excluded: chiller off                               2   0.00
+      A        excluded: starting up                               3   0.00
+      A        excluded: shutting down                             4   0.00
+      A        excluded: next to a gap in power readings           5   0.00
+      A        excluded: flow sensor silent                        6   0.00
+      A        excluded: flow sensor faulty                        7   0.00
+      A        excluded: entering temperature sensor silent        8   0.00
+      A        excluded: entering temperature sensor faulty        9   0.00
+      A        excluded: leaving temperature sensor silent        10   0.00
+      A        excluded: leaving temperature sensor faulty        11   0.00
+      A        excluded: no water flowing                         12   0.00
+      A        excluded: water not being cooled                   13   0.00
+      A        excluded: efficiency too high to be true           14   0.00
+      A        whole period                                      105   0.02
+
+      """
+}
