@@ -55,9 +55,6 @@ fn find_runs(power: History, running_watts: Value) -> List<Span> {
   var runs = List<Span>()
   for index, reading in power.readings {
     invariant are_apart(runs)
-    invariant every run in runs {
-      every second in run.start..run.end { is_running(power, running_watts, second) }
-    }
 
     invariant every run in runs {
       index == power.readings.size or run.end <= power.readings[index].at

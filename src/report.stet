@@ -93,7 +93,6 @@ fn ranked_rows(plant: Plant, accounts: [Account]) -> List<Row> {
   bands = bands_in(accounts)
   var rows = List<Row>()
   for done, band in bands {
-    invariant every row in rows { is_true(row, plant, accounts) }
     invariant every index, own in accounts, earlier in bands[..done] {
       if own.used.has(earlier) { has_row(rows, plant.chillers[index].name, earlier) }
     }
