@@ -175,6 +175,10 @@ fn main() -> u8 {
 
   // If a history can't be read, there's no report, and the exit code says so.
   claim if study failed _ { result == 1 and not io.write_stdout called }
+  claim if result == 1 { study failed _ }
+
+  // Apart from --help, the exit code is only 0 once the report has been written.
+  claim if result == 0 { io.write_stdout returned _ or cli.read<Options> failed _ }
 
   options = cli.read<Options>("chillers") catch e { return cli.report(e) }
   plant = settings.json_file<Plant>(options.plant.path()) catch e { return complain(2, "{e}") }
