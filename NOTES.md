@@ -6,6 +6,9 @@
 - **Is a quiet sensor steady, or dead?** A server that only records changes can't say. We take it as
   dead once its freshness limit has passed, so a sensor that's very steady loses evidence unless its
   server also repeats the value now and then.
+- **Does every trend server have a `status`?** We let a sample leave it out, and take that as "ok". So
+  if a server has another name for it, its bad samples are trusted. If it has another word for "ok",
+  its sensors all seem faulty. Either needs an adapter.
 - **Is a power value a snapshot or an average?** We take it as the average over the interval that
   begins at its time. A meter that stamps the end of each interval needs an adapter.
 - **Is a load an amount of cooling, or a share of the chiller's capacity?** We take it as an amount,
@@ -32,6 +35,7 @@
 - A temperature outside 0 to 100 °C is a fault, as is a flow beyond 100 m³/s. A power beyond 100 MW is
   a missed interval.
 - Cooling is worked out for plain water, at 4.19 kJ per liter and kelvin. Glycol isn't allowed for.
+- Cooling is rounded down to a whole watt, and a band's width in tons is rounded to the nearest.
 - A second is excluded if no water flows, the water isn't cooled, or the COP would be over 20.
 - A second with several reasons to be excluded gets the first of: the power and the chiller's state,
   the flow sensor, the entering sensor, the leaving sensor, and the checks in the line above.
@@ -40,7 +44,10 @@
 - A COP is total cooling over total electricity. Chillers are ranked by it as it's printed, and equal
   ones share a place. With three or more, those that have enough evidence are ranked among themselves.
 - Hours are rounded down. The seconds are exact.
-- A call gets 60 s and up to four tries. An unknown unit, samples out of order, a sample whose status
-  is "ok" but that has no `value` field, pages that overlap or never move on, and a meter whose
-  interval changes all mean that a history can't be read.
+- A call gets 60 s and up to four tries. These all mean that a history can't be read: an unknown unit,
+  a page that lacks a field, samples out of order (even within one second), pages that overlap or
+  never move on, and a meter whose interval changes.
+- A trend server never moves on if 100 pages in a row bring no new second, and a meter server if an
+  empty page says that there's more.
+- A meter's page may begin later than it was asked to. The intervals in between count as missed.
 - Two chillers can't share a name or a meter, and an unknown field in the plant file is refused.

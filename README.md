@@ -54,7 +54,7 @@ optional:
 
 Times are RFC 3339. The trend server answers `GET /history?point=…&from=…&to=…` with samples in order
 of time. Unless `next` is null, it's asked again with that as `&cursor=…`. A null value, or a `status`
-other than the default `"ok"`, is a fault.
+other than the default `"ok"`, is a fault. Only a sample with such a status may leave out `value`.
 
     {"unit": "gpm", "samples": [{"time": "2026-07-01T05:06:12Z", "value": 475.5}], "next": null}
 
@@ -69,21 +69,51 @@ MW, or as each interval's Wh or kWh.
 
 ## What's proved, and what's tested
 
-Proved, for any histories:
-- A second is only used if its flow, temperatures and power are each their sensor's latest reading,
-  and within its freshness limit.
-- A second is only used if the meter shows the chiller running all the way from the startup time and
-  one interval before it, to one interval after.
-- The stretches cover the period with no gap or overlap, and a chiller's used and excluded seconds add
-  up to the period.
-- Given the chillers' scores at a load, one gets a place exactly when both it and another have enough
-  evidence, and it comes behind just those that have enough and did better.
+Proved, for any pages that the servers send. Each part says where its proof stops.
 
-Only tested:
-- That a good second is never left out, and that an excluded one gets the right reason. Both are
-  compared with a model that judges each second by itself.
-- Paging, unit conversion, the energy sums, sorting them into bands and scores, the plant file, and the
-  printed report.
-- That servers which fail lead to the right report or to none.
+**Reading the servers**
+- A history's readings all come from its pages, with their own times, values and faults, and no
+  second that has a sample or a power value is left without a reading.
+- Each page is asked for from where the one before left off. There's only a history if no page
+  failed, and the last one said that it was the last or reached the end of what was asked for.
+- A chiller is studied on its own points and meter, with the plant file's freshness limits, startup
+  time and running power. A power value's limit is its meter's interval.
+- If a history can't be read, there's no report and the exit code is 1.
+- Only tested: the URLs, retries and tokens; reading JSON, and so which pages are refused; that good
+  pages are accepted; unit conversion; that the last of a second's samples is the one that's kept;
+  and that what's fetched on each side of the period is enough.
 
-A year of two chillers, with about three million readings, took 2.4 s of processor time and 125 MB.
+**Judging each second**
+- A second is used exactly when all of these hold:
+  - Its flow, temperatures and power are each their sensor's latest reading, and within its freshness
+    limit.
+  - The meter shows the chiller running all the way from the startup time and one interval before it,
+    to one interval after.
+  - Water flows and is cooled, at a COP of at most 20.
+- An excluded second's reason is true of it. A sensor is only blamed if the chiller is steady, and the
+  sensors before it in the report's order are fresh.
+- Only tested: the choice among starting up, shutting down and being next to a gap, where more than
+  one is true. It's compared with a model that judges each second by itself.
+
+**Adding up**
+- Every second of the period is counted once: under its own reason, or in the band of its meter
+  interval's average load.
+- A band's cooling and electricity come from just the seconds that it counts. Its mean load is inside
+  the band, and its COP is at most 20.
+- Only tested: turning `band_width` and `load_unit` into watts.
+
+**Ranking**
+- Each chiller has a row for each band that it has used seconds in, with its own evidence there, and
+  its COP to the nearest hundredth.
+- It gets a place exactly when both it and another have the plant file's minimum of evidence in that
+  band, and it comes behind just those that have enough and did better.
+- The "ranks first" lines are made from all of the first places, and from nothing else.
+- Only tested: turning those rows and lines into text. That's the wording, the order, the labels of
+  the bands, the columns for mean load, kW/ton and hours, and the whole table of time.
+
+Also only tested are reading the plant file and the command line, and that a plant gets the same
+report in any units and with any size of page. It isn't proved that the tool never panics. Its
+arithmetic is checked for overflow at run time, and a panic ends it with exit code 101 and no report.
+
+A year of two chillers, with about three million readings, took about 2.5 s of processor time and
+127 MB.
