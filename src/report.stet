@@ -65,6 +65,7 @@ spec fn are_true(rows: [Row], plant: Plant, accounts: [Account]) -> Bool {
 // `accounts` has an item for each of the plant's chillers, in the same order.
 pub fn text(plant: Plant, period: Span, accounts: [Account]) -> Text {
   require accounts.size == plant.chillers.size
+  claim before summary(_, rows) { are_true(rows, plant, accounts) }
   claim before load_table(_, rows) { are_true(rows, plant, accounts) }
 
   // "Ranks first" is only said of a chiller that has enough evidence at that load, as has another,
