@@ -393,3 +393,96 @@ test "each token goes to its own server and nowhere else" {
     expect since.places_reached("placeholder-m") == [:peer("meters")]
   })
 }
+
+// ## A chiller that stops and starts at any minute
+//
+// Once it's settled, it cools 10 L/s from 12 to 7 °C on 41.9 kW, which is a COP of 5. For 20
+// minutes after each stop it takes twice that power. Its meter only has each interval's average.
+
+data Stop { from: Int, minutes: Int }
+
+shared type Machine { interval_minutes: Int = 15, stops: List<Stop> = [] }
+
+fn Machine.is_stopped(self, minute: Int) -> Bool {
+  @stops.any(stop => stop.from <= minute < stop.from + stop.minutes)
+}
+
+fn Machine.watts(self, minute: Int) -> Int {
+  if @is_stopped(minute) { return 0 }
+  is_starting = @stops.any(stop => 0 <= minute - stop.from - stop.minutes < 20)
+  if is_starting { 83_800 } else { 41_900 }
+}
+
+fn Machine.value(self, point: Str, minute: Int) -> Int {
+  match point {
+    "flow" => if @is_stopped(minute) { 0 } else { 10 }
+    "in" => 12
+    else => 7
+  }
+}
+
+// There's a sample at each change, and every ten minutes.
+fn Machine.trend_page(self, point: Str, from: Int, to: Int) -> Text {
+  var samples = List<Text>()
+  for minute in from..to {
+    value = @value(point, minute)
+    if value != @value(point, minute - 1) or minute % 10 == 0 {
+      samples.push("\{\"time\": \"{midnight + 1m * minute}\", \"value\": {value}\}")
+    }
+  }
+
+  unit = if point == "flow" { "L/s" } else { "degC" }
+  "\{\"unit\": \"{unit}\", \"samples\": [{samples.join(",")}], \"next\": null\}"
+}
+
+// It has just the intervals that are wholly inside what was asked for.
+fn Machine.meter_page(self, from: Int, to: Int) -> Text {
+  size = @interval_minutes
+  first = from.ceil_div(size) * size
+  var values = List<Text>()
+  for start in first..=to - size by size {
+    values.push("{List.filled_by(size, late => @watts(start + late)).sum() / size}")
+  }
+
+  """
+    \{"unit": "W", "interval_seconds": {size * 60}, "start": "{midnight + 1m * first}",
+    "values": [{values.join(",")}], "has_more": false\}
+    """
+}
+
+Machine is Peers {
+  fn respond(edit self, request: PeerRequest) -> FakeResponse {
+    from = minute_in(request, "from")
+    to = minute_in(request, "to")
+    point = request.query.get("point") else return FakeResponse { body: @meter_page(from, to) }
+    FakeResponse { body: @trend_page(point, from, to) }
+  }
+}
+
+// The machine's rows in the report on these minutes.
+fn machine_rows(from: Int, to: Int) -> List<Text> {
+  write_file(
+    "plant.json",
+    `{"chillers": [{"name": "M", "flow": "flow", "entering": "in", "leaving": "out", "meter": "M"}]}`,
+  )
+  run = run_command("plant.json --from {midnight + 1m * from} --to {midnight + 1m * to}")
+  expect run.exit_code == 0
+
+  // Each row of loads, as far as its COP, and then the time.
+  rows = run.stdout.lines().map(line => line.words().list())
+  rows.filter(words => words.get(1) == "M").map(words => words[..4].join(" ")) + rows_of(run, "M")
+}
+
+// It starts at minute 110 and has settled by 130, so the hour from 120 has some of its startup.
+test "none of a startup's electricity counts against a chiller"
+    with Peers = Machine { interval_minutes: 60, stops: [Stop { from: 0, minutes: 110 }] } {
+  with_building([], () => {
+    expect machine_rows(0, 300) == [
+      "200-300 M 210 5.00",
+      "used 7200",
+      "excluded: chiller off 3600",
+      "excluded: starting up 7200",
+      "whole period 18000",
+    ]
+  })
+}
