@@ -174,6 +174,16 @@ pub fn stretches(chiller: Operation, water: Water, period: Span) -> List<Stretch
   // A used stretch lies within one of the meter's intervals, and says which.
   claim every stretch in result { is_in_its_interval(stretch, chiller) }
 
+  // A used stretch is charged its whole interval's average power. None of that electricity was
+  // taken while the chiller was off, starting or stopping.
+  claim every stretch in result {
+    if stretch.verdict is :used(_) {
+      every second in stretch.interval_end - chiller.power.limit..stretch.interval_end {
+        chiller.is_settled(second)
+      }
+    }
+  }
+
   var found = List<Stretch>(), start = period.start
   while start < period.end {
     stretch = first_stretch(chiller, water, Span { start, end: period.end })
