@@ -27,7 +27,8 @@
 - A reading counts from the start of the second that it's in. Of several in one second, the last wins.
 - A power value's freshness limit is its own interval, so a missed interval is never filled in.
 - A meter can't say when in an interval a chiller started or stopped. So a run's first and last
-  intervals are excluded, and the startup time is counted from the end of the first.
+  intervals are excluded, and the startup time is counted from the end of the first. An interval
+  that has any of the startup time is excluded whole, since its average has some startup power.
 - A chiller may have stopped during a gap in its power readings, so the time on each side of a gap is
   excluded as for a shutdown and a startup.
 - Readings from before and after the period are fetched too, so that its edges are judged like the

@@ -87,9 +87,11 @@ Proved, for any pages that the servers send. Each part says where its proof stop
 - A second is used exactly when all of these hold:
   - Its flow, temperatures and power are each their sensor's latest reading, and within its freshness
     limit.
-  - The meter shows the chiller running all the way from the startup time and one interval before it,
-    to one interval after.
+  - The meter shows the chiller running through its whole interval, the startup time and one interval
+    before that, and one interval after.
   - Water flows and is cooled, at a COP of at most 20.
+- So all the time that a used second's power is averaged over is past the startup, and before the
+  run's last interval.
 - An excluded second's reason is true of it. A sensor is only blamed if the chiller is steady, and the
   sensors before it in the report's order are fresh.
 - Only tested: the choice among starting up, shutting down and being next to a gap, where more than

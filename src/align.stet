@@ -62,7 +62,7 @@ spec fn is_trustworthy(sample: Sample, chiller: Operation, water: Water, second:
     and water.entering.is_fresh(second, sample.entering)
     and water.leaving.is_fresh(second, sample.leaving)
     and chiller.power.is_fresh(second, sample.watts)
-    and chiller.is_settled(second)
+    and chiller.is_in(:steady(sample.watts), second)
 }
 
 // Whether `reason` is true of `second`.
@@ -96,7 +96,7 @@ spec fn fails_check(reason: Reason, sample: Sample) -> Bool {
 
 // A sensor is only blamed if the chiller is steady, and the sensors before it are fresh.
 spec fn comes_first(reason: Reason, chiller: Operation, water: Water, second: Int) -> Bool {
-  is_steady = chiller.is_settled(second)
+  is_steady = any watts: Value { chiller.is_in(:steady(watts), second) }
   has_flow = any flow: Int { water.flow.is_fresh(second, flow) }
   has_entering = any entering: Int { water.entering.is_fresh(second, entering) }
   match reason {
@@ -218,7 +218,7 @@ fn first_stretch(chiller: Operation, water: Water, rest: Span) -> Stretch {
   Stretch {
     span: Span { start: rest.start, end },
     verdict: judge(power.phase, flow.signal, entering.signal, leaving.signal),
-    interval_end: power.interval_end,
+    interval_end: power.until,
   }
 }
 

@@ -69,9 +69,10 @@ fn break_within(
 }
 
 fn model_verdict(power: History, startup: Int, water: Water, second: Int) -> Verdict {
-  watts = unexpired(power, second)?.value else return :excluded(:power_missing)
+  interval = unexpired(power, second) else return :excluded(:power_missing)
+  watts = interval.value else return :excluded(:power_missing)
   if watts < running_watts { return :excluded(:off) }
-  unsettled = break_within(power, second, -1, power.limit + startup, :starting)
+  unsettled = break_within(power, interval.at, -1, power.limit + startup, :starting)
     else break_within(power, second, 1, power.limit, :stopping)
   if unsettled is some(reason) { return :excluded(reason) }
 

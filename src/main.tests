@@ -154,8 +154,8 @@ fn rows_of(run: CommandResult, chiller: Str) -> List<Text> {
   rows.filter(words => words.first() == chiller).map(words => words[1..words.size - 1].join(" "))
 }
 
-// Worked out by hand. A is steady from minute 95 to 585. B's last flow reading expires at 105, and
-// the gap in its meter costs it 15 minutes before and 35 after.
+// Worked out by hand. A is steady from minute 105 to 585. B's last flow reading expires at 105, and
+// the gap in its meter costs it 15 minutes before and 45 after.
 const half_day_report = """
   From 2026-07-01T00:00:00.000Z to 2026-07-01T12:00:00.000Z
 
@@ -164,20 +164,20 @@ const half_day_report = """
   A chiller needs 120 minutes of evidence at a load to be ranked there.
 
   Load (kW)  Chiller  Mean load   COP  kW/ton  Hours  Rank
-  200-300    A              210  5.00   0.703   3.41  1
+  200-300    A              210  5.00   0.703   3.25  1
   200-300    B              210  4.00   0.879   3.41  2
   400-500    A              419  4.00   0.879   4.75  2
-  400-500    B              419  6.00   0.586   5.91  1
+  400-500    B              419  6.00   0.586   5.75  1
 
   Chiller  Time                                       Seconds  Hours
-  A        used                                         29400   8.16
+  A        used                                         28800   8.00
   A        excluded: chiller off                        10800   3.00
-  A        excluded: starting up                         2100   0.58
+  A        excluded: starting up                         2700   0.75
   A        excluded: shutting down                        900   0.25
   A        whole period                                 43200  12.00
-  B        used                                         33600   9.33
+  B        used                                         33000   9.16
   B        excluded: no power reading                     900   0.25
-  B        excluded: next to a gap in power readings     3000   0.83
+  B        excluded: next to a gap in power readings     3600   1.00
   B        excluded: flow sensor silent                  5700   1.58
   B        whole period                                 43200  12.00
 
@@ -198,7 +198,7 @@ test "the report is the same in any units and with any size of page" {
 test "each setting in the plant file takes effect" {
   choices = `
     {"freshness_minutes": {"flow": 110, "temperature": 5}, "startup_minutes": 5,
-    "min_evidence_minutes": 135, "load_unit": "tons", "band_width": 50, "chillers"
+    "min_evidence_minutes": 130, "load_unit": "tons", "band_width": 50, "chillers"
     `
   file = plant_file.replace(`{"chillers"`, choices).replace(`"A"}`, `"A", "running_kw": 42}`)
   with_building([], () => {
@@ -207,24 +207,24 @@ test "each setting in the plant file takes effect" {
       From 2026-07-01T00:00:00.000Z to 2026-07-01T12:00:00.000Z
 
       B ranks first at 100-150 tons.
-      A chiller needs 135 minutes of evidence at a load to be ranked there.
+      A chiller needs 130 minutes of evidence at a load to be ranked there.
 
       Load (tons)  Chiller  Mean load   COP  kW/ton  Hours  Rank
       50-100       B               60  4.00   0.879   2.50  nothing to compare with
-      100-150      A              119  4.00   0.879   2.25  2
-      100-150      B              119  6.00   0.586   3.08  1
+      100-150      A              119  4.00   0.879   2.16  2
+      100-150      B              119  6.00   0.586   3.00  1
 
       Chiller  Time                                          Seconds  Hours
-      A        used                                             8100   2.25
+      A        used                                             7800   2.16
       A        excluded: chiller off                           25200   7.00
-      A        excluded: starting up                            1200   0.33
+      A        excluded: starting up                            1800   0.50
       A        excluded: shutting down                           900   0.25
-      A        excluded: entering temperature sensor silent     7800   2.16
+      A        excluded: entering temperature sensor silent     7500   2.08
       A        whole period                                    43200  12.00
-      B        used                                            20100   5.58
+      B        used                                            19800   5.50
       B        excluded: no power reading                        900   0.25
-      B        excluded: next to a gap in power readings        2100   0.58
-      B        excluded: entering temperature sensor silent    20100   5.58
+      B        excluded: next to a gap in power readings        2700   0.75
+      B        excluded: entering temperature sensor silent    19800   5.50
       B        whole period                                    43200  12.00
 
       """
@@ -233,7 +233,7 @@ test "each setting in the plant file takes effect" {
 
 test "a second gets the same verdict wherever the period begins or ends" {
   with_building([], () => {
-    starting = run_command("plant.json --from 2026-07-01T01:34:59Z --to 2026-07-01T01:35:01Z")
+    starting = run_command("plant.json --from 2026-07-01T01:44:59Z --to 2026-07-01T01:45:01Z")
     stopping = run_command("plant.json --from 2026-07-01T09:44:59Z --to 2026-07-01T09:45:01Z")
     expect rows_of(starting, "A") == ["used 1", "excluded: starting up 1", "whole period 2"]
     expect rows_of(stopping, "A") == ["used 1", "excluded: shutting down 1", "whole period 2"]
@@ -484,5 +484,12 @@ test "none of a startup's electricity counts against a chiller"
       "excluded: starting up 7200",
       "whole period 18000",
     ]
+  })
+}
+
+test "the last minute of an hourly interval is judged on all the hours that bear on it"
+    with Peers = Machine { interval_minutes: 60 } {
+  with_building([], () => {
+    expect machine_rows(59, 60) == ["200-300 M 210 5.00", "used 60", "whole period 60"]
   })
 }

@@ -35,7 +35,7 @@ pub fn Meters.history(self, meter: Str, period: Span, startup_seconds: Size) -> 
       and if Meters.page called {
         last Meters.page returned page and from == page.start_of(page.values.size)
       } else {
-        from == period.start - startup_seconds - 7200
+        from == period.start - startup_seconds - 10_800
       }
   }
 
@@ -57,7 +57,9 @@ pub fn Meters.history(self, meter: Str, period: Span, startup_seconds: Size) -> 
     }
   }
 
-  from = period.start - startup_seconds - 2 * max_interval_seconds
+  // The period may begin late in an interval. Before that come the startup time, rounded up to
+  // whole intervals, and one more that shows whether the chiller was already running.
+  from = period.start - startup_seconds - 3 * max_interval_seconds
   to = period.end + 2 * max_interval_seconds
 
   var page = @page(meter, from, to)

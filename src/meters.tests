@@ -34,9 +34,9 @@ test "it asks for more than the period, and for each page from the end of the la
   ]
 
   asked = "https://meters.example/intervals?meter=M1"
-    + "&from=1970-01-01TFROM%3A00.000Z&to=1970-01-01T06%3A00%3A00.000Z"
+    + "&from=FROM%3A00.000Z&to=1970-01-01T06%3A00%3A00.000Z"
   expect http.sent.map(call => call.url)
-    == [asked.replace("FROM", "00%3A50"), asked.replace("FROM", "01%3A45")]
+    == [asked.replace("FROM", "1969-12-31T23%3A50"), asked.replace("FROM", "1970-01-01T01%3A45")]
 }
 
 test "a value isn't carried into an interval that the meter missed" {

@@ -3,8 +3,8 @@ import ./history { Held, History, Second, Span, Value }
 
 pub type Phase = steady(watts: Value) | off | starting | stopping | near_gap | no_reading
 
-// A phase, and the first second at which it, or the meter's interval, may be different.
-pub data HeldPhase { phase: Phase, until: Second, interval_end: Second }
+// A phase lasts `until` the end of the meter's interval, or of the gap.
+pub data HeldPhase { phase: Phase, until: Second }
 
 // Each power reading is the average over one of the meter's intervals, so the history's freshness
 // limit is that interval.
@@ -103,17 +103,26 @@ pub spec fn Operation.is_gap(self, second: Int) -> Bool {
   @power.is_silent(second) or @power.is_faulty(second)
 }
 
-// What each phase says about `second`.
-pub spec fn Operation.is_in(self, phase: Phase, second: Int) -> Bool {
-  before = second - @startup_seconds - @power.limit
-  after = second + @power.limit
+// What `phase` says about `second`, which is in the meter's interval that ends at `end`.
+spec fn Operation.has_phase(self, phase: Phase, second: Int, end: Int) -> Bool {
+  before = end - @power.limit - @startup_seconds - @power.limit
+  after = end + @power.limit
   match phase {
-    :steady(watts) => @power.is_fresh(second, watts) and @is_settled(second)
+    :steady(watts) => @power.is_fresh(second, watts)
+      and every near in before..after { @is_on(near) }
     :off => @is_off(second)
     :starting => @is_on(second) and any near in before..second { @is_off(near) }
-    :stopping => @is_on(second) and any near in second + 1..=after { @is_off(near) }
-    :near_gap => @is_on(second) and any near in before..=after { @is_gap(near) }
-    :no_reading => @is_gap(second)
+    :stopping => @is_on(second) and any near in end..after { @is_off(near) }
+    :near_gap => @is_on(second) and any near in before..after { @is_gap(near) }
+    :no_reading => false
+  }
+}
+
+// What each phase says about `second`.
+pub spec fn Operation.is_in(self, phase: Phase, second: Int) -> Bool {
+  if phase is :no_reading { return @is_gap(second) }
+  any end: Int {
+    @power.lasts_until(second, end) and @has_phase(phase, second, end)
   }
 }
 
@@ -125,29 +134,30 @@ pub fn Operation.at(self, second: Second) -> HeldPhase {
 
   claim every held in second..result.until { @is_in(result.phase, held) }
   claim if result.phase is :steady(_) {
-    result.until <= result.interval_end and @power.lasts_until(second, result.interval_end)
+    @power.lasts_until(second, result.until)
+      and every held in result.until - @power.limit..result.until { @is_settled(held) }
   }
 
   Held { signal, until } = @power.at(second)
-  interval_end = until
-  :fresh(watts) = signal else return HeldPhase { phase: :no_reading, until, interval_end }
-  run = @run_at(second) else return HeldPhase { phase: :off, until, interval_end }
+  :fresh(watts) = signal else return HeldPhase { phase: :no_reading, until }
+  run = @run_at(second) else return HeldPhase { phase: :off, until }
 
   // The meter can't say when in an interval the chiller started or stopped, and such an interval's
-  // average would flatter it. So a run's first and last intervals are never steady.
+  // average would flatter it. So a run's first and last intervals are never steady. Nor is any part
+  // of one that has some of the startup, since that's in its average too.
   settled_from = run.start + @power.limit + @startup_seconds
   settled_until = run.end - @power.limit
-  if second < settled_from {
+  if until - @power.limit < settled_from {
     phase: Phase = if @is_metered(run.start - 1) { :starting } else { :near_gap }
-    return HeldPhase { phase, until: min(until, settled_from), interval_end }
+    return HeldPhase { phase, until }
   }
 
-  if second >= settled_until {
+  if until > settled_until {
     phase: Phase = if @is_metered(run.end) { :stopping } else { :near_gap }
-    return HeldPhase { phase, until, interval_end }
+    return HeldPhase { phase, until }
   }
 
-  HeldPhase { phase: :steady(watts), until: min(until, settled_until), interval_end }
+  HeldPhase { phase: :steady(watts), until }
 }
 
 fn Operation.run_at(self, second: Second) -> Span? {

@@ -23,14 +23,15 @@ table letter(phase: Phase) -> Str {
   :no_reading => " "
 }
 
-test "a run is steady after its first interval and the startup time, until its last interval" {
-  expect phases([0, 10, 50, 50, 50, 50, 9]) == "..<<<<<###>>.."
+test "a run is steady in the whole intervals between its startup time and its last interval" {
+  expect phases([0, 10, 50, 50, 50, 50, 9]) == "..<<<<<<##>>.."
 }
 
 test "a short run is never steady" { expect phases([0, 50, 50, 0, 50, 0]) == "..<<<<..<<.." }
 
 test "the chiller may have restarted during a gap in the meter" {
-  expect phases([0, 50, 50, 50, 50, none, 50, 50, 50, 50, 0]) == "..<<<<<#??  ?????#>>.."
+  expect phases([0, 50, 50, 50, 50, 50, none, 50, 50, 50, 50, 50, 0])
+    == "..<<<<<<##??  ??????##>>.."
 }
 
-test "the ends of the history are gaps too" { expect phases([50, 50, 50, 50, 50]) == "?????###??" }
+test "the ends of the history are gaps too" { expect phases([50, 50, 50, 50, 50]) == "??????##??" }
