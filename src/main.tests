@@ -493,3 +493,17 @@ test "the last minute of an hourly interval is judged on all the hours that bear
     expect machine_rows(59, 60) == ["200-300 M 210 5.00", "used 60", "whole period 60"]
   })
 }
+
+// It's stopped from minute 65 to 95, but that hour's average power is far above `running_kw`.
+test "a stop that's too short for the meter to show doesn't flatter a chiller"
+    with Peers = Machine { interval_minutes: 60, stops: [Stop { from: 65, minutes: 30 }] } {
+  with_building([], () => {
+    expect machine_rows(0, 240) == [
+      "200-300 M 210 5.00",
+      "used 10800",
+      "excluded: no water flowing 1800",
+      "excluded: next to a stop in cooling 1800",
+      "whole period 14400",
+    ]
+  })
+}
