@@ -401,7 +401,12 @@ test "each token goes to its own server and nowhere else" {
 
 data Stop { from: Int, minutes: Int }
 
-shared type Machine { interval_minutes: Int = 15, stops: List<Stop> = [] }
+shared type Machine {
+  interval_minutes: Int = 15,
+  stops: List<Stop> = [],
+  keeps_pumping: Bool = false,
+  is_quiet_when_stopped: Bool = false,
+}
 
 fn Machine.is_stopped(self, minute: Int) -> Bool {
   @stops.any(stop => stop.from <= minute < stop.from + stop.minutes)
@@ -415,18 +420,19 @@ fn Machine.watts(self, minute: Int) -> Int {
 
 fn Machine.value(self, point: Str, minute: Int) -> Int {
   match point {
-    "flow" => if @is_stopped(minute) { 0 } else { 10 }
-    "in" => 12
+    "flow" => if @is_stopped(minute) and not @keeps_pumping { 0 } else { 10 }
+    "in" => if @is_stopped(minute) and @keeps_pumping { 7 } else { 12 }
     else => 7
   }
 }
 
-// There's a sample at each change, and every ten minutes.
+// There's a sample at each change, and every ten minutes unless it's quiet.
 fn Machine.trend_page(self, point: Str, from: Int, to: Int) -> Text {
   var samples = List<Text>()
   for minute in from..to {
     value = @value(point, minute)
-    if value != @value(point, minute - 1) or minute % 10 == 0 {
+    is_quiet = @is_quiet_when_stopped and @is_stopped(minute)
+    if value != @value(point, minute - 1) or (minute % 10 == 0 and not is_quiet) {
       samples.push("\{\"time\": \"{midnight + 1m * minute}\", \"value\": {value}\}")
     }
   }
@@ -505,5 +511,49 @@ test "a stop that's too short for the meter to show doesn't flatter a chiller"
       "excluded: next to a stop in cooling 1800",
       "whole period 14400",
     ]
+  })
+}
+
+type StopMinute = Int where 0 <= it <= 240
+type StopLength = Int where 1 <= it <= 150
+type Stops = List<(StopMinute, StopLength)> where it.size <= 3
+type Cut = Int where 1 <= it <= 420
+
+table MeterInterval | minutes: Int {
+  short             | 5
+  usual             | 15
+  hourly            | 60
+}
+
+// The seconds under each heading of the table of time, added up.
+fn seconds_by_label(rows: [Text]) -> Map<Text, Int> {
+  var totals = Map<Text, Int>()
+  for row in rows {
+    (label, number) = row.cut_last(' ')
+    totals.get_or_insert(label, 0) += number?.to_int() else continue
+  }
+
+  totals
+}
+
+test "however a chiller stops and starts, and wherever the period is cut, its COP is its true one" (
+  stops: Stops,
+  interval: MeterInterval,
+  keeps_pumping: Bool,
+  is_quiet_when_stopped: Bool,
+  cut: Cut,
+) with Peers = Machine {} {
+  Peers.stops = stops.map(((from, minutes)) => Stop { from, minutes })
+  Peers.interval_minutes = interval.minutes
+  Peers.keeps_pumping = keeps_pumping
+  Peers.is_quiet_when_stopped = is_quiet_when_stopped
+  with_building([], () => {
+    // Every stop is long over by the end, so there's always some evidence.
+    whole = machine_rows(0, 600)
+    expect whole.filter(row => row.contains(" M ")) == ["200-300 M 210 5.00"]
+
+    parts = machine_rows(0, cut) + machine_rows(cut, 600)
+    expect parts.all(row => row == whole[0] or not row.contains(" M "))
+    expect seconds_by_label(parts) == seconds_by_label(whole)
   })
 }
