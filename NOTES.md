@@ -31,6 +31,10 @@
   that has any of the startup time is excluded whole, since its average has some startup power.
 - A chiller may have stopped during a gap in its power readings, so the time on each side of a gap is
   excluded as for a shutdown and a startup.
+- A meter can miss a short stop, so no flow, or water that isn't cooled, is a stop too. An interval is
+  excluded as "next to a stop in cooling" if there was one in it, or in the startup time before it.
+- Such a stop lasts until the water is seen to be cooled again. If the sensors are silent or faulty,
+  it lasts at most two intervals past the last sign of it, since the meter shows a longer one.
 - Readings from before and after the period are fetched too, so that its edges are judged like the
   rest.
 - A temperature outside 0 to 100 °C is a fault, as is a flow beyond 100 m³/s. A power beyond 100 MW is
@@ -39,7 +43,8 @@
 - Cooling is rounded down to a whole watt, and a band's width in tons is rounded to the nearest.
 - A second is excluded if no water flows, the water isn't cooled, or the COP would be over 20.
 - A second with several reasons to be excluded gets the first of: the power and the chiller's state,
-  the flow sensor, the entering sensor, the leaving sensor, and the checks in the line above.
+  the flow sensor, the entering sensor, the leaving sensor, the checks in the line above, and being
+  next to a stop in cooling.
 - The used seconds of one meter interval all count at their average load, and at the whole interval's
   average power. A load on the edge of two bands is in the upper one.
 - A COP is total cooling over total electricity. Chillers are ranked by it as it's printed, and equal

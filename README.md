@@ -90,8 +90,10 @@ Proved, for any pages that the servers send. Each part says where its proof stop
   - The meter shows the chiller running through its whole interval, the startup time and one interval
     before that, and one interval after.
   - Water flows and is cooled, at a COP of at most 20.
-- So all the time that a used second's power is averaged over is past the startup, and before the
-  run's last interval.
+  - The water's sensors show no stop in that interval, or in the startup time before it. NOTES.md says
+    how long a stop lasts if they fall silent.
+- So a used second's power is never averaged over a stop that the meter or the water showed, or over
+  the startup time after one.
 - An excluded second's reason is true of it. A sensor is only blamed if the chiller is steady, and the
   sensors before it in the report's order are fresh.
 - Only tested: the choice among starting up, shutting down and being next to a gap, where more than

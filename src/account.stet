@@ -1,7 +1,8 @@
 // Adds up a chiller's stretches: the evidence at each load, and the time lost for each reason.
 part proofs/account
 
-import ./align { Reason, Sample, Stretch, Water }
+import ./align { Reason, Sample, Stretch }
+import ./evaporator { Water }
 import ./history { Second, Span }
 import ./operation { Operation }
 

@@ -1,6 +1,7 @@
 // Lines up a chiller's four histories, and cuts the period into stretches that are each either used
 // or excluded.
-import ./history { History, Second, Signal, Span, Value }
+import ./evaporator { Water }
+import ./history { Second, Signal, Span, Value }
 import ./operation { Operation, Phase }
 
 // Water takes 4.19 J to warm 1 mL by 1 K, to within 0.5% from 0 to 20 °C.
@@ -26,11 +27,8 @@ pub table Reason  | label: Str {
   no_flow         | "no water flowing"
   not_cooling     | "water not being cooled"
   implausible     | "efficiency too high to be true"
+  near_stop       | "next to a stop in cooling"
 }
-
-// The flow through a chiller's evaporator, and the temperatures of the water that enters and
-// leaves.
-pub data Water { flow: History, entering: History, leaving: History }
 
 // The readings that a used stretch rests on.
 pub data Sample { flow: Value, entering: Value, leaving: Value, watts: Value }
@@ -65,6 +63,24 @@ spec fn is_trustworthy(sample: Sample, chiller: Operation, water: Water, second:
     and chiller.is_in(:steady(sample.watts), second)
 }
 
+// Whether the water may have stopped in the meter's interval that has `second`, or in the startup
+// time before that interval.
+spec fn is_near_stop(chiller: Operation, water: Water, second: Int) -> Bool {
+  interval = chiller.power.limit
+  any end: Int {
+    chiller.power.lasts_until(second, end)
+      and any near in end - interval - chiller.startup_seconds..end {
+        water.may_be_stopped(near, 2 * interval)
+      }
+  }
+}
+
+spec fn is_good(sample: Sample, chiller: Operation, water: Water, second: Int) -> Bool {
+  is_trustworthy(sample, chiller, water, second)
+    and is_plausible(sample)
+    and not is_near_stop(chiller, water, second)
+}
+
 // Whether `reason` is true of `second`.
 spec fn applies(reason: Reason, chiller: Operation, water: Water, second: Int) -> Bool {
   match reason {
@@ -82,6 +98,7 @@ spec fn applies(reason: Reason, chiller: Operation, water: Water, second: Int) -
     :no_flow | :not_cooling | :implausible => any sample: Sample {
       is_trustworthy(sample, chiller, water, second) and fails_check(reason, sample)
     }
+    :near_stop => is_near_stop(chiller, water, second)
   }
 }
 
@@ -110,7 +127,7 @@ spec fn comes_first(reason: Reason, chiller: Operation, water: Water, second: In
 // Whether `verdict` is the one that `second` deserves.
 spec fn is_fair(verdict: Verdict, chiller: Operation, water: Water, second: Int) -> Bool {
   match verdict {
-    :used(sample) => is_trustworthy(sample, chiller, water, second) and is_plausible(sample)
+    :used(sample) => is_good(sample, chiller, water, second)
     :excluded(reason) =>
       applies(reason, chiller, water, second) and comes_first(reason, chiller, water, second)
   }
@@ -125,9 +142,7 @@ proof fn good_second_is_used(
   second: Int,
 ) {
   require is_fair(verdict, chiller, water, second)
-  claim if is_trustworthy(sample, chiller, water, second) and is_plausible(sample) {
-    verdict == :used(sample)
-  }
+  claim if is_good(sample, chiller, water, second) { verdict == :used(sample) }
 }
 
 spec fn is_in_its_interval(stretch: Stretch, chiller: Operation) -> Bool {
@@ -164,9 +179,7 @@ pub fn stretches(chiller: Operation, water: Water, period: Span) -> List<Stretch
 
   // No good second is left out.
   claim every stretch in result, second in stretch.span.start..stretch.span.end, sample: Sample {
-    if is_trustworthy(sample, chiller, water, second) and is_plausible(sample) {
-      stretch.verdict == :used(sample)
-    }
+    if is_good(sample, chiller, water, second) { stretch.verdict == :used(sample) }
   } by {
     good_second_is_used(stretch.verdict, sample, chiller, water, second)
   }
@@ -184,9 +197,28 @@ pub fn stretches(chiller: Operation, water: Water, period: Span) -> List<Stretch
     }
   }
 
+  // Nor did the water show a stop in that interval, or in the startup time before it.
+  claim every stretch in result {
+    interval_start = stretch.interval_end - chiller.power.limit
+    if stretch.verdict is :used(_) {
+      every second in interval_start - chiller.startup_seconds..stretch.interval_end {
+        not water.is_seen_stopped(second)
+      }
+    }
+  }
+
+  // A stop of two intervals or more has a whole one, so it's the meter that shows when it ends.
+  interval = chiller.power.limit
+  around = Span {
+    start: period.start - interval - chiller.startup_seconds,
+    end: period.end + interval,
+  }
+
+  stops = water.stops(around, 2 * interval)
+
   var found = List<Stretch>(), start = period.start
   while start < period.end {
-    stretch = first_stretch(chiller, water, Span { start, end: period.end })
+    stretch = first_stretch(chiller, water, stops, Span { start, end: period.end })
     start = stretch.span.end
     found.push(stretch)
   }
@@ -195,7 +227,13 @@ pub fn stretches(chiller: Operation, water: Water, period: Span) -> List<Stretch
 }
 
 // Returns the beginning of `rest`, up to the first change in any history.
-fn first_stretch(chiller: Operation, water: Water, rest: Span) -> Stretch {
+fn first_stretch(chiller: Operation, water: Water, stops: [Span], rest: Span) -> Stretch {
+  proved require water.has_stops(
+    stops,
+    rest.start - chiller.power.limit - chiller.startup_seconds,
+    rest.end + chiller.power.limit,
+    2 * chiller.power.limit,
+  )
   claim result.span.start == rest.start and result.span.end <= rest.end
   claim if result.verdict is :used(sample) {
     every second in result.span.start..result.span.end {
@@ -215,11 +253,15 @@ fn first_stretch(chiller: Operation, water: Water, rest: Span) -> Stretch {
   entering = water.entering.at(rest.start)
   leaving = water.leaving.at(rest.start)
   end = min(min(rest.end, power.until), min(flow.until, min(entering.until, leaving.until)))
-  Stretch {
-    span: Span { start: rest.start, end },
-    verdict: judge(power.phase, flow.signal, entering.signal, leaving.signal),
-    interval_end: power.until,
+  var verdict = judge(power.phase, flow.signal, entering.signal, leaving.signal)
+  if verdict is :used(_) {
+    since = power.until - chiller.power.limit - chiller.startup_seconds
+    if evaporator.overlap(stops, Span { start: since, end: power.until }) {
+      verdict = :excluded(:near_stop)
+    }
   }
+
+  Stretch { span: Span { start: rest.start, end }, verdict, interval_end: power.until }
 }
 
 fn judge(phase: Phase, flow: Signal, entering: Signal, leaving: Signal) -> Verdict {

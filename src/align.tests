@@ -1,4 +1,4 @@
-import ./history { Limit, Reading }
+import ./history { History, Limit, Reading }
 import ./samples { history_of }
 
 test "10 L/s that's cooled by 5 K is 209.5 kW of cooling" {
@@ -68,6 +68,20 @@ fn break_within(
   none
 }
 
+// Looks back from `second`, for up to `count` more, to the last sign of whether water was cooled.
+fn may_be_stopped(water: Water, second: Int, count: Int) -> Bool {
+  for earlier in reverse second - count..=second {
+    flow = unexpired(water.flow, earlier)?.value
+    if flow is some(rate) and rate <= 0 { return true }
+    entering = unexpired(water.entering, earlier)?.value else continue
+    leaving = unexpired(water.leaving, earlier)?.value else continue
+    if entering <= leaving { return true }
+    if flow is not none { return false }
+  }
+
+  false
+}
+
 fn model_verdict(power: History, startup: Int, water: Water, second: Int) -> Verdict {
   interval = unexpired(power, second) else return :excluded(:power_missing)
   watts = interval.value else return :excluded(:power_missing)
@@ -86,6 +100,10 @@ fn model_verdict(power: History, startup: Int, water: Water, second: Int) -> Ver
   if entering <= leaving { return :excluded(:not_cooling) }
   if 4.19 * F64(flow) * F64(entering - leaving) / 1000.0 / F64(watts) > 20.0 {
     return :excluded(:implausible)
+  }
+
+  for near in interval.at - startup..interval.at + power.limit {
+    if may_be_stopped(water, near, 2 * power.limit) { return :excluded(:near_stop) }
   }
 
   :used(Sample { flow, entering, leaving, watts })

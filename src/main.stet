@@ -9,7 +9,7 @@ import system
 import tasks
 import web
 import ./account { Account }
-import ./align { Water }
+import ./evaporator { Water }
 import ./history { History, Span }
 import ./meters { Meters }
 import ./operation { Operation }
@@ -62,20 +62,27 @@ spec fn is_trend(
   point: Str,
   quantity: Quantity,
   minutes: Int,
-  period: Span,
+  from: Int,
+  to: Int,
 ) -> Bool {
   found.limit == minutes * 60
     and any Trends.history(_, asked, kind, _, span) returned answer {
-      asked == point and kind == quantity and span == period and identical(answer, found)
+      asked == point
+        and kind == quantity
+        and span.start == from
+        and span.end == to
+        and identical(answer, found)
     }
 }
 
 // Whether each history is its own sensor's, with the plant file's limit for that sensor.
 spec fn is_water_of(water: Water, plant: Plant, chiller: Chiller, period: Span) -> Bool {
   limits = plant.freshness_minutes
-  is_trend(water.flow, chiller.flow, :flow, limits.flow, period)
-    and is_trend(water.entering, chiller.entering, :temperature, limits.temperature, period)
-    and is_trend(water.leaving, chiller.leaving, :temperature, limits.temperature, period)
+  from = period.start - plant.startup_minutes * 60 - 10_800
+  to = period.end + 7200
+  is_trend(water.flow, chiller.flow, :flow, limits.flow, from, to)
+    and is_trend(water.entering, chiller.entering, :temperature, limits.temperature, from, to)
+    and is_trend(water.leaving, chiller.leaving, :temperature, limits.temperature, from, to)
 }
 
 // Whether `running` has this chiller's own meter, and the plant file's settings for it.
@@ -94,10 +101,11 @@ fn read_water(server: Trends, plant: Plant, chiller: Chiller, period: Span) -> W
   claim if succeeds { is_water_of(result, plant, chiller, period) }
 
   limits = plant.freshness_minutes
+  span = meters.surroundings(period, plant.startup_minutes * 60)
   Water {
-    flow: read_point(server, chiller.flow, :flow, limits.flow, period),
-    entering: read_point(server, chiller.entering, :temperature, limits.temperature, period),
-    leaving: read_point(server, chiller.leaving, :temperature, limits.temperature, period),
+    flow: read_point(server, chiller.flow, :flow, limits.flow, span),
+    entering: read_point(server, chiller.entering, :temperature, limits.temperature, span),
+    leaving: read_point(server, chiller.leaving, :temperature, limits.temperature, span),
   }
 }
 

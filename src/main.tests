@@ -364,7 +364,7 @@ test "a trend page that's malformed is refused, whether it's the first, the last
     (`degC`, `L/s`),
     ("]", ""),
   )
-  expect_unreadable(Damage { source: "B-out", page: each(0, 1, 2), right, wrong }, "trend")
+  expect_unreadable(Damage { source: "B-out", page: each(0..5), right, wrong }, "trend")
 }
 
 test "a meter page that's malformed is refused, whether it's the first, the last or one between" {

@@ -21,7 +21,17 @@ data Page is Json {
   has_more: Bool,
 }
 
-// Reads `period`, and enough on each side to tell whether a chiller was starting or stopping in it.
+// `period`, and enough on each side to tell whether a chiller was starting or stopping in it. The
+// period may begin late in an interval. Before that interval come the startup time and two more,
+// which show whether the chiller was already running.
+pub fn surroundings(period: Span, startup_seconds: Size) -> Span {
+  Span {
+    start: period.start - startup_seconds - 3 * max_interval_seconds,
+    end: period.end + 2 * max_interval_seconds,
+  }
+}
+
+// Reads the surroundings of `period`.
 // A value says nothing about any interval but its own, so that's its freshness limit.
 pub fn Meters.history(self, meter: Str, period: Span, startup_seconds: Size) -> History {
   claim if succeeds {
@@ -57,10 +67,7 @@ pub fn Meters.history(self, meter: Str, period: Span, startup_seconds: Size) -> 
     }
   }
 
-  // The period may begin late in an interval. Before that come the startup time, rounded up to
-  // whole intervals, and one more that shows whether the chiller was already running.
-  from = period.start - startup_seconds - 3 * max_interval_seconds
-  to = period.end + 2 * max_interval_seconds
+  Span { start: from, end: to } = surroundings(period, startup_seconds)
 
   var page = @page(meter, from, to)
   var found = History(page.interval_seconds)
