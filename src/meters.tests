@@ -60,6 +60,11 @@ test "a history that can't be trusted is refused" {
   expect refusal([page("01:00", "1", false, interval: each(0, 3601))]).contains("interval_seconds")
 }
 
+test "an empty page that begins later than it was asked to has moved on" {
+  pages = [page("01:00", "1", true), page("02:00", "", true), page("02:00", "2", false)]
+  expect refusal(pages) == "not refused"
+}
+
 // ## Any values, in any pages
 
 data Slot { kilowatts: u8?, ends_page: Bool, is_next_page_energy: Bool }

@@ -1,14 +1,17 @@
-// The period is the second hour of 1970, and the freshness limit is ten minutes.
-fn read_from(edit http: web.FakeHttp) -> List<Reading> {
+// The period begins with the second hour of 1970, and the freshness limit is ten minutes.
+fn read_from(edit http: web.FakeHttp, hours: Int = 1) -> List<Reading> {
   server = Trends { api: web.Client { site: web.site("https://trends.example") } }
   with Http = edit http {
-    server.history("CH 1/flow&x", :flow, 600, Span { start: 3600, end: 7200 }).readings
+    server.history("CH 1/flow&x", :flow, 600, Span {
+      start: 3600,
+      end: 3600 + hours * 3600,
+    }).readings
   }
 }
 
-fn read_pages(pages: [Text]) -> List<Reading> {
+fn read_pages(pages: [Text], hours: Int = 1) -> List<Reading> {
   var http = web.FakeHttp { replies: pages.map(body => web.reply(200, body)) }
-  read_from(edit http)
+  read_from(edit http, hours)
 }
 
 fn refusal(pages: [Text]) -> Text {
@@ -86,6 +89,12 @@ test "a quiet sensor may have many empty pages, as long as there aren't 100 in a
   pages = quiet + [page([sample("01:00:00Z")], `"2"`)] + quiet + [page([sample("01:00:01Z")])]
   expect read_pages(pages).size == 2
   expect refusal(quiet + [page([], `"2"`), page([])]) == "its pages never move on"
+}
+
+test "a server that has a page for each day can be read through a winter's silence" {
+  winter = List.filled_by(120, day => page([], "\"{day}\""))
+  spring = page([`{"time": "1970-05-01T12:00:00Z", "value": 1}`])
+  expect read_pages(winter + [spring], hours: 121 * 24).size == 1
 }
 
 // ## Any samples, in any pages
