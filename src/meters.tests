@@ -72,6 +72,7 @@ type Slots = List<Slot> where it.size < 60
 
 test "a history is the same however it's paged, and whether it's in power or energy" (
   slots: Slots,
+  skips_missed: Bool,
 ) {
   var pages = List<Text>(), values = List<Text>(), first_minute = 0, is_energy = false
   var expected = List<Reading>()
@@ -79,6 +80,8 @@ test "a history is the same however it's paged, and whether it's in power or ene
     if slot.kilowatts is some(kilowatts) {
       values.push("{F64(kilowatts) / if is_energy { 60.0 } else { 1.0 }}")
       expected.push(Reading { at: 3600 + minute * 60, value: Int(kilowatts) * 1000 })
+    } else if skips_missed and values.is_empty() {
+      first_minute = minute + 1
     } else {
       values.push("null")
     }

@@ -138,3 +138,23 @@ test "a history is each second's last sample, however it's paged and whatever it
   pages.push(page(samples, "null", unit.label))
   expect read_pages(pages) == last_by_second.map((at, value) => Reading { at, value })
 }
+
+type Minute = Int where 0 <= it < 24 * 60
+type Window = Int where 5 <= it <= 30
+
+test "a history is the same if each page is a window of time, however long its silences" (
+  minutes: Set<Minute>,
+  window: Window,
+) {
+  seconds = minutes.keys().sorted().map(minute => 3600 + minute * 60)
+  var pages = List<Text>()
+  for start in 3000..25 * 3600 by window * 60 {
+    end = start + window * 60
+    samples = seconds
+      .filter(at => start <= at < end)
+      .map(at => "\{\"time\": \"{Moment.from_seconds(at)}\", \"value\": 1\}")
+    pages.push(page(samples, if end < 25 * 3600 { "\"{end}\"" } else { "null" }))
+  }
+
+  expect read_pages(pages, hours: 24) == seconds.map(at => Reading { at, value: 1000 })
+}
