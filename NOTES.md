@@ -53,7 +53,9 @@
 - A call gets 60 s and up to four tries. These all mean that a history can't be read: an unknown unit,
   a page that lacks a field, samples out of order (even within one second), pages that overlap or
   never move on, and a meter whose interval changes.
-- A trend server never moves on if 100 pages in a row bring no new second, and a meter server if an
-  empty page says that there's more.
+- A trend server never moves on if 100 pages in a row bring no new second. While its cursor keeps
+  changing, it gets one more page for each five minutes that are left to read.
+- A meter server never moves on if an empty page says that there's more, and begins no later than it
+  was asked to.
 - A meter's page may begin later than it was asked to. The intervals in between count as missed.
 - Two chillers can't share a name or a meter, and an unknown field in the plant file is refused.

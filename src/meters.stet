@@ -67,9 +67,9 @@ pub fn Meters.history(self, meter: Str, period: Span, startup_seconds: Size) -> 
     }
   }
 
-  Span { start: from, end: to } = surroundings(period, startup_seconds)
+  Span { start, end: to } = surroundings(period, startup_seconds)
 
-  var page = @page(meter, from, to)
+  var from = start, page = @page(meter, from, to)
   var found = History(page.interval_seconds)
   loop {
     invariant any Meters.page returned fetched { identical(fetched, page) }
@@ -84,9 +84,10 @@ pub fn Meters.history(self, meter: Str, period: Span, startup_seconds: Size) -> 
     page.add_to(edit found)
     end = page.start.seconds() + page.values.size * page.interval_seconds
     if not page.has_more or end >= to { return found }
-    if page.values.is_empty() { fail error.other("its pages never move on") }
+    if page.values.is_empty() and end <= from { fail error.other("its pages never move on") }
 
-    page = @page(meter, end, to)
+    from = end
+    page = @page(meter, from, to)
     if page.interval_seconds != found.limit {
       fail error.other("its interval changes at {page.start}")
     }

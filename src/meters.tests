@@ -56,7 +56,8 @@ test "a history that can't be trusted is refused" {
   expect refusal([first, first]) == "its pages overlap at 1970-01-01T01:00:00.000Z"
   expect refusal([first, page("01:30", "1", false, interval: 60)])
     == "its interval changes at 1970-01-01T01:30:00.000Z"
-  expect refusal([page("01:00", "", true)]) == "its pages never move on"
+  expect refusal([first, page("01:30", "", true)]) == "its pages never move on"
+  expect refusal(List.filled(2, page("01:00", "", true))) == "its pages never move on"
   expect refusal([page("01:00", "1", false, interval: each(0, 3601))]).contains("interval_seconds")
 }
 

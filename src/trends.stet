@@ -8,6 +8,9 @@ import ./units { Quantity, Unit }
 // A page may be empty, or all in one second, but a server that never moves on mustn't hang us.
 const max_stalled_pages = 100
 
+// A server whose pages are windows of time has an empty one for each window of a silence.
+const shortest_window = 5m
+
 pub data Trends { api: web.Client }
 
 // `next` is null on the last page. It can't be left out, or a server that pages in some other way
@@ -61,13 +64,14 @@ pub fn Trends.history(self, point: Str, quantity: Quantity, limit: Limit, period
     size_before = found.readings.size
     page.add_to(edit found, edit latest, quantity)
 
-    cursor = page.next else fail error.other("a page doesn't say whether it's the last")
-    if cursor is none or (page.samples.last() is some(sample) and sample.time >= to) {
-      return found
-    }
+    next = page.next else fail error.other("a page doesn't say whether it's the last")
+    if next is none or (page.samples.last() is some(sample) and sample.time >= to) { return found }
 
     stalled_pages = if found.readings.size == size_before { stalled_pages + 1 } else { 0 }
-    if stalled_pages == max_stalled_pages { fail error.other("its pages never move on") }
+    time_left = to - (latest else from)
+    windows = if next == cursor { 0 } else { time_left.seconds() / shortest_window.seconds() }
+    if stalled_pages >= max_stalled_pages + windows { fail error.other("its pages never move on") }
+    cursor = next
   }
 }
 

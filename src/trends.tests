@@ -84,7 +84,7 @@ test "a history that can't be trusted is refused" {
   expect refusal(List.filled(101, page([sample("01:00:00Z")], `"2"`))) == "its pages never move on"
 }
 
-test "a quiet sensor may have many empty pages, as long as there aren't 100 in a row" {
+test "a quiet sensor may have many empty pages, as long as there aren't 100 with one cursor" {
   quiet = List.filled(99, page([], `"2"`))
   pages = quiet + [page([sample("01:00:00Z")], `"2"`)] + quiet + [page([sample("01:00:01Z")])]
   expect read_pages(pages).size == 2
@@ -95,6 +95,16 @@ test "a server that has a page for each day can be read through a winter's silen
   winter = List.filled_by(120, day => page([], "\"{day}\""))
   spring = page([`{"time": "1970-05-01T12:00:00Z", "value": 1}`])
   expect read_pages(winter + [spring], hours: 121 * 24).size == 1
+}
+
+// The 70 minutes that it asks for have 14 windows, and there are 2 after a sample at 01:50.
+test "a server that has new cursors for ever is refused" {
+  endless = List.filled_by(200, index => page([], "\"{index}\""))
+  late = page([sample("01:50:00Z")], `"late"`)
+  expect refusal(endless[..113] + [page([])]) == "not refused"
+  expect refusal(endless[..114] + [page([])]) == "its pages never move on"
+  expect refusal([late] + endless[..101] + [page([])]) == "not refused"
+  expect refusal([late] + endless[..102] + [page([])]) == "its pages never move on"
 }
 
 // ## Any samples, in any pages
