@@ -95,7 +95,8 @@ Proved, for any pages that the servers send. Each part says where its proof stop
 - So a used second's power is never averaged over a stop that the meter or the water showed, or over
   the startup time after one.
 - An excluded second's reason is true of it. A sensor is only blamed if the chiller is steady, and the
-  sensors before it in the report's order are fresh.
+  sensors before it in the report's order are fresh. A second is only "next to a stop in cooling" if
+  nothing else is wrong with it.
 - Only tested: the choice among starting up, shutting down and being next to a gap, where more than
   one is true. It's compared with a model that judges each second by itself.
 

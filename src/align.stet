@@ -111,7 +111,8 @@ spec fn fails_check(reason: Reason, sample: Sample) -> Bool {
   }
 }
 
-// A sensor is only blamed if the chiller is steady, and the sensors before it are fresh.
+// A sensor is only blamed if the chiller is steady, and the sensors before it are fresh. A stop is
+// only blamed if nothing else is wrong.
 spec fn comes_first(reason: Reason, chiller: Operation, water: Water, second: Int) -> Bool {
   is_steady = any watts: Value { chiller.is_in(:steady(watts), second) }
   has_flow = any flow: Int { water.flow.is_fresh(second, flow) }
@@ -120,6 +121,9 @@ spec fn comes_first(reason: Reason, chiller: Operation, water: Water, second: In
     :flow_silent | :flow_faulty => is_steady
     :entering_silent | :entering_faulty => is_steady and has_flow
     :leaving_silent | :leaving_faulty => is_steady and has_flow and has_entering
+    :near_stop => any sample: Sample {
+      is_trustworthy(sample, chiller, water, second) and is_plausible(sample)
+    }
     else => true
   }
 }
