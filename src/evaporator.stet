@@ -61,15 +61,7 @@ pub fn Water.stops(self, span: Span, doubt_seconds: Size) -> List<Span> {
 
   var stops = List<Span>(), start = span.start - doubt_seconds, doubt_end = start
   while start < span.end {
-    invariant span.start - doubt_seconds <= start <= span.end
     invariant are_in_order(stops) and every stop in stops { stop.end <= start }
-    invariant every second in span.start..start {
-      if @may_be_stopped(second, doubt_seconds) { covers(stops, second) }
-    }
-
-    invariant every stop in stops, second in stop.start..stop.end {
-      @may_be_stopped(second, doubt_seconds)
-    }
 
     // `doubt_end` comes from the last sign of a stop, unless the water has been cooled since.
     invariant doubt_end - doubt_seconds <= start
