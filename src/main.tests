@@ -426,13 +426,15 @@ fn Machine.value(self, point: Str, minute: Int) -> Int {
   }
 }
 
-// There's a sample at each change, and every ten minutes unless it's quiet.
+// There's a sample at each change, and every ten minutes unless it's quiet. Every sensor has one as
+// a stop begins, since a stop that nothing records looks just like a run with a silent sensor.
 fn Machine.trend_page(self, point: Str, from: Int, to: Int) -> Text {
   var samples = List<Text>()
   for minute in from..to {
     value = @value(point, minute)
     is_quiet = @is_quiet_when_stopped and @is_stopped(minute)
-    if value != @value(point, minute - 1) or (minute % 10 == 0 and not is_quiet) {
+    is_stopping = @is_stopped(minute) and not @is_stopped(minute - 1)
+    if value != @value(point, minute - 1) or is_stopping or (minute % 10 == 0 and not is_quiet) {
       samples.push("\{\"time\": \"{midnight + 1m * minute}\", \"value\": {value}\}")
     }
   }
@@ -510,6 +512,23 @@ test "a stop that's too short for the meter to show doesn't flatter a chiller"
       "excluded: no water flowing 1800",
       "excluded: next to a stop in cooling 1800",
       "whole period 14400",
+    ]
+  })
+}
+
+test "a second stop during a startup begins the startup time again"
+    with Peers = Machine {
+      interval_minutes: 5,
+      stops: [Stop { from: 8, minutes: 13 }, Stop { from: 25, minutes: 1 }],
+      keeps_pumping: true,
+      is_quiet_when_stopped: true,
+    } {
+  with_building([], () => {
+    expect machine_rows(45, 55) == [
+      "200-300 M 210 5.00",
+      "used 300",
+      "excluded: next to a stop in cooling 300",
+      "whole period 600",
     ]
   })
 }
