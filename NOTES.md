@@ -1,6 +1,23 @@
 # Notes
 
 ## Open questions
+- **Should part of a meter interval count, if a sensor was silent or faulty for the rest?** It does,
+  at the whole interval's average power, so it's wrong if the load changed meanwhile. With an hourly
+  meter and half the load in each silent half hour, a COP of 5.00 shows as 6.67. Dropping such an
+  interval would mend that, but would leave a patchy sensor with little evidence.
+- **How much power is too much to be true?** We trust anything up to 100 MW, and a COP has no lower
+  limit. So one interval with a marker such as 65535 kW takes a day's COP from 5.00 to 0.29. A limit
+  for each chiller in the plant file would exclude it.
+- **What about a short stop that no sensor shows?** It's missed, and its restart counts as evidence.
+  That happens if it falls in a sensor's silence, or if the sensors show a trickle of cooling. We
+  could distrust the time after every silence, as for a gap in the meter, and have a threshold of
+  flow for each chiller. The first would cost a chiller with very steady sensors most of its evidence.
+- **Is a moment of no flow, or no cooling, always a stop?** We take it as one, so a sensor whose noise
+  touches zero costs its chiller that interval and the startup time.
+- **Can a server's times be trusted?** We stop at the first page that reaches past the time that we
+  asked for, in case the server would go on for ever. So a stray sample dated 2099 at the end of a
+  page makes the rest look silent. And a meter page that begins later than it was asked to is taken
+  to have missed the intervals between. Refusing either would also refuse some healthy servers.
 - **What do the two servers speak?** SPEC.md names no protocol, so each has a small JSON API of our
   own, in a module of its own. A real server may need an adapter.
 - **Is a quiet sensor steady, or dead?** A server that only records changes can't say. We take it as
@@ -51,11 +68,10 @@
   ones share a place. With three or more, those that have enough evidence are ranked among themselves.
 - Hours are rounded down. The seconds are exact.
 - A call gets 60 s and up to four tries. These all mean that a history can't be read: an unknown unit,
-  a page that lacks a field, samples out of order (even within one second), pages that overlap or
-  never move on, and a meter whose interval changes.
+  a page that lacks a field or is over 16 MiB, samples out of order (even within one second), pages
+  that overlap or never move on, and a meter whose interval changes.
 - A trend server never moves on if 100 pages in a row bring no new second. While its cursor keeps
   changing, it gets one more page for each five minutes that are left to read.
 - A meter server never moves on if an empty page says that there's more, and begins no later than it
   was asked to.
-- A meter's page may begin later than it was asked to. The intervals in between count as missed.
 - Two chillers can't share a name or a meter, and an unknown field in the plant file is refused.

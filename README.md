@@ -53,8 +53,9 @@ optional:
 ## What the servers answer
 
 Times are RFC 3339. The trend server answers `GET /history?point=…&from=…&to=…` with samples in order
-of time. Unless `next` is null, it's asked again with that as `&cursor=…`. A null value, or a `status`
-other than the default `"ok"`, is a fault. Only a sample with such a status may leave out `value`.
+of time. Unless `next` is null or a sample has reached `to`, it's asked again with that as
+`&cursor=…`. A null value, or a `status` other than the default `"ok"`, is a fault. Only a sample with
+such a status may leave out `value`.
 
     {"unit": "gpm", "samples": [{"time": "2026-07-01T05:06:12Z", "value": 475.5}], "next": null}
 
@@ -117,8 +118,12 @@ Proved, for any pages that the servers send. Each part says where its proof stop
   the bands, the columns for mean load, kW/ton and hours, and the whole table of time.
 
 Also only tested are reading the plant file and the command line, and that a plant gets the same
-report in any units and with any size of page. It isn't proved that the tool never panics. Its
-arithmetic is checked for overflow at run time, and a panic ends it with exit code 101 and no report.
+report in any units and with any size of page. That these rules give a chiller its true COP is tested
+on a made-up one with a steady load, whose sensors record each of its stops. NOTES.md's open
+questions have the cases where they don't.
 
-A year of two chillers, with about three million readings, took about 2.5 s of processor time and
+It isn't proved that the tool never panics. Its arithmetic is checked for overflow at run time, and a
+panic ends it with exit code 101 and no report.
+
+A year of two chillers, with about three million readings, took about 2.8 s of processor time and
 127 MB.
