@@ -462,6 +462,10 @@ Machine is Peers {
   fn respond(edit self, request: PeerRequest) -> FakeResponse {
     from = minute_in(request, "from")
     to = minute_in(request, "to")
+
+    // It answers in one page, so a damaged date mustn't have it make up years of readings.
+    if to - from > 2 * 24 * 60 { return FakeResponse { status: 400 } }
+
     point = request.query.get("point") else return FakeResponse { body: @meter_page(from, to) }
     FakeResponse { body: @trend_page(point, from, to) }
   }
