@@ -120,7 +120,7 @@ Proved, for any pages that the servers send. Each part says where its proof stop
 Also only tested are reading the plant file and the command line, and that a plant gets the same
 report in any units and with any size of page. That these rules give a chiller its true COP is tested
 on a made-up one with a steady load, whose sensors record each of its stops. NOTES.md's open
-questions have the cases where they don't.
+questions have the cases where the COP can still be wrong.
 
 It isn't proved that the tool never panics. Its arithmetic is checked for overflow at run time, and a
 panic ends it with exit code 101 and no report.
