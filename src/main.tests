@@ -580,3 +580,114 @@ test "however a chiller stops and starts, and wherever the period is cut, its CO
     expect seconds_by_label(parts) == seconds_by_label(whole)
   })
 }
+
+// ## Two steady chillers, and bad readings from the better one
+//
+// Each cools 20 L/s from 12 to 7 °C, which is 419 kW, and is sampled every minute. A takes 70 kW
+// and B takes 80, in intervals of five minutes. The fields are changes to A's readings.
+
+const odd_minute = 60
+
+shared type Pair {
+  odd_kilowatts: F64 = 70.0,         // in the interval that begins at `odd_minute`
+  odd_flow: List<(Int, Int?)> = [],  // L/s or a fault, by seconds from `odd_minute`
+  sends_running_total: Bool = false,
+}
+
+// A page has four hours.
+fn Pair.trend_page(self, point: Str, first: Int, to: Int) -> Text {
+  end = min(first + 240, to)
+  (unit, usual) = match point.cut('-').1 else "" {
+    "flow" => ("L/s", 20)
+    "in" => ("degC", 12)
+    else => ("degC", 7)
+  }
+
+  var values = Map<Int, Int?>()
+  for minute in first..end { values[minute * 60] = usual }
+  if point == "A-flow" and first <= odd_minute < end {
+    for (late, value) in @odd_flow { values[odd_minute * 60 + late] = value }
+  }
+
+  samples = values.entry_list().sorted_by(entry => entry.key).map(entry => {
+    value = entry.value.map(number => "{number}") else "null"
+    "\{\"time\": \"{midnight + 1s * entry.key}\", \"value\": {value}\}"
+  })
+
+  next = if end < to { "\"{end}\"" } else { "null" }
+  "\{\"unit\": \"{unit}\", \"samples\": [{samples.join(",")}], \"next\": {next}\}"
+}
+
+fn Pair.meter_page(self, meter: Str, from: Int, to: Int) -> Text {
+  first = from.ceil_div(5) * 5
+  is_total = meter == "A" and @sends_running_total
+  values = List.filled_by((to - first).ceil_div(5), index => {
+    if meter == "B" { return "80" }
+    if is_total { return "{5000 + 6 * index}" }
+    if first + index * 5 == odd_minute { "{@odd_kilowatts}" } else { "70" }
+  })
+
+  """
+    \{"unit": "{if is_total { "kWh" } else { "kW" }}", "interval_seconds": 300,
+    "start": "{midnight + 1m * first}", "values": [{values.join(",")}], "has_more": false\}
+    """
+}
+
+Pair is Peers {
+  fn respond(edit self, request: PeerRequest) -> FakeResponse {
+    from = minute_in(request, "from")
+    to = minute_in(request, "to")
+    if request.query.get("meter") is some(meter) {
+      return FakeResponse { body: @meter_page(meter, from, to) }
+    }
+
+    first = request.query.get("cursor")?.to_int() else from
+    FakeResponse { body: @trend_page(parameter(request, "point"), first, to) }
+  }
+}
+
+const six_hours = "plant.json --from 2026-07-01T00:00:00Z --to 2026-07-01T06:00:00Z"
+
+// Checks the table of loads, without its kW/ton and hours, and A's part of the table of time.
+fn expect_six_hours(loads: [Text], times: [Text]) {
+  with_building([], () => {
+    run = run_command(six_hours)
+    expect run.exit_code == 0
+
+    sections = run.stdout.split_text("\n\n").list()
+    load_rows = sections[2].lines()[1..].map(line => line.words().list())
+    expect load_rows.map(words => (words[..4] + words[6..]).join(" ")) == loads
+
+    time_table = CommandResult { stdout: sections[3] }
+    expect rows_of(time_table, "A") == times + ["whole period 21600"]
+    expect rows_of(time_table, "B") == ["used 21600", "whole period 21600"]
+  })
+}
+
+const true_loads: List<Text> = ["400-500 A 419 5.99 1", "400-500 B 419 5.24 2"]
+
+test "with good readings, the better chiller ranks first" with Peers = Pair {} {
+  expect_six_hours(true_loads, ["used 21600"])
+}
+
+test "one absurd power value doesn't change the winner" with Peers = Pair {} {
+  Peers.odd_kilowatts = each(65_535.0, 838.001)
+  expect_six_hours(true_loads, ["used 21300", "excluded: efficiency too low to be true 300"])
+}
+
+test "an interval with a COP of exactly 0.5 is used" with Peers = Pair { odd_kilowatts: 838.0 } {
+  expect_six_hours(["400-500 A 419 5.19 2", "400-500 B 419 5.24 1"], ["used 21600"])
+}
+
+test "a meter that sends a running total isn't ranked"
+    with Peers = Pair { sends_running_total: true } {
+  expect_six_hours(
+    ["400-500 B 419 5.24 nothing to compare with"],
+    ["used 0", "excluded: efficiency too low to be true 21600"],
+  )
+}
+
+test "a few low seconds in an ordinary interval still count"
+    with Peers = Pair { odd_flow: [(0, 1)] } {
+  expect_six_hours(["300-400 A 339 4.85 too little evidence"] + true_loads, ["used 21600"])
+}
