@@ -46,6 +46,9 @@ pub fn of_period(chiller: Operation, water: Water, period: Span, band_watts: Ban
     is_sound(evidence) and is_within(evidence, band, band_watts)
   }
 
+  // Nor a COP under 0.5, whatever the meter reads.
+  claim every _, evidence in result.used { evidence.electric_joules <= 2 * evidence.cooling_joules }
+
   of_stretches(align.stretches(chiller, water, period), band_watts)
 }
 

@@ -1,4 +1,5 @@
 import ./history { Value }
+import ./samples { history_of }
 
 // Each L/s is 41.9 kW of cooling.
 fn used(
@@ -52,4 +53,81 @@ test "a load on the edge of two bands is in the upper one" {
   steady = [used(0, 10, 1, 10_000, interval_end: 10)]
   expect of_stretches(steady, 41_900).used.keys() == [1]
   expect of_stretches(steady, 41_901).used.keys() == [0]
+}
+
+// ## A model that judges each of the meter's intervals by itself
+
+// Flow and power are both in steps that are worth 41.9 kW, so a COP is the one over the other, and
+// often lands on a limit. The top step of power is absurd.
+const step_watts = 41_900
+
+type FlowSteps = Int where 1 <= it <= 5
+type PowerSteps = Int where 1 <= it <= 12
+type Length = Int where 1 <= it <= 8
+type Offset = Int where 0 <= it <= 7
+
+// One of the meter's intervals, with a flow for each second in which the sensor isn't faulty.
+data Slot { power: PowerSteps, flows: [FlowSteps; 8], faults: Set<Offset> }
+type Slots = List<Slot> where it.size <= 6
+
+fn Slot.watts(self) -> Value {
+  if @power == 12 { 65_535_000 } else { @power * step_watts }
+}
+
+// The chiller is already running before the first slot, and goes on after the last.
+fn account_of(slots: [Slot], length: Length, period: Span) -> Account {
+  var power = List<(Int, Value?)>(), flow = List<(Int, Value?)>()
+  for index in -1..=slots.size {
+    power.push((index * length, slots.get(index)?.watts() else step_watts))
+    slot = slots.get(index) else continue
+    for late in 0..length {
+      rate: Value? = if slot.faults.has(late) { none } else { slot.flows[late] * 1000 }
+      flow.push((index * length + late, rate))
+    }
+  }
+
+  water = Water {
+    flow: history_of(1, flow),
+    entering: history_of(100, [(0, 17_000)]),
+    leaving: history_of(100, [(0, 7_000)]),
+  }
+
+  of_period(Operation(history_of(length, power), 10_000, 0), water, period, 100_000)
+}
+
+// The evidence in each band.
+fn model_evidence(slots: [Slot], length: Length, period: Span) -> Map<Band, Evidence> {
+  var used = Map<Band, Evidence>()
+  for index, slot in slots {
+    var seconds = 0, cooling = 0
+    for late in 0..length {
+      if not (period.start <= index * length + late < period.end) { continue }
+      if slot.faults.has(late) { continue }
+      seconds += 1
+      cooling += slot.flows[late] * step_watts
+    }
+
+    if seconds == 0 { continue }
+    electricity = slot.watts() * seconds
+    if F64(cooling) / F64(electricity) < 0.5 { continue }
+
+    edit band = used.get_or_insert(cooling / seconds / 100_000, Evidence {})
+    band.seconds += seconds
+    band.cooling_joules += cooling
+    band.electric_joules += electricity
+  }
+
+  used
+}
+
+test "whatever the meter reads, only the intervals that can be believed are evidence" (
+  slots: Slots,
+  length: Length,
+  cut_from_start: Offset,
+  cut_from_end: Offset,
+) {
+  end = slots.size * length - cut_from_end
+  if end <= cut_from_start { return }
+  period = Span { start: cut_from_start, end }
+  expect account_of(slots, length, period).used == model_evidence(slots, length, period)
 }
