@@ -5,9 +5,6 @@
   at the whole interval's average power, so it's wrong if the load changed meanwhile. With an hourly
   meter and half the load in each silent half hour, a COP of 5.00 shows as 6.67. Dropping such an
   interval would mend that, but would leave a patchy sensor with little evidence.
-- **How much power is too much to be true?** We trust anything up to 100 MW, and a COP has no lower
-  limit. So one interval with a marker such as 65535 kW takes a day's COP from 5.00 to 0.29. A limit
-  for each chiller in the plant file would exclude it.
 - **What about a short stop that no sensor shows?** It's missed, and its restart counts as evidence.
   That happens if it falls in a sensor's silence, or if the sensors show a trickle of cooling. We
   could distrust the time after every silence, as for a gap in the meter, and have a threshold of
@@ -39,6 +36,7 @@
 5. The same plant gets the same figures, whatever units and page sizes its servers use.
 6. If a history can't be read to its end, there's no report. A failing server never passes for a
    silent sensor.
+7. A power value is evidence only at a COP of at least 0.5.
 
 ## Other rules
 - A reading counts from the start of the second that it's in. Of several in one second, the last wins.
@@ -62,6 +60,9 @@
 - A second with several reasons to be excluded gets the first of: the power and the chiller's state,
   the flow sensor, the entering sensor, the leaving sensor, the checks in the line above, and being
   next to a stop in cooling.
+- A second is usable if it's in the period, and none of those reasons excludes it. If an interval's
+  usable seconds, taken together, have a COP under 0.5, they're excluded as "efficiency too low to be
+  true". Its other seconds keep their reasons, and the intervals next to it aren't affected.
 - The used seconds of one meter interval all count at their average load, and at the whole interval's
   average power. A load on the edge of two bands is in the upper one.
 - A COP is total cooling over total electricity. Chillers are ranked by it as it's printed, and equal

@@ -20,6 +20,12 @@ fn Evidence.band(self, band_watts: BandWatts) -> Band {
   @mean_load_watts() / band_watts
 }
 
+// Why the usable seconds of one of the meter's intervals aren't evidence, if they aren't. They're
+// judged together, since a second's COP means little when its power is an average.
+fn Evidence.flaw(self) -> Reason? {
+  if 2 * @cooling_joules < @electric_joules { :cop_too_low } else { none }
+}
+
 fn Evidence.add(edit self, other: Evidence) {
   @seconds += other.seconds
   @cooling_joules += other.cooling_joules
@@ -38,7 +44,7 @@ pub fn of_period(chiller: Operation, water: Water, period: Span, band_watts: Ban
 
   // It's counted in its own band or under its own reason, and its energy goes with it.
   claim is_by_band(result.used, align.stretches(chiller, water, period), band_watts)
-  claim is_by_reason(result.excluded_seconds, align.stretches(chiller, water, period))
+  claim is_by_reason(result.excluded_seconds, align.stretches(chiller, water, period), band_watts)
 
   // The engineer never sees a row with no time behind it, an impossible COP, or a mean load that's
   // outside its own band.
@@ -47,7 +53,7 @@ pub fn of_period(chiller: Operation, water: Water, period: Span, band_watts: Ban
   }
 
   // Nor a COP under 0.5, whatever the meter reads.
-  claim every _, evidence in result.used { evidence.electric_joules <= 2 * evidence.cooling_joules }
+  claim every _, evidence in result.used { is_believable(evidence) }
 
   of_stretches(align.stretches(chiller, water, period), band_watts)
 }
@@ -87,49 +93,63 @@ spec fn interval_total(stretches: [Stretch], end: Int, measure: Measure) -> Int 
   })
 }
 
-spec fn band_at(cooling_joules: Int, seconds: Int, band_watts: BandWatts) -> Int {
-  if seconds == 0 { 0 } else { cooling_joules / seconds / band_watts }
+// Where an interval's usable seconds are counted.
+spec type Heading = band(Int) | excluded(Reason)
+
+// They're in the band of their average load, unless their COP is under 0.5.
+spec fn heading_for(
+  seconds: Int,
+  cooling: Int,
+  electricity: Int,
+  band_watts: BandWatts,
+) -> Heading {
+  if 10 * cooling < 5 * electricity { return :excluded(:cop_too_low) }
+  :band(if seconds == 0 { 0 } else { cooling / seconds / band_watts })
 }
 
-// The band of an interval's average load, over its used seconds.
-spec fn band_of(stretches: [Stretch], end: Int, band_watts: BandWatts) -> Int {
-  band_at(
-    interval_total(stretches, end, :cooling),
+spec fn heading_of(stretches: [Stretch], end: Int, band_watts: BandWatts) -> Heading {
+  heading_for(
     interval_total(stretches, end, :time),
+    interval_total(stretches, end, :cooling),
+    interval_total(stretches, end, :electricity),
     band_watts,
   )
 }
 
-// What one of `stretches` adds to `band`.
+// What one of `stretches` adds under `heading`.
 spec fn part_of(
   stretch: Stretch,
   stretches: [Stretch],
   band_watts: BandWatts,
-  band: Int,
+  heading: Heading,
   measure: Measure,
 ) -> Int {
-  is_in_band = band_of(stretches, stretch.interval_end, band_watts) == band
-  if is_in_band { amount_in(stretch, measure) } else { 0 }
+  is_under = heading_of(stretches, stretch.interval_end, band_watts) == heading
+  if is_under { amount_in(stretch, measure) } else { 0 }
 }
 
-spec fn band_total(
+spec fn total_under(
   stretches: [Stretch],
   band_watts: BandWatts,
-  band: Int,
+  heading: Heading,
   measure: Measure,
 ) -> Int {
-  stretches.sum(stretch => part_of(stretch, stretches, band_watts, band, measure))
+  stretches.sum(stretch => part_of(stretch, stretches, band_watts, heading, measure))
 }
 
 // Whether each band has the time, cooling and electricity of just the used stretches in that band.
 spec fn is_by_band(used: Map<Band, Evidence>, stretches: [Stretch], band_watts: BandWatts) -> Bool {
   every band: Band, measure: Measure {
-    amount_of(used.get(band), measure) == band_total(stretches, band_watts, band, measure)
+    amount_of(used.get(band), measure) == total_under(stretches, band_watts, :band(band), measure)
   }
 }
 
 spec fn is_sound(evidence: Evidence) -> Bool {
   evidence.seconds > 0 and 0 < evidence.cooling_joules <= 20 * evidence.electric_joules
+}
+
+spec fn is_believable(evidence: Evidence) -> Bool {
+  evidence.electric_joules <= 2 * evidence.cooling_joules
 }
 
 spec fn is_within(evidence: Evidence, band: Int, band_watts: Int) -> Bool {
@@ -144,22 +164,34 @@ spec fn are_plausible(stretches: [Stretch]) -> Bool {
   }
 }
 
-spec fn is_by_reason(totals: Map<Reason, Int>, stretches: [Stretch]) -> Bool {
+spec fn excluded_for(reason: Reason, stretches: [Stretch]) -> Int {
+  stretches.sum(stretch => if stretch.verdict == :excluded(reason) {
+    seconds_in(stretch)
+  } else {
+    0
+  })
+}
+
+// Whether each reason has just the stretches and the intervals that it excludes.
+spec fn is_by_reason(
+  totals: Map<Reason, Int>,
+  stretches: [Stretch],
+  band_watts: BandWatts,
+) -> Bool {
   every reason: Reason {
     (totals.get(reason) else 0)
-      == stretches.sum(stretch => if stretch.verdict == :excluded(reason) {
-        seconds_in(stretch)
-      } else {
-        0
-      })
+      == excluded_for(reason, stretches)
+        + total_under(stretches, band_watts, :excluded(reason), :time)
   }
 }
 
 fn of_stretches(stretches: [Stretch], band_watts: BandWatts) -> Account {
-  claim result.used.values().sum(evidence => evidence.seconds) == stretches.sum(used_in)
-  claim result.excluded_seconds.values().sum() == stretches.sum(seconds_in) - stretches.sum(used_in)
+  claim result.used.values().sum(evidence => evidence.seconds)
+      + result.excluded_seconds.values().sum()
+    == stretches.sum(seconds_in)
   claim is_by_band(result.used, stretches, band_watts)
-  claim is_by_reason(result.excluded_seconds, stretches)
+  claim is_by_reason(result.excluded_seconds, stretches, band_watts)
+  claim every _, evidence in result.used { is_believable(evidence) }
   claim if are_plausible(stretches) {
     every band, evidence in result.used {
       is_sound(evidence) and is_within(evidence, band, band_watts)
@@ -167,54 +199,83 @@ fn of_stretches(stretches: [Stretch], band_watts: BandWatts) -> Account {
   }
 
   intervals = evidence_by_interval(stretches)
-  prove every band: Band, measure: Measure {
-    band_total(stretches, band_watts, band, measure)
-      == intervals.values().sum(interval => share(interval, band_watts, band, measure))
+  prove every heading: Heading, measure: Measure {
+    total_under(stretches, band_watts, heading, measure)
+      == intervals.values().sum(interval => share(interval, band_watts, heading, measure))
   } by {
-    regroup(stretches, intervals, band_watts, band, measure)
+    regroup(stretches, intervals, band_watts, heading, measure)
   }
 
-  Account {
-    used: evidence_by_band(intervals.values(), band_watts),
-    excluded_seconds: seconds_by_reason(stretches),
-  }
+  var excluded_seconds = seconds_by_reason(stretches)
+  used = evidence_by_band(intervals.values(), band_watts, edit excluded_seconds)
+  Account { used, excluded_seconds }
 }
 
-// What an interval adds to `band`.
-spec fn share(interval: Evidence, band_watts: BandWatts, band: Int, measure: Measure) -> Int {
-  is_in_band = band_at(interval.cooling_joules, interval.seconds, band_watts) == band
-  if is_in_band { amount_of(interval, measure) } else { 0 }
+// What an interval adds under `heading`.
+spec fn share(
+  interval: Evidence,
+  band_watts: BandWatts,
+  heading: Heading,
+  measure: Measure,
+) -> Int {
+  own = heading_for(interval.seconds, interval.cooling_joules, interval.electric_joules, band_watts)
+  if own == heading { amount_of(interval, measure) } else { 0 }
 }
 
+// Puts each interval in its band, or else adds its seconds to `excluded`.
+//
 // The meter only gives an interval's average power, so the cooling is averaged over the same
 // interval before it picks a band. Otherwise a load that swings within an interval would make the
 // chiller look better than it is at high loads, and worse at low ones.
-fn evidence_by_band(intervals: [Evidence], band_watts: BandWatts) -> Map<Band, Evidence> {
-  claim result.values().sum(evidence => evidence.seconds)
-    == intervals.sum(interval => interval.seconds)
+fn evidence_by_band(
+  intervals: [Evidence],
+  band_watts: BandWatts,
+  edit excluded: Map<Reason, Int>,
+) -> Map<Band, Evidence> {
+  claim result.values().sum(evidence => evidence.seconds) + excluded.values().sum()
+    == intervals.sum(interval => interval.seconds) + (old excluded).values().sum()
   claim every band: Band, measure: Measure {
     amount_of(result.get(band), measure)
-      == intervals.sum(interval => share(interval, band_watts, band, measure))
+      == intervals.sum(interval => share(interval, band_watts, :band(band), measure))
   }
 
+  claim every reason: Reason {
+    (excluded.get(reason) else 0) - ((old excluded).get(reason) else 0)
+      == intervals.sum(interval => share(interval, band_watts, :excluded(reason), :time))
+  }
+
+  claim every _, evidence in result { is_believable(evidence) }
   claim if intervals.all(is_sound) {
     every band, evidence in result { is_sound(evidence) and is_within(evidence, band, band_watts) }
   }
 
   var used = Map<Band, Evidence>()
   for index, interval in intervals {
-    invariant used.values().sum(evidence => evidence.seconds)
-      == intervals[..index].sum(done => done.seconds)
+    invariant used.values().sum(evidence => evidence.seconds) + excluded.values().sum()
+      == intervals[..index].sum(done => done.seconds) + (old excluded).values().sum()
     invariant every band: Band, measure: Measure {
       amount_of(used.get(band), measure)
-        == intervals[..index].sum(done => share(done, band_watts, band, measure))
+        == intervals[..index].sum(done => share(done, band_watts, :band(band), measure))
     }
 
+    invariant every reason: Reason {
+      (excluded.get(reason) else 0) - ((old excluded).get(reason) else 0)
+        == intervals[..index].sum(done => share(done, band_watts, :excluded(reason), :time))
+    }
+
+    invariant every _, evidence in used { is_believable(evidence) }
     invariant if intervals.all(is_sound) {
       every band, evidence in used { is_sound(evidence) and is_within(evidence, band, band_watts) }
     }
 
-    used.get_or_insert(interval.band(band_watts), Evidence {}).add(interval)
+    if interval.flaw() is some(reason) {
+      excluded.get_or_insert(reason, 0) += interval.seconds
+    } else {
+      band = interval.band(band_watts)
+      edit total = used.get_or_insert(band, Evidence {})
+      total.add(interval)
+      prove if intervals.all(is_sound) { is_sound(total) and is_within(total, band, band_watts) }
+    }
   }
 
   used
@@ -266,7 +327,9 @@ fn evidence_of(sample: Sample, span: Span) -> Evidence {
 
 fn seconds_by_reason(stretches: [Stretch]) -> Map<Reason, Int> {
   claim result.values().sum() == stretches.sum(seconds_in) - stretches.sum(used_in)
-  claim is_by_reason(result, stretches)
+  claim every reason: Reason {
+    (result.get(reason) else 0) == excluded_for(reason, stretches)
+  }
 
   var totals = Map<Reason, Int>()
   for index, stretch in stretches {

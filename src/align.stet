@@ -11,7 +11,7 @@ const centijoules_per_ml_kelvin = 419
 const max_plausible_cop = 20
 
 // A second that has several of these gets the first, except that the five about the power and the
-// chiller's state count as one.
+// chiller's state count as one. Those after `near_stop` are given to whole intervals, in account.
 pub table Reason  | label: Str {
   power_missing   | "no power reading"
   off             | "chiller off"
@@ -28,6 +28,7 @@ pub table Reason  | label: Str {
   not_cooling     | "water not being cooled"
   implausible     | "efficiency too high to be true"
   near_stop       | "next to a stop in cooling"
+  cop_too_low     | "efficiency too low to be true"
 }
 
 // The readings that a used stretch rests on.
@@ -99,6 +100,7 @@ spec fn applies(reason: Reason, chiller: Operation, water: Water, second: Int) -
       is_trustworthy(sample, chiller, water, second) and fails_check(reason, sample)
     }
     :near_stop => is_near_stop(chiller, water, second)
+    :cop_too_low => false
   }
 }
 

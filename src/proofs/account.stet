@@ -1,37 +1,38 @@
 part of account
 
-// Adding up a band by intervals gives the same as adding it up by stretches. They're the sums by
+// Adding up a heading by intervals gives the same as adding it up by stretches. They're the sums by
 // rows and by columns of a table that has each stretch's part in its own interval's row.
 proof fn regroup(
   stretches: [Stretch],
   intervals: Map<Second, Evidence>,
   band_watts: BandWatts,
-  band: Int,
+  heading: Heading,
   measure: Measure,
 ) {
   require is_by_interval(intervals, stretches)
-  claim band_total(stretches, band_watts, band, measure)
-    == intervals.values().sum(interval => share(interval, band_watts, band, measure))
+  claim total_under(stretches, band_watts, heading, measure)
+    == intervals.values().sum(interval => share(interval, band_watts, heading, measure))
 
   rows = intervals.entry_list()
   prove every row in rows {
-    share(row.value, band_watts, band, measure)
-      == stretches.sum(stretch => cell(row.key, stretch, stretches, band_watts, band, measure))
+    share(row.value, band_watts, heading, measure)
+      == stretches.sum(stretch => cell(row.key, stretch, stretches, band_watts, heading, measure))
   } by {
     prove amount_of(row.value, :time) == interval_total(stretches, row.key, :time)
     prove amount_of(row.value, :cooling) == interval_total(stretches, row.key, :cooling)
-    cases band_of(stretches, row.key, band_watts) == band
+    prove amount_of(row.value, :electricity) == interval_total(stretches, row.key, :electricity)
+    cases heading_of(stretches, row.key, band_watts) == heading
   }
 
   prove every stretch in stretches {
-    part_of(stretch, stretches, band_watts, band, measure)
-      == rows.sum(row => cell(row.key, stretch, stretches, band_watts, band, measure))
+    part_of(stretch, stretches, band_watts, heading, measure)
+      == rows.sum(row => cell(row.key, stretch, stretches, band_watts, heading, measure))
   } by {
     if rows.find_where(row => row.key == stretch.interval_end) is some(at) {
       sum_differs_at(
         rows,
         at,
-        row => cell(row.key, stretch, stretches, band_watts, band, measure),
+        row => cell(row.key, stretch, stretches, band_watts, heading, measure),
         _ => 0,
       )
     }
@@ -40,9 +41,9 @@ proof fn regroup(
   sum_by_rows_or_columns(
     rows,
     stretches,
-    (row, stretch) => cell(row.key, stretch, stretches, band_watts, band, measure),
-    row => share(row.value, band_watts, band, measure),
-    stretch => part_of(stretch, stretches, band_watts, band, measure),
+    (row, stretch) => cell(row.key, stretch, stretches, band_watts, heading, measure),
+    row => share(row.value, band_watts, heading, measure),
+    stretch => part_of(stretch, stretches, band_watts, heading, measure),
   )
 }
 
@@ -51,11 +52,11 @@ spec fn cell(
   stretch: Stretch,
   stretches: [Stretch],
   band_watts: BandWatts,
-  band: Int,
+  heading: Heading,
   measure: Measure,
 ) -> Int {
   if stretch.interval_end == end {
-    part_of(stretch, stretches, band_watts, band, measure)
+    part_of(stretch, stretches, band_watts, heading, measure)
   } else {
     0
   }
