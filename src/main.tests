@@ -691,3 +691,45 @@ test "a few low seconds in an ordinary interval still count"
     with Peers = Pair { odd_flow: [(0, 1)] } {
   expect_six_hours(["300-400 A 339 4.85 too little evidence"] + true_loads, ["used 21600"])
 }
+
+test "three quarters of an interval is enough"
+    with Peers = Pair { odd_flow: [(0, none), (60, none), (75, 20)] } {
+  expect_six_hours(true_loads, ["used 21525", "excluded: flow sensor faulty 75"])
+}
+
+test "three quarters of an interval can still be too inefficient to be true"
+    with Peers = Pair { odd_flow: [(0, none), (60, none), (75, 20)], odd_kilowatts: 65_535.0 } {
+  expect_six_hours(true_loads, [
+    "used 21300",
+    "excluded: flow sensor faulty 75",
+    "excluded: efficiency too low to be true 225",
+  ])
+}
+
+test "less than three quarters of an interval is too little, whatever its power"
+    with Peers = Pair { odd_flow: [(0, none), (60, none), (76, 20)] } {
+  Peers.odd_kilowatts = each(70.0, 65_535.0)
+  expect_six_hours(true_loads, [
+    "used 21300",
+    "excluded: flow sensor faulty 76",
+    "excluded: too little of the meter interval 224",
+  ])
+}
+
+// The load is halved while the sensor is faulty, which is for half of the interval.
+test "a scrap of an interval isn't charged the whole interval's power"
+    with Peers = Pair { odd_flow: [(150, none), (180, none), (240, none)], odd_kilowatts: 52.5 } {
+  expect_six_hours(true_loads, [
+    "used 21300",
+    "excluded: flow sensor faulty 150",
+    "excluded: too little of the meter interval 150",
+  ])
+}
+
+test "an interval that the period cuts short may be too little" with Peers = Pair {} {
+  with_building([], () => {
+    run = run_command(six_hours.replace("06:00:00", "05:58:20"))
+    expect rows_of(run, each("A", "B")).last_items(3)
+      == ["used 21300", "excluded: too little of the meter interval 200", "whole period 21500"]
+  })
+}
