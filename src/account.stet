@@ -52,6 +52,9 @@ pub fn of_period(chiller: Operation, water: Water, period: Span, band_watts: Ban
     is_sound(evidence) and is_within(evidence, band, band_watts)
   }
 
+  // Nor a row that rests on a scrap of one of the meter's intervals.
+  claim every _, evidence in result.used { 4 * evidence.seconds >= 3 * chiller.power.limit }
+
   // Nor a COP under 0.5, whatever the meter reads.
   claim every _, evidence in result.used { is_believable(evidence) }
 

@@ -95,32 +95,43 @@ fn account_of(slots: [Slot], length: Length, period: Span) -> Account {
   of_period(Operation(history_of(length, power), 10_000, 0), water, period, 100_000)
 }
 
-// The evidence in each band.
-fn model_evidence(slots: [Slot], length: Length, period: Span) -> Map<Band, Evidence> {
-  var used = Map<Band, Evidence>()
+// The evidence in each band, and the seconds under each reason's label.
+fn model_account(
+  slots: [Slot],
+  length: Length,
+  period: Span,
+) -> (Map<Band, Evidence>, Map<Text, Int>) {
+  var used = Map<Band, Evidence>(), excluded = Map<Text, Int>()
   for index, slot in slots {
     var seconds = 0, cooling = 0
     for late in 0..length {
       if not (period.start <= index * length + late < period.end) { continue }
-      if slot.faults.has(late) { continue }
-      seconds += 1
-      cooling += slot.flows[late] * step_watts
+      if slot.faults.has(late) {
+        excluded.increment("flow sensor faulty")
+      } else {
+        seconds += 1
+        cooling += slot.flows[late] * step_watts
+      }
     }
 
     if seconds == 0 { continue }
     electricity = slot.watts() * seconds
-    if F64(cooling) / F64(electricity) < 0.5 { continue }
-
-    edit band = used.get_or_insert(cooling / seconds / 100_000, Evidence {})
-    band.seconds += seconds
-    band.cooling_joules += cooling
-    band.electric_joules += electricity
+    if F64(seconds) / F64(length) < 0.75 {
+      excluded.get_or_insert("too little of the meter interval", 0) += seconds
+    } else if F64(cooling) / F64(electricity) < 0.5 {
+      excluded.get_or_insert("efficiency too low to be true", 0) += seconds
+    } else {
+      edit band = used.get_or_insert(cooling / seconds / 100_000, Evidence {})
+      band.seconds += seconds
+      band.cooling_joules += cooling
+      band.electric_joules += electricity
+    }
   }
 
-  used
+  (used, excluded)
 }
 
-test "whatever the meter reads, only the intervals that can be believed are evidence" (
+test "whatever is read or missed, only the intervals that can be believed are evidence" (
   slots: Slots,
   length: Length,
   cut_from_start: Offset,
@@ -129,5 +140,8 @@ test "whatever the meter reads, only the intervals that can be believed are evid
   end = slots.size * length - cut_from_end
   if end <= cut_from_start { return }
   period = Span { start: cut_from_start, end }
-  expect account_of(slots, length, period).used == model_evidence(slots, length, period)
+  found = account_of(slots, length, period)
+  by_label =
+    Map.of_pairs(found.excluded_seconds.map((reason, seconds) => ("{reason.label}", seconds)))
+  expect (found.used, by_label) == model_account(slots, length, period)
 }
