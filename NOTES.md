@@ -1,10 +1,6 @@
 # Notes
 
 ## Open questions
-- **Should part of a meter interval count, if a sensor was silent or faulty for the rest?** It does,
-  at the whole interval's average power, so it's wrong if the load changed meanwhile. With an hourly
-  meter and half the load in each silent half hour, a COP of 5.00 shows as 6.67. Dropping such an
-  interval would mend that, but would leave a patchy sensor with little evidence.
 - **What about a short stop that no sensor shows?** It's missed, and its restart counts as evidence.
   That happens if it falls in a sensor's silence, or if the sensors show a trickle of cooling. We
   could distrust the time after every silence, as for a gap in the meter, and have a threshold of
@@ -36,7 +32,8 @@
 5. The same plant gets the same figures, whatever units and page sizes its servers use.
 6. If a history can't be read to its end, there's no report. A failing server never passes for a
    silent sensor.
-7. A power value is evidence only at a COP of at least 0.5.
+7. A power value is evidence only when at least three quarters of its interval is used, at a COP of at
+   least 0.5.
 
 ## Other rules
 - A reading counts from the start of the second that it's in. Of several in one second, the last wins.
@@ -51,7 +48,7 @@
 - Such a stop lasts until the water is seen to be cooled again. If the sensors are silent or faulty,
   it lasts at most two intervals past the last sign of it, since the meter shows a longer one.
 - Readings from before and after the period are fetched too, so that its edges are judged like the
-  rest.
+  rest. But an interval that the period cuts short may have too little left to be used.
 - A temperature outside 0 to 100 °C is a fault, as is a flow beyond 100 m³/s. A power beyond 100 MW is
   a missed interval.
 - Cooling is worked out for plain water, at 4.19 kJ per liter and kelvin. Glycol isn't allowed for.
@@ -60,9 +57,11 @@
 - A second with several reasons to be excluded gets the first of: the power and the chiller's state,
   the flow sensor, the entering sensor, the leaving sensor, the checks in the line above, and being
   next to a stop in cooling.
-- A second is usable if it's in the period, and none of those reasons excludes it. If an interval's
-  usable seconds, taken together, have a COP under 0.5, they're excluded as "efficiency too low to be
-  true". Its other seconds keep their reasons, and the intervals next to it aren't affected.
+- A second is usable if it's in the period, and none of those reasons excludes it. An interval's usable
+  seconds are then judged together. If they're under three quarters of its length, they're excluded as
+  "too little of the meter interval". Otherwise, if their COP is under 0.5, they're excluded as
+  "efficiency too low to be true". Its other seconds keep their reasons, and the intervals next to it
+  aren't affected.
 - The used seconds of one meter interval all count at their average load, and at the whole interval's
   average power. A load on the edge of two bands is in the upper one.
 - A COP is total cooling over total electricity. Chillers are ranked by it as it's printed, and equal

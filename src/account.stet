@@ -3,12 +3,15 @@ part proofs/account
 
 import ./align { Reason, Sample, Stretch }
 import ./evaporator { Water }
-import ./history { Second, Span }
+import ./history { Limit, Second, Span }
 import ./operation { Operation }
 
 // Band n has the loads from n band widths up to, but not including, n + 1.
 pub type Band = Int
 pub type BandWatts = Int where it >= 1
+
+// The length of the meter's intervals, and the width of the bands that they're sorted into.
+data Scale { interval_seconds: Limit, band_watts: BandWatts }
 
 pub data Evidence { seconds: Int = 0, cooling_joules: i128 = 0, electric_joules: i128 = 0 }
 
@@ -21,9 +24,11 @@ fn Evidence.band(self, band_watts: BandWatts) -> Band {
 }
 
 // Why the usable seconds of one of the meter's intervals aren't evidence, if they aren't. They're
-// judged together, since a second's COP means little when its power is an average.
-fn Evidence.flaw(self) -> Reason? {
-  if 2 * @cooling_joules < @electric_joules { :cop_too_low } else { none }
+// charged its average power, so they're judged together, and have to be most of it.
+fn Evidence.flaw(self, interval_seconds: Limit) -> Reason? {
+  if 4 * @seconds < 3 * interval_seconds { return :scrap }
+  if 2 * @cooling_joules < @electric_joules { return :cop_too_low }
+  none
 }
 
 fn Evidence.add(edit self, other: Evidence) {
@@ -43,8 +48,9 @@ pub fn of_period(chiller: Operation, water: Water, period: Span, band_watts: Ban
     == period.end - period.start
 
   // It's counted in its own band or under its own reason, and its energy goes with it.
-  claim is_by_band(result.used, align.stretches(chiller, water, period), band_watts)
-  claim is_by_reason(result.excluded_seconds, align.stretches(chiller, water, period), band_watts)
+  spec asked = Scale { interval_seconds: chiller.power.limit, band_watts }
+  claim is_by_band(result.used, align.stretches(chiller, water, period), asked)
+  claim is_by_reason(result.excluded_seconds, align.stretches(chiller, water, period), asked)
 
   // The engineer never sees a row with no time behind it, an impossible COP, or a mean load that's
   // outside its own band.
@@ -52,13 +58,11 @@ pub fn of_period(chiller: Operation, water: Water, period: Span, band_watts: Ban
     is_sound(evidence) and is_within(evidence, band, band_watts)
   }
 
-  // Nor a row that rests on a scrap of one of the meter's intervals.
-  claim every _, evidence in result.used { 4 * evidence.seconds >= 3 * chiller.power.limit }
+  // Nor a row that rests on a scrap of one of the meter's intervals, or has a COP under 0.5.
+  claim every _, evidence in result.used { is_believable(evidence, chiller.power.limit) }
 
-  // Nor a COP under 0.5, whatever the meter reads.
-  claim every _, evidence in result.used { is_believable(evidence) }
-
-  of_stretches(align.stretches(chiller, water, period), band_watts)
+  scale = Scale { interval_seconds: chiller.power.limit, band_watts }
+  of_stretches(align.stretches(chiller, water, period), scale)
 }
 
 spec fn seconds_in(stretch: Stretch) -> Int { stretch.span.end - stretch.span.start }
@@ -99,23 +103,20 @@ spec fn interval_total(stretches: [Stretch], end: Int, measure: Measure) -> Int 
 // Where an interval's usable seconds are counted.
 spec type Heading = band(Int) | excluded(Reason)
 
-// They're in the band of their average load, unless their COP is under 0.5.
-spec fn heading_for(
-  seconds: Int,
-  cooling: Int,
-  electricity: Int,
-  band_watts: BandWatts,
-) -> Heading {
+// They're in the band of their average load, if they're at least 75% of the interval and their COP
+// is at least 0.5.
+spec fn heading_for(seconds: Int, cooling: Int, electricity: Int, scale: Scale) -> Heading {
+  if 100 * seconds < 75 * scale.interval_seconds { return :excluded(:scrap) }
   if 10 * cooling < 5 * electricity { return :excluded(:cop_too_low) }
-  :band(if seconds == 0 { 0 } else { cooling / seconds / band_watts })
+  :band(cooling / seconds / scale.band_watts)
 }
 
-spec fn heading_of(stretches: [Stretch], end: Int, band_watts: BandWatts) -> Heading {
+spec fn heading_of(stretches: [Stretch], end: Int, scale: Scale) -> Heading {
   heading_for(
     interval_total(stretches, end, :time),
     interval_total(stretches, end, :cooling),
     interval_total(stretches, end, :electricity),
-    band_watts,
+    scale,
   )
 }
 
@@ -123,27 +124,22 @@ spec fn heading_of(stretches: [Stretch], end: Int, band_watts: BandWatts) -> Hea
 spec fn part_of(
   stretch: Stretch,
   stretches: [Stretch],
-  band_watts: BandWatts,
+  scale: Scale,
   heading: Heading,
   measure: Measure,
 ) -> Int {
-  is_under = heading_of(stretches, stretch.interval_end, band_watts) == heading
+  is_under = heading_of(stretches, stretch.interval_end, scale) == heading
   if is_under { amount_in(stretch, measure) } else { 0 }
 }
 
-spec fn total_under(
-  stretches: [Stretch],
-  band_watts: BandWatts,
-  heading: Heading,
-  measure: Measure,
-) -> Int {
-  stretches.sum(stretch => part_of(stretch, stretches, band_watts, heading, measure))
+spec fn total_under(stretches: [Stretch], scale: Scale, heading: Heading, measure: Measure) -> Int {
+  stretches.sum(stretch => part_of(stretch, stretches, scale, heading, measure))
 }
 
 // Whether each band has the time, cooling and electricity of just the used stretches in that band.
-spec fn is_by_band(used: Map<Band, Evidence>, stretches: [Stretch], band_watts: BandWatts) -> Bool {
+spec fn is_by_band(used: Map<Band, Evidence>, stretches: [Stretch], scale: Scale) -> Bool {
   every band: Band, measure: Measure {
-    amount_of(used.get(band), measure) == total_under(stretches, band_watts, :band(band), measure)
+    amount_of(used.get(band), measure) == total_under(stretches, scale, :band(band), measure)
   }
 }
 
@@ -151,8 +147,9 @@ spec fn is_sound(evidence: Evidence) -> Bool {
   evidence.seconds > 0 and 0 < evidence.cooling_joules <= 20 * evidence.electric_joules
 }
 
-spec fn is_believable(evidence: Evidence) -> Bool {
-  evidence.electric_joules <= 2 * evidence.cooling_joules
+spec fn is_believable(evidence: Evidence, interval_seconds: Int) -> Bool {
+  4 * evidence.seconds >= 3 * interval_seconds
+    and evidence.electric_joules <= 2 * evidence.cooling_joules
 }
 
 spec fn is_within(evidence: Evidence, band: Int, band_watts: Int) -> Bool {
@@ -176,52 +173,42 @@ spec fn excluded_for(reason: Reason, stretches: [Stretch]) -> Int {
 }
 
 // Whether each reason has just the stretches and the intervals that it excludes.
-spec fn is_by_reason(
-  totals: Map<Reason, Int>,
-  stretches: [Stretch],
-  band_watts: BandWatts,
-) -> Bool {
+spec fn is_by_reason(totals: Map<Reason, Int>, stretches: [Stretch], scale: Scale) -> Bool {
   every reason: Reason {
     (totals.get(reason) else 0)
-      == excluded_for(reason, stretches)
-        + total_under(stretches, band_watts, :excluded(reason), :time)
+      == excluded_for(reason, stretches) + total_under(stretches, scale, :excluded(reason), :time)
   }
 }
 
-fn of_stretches(stretches: [Stretch], band_watts: BandWatts) -> Account {
+fn of_stretches(stretches: [Stretch], scale: Scale) -> Account {
   claim result.used.values().sum(evidence => evidence.seconds)
       + result.excluded_seconds.values().sum()
     == stretches.sum(seconds_in)
-  claim is_by_band(result.used, stretches, band_watts)
-  claim is_by_reason(result.excluded_seconds, stretches, band_watts)
-  claim every _, evidence in result.used { is_believable(evidence) }
+  claim is_by_band(result.used, stretches, scale)
+  claim is_by_reason(result.excluded_seconds, stretches, scale)
+  claim every _, evidence in result.used { is_believable(evidence, scale.interval_seconds) }
   claim if are_plausible(stretches) {
     every band, evidence in result.used {
-      is_sound(evidence) and is_within(evidence, band, band_watts)
+      is_sound(evidence) and is_within(evidence, band, scale.band_watts)
     }
   }
 
   intervals = evidence_by_interval(stretches)
   prove every heading: Heading, measure: Measure {
-    total_under(stretches, band_watts, heading, measure)
-      == intervals.values().sum(interval => share(interval, band_watts, heading, measure))
+    total_under(stretches, scale, heading, measure)
+      == intervals.values().sum(interval => share(interval, scale, heading, measure))
   } by {
-    regroup(stretches, intervals, band_watts, heading, measure)
+    regroup(stretches, intervals, scale, heading, measure)
   }
 
   var excluded_seconds = seconds_by_reason(stretches)
-  used = evidence_by_band(intervals.values(), band_watts, edit excluded_seconds)
+  used = evidence_by_band(intervals.values(), scale, edit excluded_seconds)
   Account { used, excluded_seconds }
 }
 
 // What an interval adds under `heading`.
-spec fn share(
-  interval: Evidence,
-  band_watts: BandWatts,
-  heading: Heading,
-  measure: Measure,
-) -> Int {
-  own = heading_for(interval.seconds, interval.cooling_joules, interval.electric_joules, band_watts)
+spec fn share(interval: Evidence, scale: Scale, heading: Heading, measure: Measure) -> Int {
+  own = heading_for(interval.seconds, interval.cooling_joules, interval.electric_joules, scale)
   if own == heading { amount_of(interval, measure) } else { 0 }
 }
 
@@ -232,24 +219,26 @@ spec fn share(
 // chiller look better than it is at high loads, and worse at low ones.
 fn evidence_by_band(
   intervals: [Evidence],
-  band_watts: BandWatts,
+  scale: Scale,
   edit excluded: Map<Reason, Int>,
 ) -> Map<Band, Evidence> {
   claim result.values().sum(evidence => evidence.seconds) + excluded.values().sum()
     == intervals.sum(interval => interval.seconds) + (old excluded).values().sum()
   claim every band: Band, measure: Measure {
     amount_of(result.get(band), measure)
-      == intervals.sum(interval => share(interval, band_watts, :band(band), measure))
+      == intervals.sum(interval => share(interval, scale, :band(band), measure))
   }
 
   claim every reason: Reason {
     (excluded.get(reason) else 0) - ((old excluded).get(reason) else 0)
-      == intervals.sum(interval => share(interval, band_watts, :excluded(reason), :time))
+      == intervals.sum(interval => share(interval, scale, :excluded(reason), :time))
   }
 
-  claim every _, evidence in result { is_believable(evidence) }
+  claim every _, evidence in result { is_believable(evidence, scale.interval_seconds) }
   claim if intervals.all(is_sound) {
-    every band, evidence in result { is_sound(evidence) and is_within(evidence, band, band_watts) }
+    every band, evidence in result {
+      is_sound(evidence) and is_within(evidence, band, scale.band_watts)
+    }
   }
 
   var used = Map<Band, Evidence>()
@@ -258,26 +247,30 @@ fn evidence_by_band(
       == intervals[..index].sum(done => done.seconds) + (old excluded).values().sum()
     invariant every band: Band, measure: Measure {
       amount_of(used.get(band), measure)
-        == intervals[..index].sum(done => share(done, band_watts, :band(band), measure))
+        == intervals[..index].sum(done => share(done, scale, :band(band), measure))
     }
 
     invariant every reason: Reason {
       (excluded.get(reason) else 0) - ((old excluded).get(reason) else 0)
-        == intervals[..index].sum(done => share(done, band_watts, :excluded(reason), :time))
+        == intervals[..index].sum(done => share(done, scale, :excluded(reason), :time))
     }
 
-    invariant every _, evidence in used { is_believable(evidence) }
+    invariant every _, evidence in used { is_believable(evidence, scale.interval_seconds) }
     invariant if intervals.all(is_sound) {
-      every band, evidence in used { is_sound(evidence) and is_within(evidence, band, band_watts) }
+      every band, evidence in used {
+        is_sound(evidence) and is_within(evidence, band, scale.band_watts)
+      }
     }
 
-    if interval.flaw() is some(reason) {
+    if interval.flaw(scale.interval_seconds) is some(reason) {
       excluded.get_or_insert(reason, 0) += interval.seconds
     } else {
-      band = interval.band(band_watts)
+      band = interval.band(scale.band_watts)
       edit total = used.get_or_insert(band, Evidence {})
       total.add(interval)
-      prove if intervals.all(is_sound) { is_sound(total) and is_within(total, band, band_watts) }
+      prove if intervals.all(is_sound) {
+        is_sound(total) and is_within(total, band, scale.band_watts)
+      }
     }
   }
 

@@ -17,6 +17,8 @@ fn excluded(start: Int, end: Int, reason: Reason) -> Stretch {
   Stretch { span: Span { start, end }, verdict: :excluded(reason), interval_end: end }
 }
 
+fn bands_of(band_watts: BandWatts) -> Scale { Scale { interval_seconds: 10, band_watts } }
+
 test "time and energy add up by band and by reason" {
   account = of_stretches(
     [
@@ -27,7 +29,7 @@ test "time and energy add up by band and by reason" {
       used(27, 35, 2, 20_000, interval_end: 35),
       excluded(35, 42, :off),
     ],
-    100_000,
+    bands_of(100_000),
   )
 
   expect account.used == Map.of_pairs([
@@ -44,15 +46,15 @@ test "a load that swings within one of the meter's intervals counts at its avera
     excluded(4, 6, :flow_faulty),
     used(6, 10, 5, 25_000, interval_end: 10),
   ]
-  expect of_stretches(swing, 100_000).used == Map.of_pairs([
+  expect of_stretches(swing, bands_of(100_000)).used == Map.of_pairs([
     (1, Evidence { seconds: 8, cooling_joules: 1_005_600, electric_joules: 200_000 }),
   ])
 }
 
 test "a load on the edge of two bands is in the upper one" {
   steady = [used(0, 10, 1, 10_000, interval_end: 10)]
-  expect of_stretches(steady, 41_900).used.keys() == [1]
-  expect of_stretches(steady, 41_901).used.keys() == [0]
+  expect of_stretches(steady, bands_of(41_900)).used.keys() == [1]
+  expect of_stretches(steady, bands_of(41_901)).used.keys() == [0]
 }
 
 // ## A model that judges each of the meter's intervals by itself

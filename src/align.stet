@@ -28,6 +28,7 @@ pub table Reason  | label: Str {
   not_cooling     | "water not being cooled"
   implausible     | "efficiency too high to be true"
   near_stop       | "next to a stop in cooling"
+  scrap           | "too little of the meter interval"
   cop_too_low     | "efficiency too low to be true"
 }
 
@@ -100,7 +101,7 @@ spec fn applies(reason: Reason, chiller: Operation, water: Water, second: Int) -
       is_trustworthy(sample, chiller, water, second) and fails_check(reason, sample)
     }
     :near_stop => is_near_stop(chiller, water, second)
-    :cop_too_low => false
+    :scrap | :cop_too_low => false
   }
 }
 

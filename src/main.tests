@@ -155,7 +155,8 @@ fn rows_of(run: CommandResult, chiller: Str) -> List<Text> {
 }
 
 // Worked out by hand. A is steady from minute 105 to 585. B's last flow reading expires at 105, and
-// the gap in its meter costs it 15 minutes before and 45 after.
+// its next comes at 200, which leaves 10 minutes of an interval. The gap in its meter costs it 15
+// minutes before and 45 after.
 const half_day_report = """
   From 2026-07-01T00:00:00.000Z to 2026-07-01T12:00:00.000Z
 
@@ -165,21 +166,22 @@ const half_day_report = """
 
   Load (kW)  Chiller  Mean load   COP  kW/ton  Hours  Rank
   200-300    A              210  5.00   0.703   3.25  1
-  200-300    B              210  4.00   0.879   3.41  2
+  200-300    B              210  4.00   0.879   3.25  2
   400-500    A              419  4.00   0.879   4.75  2
   400-500    B              419  6.00   0.586   5.75  1
 
-  Chiller  Time                                       Seconds  Hours
-  A        used                                         28800   8.00
-  A        excluded: chiller off                        10800   3.00
-  A        excluded: starting up                         2700   0.75
-  A        excluded: shutting down                        900   0.25
-  A        whole period                                 43200  12.00
-  B        used                                         33000   9.16
-  B        excluded: no power reading                     900   0.25
-  B        excluded: next to a gap in power readings     3600   1.00
-  B        excluded: flow sensor silent                  5700   1.58
-  B        whole period                                 43200  12.00
+  Chiller  Time                                        Seconds  Hours
+  A        used                                          28800   8.00
+  A        excluded: chiller off                         10800   3.00
+  A        excluded: starting up                          2700   0.75
+  A        excluded: shutting down                         900   0.25
+  A        whole period                                  43200  12.00
+  B        used                                          32400   9.00
+  B        excluded: no power reading                      900   0.25
+  B        excluded: next to a gap in power readings      3600   1.00
+  B        excluded: flow sensor silent                   5700   1.58
+  B        excluded: too little of the meter interval      600   0.16
+  B        whole period                                  43200  12.00
 
   """
 
@@ -193,12 +195,12 @@ test "the report is the same in any units and with any size of page" {
   })
 }
 
-// A now counts as off until minute 300, the temperatures are stale for half of the time, and the
+// A now counts as off until minute 300, the temperatures are stale for one minute in ten, and the
 // last flow reading before B's silence lasts exactly until the next.
 test "each setting in the plant file takes effect" {
   choices = `
-    {"freshness_minutes": {"flow": 110, "temperature": 5}, "startup_minutes": 5,
-    "min_evidence_minutes": 130, "load_unit": "tons", "band_width": 50, "chillers"
+    {"freshness_minutes": {"flow": 110, "temperature": 9}, "startup_minutes": 5,
+    "min_evidence_minutes": 230, "load_unit": "tons", "band_width": 50, "chillers"
     `
   file = plant_file.replace(`{"chillers"`, choices).replace(`"A"}`, `"A", "running_kw": 42}`)
   with_building([], () => {
@@ -207,36 +209,46 @@ test "each setting in the plant file takes effect" {
       From 2026-07-01T00:00:00.000Z to 2026-07-01T12:00:00.000Z
 
       B ranks first at 100-150 tons.
-      A chiller needs 130 minutes of evidence at a load to be ranked there.
+      A chiller needs 230 minutes of evidence at a load to be ranked there.
 
       Load (tons)  Chiller  Mean load   COP  kW/ton  Hours  Rank
-      50-100       B               60  4.00   0.879   2.50  nothing to compare with
-      100-150      A              119  4.00   0.879   2.16  2
-      100-150      B              119  6.00   0.586   3.00  1
+      50-100       B               60  4.00   0.879   4.50  nothing to compare with
+      100-150      A              119  4.00   0.879   3.83  2
+      100-150      B              119  6.00   0.586   5.40  1
 
       Chiller  Time                                          Seconds  Hours
-      A        used                                             7800   2.16
+      A        used                                            13800   3.83
       A        excluded: chiller off                           25200   7.00
       A        excluded: starting up                            1800   0.50
       A        excluded: shutting down                           900   0.25
-      A        excluded: entering temperature sensor silent     7500   2.08
+      A        excluded: entering temperature sensor silent     1500   0.41
       A        whole period                                    43200  12.00
-      B        used                                            19800   5.50
+      B        used                                            35640   9.90
       B        excluded: no power reading                        900   0.25
       B        excluded: next to a gap in power readings        2700   0.75
-      B        excluded: entering temperature sensor silent    19800   5.50
+      B        excluded: entering temperature sensor silent     3960   1.10
       B        whole period                                    43200  12.00
 
       """
   })
 }
 
-test "a second gets the same verdict wherever the period begins or ends" {
+// The rows for a period that has one usable second, and one that's excluded for `reason`.
+fn one_usable_and(reason: Str) -> List<Text> {
+  [
+    "used 0",
+    "excluded: {reason} 1",
+    "excluded: too little of the meter interval 1",
+    "whole period 2",
+  ]
+}
+
+test "whether a second is usable doesn't depend on where the period begins or ends" {
   with_building([], () => {
     starting = run_command("plant.json --from 2026-07-01T01:44:59Z --to 2026-07-01T01:45:01Z")
     stopping = run_command("plant.json --from 2026-07-01T09:44:59Z --to 2026-07-01T09:45:01Z")
-    expect rows_of(starting, "A") == ["used 1", "excluded: starting up 1", "whole period 2"]
-    expect rows_of(stopping, "A") == ["used 1", "excluded: shutting down 1", "whole period 2"]
+    expect rows_of(starting, "A") == one_usable_and("starting up")
+    expect rows_of(stopping, "A") == one_usable_and("shutting down")
   })
 }
 
@@ -248,7 +260,7 @@ test "a long startup time is judged from before the period too" {
       plant_file.replace(`{"chillers"`, `{"startup_minutes": 480, "chillers"`),
     )
     run = run_command("plant.json --from 2026-07-01T09:14:59Z --to 2026-07-01T09:15:01Z")
-    expect rows_of(run, "A") == ["used 1", "excluded: starting up 1", "whole period 2"]
+    expect rows_of(run, "A") == one_usable_and("starting up")
   })
 }
 
@@ -502,7 +514,9 @@ test "none of a startup's electricity counts against a chiller"
 test "the last minute of an hourly interval is judged on all the hours that bear on it"
     with Peers = Machine { interval_minutes: 60 } {
   with_building([], () => {
-    expect machine_rows(59, 60) == ["200-300 M 210 5.00", "used 60", "whole period 60"]
+    expect machine_rows(15, 60) == ["200-300 M 210 5.00", "used 2700", "whole period 2700"]
+    expect machine_rows(59, 60)
+      == ["used 0", "excluded: too little of the meter interval 60", "whole period 60"]
   })
 }
 
@@ -577,7 +591,20 @@ test "however a chiller stops and starts, and wherever the period is cut, its CO
 
     parts = machine_rows(0, cut) + machine_rows(cut, 600)
     expect parts.all(row => row == whole[0] or not row.contains(" M "))
-    expect seconds_by_label(parts) == seconds_by_label(whole)
+
+    // If the cut is in an interval that was used, each piece of under three quarters is lost.
+    var expected = seconds_by_label(whole)
+    size = interval.minutes
+    late = cut % size
+    if machine_rows(cut - late, cut - late + size).has("used {size * 60}") {
+      for minutes in [late, size - late] {
+        if minutes == 0 or F64(minutes) >= 0.75 * F64(size) { continue }
+        expected.get_or_insert("used", 0) -= minutes * 60
+        expected.get_or_insert("excluded: too little of the meter interval", 0) += minutes * 60
+      }
+    }
+
+    expect seconds_by_label(parts) == expected
   })
 }
 

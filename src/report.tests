@@ -86,7 +86,8 @@ test "a chiller that never ran at a load takes nobody's place there" {
 
 test "each reason is printed in its own words, beside its own seconds" {
   excluded_seconds = Map.of_pairs([
-    (Reason.cop_too_low, 16),
+    (Reason.cop_too_low, 17),
+    (Reason.scrap, 16),
     (Reason.near_stop, 15),
     (Reason.implausible, 14),
     (Reason.not_cooling, 13),
@@ -106,7 +107,7 @@ test "each reason is printed in its own words, beside its own seconds" {
   expect excluded_seconds.size == Reason.all.size
 
   plant = Plant { chillers: [chiller("A")] }
-  expect time_table(plant, Span { start: 0, end: 136 }, [Account { used: Map(), excluded_seconds }])
+  expect time_table(plant, Span { start: 0, end: 153 }, [Account { used: Map(), excluded_seconds }])
     == """
       Chiller  Time                                          Seconds  Hours
       A        used                                                0   0.00
@@ -125,8 +126,9 @@ test "each reason is printed in its own words, beside its own seconds" {
       A        excluded: water not being cooled                   13   0.00
       A        excluded: efficiency too high to be true           14   0.00
       A        excluded: next to a stop in cooling                15   0.00
-      A        excluded: efficiency too low to be true            16   0.00
-      A        whole period                                      136   0.03
+      A        excluded: too little of the meter interval         16   0.00
+      A        excluded: efficiency too low to be true            17   0.00
+      A        whole period                                      153   0.04
 
       """
 }

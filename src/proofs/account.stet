@@ -5,34 +5,34 @@ part of account
 proof fn regroup(
   stretches: [Stretch],
   intervals: Map<Second, Evidence>,
-  band_watts: BandWatts,
+  scale: Scale,
   heading: Heading,
   measure: Measure,
 ) {
   require is_by_interval(intervals, stretches)
-  claim total_under(stretches, band_watts, heading, measure)
-    == intervals.values().sum(interval => share(interval, band_watts, heading, measure))
+  claim total_under(stretches, scale, heading, measure)
+    == intervals.values().sum(interval => share(interval, scale, heading, measure))
 
   rows = intervals.entry_list()
   prove every row in rows {
-    share(row.value, band_watts, heading, measure)
-      == stretches.sum(stretch => cell(row.key, stretch, stretches, band_watts, heading, measure))
+    share(row.value, scale, heading, measure)
+      == stretches.sum(stretch => cell(row.key, stretch, stretches, scale, heading, measure))
   } by {
     prove amount_of(row.value, :time) == interval_total(stretches, row.key, :time)
     prove amount_of(row.value, :cooling) == interval_total(stretches, row.key, :cooling)
     prove amount_of(row.value, :electricity) == interval_total(stretches, row.key, :electricity)
-    cases heading_of(stretches, row.key, band_watts) == heading
+    cases heading_of(stretches, row.key, scale) == heading
   }
 
   prove every stretch in stretches {
-    part_of(stretch, stretches, band_watts, heading, measure)
-      == rows.sum(row => cell(row.key, stretch, stretches, band_watts, heading, measure))
+    part_of(stretch, stretches, scale, heading, measure)
+      == rows.sum(row => cell(row.key, stretch, stretches, scale, heading, measure))
   } by {
     if rows.find_where(row => row.key == stretch.interval_end) is some(at) {
       sum_differs_at(
         rows,
         at,
-        row => cell(row.key, stretch, stretches, band_watts, heading, measure),
+        row => cell(row.key, stretch, stretches, scale, heading, measure),
         _ => 0,
       )
     }
@@ -41,9 +41,9 @@ proof fn regroup(
   sum_by_rows_or_columns(
     rows,
     stretches,
-    (row, stretch) => cell(row.key, stretch, stretches, band_watts, heading, measure),
-    row => share(row.value, band_watts, heading, measure),
-    stretch => part_of(stretch, stretches, band_watts, heading, measure),
+    (row, stretch) => cell(row.key, stretch, stretches, scale, heading, measure),
+    row => share(row.value, scale, heading, measure),
+    stretch => part_of(stretch, stretches, scale, heading, measure),
   )
 }
 
@@ -51,13 +51,9 @@ spec fn cell(
   end: Int,
   stretch: Stretch,
   stretches: [Stretch],
-  band_watts: BandWatts,
+  scale: Scale,
   heading: Heading,
   measure: Measure,
 ) -> Int {
-  if stretch.interval_end == end {
-    part_of(stretch, stretches, band_watts, heading, measure)
-  } else {
-    0
-  }
+  if stretch.interval_end == end { part_of(stretch, stretches, scale, heading, measure) } else { 0 }
 }
