@@ -67,15 +67,15 @@ pub fn of_period(chiller: Operation, water: Water, period: Span, band_watts: Ban
 
 spec fn seconds_in(stretch: Stretch) -> Int { stretch.span.end - stretch.span.start }
 
-spec fn used_in(stretch: Stretch) -> Int {
-  if stretch.verdict is :used(_) { seconds_in(stretch) } else { 0 }
+spec fn usable_in(stretch: Stretch) -> Int {
+  if stretch.verdict is :usable(_) { seconds_in(stretch) } else { 0 }
 }
 
 // The three things that evidence adds up.
 spec type Measure = time | cooling | electricity
 
 spec fn amount_in(stretch: Stretch, measure: Measure) -> Int {
-  :used(sample) = stretch.verdict else return 0
+  :usable(sample) = stretch.verdict else return 0
   match measure {
     :time => seconds_in(stretch)
     :cooling => align.cooling_of(sample) * seconds_in(stretch)
@@ -136,7 +136,8 @@ spec fn total_under(stretches: [Stretch], scale: Scale, heading: Heading, measur
   stretches.sum(stretch => part_of(stretch, stretches, scale, heading, measure))
 }
 
-// Whether each band has the time, cooling and electricity of just the used stretches in that band.
+// Whether each band has the time, cooling and electricity of just the usable stretches in that
+// band.
 spec fn is_by_band(used: Map<Band, Evidence>, stretches: [Stretch], scale: Scale) -> Bool {
   every band: Band, measure: Measure {
     amount_of(used.get(band), measure) == total_under(stretches, scale, :band(band), measure)
@@ -160,7 +161,7 @@ spec fn is_within(evidence: Evidence, band: Int, band_watts: Int) -> Bool {
 
 spec fn are_plausible(stretches: [Stretch]) -> Bool {
   every stretch in stretches {
-    if stretch.verdict is :used(sample) { align.is_plausible(sample) }
+    if stretch.verdict is :usable(sample) { align.is_plausible(sample) }
   }
 }
 
@@ -284,22 +285,22 @@ spec fn is_by_interval(intervals: Map<Second, Evidence>, stretches: [Stretch]) -
     }
 }
 
-// Each interval that has used seconds, by its end.
+// Each interval that has usable seconds, by its end.
 fn evidence_by_interval(stretches: [Stretch]) -> Map<Second, Evidence> {
-  claim result.values().sum(evidence => evidence.seconds) == stretches.sum(used_in)
+  claim result.values().sum(evidence => evidence.seconds) == stretches.sum(usable_in)
   claim is_by_interval(result, stretches)
   claim if are_plausible(stretches) { result.values().all(is_sound) }
 
   var intervals = Map<Second, Evidence>()
   for index, stretch in stretches {
     invariant intervals.values().sum(evidence => evidence.seconds)
-      == stretches[..index].sum(used_in)
+      == stretches[..index].sum(usable_in)
     invariant is_by_interval(intervals, stretches[..index])
     invariant if are_plausible(stretches) {
       every _, interval in intervals { is_sound(interval) }
     }
 
-    :used(sample) = stretch.verdict else continue
+    :usable(sample) = stretch.verdict else continue
     intervals.get_or_insert(stretch.interval_end, Evidence {})
       .add(evidence_of(sample, stretch.span))
   }
@@ -322,7 +323,7 @@ fn evidence_of(sample: Sample, span: Span) -> Evidence {
 }
 
 fn seconds_by_reason(stretches: [Stretch]) -> Map<Reason, Int> {
-  claim result.values().sum() == stretches.sum(seconds_in) - stretches.sum(used_in)
+  claim result.values().sum() == stretches.sum(seconds_in) - stretches.sum(usable_in)
   claim every reason: Reason {
     (result.get(reason) else 0) == excluded_for(reason, stretches)
   }
@@ -331,7 +332,7 @@ fn seconds_by_reason(stretches: [Stretch]) -> Map<Reason, Int> {
   for index, stretch in stretches {
     // The prover finds this by itself, but only after a long search.
     invariant totals.values().sum()
-      == stretches[..index].sum(seconds_in) - stretches[..index].sum(used_in)
+      == stretches[..index].sum(seconds_in) - stretches[..index].sum(usable_in)
 
     if stretch.verdict is :excluded(reason) {
       totals.get_or_insert(reason, 0) += stretch.span.seconds()

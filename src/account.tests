@@ -2,7 +2,7 @@ import ./history { Value }
 import ./samples { history_of }
 
 // Each L/s is 41.9 kW of cooling.
-fn used(
+fn usable(
   start: Int,
   end: Int,
   liters_per_second: Value,
@@ -10,7 +10,7 @@ fn used(
   interval_end: Int,
 ) -> Stretch {
   sample = Sample { flow: liters_per_second * 1000, entering: 17_000, leaving: 7_000, watts }
-  Stretch { span: Span { start, end }, verdict: :used(sample), interval_end }
+  Stretch { span: Span { start, end }, verdict: :usable(sample), interval_end }
 }
 
 fn excluded(start: Int, end: Int, reason: Reason) -> Stretch {
@@ -23,10 +23,10 @@ test "time and energy add up by band and by reason" {
   account = of_stretches(
     [
       excluded(0, 5, :off),
-      used(5, 15, 1, 10_000, interval_end: 15),
-      used(15, 25, 5, 40_000, interval_end: 25),
+      usable(5, 15, 1, 10_000, interval_end: 15),
+      usable(15, 25, 5, 40_000, interval_end: 25),
       excluded(25, 27, :flow_silent),
-      used(27, 35, 2, 20_000, interval_end: 35),
+      usable(27, 35, 2, 20_000, interval_end: 35),
       excluded(35, 42, :off),
     ],
     bands_of(100_000),
@@ -42,9 +42,9 @@ test "time and energy add up by band and by reason" {
 
 test "a load that swings within one of the meter's intervals counts at its average" {
   swing = [
-    used(0, 4, 1, 25_000, interval_end: 10),
+    usable(0, 4, 1, 25_000, interval_end: 10),
     excluded(4, 6, :flow_faulty),
-    used(6, 10, 5, 25_000, interval_end: 10),
+    usable(6, 10, 5, 25_000, interval_end: 10),
   ]
   expect of_stretches(swing, bands_of(100_000)).used == Map.of_pairs([
     (1, Evidence { seconds: 8, cooling_joules: 1_005_600, electric_joules: 200_000 }),
@@ -52,7 +52,7 @@ test "a load that swings within one of the meter's intervals counts at its avera
 }
 
 test "a load on the edge of two bands is in the upper one" {
-  steady = [used(0, 10, 1, 10_000, interval_end: 10)]
+  steady = [usable(0, 10, 1, 10_000, interval_end: 10)]
   expect of_stretches(steady, bands_of(41_900)).used.keys() == [1]
   expect of_stretches(steady, bands_of(41_901)).used.keys() == [0]
 }

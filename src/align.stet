@@ -1,5 +1,5 @@
-// Lines up a chiller's four histories, and cuts the period into stretches that are each either used
-// or excluded.
+// Lines up a chiller's four histories, and cuts the period into stretches that are each either
+// usable or excluded.
 import ./evaporator { Water }
 import ./history { Second, Signal, Span, Value }
 import ./operation { Operation, Phase }
@@ -32,12 +32,12 @@ pub table Reason  | label: Str {
   cop_too_low     | "efficiency too low to be true"
 }
 
-// The readings that a used stretch rests on.
+// The readings that a usable stretch rests on.
 pub data Sample { flow: Value, entering: Value, leaving: Value, watts: Value }
 
-pub type Verdict = used(Sample) | excluded(Reason)
+pub type Verdict = usable(Sample) | excluded(Reason)
 
-// `interval_end` tells one of the meter's intervals from another, in a stretch that's used.
+// `interval_end` tells one of the meter's intervals from another, in a stretch that's usable.
 pub data Stretch { span: Span, verdict: Verdict, interval_end: Second }
 
 // The cooling in whole watts: 4.19 J for each mL and kelvin. The claims have their own figures, so
@@ -134,14 +134,14 @@ spec fn comes_first(reason: Reason, chiller: Operation, water: Water, second: In
 // Whether `verdict` is the one that `second` deserves.
 spec fn is_fair(verdict: Verdict, chiller: Operation, water: Water, second: Int) -> Bool {
   match verdict {
-    :used(sample) => is_good(sample, chiller, water, second)
+    :usable(sample) => is_good(sample, chiller, water, second)
     :excluded(reason) =>
       applies(reason, chiller, water, second) and comes_first(reason, chiller, water, second)
   }
 }
 
-// A good second can't fairly be excluded, or be used with any other readings.
-proof fn good_second_is_used(
+// A good second can't fairly be excluded, or be usable with any other readings.
+proof fn good_second_is_usable(
   verdict: Verdict,
   sample: Sample,
   chiller: Operation,
@@ -149,7 +149,7 @@ proof fn good_second_is_used(
   second: Int,
 ) {
   require is_fair(verdict, chiller, water, second)
-  claim if is_good(sample, chiller, water, second) { verdict == :used(sample) }
+  claim if is_good(sample, chiller, water, second) { verdict == :usable(sample) }
 }
 
 spec fn is_in_its_interval(stretch: Stretch, chiller: Operation) -> Bool {
@@ -166,14 +166,14 @@ pub fn stretches(chiller: Operation, water: Water, period: Span) -> List<Stretch
   claim result.sum(stretch => stretch.span.end - stretch.span.start) == period.end - period.start
 
   claim every stretch in result {
-    if stretch.verdict is :used(sample) {
+    if stretch.verdict is :usable(sample) {
       every second in stretch.span.start..stretch.span.end {
         is_trustworthy(sample, chiller, water, second)
       }
     }
   }
 
-  // A used second makes physical sense, and an excluded second's reason is true of it.
+  // A usable second makes physical sense, and an excluded second's reason is true of it.
   claim every stretch in result {
     every second in stretch.span.start..stretch.span.end {
       is_fair(stretch.verdict, chiller, water, second)
@@ -181,23 +181,23 @@ pub fn stretches(chiller: Operation, water: Water, period: Span) -> List<Stretch
   }
 
   claim every stretch in result {
-    if stretch.verdict is :used(sample) { is_plausible(sample) }
+    if stretch.verdict is :usable(sample) { is_plausible(sample) }
   }
 
   // No good second is left out.
   claim every stretch in result, second in stretch.span.start..stretch.span.end, sample: Sample {
-    if is_good(sample, chiller, water, second) { stretch.verdict == :used(sample) }
+    if is_good(sample, chiller, water, second) { stretch.verdict == :usable(sample) }
   } by {
-    good_second_is_used(stretch.verdict, sample, chiller, water, second)
+    good_second_is_usable(stretch.verdict, sample, chiller, water, second)
   }
 
-  // A used stretch lies within one of the meter's intervals, and says which.
+  // A usable stretch lies within one of the meter's intervals, and says which.
   claim every stretch in result { is_in_its_interval(stretch, chiller) }
 
-  // A used stretch is charged its whole interval's average power. None of that electricity was
+  // A usable stretch is charged its whole interval's average power. None of that electricity was
   // taken while the chiller was off, starting or stopping.
   claim every stretch in result {
-    if stretch.verdict is :used(_) {
+    if stretch.verdict is :usable(_) {
       every second in stretch.interval_end - chiller.power.limit..stretch.interval_end {
         chiller.is_settled(second)
       }
@@ -207,7 +207,7 @@ pub fn stretches(chiller: Operation, water: Water, period: Span) -> List<Stretch
   // Nor did the water show a stop in that interval, or in the startup time before it.
   claim every stretch in result {
     interval_start = stretch.interval_end - chiller.power.limit
-    if stretch.verdict is :used(_) {
+    if stretch.verdict is :usable(_) {
       every second in interval_start - chiller.startup_seconds..stretch.interval_end {
         not water.is_seen_stopped(second)
       }
@@ -242,7 +242,7 @@ fn first_stretch(chiller: Operation, water: Water, stops: [Span], rest: Span) ->
     2 * chiller.power.limit,
   )
   claim result.span.start == rest.start and result.span.end <= rest.end
-  claim if result.verdict is :used(sample) {
+  claim if result.verdict is :usable(sample) {
     every second in result.span.start..result.span.end {
       is_trustworthy(sample, chiller, water, second)
     }
@@ -252,7 +252,7 @@ fn first_stretch(chiller: Operation, water: Water, stops: [Span], rest: Span) ->
     is_fair(result.verdict, chiller, water, second)
   }
 
-  claim if result.verdict is :used(sample) { is_plausible(sample) }
+  claim if result.verdict is :usable(sample) { is_plausible(sample) }
   claim is_in_its_interval(result, chiller)
 
   power = chiller.at(rest.start)
@@ -261,7 +261,7 @@ fn first_stretch(chiller: Operation, water: Water, stops: [Span], rest: Span) ->
   leaving = water.leaving.at(rest.start)
   end = min(min(rest.end, power.until), min(flow.until, min(entering.until, leaving.until)))
   var verdict = judge(power.phase, flow.signal, entering.signal, leaving.signal)
-  if verdict is :used(_) {
+  if verdict is :usable(_) {
     since = power.until - chiller.power.limit - chiller.startup_seconds
     if evaporator.overlap(stops, Span { start: since, end: power.until }) {
       verdict = :excluded(:near_stop)
@@ -285,7 +285,7 @@ fn judge(phase: Phase, flow: Signal, entering: Signal, leaving: Signal) -> Verdi
   cooling = sample.cooling_watts()
   if cooling <= 0 { return :excluded(:not_cooling) }
   if cooling > max_plausible_cop * sample.watts { return :excluded(:implausible) }
-  :used(sample)
+  :usable(sample)
 }
 
 fn steady_watts(phase: Phase) -> Value {

@@ -11,13 +11,13 @@ test "readings that make no physical sense are excluded" {
   expect judge(:steady(50_000), :fresh(-9), :fresh(7_000), :fresh(12_000)) == :excluded(:no_flow)
   expect judge(:steady(50_000), :fresh(10_000), :fresh(7_000), :fresh(7_000))
     == :excluded(:not_cooling)
-  expect judge(:steady(10_475), :fresh(10_000), :fresh(12_000), :fresh(7_000)) is :used(_)
+  expect judge(:steady(10_475), :fresh(10_000), :fresh(12_000), :fresh(7_000)) is :usable(_)
   expect judge(:steady(10_474), :fresh(10_000), :fresh(12_000), :fresh(7_000))
     == :excluded(:implausible)
 }
 
 test "any values can be judged" (watts: Value, flow: Value, entering: Value, leaving: Value) {
-  if judge(:steady(watts), :fresh(flow), :fresh(entering), :fresh(leaving)) is :used(sample) {
+  if judge(:steady(watts), :fresh(flow), :fresh(entering), :fresh(leaving)) is :usable(sample) {
     expect watts > 0 and flow > 0 and entering > leaving and sample.cooling_watts() > 0
   }
 }
@@ -106,7 +106,7 @@ fn model_verdict(power: History, startup: Int, water: Water, second: Int) -> Ver
     if may_be_stopped(water, near, 2 * power.limit) { return :excluded(:near_stop) }
   }
 
-  :used(Sample { flow, entering, leaving, watts })
+  :usable(Sample { flow, entering, leaving, watts })
 }
 
 data Mishaps {
