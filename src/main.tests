@@ -619,11 +619,13 @@ shared type Pair {
   odd_kilowatts: F64 = 70.0,         // in the interval that begins at `odd_minute`
   odd_flow: List<(Int, Int?)> = [],  // L/s or a fault, by seconds from `odd_minute`
   sends_running_total: Bool = false,
+  has_stray_date: Bool = false,  // on the last sample of the first page of flow
+  ignores_to: Bool = false,      // on the whole trend server
 }
 
 // A page has four hours.
 fn Pair.trend_page(self, point: Str, first: Int, to: Int) -> Text {
-  end = min(first + 240, to)
+  end = if @ignores_to { first + 240 } else { min(first + 240, to) }
   (unit, usual) = match point.cut('-').1 else "" {
     "flow" => ("L/s", 20)
     "in" => ("degC", 12)
@@ -638,10 +640,12 @@ fn Pair.trend_page(self, point: Str, first: Int, to: Int) -> Text {
 
   samples = values.entry_list().sorted_by(entry => entry.key).map(entry => {
     value = entry.value.map(number => "{number}") else "null"
-    "\{\"time\": \"{midnight + 1s * entry.key}\", \"value\": {value}\}"
+    is_stray = @has_stray_date and point == "A-flow" and first < 0 and entry.key == (end - 1) * 60
+    at = if is_stray { "2099-01-01T00:00:00Z" } else { "{midnight + 1s * entry.key}" }
+    "\{\"time\": \"{at}\", \"value\": {value}\}"
   })
 
-  next = if end < to { "\"{end}\"" } else { "null" }
+  next = if end < to or @ignores_to { "\"{end}\"" } else { "null" }
   "\{\"unit\": \"{unit}\", \"samples\": [{samples.join(",")}], \"next\": {next}\}"
 }
 
@@ -759,4 +763,17 @@ test "an interval that the period cuts short may be too little" with Peers = Pai
     expect rows_of(run, each("A", "B")).last_items(3)
       == ["used 21300", "excluded: too little of the meter interval 200", "whole period 21500"]
   })
+}
+
+test "a stray date at the end of a page isn't taken for a silent sensor"
+    with Peers = Pair { has_stray_date: true } {
+  with_building([], () => {
+    why = "the sample at 2026-07-01T00:25:00.000Z is out of order"
+    expect run_command(six_hours) == refusal(1, "can't read A-flow from the trend server: {why}")
+  })
+}
+
+test "a trend server that ignores `to` and goes on for ever gets its report"
+    with Peers = Pair { ignores_to: true } {
+  expect_six_hours(true_loads, ["used 21600"])
 }
