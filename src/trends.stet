@@ -38,9 +38,16 @@ pub fn Trends.history(self, point: Str, quantity: Quantity, limit: Limit, period
     }
   }
 
-  // There's only a history if no page failed, and the last one said so or got past the period.
+  // There's only a history if no page failed, and the last one said so or followed one that got
+  // past the period.
   claim if succeeds { Trends.page never failed }
-  claim if succeeds { last Trends.page returned page and page.is_last(period) }
+  claim if succeeds {
+    calls = Trends.page.calls
+    (last Trends.page returned page and page.next is some(none))
+      or (calls.size >= 2
+        and calls[calls.size - 2].result is some(earlier)
+        and earlier.is_past(period))
+  }
 
   // It has a reading for each second that has a sample, and each of its readings is a sample.
   claim if succeeds {
@@ -80,8 +87,8 @@ fn Trends.page(self, point: Str, from: Moment, to: Moment, cursor: Text?) -> Pag
   @api.get_json<Page>("/history?point={point}&from={from}&to={to}&cursor={next}")
 }
 
-spec fn Page.is_last(self, period: Span) -> Bool {
-  @next is some(none) or (@samples.last() is some(sample) and sample.time.seconds() >= period.end)
+spec fn Page.is_past(self, period: Span) -> Bool {
+  @samples.last() is some(sample) and sample.time.seconds() >= period.end
 }
 
 // Whether `reading` is one of this page's samples, in this page's unit.

@@ -168,3 +168,35 @@ test "a history is the same if each page is a window of time, however long its s
 
   expect read_pages(pages, hours: 24) == seconds.map(at => Reading { at, value: 1000 })
 }
+
+type Count = Int where 2 <= it <= 12
+type Position = Int where 0 <= it <= 10
+
+// Each is later than every true sample: within the period, at its very end, and far beyond it.
+table StrayDate | time: Str {
+  within        | "1970-01-01T01:59:59Z"
+  at_end        | "1970-01-01T02:00:00Z"
+  beyond        | "2099-01-01T00:00:00Z"
+}
+
+test "a stray date is refused, wherever the pages end" (
+  count: Count,
+  position: Position,
+  stray: StrayDate,
+  page_ends: Set<Position>,
+) {
+  // There's always a true sample after the stray one.
+  stray_at = position % (count - 1)
+  var pages = List<Text>(), samples = List<Text>()
+  for index in 0..count {
+    time = if index == stray_at { "{stray.time}" } else { "1970-01-01T01:{10 + index}:00Z" }
+    samples.push("\{\"time\": \"{time}\", \"value\": 1\}")
+    if page_ends.has(index) {
+      pages.push(page(samples, "\"{index}\""))
+      samples.clear()
+    }
+  }
+
+  expect refusal(pages + [page(samples)])
+    == "the sample at 1970-01-01T01:{11 + stray_at}:00.000Z is out of order"
+}
