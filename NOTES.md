@@ -7,10 +7,6 @@
   flow for each chiller. The first would cost a chiller with very steady sensors most of its evidence.
 - **Is a moment of no flow, or no cooling, always a stop?** We take it as one, so a sensor whose noise
   touches zero costs its chiller that interval and the startup time.
-- **Can a server's times be trusted?** We stop at the first page that reaches past the time that we
-  asked for, in case the server would go on for ever. So a stray sample dated 2099 at the end of a
-  page makes the rest look silent. And a meter page that begins later than it was asked to is taken
-  to have missed the intervals between. Refusing either would also refuse some healthy servers.
 - **What do the two servers speak?** SPEC.md names no protocol, so each has a small JSON API of our
   own, in a module of its own. A real server may need an adapter.
 - **Is a quiet sensor steady, or dead?** A server that only records changes can't say. We take it as
@@ -70,6 +66,9 @@
 - A call gets 60 s and up to four tries. These all mean that a history can't be read: an unknown unit,
   a page that lacks a field or is over 16 MiB, samples out of order (even within one second), pages
   that overlap or never move on, and a meter whose interval changes.
+- If a trend page reaches the end of the time asked for, but says that there's more, one more page has
+  to be read and be in order. Nothing beyond that is read, even if that page is empty.
+- A meter page that begins later than it was asked to has missed the intervals between.
 - A trend server never moves on if 100 pages in a row bring no new second. While its cursor keeps
   changing, it gets one more page for each five minutes that are left to read.
 - A meter server never moves on if an empty page says that there's more, and begins no later than it

@@ -42,12 +42,11 @@ pub fn Trends.history(self, point: Str, quantity: Quantity, limit: Limit, period
   // past the period.
   claim if succeeds { Trends.page never failed }
   claim if succeeds {
-    calls = Trends.page.calls
-    (last Trends.page returned page and page.next is some(none))
-      or (calls.size >= 2
-        and calls[calls.size - 2].result is some(earlier)
-        and earlier.is_past(period))
+    (last Trends.page returned page and page.next is some(none)) or is_past_end(1, period)
   }
+
+  // It asks for nothing beyond that.
+  claim before Trends.page(_, _, _, _, _) { not is_past_end(1, period) }
 
   // It has a reading for each second that has a sample, and each of its readings is a sample.
   claim if succeeds {
@@ -66,18 +65,31 @@ pub fn Trends.history(self, point: Str, quantity: Quantity, limit: Limit, period
   to = Moment.from_seconds(period.end)
 
   var found = History(limit), latest: Moment? = none, cursor: Text? = none, stalled_pages = 0
+  var has_reached_end = false
   loop {
+    invariant every Trends.page returned fetched {
+      every sample in fetched.samples { found.has_reading_at(sample.time.seconds()) }
+    }
+
+    invariant has_reached_end == is_past_end(0, period) and not is_past_end(1, period)
+
     page = @page(point, from, to, cursor)
     size_before = found.readings.size
     page.add_to(edit found, edit latest, quantity)
 
     next = page.next else fail error.other("a page doesn't say whether it's the last")
-    if next is none or (page.samples.last() is some(sample) and sample.time >= to) { return found }
+    if next is none or has_reached_end { return found }
+
+    // A stray date can make a page seem to reach the end, but then the next goes back in time.
+    has_reached_end = page.samples.last() is some(sample) and sample.time >= to
 
     stalled_pages = if found.readings.size == size_before { stalled_pages + 1 } else { 0 }
     time_left = to - (latest else from)
     windows = if next == cursor { 0 } else { time_left.seconds() / shortest_window.seconds() }
-    if stalled_pages >= max_stalled_pages + windows { fail error.other("its pages never move on") }
+    if not has_reached_end and stalled_pages >= max_stalled_pages + windows {
+      fail error.other("its pages never move on")
+    }
+
     cursor = next
   }
 }
@@ -87,8 +99,13 @@ fn Trends.page(self, point: Str, from: Moment, to: Moment, cursor: Text?) -> Pag
   @api.get_json<Page>("/history?point={point}&from={from}&to={to}&cursor={next}")
 }
 
-spec fn Page.is_past(self, period: Span) -> Bool {
-  @samples.last() is some(sample) and sample.time.seconds() >= period.end
+// Whether the page that's `back` calls before the latest one reaches the end of `period`.
+spec fn is_past_end(back: Size, period: Span) -> Bool {
+  calls = Trends.page.calls
+  back < calls.size
+    and calls[calls.size - 1 - back].result is some(page)
+    and page.samples.last() is some(sample)
+    and sample.time.seconds() >= period.end
 }
 
 // Whether `reading` is one of this page's samples, in this page's unit.

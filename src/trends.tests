@@ -72,8 +72,26 @@ test "samples in one second have to be in order too, so that an older one never 
   expect refusal([page([newer], `"2"`), page([], `"3"`), page([older])]) == why
 }
 
-test "it stops at the end of the period, even if the server would go on" {
-  expect read_pages([page([sample("02:00:00Z")], `"2"`)]).size == 1
+// The server has no third page, so asking for one would fail.
+test "it stops one page after the end of the period, even if the server would go on" {
+  at_end = page([sample("02:00:00Z")], `"2"`)
+  expect read_pages([at_end, page([sample("02:00:01Z")], `"3"`)]).size == 2
+  expect read_pages([at_end, page([], each(`"2"`, `"3"`, "null"))]).size == 1
+}
+
+test "a sensor's first sample after a silence may be long after the period" {
+  late = page([`{"time": "1971-01-01T00:00:00Z", "value": 1}`], `"2"`)
+  expect read_pages([late, page([], `"3"`)]).size == 1
+}
+
+test "the page after the end has to be readable, if there is one" {
+  at_end = page([sample("02:00:00Z")], `"2"`)
+  expect refusal([at_end, page([], unit: "degC")]) == `"degC" isn't a known unit of flow`
+  expect refusal([at_end, `{"unit": "L/s", "samples": []}`])
+    == "a page doesn't say whether it's the last"
+  expect refusal([at_end, "<html>"]) != "not refused"
+  expect refusal([at_end]) != "not refused"
+  expect refusal([page([sample("02:00:00Z")])]) == "not refused"
 }
 
 test "a history that can't be trusted is refused" {
