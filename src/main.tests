@@ -618,6 +618,7 @@ const odd_minute = 60
 shared type Pair {
   odd_kilowatts: F64 = 70.0,         // in the interval that begins at `odd_minute`
   odd_flow: List<(Int, Int?)> = [],  // L/s or a fault, by seconds from `odd_minute`
+  flow_status: Text = "ok",
   sends_running_total: Bool = false,
   has_stray_date: Bool = false,  // on the last sample of the first page of flow
   ignores_to: Bool = false,      // on the whole trend server
@@ -642,7 +643,8 @@ fn Pair.trend_page(self, point: Str, first: Int, to: Int) -> Text {
     value = entry.value.map(number => "{number}") else "null"
     is_stray = @has_stray_date and point == "A-flow" and first < 0 and entry.key == (end - 1) * 60
     at = if is_stray { "2099-01-01T00:00:00Z" } else { "{midnight + 1s * entry.key}" }
-    "\{\"time\": \"{at}\", \"value\": {value}\}"
+    status = if point == "A-flow" { @flow_status[..] } else { "ok" }
+    "\{\"time\": \"{at}\", \"value\": {value}, \"status\": \"{status}\"\}"
   })
 
   next = if end < to or @ignores_to { "\"{end}\"" } else { "null" }
@@ -776,4 +778,17 @@ test "a stray date at the end of a page isn't taken for a silent sensor"
 test "a trend server that ignores `to` and goes on for ever gets its report"
     with Peers = Pair { ignores_to: true } {
   expect_six_hours(true_loads, ["used 21600"])
+}
+
+test "a status of ok is good in any mix of capitals and small letters" with Peers = Pair {} {
+  Peers.flow_status = each("OK", "oK", "Ok")
+  expect_six_hours(true_loads, ["used 21600"])
+}
+
+test "any other status is a fault" with Peers = Pair {} {
+  Peers.flow_status = each("okay", "OK ", "o", "")
+  expect_six_hours(
+    ["400-500 B 419 5.24 nothing to compare with"],
+    ["used 0", "excluded: flow sensor faulty 21600"],
+  )
 }
