@@ -12,9 +12,6 @@
 - **Is a quiet sensor steady, or dead?** A server that only records changes can't say. We take it as
   dead once its freshness limit has passed, so a sensor that's very steady loses evidence unless its
   server also repeats the value now and then.
-- **Does every trend server have a `status`?** We let a sample leave it out, and take that as "ok". So
-  if a server has another name for it, its bad samples are trusted. If it has another word for "ok",
-  its sensors all seem faulty. Either needs an adapter.
 - **Is a power value a snapshot or an average?** We take it as the average over the interval that
   begins at its time. A meter that stamps the end of each interval needs an adapter.
 - **Is a load an amount of cooling, or a share of the chiller's capacity?** We take it as an amount,
@@ -45,6 +42,9 @@
   it lasts at most two intervals past the last sign of it, since the meter shows a longer one.
 - Readings from before and after the period are fetched too, so that its edges are judged like the
   rest. But an interval that the period cuts short may have too little left to be used.
+- A sample that has no `status` is "ok", and so is one that has that word in any mix of capitals and
+  small letters. If a server has another name for the field, its bad samples are trusted, and if it has
+  another word for "ok", its sensors all seem faulty.
 - A temperature outside 0 to 100 °C is a fault, as is a flow beyond 100 m³/s. A power beyond 100 MW is
   a missed interval.
 - Cooling is worked out for plain water, at 4.19 kJ per liter and kelvin. Glycol isn't allowed for.

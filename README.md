@@ -54,8 +54,8 @@ optional:
 
 Times are RFC 3339. The trend server answers `GET /history?point=…&from=…&to=…` with samples in order
 of time. Unless `next` is null or a sample has reached `to`, it's asked again with that as
-`&cursor=…`. A null value, or a `status` other than the default `"ok"`, is a fault. Only a sample with
-such a status may leave out `value`.
+`&cursor=…`. A null value is a fault, and so is a `status` other than the default `"ok"`, which may be
+in any mix of capitals and small letters. Only a sample with such a status may leave out `value`.
 
     {"unit": "gpm", "samples": [{"time": "2026-07-01T05:06:12Z", "value": 475.5}], "next": null}
 

@@ -144,20 +144,22 @@ fn Page.add_to(self, edit found: History, edit latest: Moment?, quantity: Quanti
   }
 }
 
+spec fn Sample.is_ok(self) -> Bool { @status is "ok" | "OK" | "Ok" | "oK" }
+
 // A reading is only a fault if the server says so, or its number is impossible.
 spec fn Sample.is_read_as(self, reading: Reading, unit: Unit) -> Bool {
   if reading.at != @time.seconds() { return false }
-  if @status != "ok" or @value is some(none) { return reading.value is none }
+  if not @is_ok() or @value is some(none) { return reading.value is none }
   @value is some(some(number)) and reading.value == unit.convert(number)
 }
 
 // A time is rounded down to its second, so a reading may expire a little early but never late.
 fn Sample.reading(self, unit: Unit) -> Reading {
-  claim fails == (@status == "ok" and @value is none)
+  claim fails == (@is_ok() and @value is none)
   claim if succeeds { @is_read_as(result, unit) }
 
   at = @time.seconds()
-  if @status != "ok" { return Reading { at, value: none } }
+  if not @status.equals_no_case_ascii("ok") { return Reading { at, value: none } }
   recorded = @value else fail error.other("the sample at {@time} has no value")
   number = recorded else return Reading { at, value: none }
   Reading { at, value: unit.convert(number) }

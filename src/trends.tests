@@ -57,8 +57,9 @@ test "a null, a bad status and an impossible number are faults" {
 }
 
 test "a sample with no value at all is refused, unless its status says why" {
-  expect refusal([page([sample("01:00:00Z", each(`"val": 1`, `"status": "ok"`))])])
-    == "the sample at 1970-01-01T01:00:00.000Z has no value"
+  expect refusal([
+    page([sample("01:00:00Z", each(`"val": 1`, `"status": "ok"`, `"status": "OK"`))]),
+  ]) == "the sample at 1970-01-01T01:00:00.000Z has no value"
   expect read_pages([page([sample("01:00:00Z", `"status": "fault"`)])])
     == [Reading { at: 3600, value: none }]
 }
