@@ -1,21 +1,11 @@
 # Notes
 
 ## Open questions
-- **What about a short stop that no sensor shows?** It's missed, and its restart counts as evidence.
-  That happens if it falls in a sensor's silence, or if the sensors show a trickle of cooling. We
-  could distrust the time after every silence, as for a gap in the meter, and have a threshold of
-  flow for each chiller. The first would cost a chiller with very steady sensors most of its evidence.
-- **Is a moment of no flow, or no cooling, always a stop?** We take it as one, so a sensor whose noise
-  touches zero costs its chiller that interval and the startup time.
-- **What do the two servers speak?** SPEC.md names no protocol, so each has a small JSON API of our
-  own, in a module of its own. A real server may need an adapter.
-- **Is a quiet sensor steady, or dead?** A server that only records changes can't say. We take it as
-  dead once its freshness limit has passed, so a sensor that's very steady loses evidence unless its
-  server also repeats the value now and then.
-- **Is a power value a snapshot or an average?** We take it as the average over the interval that
-  begins at its time. A meter that stamps the end of each interval needs an adapter.
-- **Is a load an amount of cooling, or a share of the chiller's capacity?** We take it as an amount,
-  so that a ranking says which chiller to run for a given demand, even if their sizes differ.
+- **Is an empty page enough to confirm that a trend has reached its end?** We take it as enough, since
+  nothing beyond that one page may be needed. So a stray date that's followed by an empty page still
+  makes the rest look silent, which is an exception to rule 6.
+- **Should the meter server be asked for one more page too?** It isn't. Its pages are asked for by
+  time, so the next would begin where we said, and couldn't show that the one before was misdated.
 
 ## Rules that must always hold
 1. A reading is never carried forward past its freshness limit.
@@ -30,16 +20,21 @@
 
 ## Other rules
 - A reading counts from the start of the second that it's in. Of several in one second, the last wins.
-- A power value's freshness limit is its own interval, so a missed interval is never filled in.
+- A quiet sensor is dead once its freshness limit has passed. So one that's very steady loses evidence,
+  unless its server also repeats the value now and then.
+- A power value is the average over the interval that begins at its time. That interval is its
+  freshness limit, so a missed one is never filled in.
 - A meter can't say when in an interval a chiller started or stopped. So a run's first and last
   intervals are excluded, and the startup time is counted from the end of the first. An interval
   that has any of the startup time is excluded whole, since its average has some startup power.
 - A chiller may have stopped during a gap in its power readings, so the time on each side of a gap is
   excluded as for a shutdown and a startup.
-- A meter can miss a short stop, so no flow, or water that isn't cooled, is a stop too. An interval is
-  excluded as "next to a stop in cooling" if there was one in it, or in the startup time before it.
+- A meter can miss a short stop, so no flow, or water that isn't cooled, is a stop too, even for a
+  moment. An interval is excluded as "next to a stop in cooling" if there was one in it, or in the
+  startup time before it.
 - Such a stop lasts until the water is seen to be cooled again. If the sensors are silent or faulty,
   it lasts at most two intervals past the last sign of it, since the meter shows a longer one.
+- A stop that no sensor shows is missed. So rule 4 holds for the stops that the readings show.
 - Readings from before and after the period are fetched too, so that its edges are judged like the
   rest. But an interval that the period cuts short may have too little left to be used.
 - A sample that has no `status` is "ok", and so is one that has that word in any mix of capitals and
@@ -58,6 +53,8 @@
   "too little of the meter interval". Otherwise, if their COP is under 0.5, they're excluded as
   "efficiency too low to be true". Its other seconds keep their reasons, and the intervals next to it
   aren't affected.
+- A load is an amount of cooling, and not a share of the chiller's capacity. So a ranking says which
+  chiller to run for a given demand, even if their sizes differ.
 - The used seconds of one meter interval all count at their average load, and at the whole interval's
   average power. A load on the edge of two bands is in the upper one.
 - A COP is total cooling over total electricity. Chillers are ranked by it as it's printed, and equal
@@ -67,7 +64,7 @@
   a page that lacks a field or is over 16 MiB, samples out of order (even within one second), pages
   that overlap or never move on, and a meter whose interval changes.
 - If a trend page reaches the end of the time asked for, but says that there's more, one more page has
-  to be read and be in order. Nothing beyond that is read, even if that page is empty.
+  to be read and be in order. Nothing beyond that is read.
 - A meter page that begins later than it was asked to has missed the intervals between.
 - A trend server never moves on if 100 pages in a row bring no new second. While its cursor keeps
   changing, it gets one more page for each five minutes that are left to read.

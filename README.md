@@ -52,10 +52,14 @@ optional:
 
 ## What the servers answer
 
+A server that speaks anything but these two JSON APIs needs an adapter, and so does a meter that stamps
+the end of each interval.
+
 Times are RFC 3339. The trend server answers `GET /history?point=…&from=…&to=…` with samples in order
-of time. Unless `next` is null or a sample has reached `to`, it's asked again with that as
-`&cursor=…`. A null value is a fault, and so is a `status` other than the default `"ok"`, which may be
-in any mix of capitals and small letters. Only a sample with such a status may leave out `value`.
+of time. Unless `next` is null, it's asked again with that as `&cursor=…`. Once a sample has reached
+`to`, it's only asked once more, to check that the next page doesn't go back in time. A null value is
+a fault, and so is a `status` other than the default `"ok"`, which may be in any mix of capitals and
+small letters. Only a sample with a bad status may leave out `value`.
 
     {"unit": "gpm", "samples": [{"time": "2026-07-01T05:06:12Z", "value": 475.5}], "next": null}
 
