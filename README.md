@@ -2,7 +2,7 @@
 
 Shows which chiller does the most with its electricity at each load. It pages through flow and
 temperature histories on a trend server and power on a meter server, lines them up second by second,
-and leaves out startups, shutdowns and silent sensors.
+and leaves out startups, shutdowns, silent sensors and readings that can't be true.
 
 ## Try it
 
@@ -20,13 +20,14 @@ Part of the report:
     Load (kW)  Chiller  Mean load   COP  kW/ton  Hours  Rank
     150-300    CH-1           238  5.91   0.595  14.25  nothing to compare with
     150-300    CH-2           288  4.91   0.716   0.91  too little evidence
-    300-450    CH-1           384  5.62   0.625  30.06  1
+    300-450    CH-1           384  5.62   0.626  29.95  1
     300-450    CH-2           386  5.28   0.666  15.48  2
 
     Chiller  Time                                          Seconds   Hours
-    CH-2     used                                           307872   85.52
+    CH-2     used                                           307473   85.40
     CH-2     excluded: starting up                           10500    2.91
     CH-2     excluded: flow sensor silent                    17184    4.77
+    CH-2     excluded: too little of the meter interval        399    0.11
 
 COP is the cooling delivered for each unit of electricity, so higher is better. kW/ton is the same
 thing upside down. The figures aren't corrected for weather or condenser temperature.
@@ -34,6 +35,19 @@ thing upside down. The figures aren't corrected for weather or condenser tempera
 `TRENDS_TOKEN` and `METERS_TOKEN`, if set, are sent as bearer tokens, and need an https or a loopback
 address. The exit code is 0 for a report, 1 if a history couldn't be read, 2 for a mistake in the
 options, settings or plant file, and 3 if the report couldn't be written.
+
+## Where a COP can still be wrong
+
+A meter's interval is only evidence if at least three quarters of it is usable, at a COP of at least
+0.5. That keeps out the worst readings, but not these:
+
+- **A wrong power value that leaves the COP between 0.5 and 20** is used, and can change a rank. In six
+  hours at 70 kW, five minutes that read 838 kW take a COP from 5.99 to 5.19.
+- **A load that changes in the unseen quarter of an interval** is in its power, but not in its cooling.
+  For that interval, a true COP of 5.00 shows as 4.00 if the load doubles there, and as 5.71 if it
+  halves.
+- **A short stop that no sensor shows** is missed, and its restart counts as evidence. That happens if
+  it falls in a sensor's silence, or if the sensors show a trickle of cooling.
 
 ## The plant file
 
@@ -80,16 +94,17 @@ Proved, for any pages that the servers send. Each part says where its proof stop
 - A history's readings all come from its pages, with their own times, values and faults, and no
   second that has a sample or a power value is left without a reading.
 - Each page is asked for from where the one before left off. There's only a history if no page
-  failed, and the last one said that it was the last or reached the end of what was asked for.
+  failed, and the last one said that it was the last or the end of what was asked for was reached.
+- If a trend page reaches that end but says that there's more, exactly one more is read.
 - A chiller is studied on its own points and meter, with the plant file's freshness limits, startup
   time and running power. A power value's limit is its meter's interval.
 - If a history can't be read, there's no report and the exit code is 1.
-- Only tested: the URLs, retries and tokens; reading JSON, and so which pages are refused; that good
-  pages are accepted; unit conversion; that the last of a second's samples is the one that's kept;
-  and that what's fetched on each side of the period is enough.
+- Only tested: the URLs, retries and tokens; reading JSON; which pages are refused, such as those
+  that go back in time; that good pages are accepted; unit conversion; that the last of a second's
+  samples is the one that's kept; and that what's fetched on each side of the period is enough.
 
 **Judging each second**
-- A second is used exactly when all of these hold:
+- A second is usable exactly when all of these hold:
   - Its flow, temperatures and power are each their sensor's latest reading, and within its freshness
     limit.
   - The meter shows the chiller running through its whole interval, the startup time and one interval
@@ -97,7 +112,7 @@ Proved, for any pages that the servers send. Each part says where its proof stop
   - Water flows and is cooled, at a COP of at most 20.
   - The water's sensors show no stop in that interval, or in the startup time before it. NOTES.md says
     how long a stop lasts if they fall silent.
-- So a used second's power is never averaged over a stop that the meter or the water showed, or over
+- So a usable second's power is never averaged over a stop that the meter or the water showed, or over
   the startup time after one.
 - An excluded second's reason is true of it. A sensor is only blamed if the chiller is steady, and the
   sensors before it in the report's order are fresh. A second is only "next to a stop in cooling" if
@@ -106,10 +121,13 @@ Proved, for any pages that the servers send. Each part says where its proof stop
   one is true. It's compared with a model that judges each second by itself.
 
 **Adding up**
-- Every second of the period is counted once: under its own reason, or in the band of its meter
-  interval's average load.
+- Every second of the period is counted once: under its own reason, or with the other usable seconds
+  of its meter interval.
+- Those are "too little of the meter interval" if they're under three quarters of it, and otherwise
+  "efficiency too low to be true" if their COP is under 0.5. If not, they're used, in the band of
+  their average load.
 - A band's cooling and electricity come from just the seconds that it counts. Its mean load is inside
-  the band, and its COP is at most 20.
+  the band, and its COP is from 0.5 to 20.
 - Only tested: turning `band_width` and `load_unit` into watts.
 
 **Ranking**
@@ -123,11 +141,10 @@ Proved, for any pages that the servers send. Each part says where its proof stop
 
 Also only tested are reading the plant file and the command line, and that a plant gets the same
 report in any units and with any size of page. That these rules give a chiller its true COP is tested
-on a made-up one with a steady load, whose sensors record each of its stops. NOTES.md's open
-questions have the cases where the COP can still be wrong.
+on a made-up one with a steady load, whose sensors record each of its stops.
 
 It isn't proved that the tool never panics. Its arithmetic is checked for overflow at run time, and a
 panic ends it with exit code 101 and no report.
 
-A year of two chillers, with about three million readings, took about 2.8 s of processor time and
+A year of two chillers, with about three million readings, took about 3 s of processor time and
 127 MB.
