@@ -1,20 +1,21 @@
 # Notes
 
 ## Open questions
-- **Is an empty page enough to confirm that a trend has reached its end?** We take it as enough, since
-  nothing beyond that one page may be needed. So a stray date that's followed by an empty page still
-  makes the rest look silent, which is an exception to rule 6.
-- **Should the meter server be asked for one more page too?** It isn't. Its pages are asked for by
-  time, so the next would begin where we said, and couldn't show that the one before was misdated.
+- **Is `Mean condenser` the mean of the readings, or of the intervals' rounded means?** We take the
+  readings, so it's only rounded once. A steady 19.946 °C shows as 19.9, and would otherwise be 20.0.
+- **Which way does a half go in `Mean condenser` and in a percentage?** The ticket only says so for an
+  interval's mean. We take it up in these too, so -0.25 degrees is -0.2, and 8.75% is 8.8%.
 
 ## Rules that must always hold
 1. A reading is never carried forward past its freshness limit.
 2. Every second of the period is counted once, as used or as excluded for a stated reason.
-3. Chillers are ranked only at loads where both have enough evidence.
+3. Chillers are ranked only at loads where both have enough evidence. With condenser points, a rank or
+   a percentage rests only on conditions where both have enough. A condition is one band of load with
+   one band of condenser temperature.
 4. A chiller is never judged on time when it was off, starting or stopping.
 5. The same plant gets the same figures, whatever units and page sizes its servers use.
 6. If a history can't be read to its end, there's no report. A failing server never passes for a
-   silent sensor.
+   silent sensor, except that an empty page confirms a trend's end.
 7. A power value is evidence only when at least three quarters of its interval is used, at a COP of at
    least 0.5.
 
@@ -42,12 +43,15 @@
   another word for "ok", its sensors all seem faulty.
 - A temperature outside 0 to 100 °C is a fault, as is a flow beyond 100 m³/s. A power beyond 100 MW is
   a missed interval.
+- A condenser's temperature has the same freshness limit as the others, but is good from -50 to 100 °C.
+  It's kept to 1/9000 °C, so a reading with three decimals is exact in any unit. It says nothing about
+  starts and stops.
 - Cooling is worked out for plain water, at 4.19 kJ per liter and kelvin. Glycol isn't allowed for.
 - Cooling is rounded down to a whole watt, and a band's width in tons is rounded to the nearest.
 - A second is excluded if no water flows, the water isn't cooled, or the COP would be over 20.
 - A second with several reasons to be excluded gets the first of: the power and the chiller's state,
-  the flow sensor, the entering sensor, the leaving sensor, the checks in the line above, and being
-  next to a stop in cooling.
+  the flow sensor, the entering sensor, the leaving sensor, the condenser sensor, the checks in the
+  line above, and being next to a stop in cooling.
 - A second is usable if it's in the period, and none of those reasons excludes it. An interval's usable
   seconds are then judged together. If they're under three quarters of its length, they're excluded as
   "too little of the meter interval". Otherwise, if their COP is under 0.5, they're excluded as
@@ -57,17 +61,28 @@
   chiller to run for a given demand, even if their sizes differ.
 - The used seconds of one meter interval all count at their average load, and at the whole interval's
   average power. A load on the edge of two bands is in the upper one.
+- They also all count at their mean condenser temperature over time, in `condenser_unit`, to the nearest
+  hundredth, with halves going up. Its bands begin at multiples of their width, and an edge is in the
+  upper one. Rows, the minimum of evidence and ranks then go by condition.
 - A COP is total cooling over total electricity. Chillers are ranked by it as it's printed, and equal
   ones share a place. With three or more, those that have enough evidence are ranked among themselves.
+- With condenser points, each pair of chillers is compared over the conditions where both have enough
+  evidence. In each, both are charged for the smaller of their amounts of cooling, at their own
+  unrounded COPs. The percentage is of the larger total, to the nearest tenth, and at 0.0 they're level.
+  Its hours add up the smaller of their times in each condition.
 - Hours are rounded down. The seconds are exact.
 - A call gets 60 s and up to four tries. These all mean that a history can't be read: an unknown unit,
   a page that lacks a field or is over 16 MiB, samples out of order (even within one second), pages
   that overlap or never move on, and a meter whose interval changes.
 - If a trend page reaches the end of the time asked for, but says that there's more, one more page has
-  to be read and be in order. Nothing beyond that is read.
+  to be read and be in order. Nothing beyond that is read, even if it's empty. The meter server isn't
+  asked for one more.
 - A meter page that begins later than it was asked to has missed the intervals between.
 - A trend server never moves on if 100 pages in a row bring no new second. While its cursor keeps
   changing, it gets one more page for each five minutes that are left to read.
 - A meter server never moves on if an empty page says that there's more, and begins no later than it
   was asked to.
 - Two chillers can't share a name or a meter, and an unknown field in the plant file is refused.
+- Either every chiller has a `condenser` or none does, and a null one is none. Chillers may share one,
+  but it can't be a chiller's own `entering` or `leaving`. With none, `condenser_unit` and
+  `condenser_band_width` are still checked, but change nothing.
