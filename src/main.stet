@@ -167,7 +167,14 @@ fn main() -> u8 {
       }
   }
 
-  // It's written as it is, and has each chiller's own account, in the order of the plant file.
+  // Chillers are never compared if only some of them have a condenser point.
+  claim before report.text(plant, _, _) {
+    every one in plant.chillers, other in plant.chillers {
+      (one.condenser is none) == (other.condenser is none)
+    }
+  }
+
+  // The report is written as it is, and has each chiller's own account, in the plant file's order.
   claim before io.write_stdout(printed) { last report.text returned text and printed == text.bytes }
   claim before report.text(plant, period, accounts) {
     every index, chiller in plant.chillers {
@@ -190,6 +197,10 @@ fn main() -> u8 {
 
   options = cli.read<Options>("chillers") catch e { return cli.report(e) }
   plant = settings.json_file<Plant>(options.plant.path()) catch e { return complain(2, "{e}") }
+  if plant.lacks_condenser() is some(name) {
+    return complain(2, "{name} has no condenser: give every chiller one, or none")
+  }
+
   servers = connect() catch e { return io.report(2, "chillers: {e}") }
 
   period = Span { start: options.from.seconds(), end: options.to.seconds() }

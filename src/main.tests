@@ -277,6 +277,53 @@ test "a mistake in the command line or the plant file is refused before any call
   })
 }
 
+// Each of `chillers` is a name, and the point at its condenser if it has one.
+fn plant_of(chillers: [(Str, Str?)], choices: Str = "") -> Text {
+  entries = chillers.map(((name, point)) => {
+    condenser = point.map(given => ", \"condenser\": \"{given}\"") else ""
+    """
+      \{"name": "{name}", "flow": "{name}-flow", "entering": "{name}-in", "leaving": "{name}-out",
+      "meter": "{name}"{condenser}\}
+      """
+  })
+
+  "\{\"chillers\": [{entries.join(",")}]{choices}\}"
+}
+
+fn expect_refused(file: Str, message: Str) {
+  scenarios.run(main, autostart: false, files: [("plant.json", file)], () => {
+    expect run_command(half_day) == refusal(2, message)
+  })
+}
+
+test "if only some chillers have a condenser point, the first that doesn't is named" {
+  expect_refused(
+    plant_of([("North", "tower"), ("South", none), ("West", none)]),
+    "South has no condenser: give every chiller one, or none",
+  )
+}
+
+test "a condenser point can't be the chiller's own chilled water" {
+  expect_refused(
+    plant_of([("North", "tower"), ("South", "South-out")]),
+    `"plant.json":3: condenser can't be the same sensor as entering or leaving`,
+  )
+}
+
+test "a condenser band is at most 100 degrees wide" {
+  expect_refused(
+    plant_of([("North", "tower"), ("South", "tower")], `, "condenser_band_width": 101`),
+    `"plant.json":3: condenser_band_width must be 1 to 100`,
+  )
+}
+
+test "a condenser's unit is degC or degF" {
+  expect_refused(
+    plant_of([("North", "tower"), ("South", "tower")], `, "condenser_unit": "K"`),
+    `"plant.json":3: condenser_unit must be degC or degF`,
+  )
+}
+
 test "both servers have to be named" {
   scenarios.run(main, autostart: false, files: [("plant.json", plant_file)], () => {
     expect run_command(half_day) == refusal(2, "TRENDS_URL: isn't set")

@@ -1,5 +1,6 @@
 // The plant file, in which the engineer lists the chillers and says what to trust.
 import json { Json }
+import ./degrees
 
 // A ton of refrigeration is 12,000 Btu an hour.
 pub const watts_per_ton = 3_516.852842
@@ -14,15 +15,19 @@ type Name = Text
   where not it.is_blank(), "can't be blank",
     not it.chars.any(c => c.is_unsafe_to_print()), "can't have control characters"
 
-// `flow`, `entering` and `leaving` are points on the trend server, and `meter` is on the other.
+// `meter` is on the meter server, and the other sensors are points on the trend server.
 pub data Chiller is Json {
   name: Name,
   flow: Name,
   entering: Name,
   leaving: Name,
+  condenser: Name? = none,
   meter: Name,
   running_kw: Kilowatts = 10,
-} where entering != leaving, "entering and leaving can't be the same sensor"
+}
+  where entering != leaving, "entering and leaving can't be the same sensor",
+    condenser != entering and condenser != leaving,
+    "condenser can't be the same sensor as entering or leaving"
 
 pub fn Chiller.running_watts(self) -> Int { @running_kw.units }
 
@@ -47,6 +52,18 @@ pub data Plant is Json {
   min_evidence_minutes: PositiveMinutes = 120,
   load_unit: LoadUnit = :kilowatts,
   band_width: BandWidth = 100,
+  condenser_unit: degrees.Unit = :celsius,
+  condenser_band_width: degrees.Width = 2,
+}
+
+pub fn Plant.has_condensers(self) -> Bool {
+  @chillers.any(chiller => chiller.condenser is not none)
+}
+
+// The first chiller that has no condenser point, if another has one.
+pub fn Plant.lacks_condenser(self) -> Name? {
+  if not @has_condensers() { return none }
+  @chillers.first_where(chiller => chiller.condenser is none)?.name
 }
 
 pub fn Plant.band_watts(self) -> Int {

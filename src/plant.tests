@@ -15,6 +15,8 @@ test "only the chillers are required" {
   expect plant.freshness_minutes == Freshness { flow: 15, temperature: 15 }
   expect (plant.startup_minutes, plant.min_evidence_minutes) == (20, 120)
   expect plant.band_watts() == 100_000
+  expect not plant.has_condensers() and plant.lacks_condenser() is none
+  expect plant.condenser_unit is :celsius and plant.condenser_band_width == 2
 }
 
 test "bands may be in either unit" {
@@ -31,4 +33,30 @@ test "a mistake in the file is refused" {
   expect refusal([one.replace(`"A"`, `"A\u001b"`)]).contains("control characters")
   expect refusal([one], `, "freshness_minutes": {"flow": 0}`).contains("freshness_minutes.flow")
   expect refusal([one], `, "startup": 5`).contains("startup")
+}
+
+fn with_condenser(name: Str, point: Str) -> Text {
+  one.replace(`"A"`, "\"{name}\"").replace(`"m"`, "\"{name}\", \"condenser\": {point}")
+}
+
+test "chillers may share a condenser point, in either unit" {
+  width = each(1, 100)
+  plant = plant_with(
+    [with_condenser("A", `"tower"`), with_condenser("B", `"tower"`)],
+    ", \"condenser_unit\": \"degF\", \"condenser_band_width\": {width}",
+  )
+  expect plant.has_condensers() and plant.lacks_condenser() is none
+  expect plant.condenser_unit is :fahrenheit and plant.condenser_band_width == width
+}
+
+test "a chiller lacks a condenser point even if only a later one has it" {
+  plant = plant_with([each("{one}", with_condenser("A", "null")), with_condenser("B", `"tower"`)])
+  expect plant.lacks_condenser() == "A"
+}
+
+test "a mistake about condensers is refused" {
+  expect refusal([with_condenser("A", each(`"e"`, `"l"`))]).contains("condenser can't be the same")
+  expect refusal([with_condenser("A", `" "`)]).contains("can't be blank")
+  expect refusal([one], ", \"condenser_band_width\": {each("0", "101", "2.5")}")
+    .contains("condenser_band_width")
 }
