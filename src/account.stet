@@ -3,7 +3,7 @@ part proofs/account
 
 import ./align { Reason, Sample, Stretch }
 import ./evaporator { Water }
-import ./history { Limit, Second, Span }
+import ./history { History, Limit, Second, Span }
 import ./operation { Operation }
 
 // Band n has the loads from n band widths up to, but not including, n + 1.
@@ -41,7 +41,13 @@ pub data Account { used: Map<Band, Evidence>, excluded_seconds: Map<Reason, Int>
 
 pub fn Account.used_seconds(self) -> Int { @used.values().sum(evidence => evidence.seconds) }
 
-pub fn of_period(chiller: Operation, water: Water, period: Span, band_watts: BandWatts) -> Account {
+pub fn of_period(
+  chiller: Operation,
+  water: Water,
+  condenser: History?,
+  period: Span,
+  band_watts: BandWatts,
+) -> Account {
   // Every second of the period is counted once.
   claim result.used.values().sum(evidence => evidence.seconds)
       + result.excluded_seconds.values().sum()
@@ -49,8 +55,12 @@ pub fn of_period(chiller: Operation, water: Water, period: Span, band_watts: Ban
 
   // It's counted in its own band or under its own reason, and its energy goes with it.
   spec asked = Scale { interval_seconds: chiller.power.limit, band_watts }
-  claim is_by_band(result.used, align.stretches(chiller, water, period), asked)
-  claim is_by_reason(result.excluded_seconds, align.stretches(chiller, water, period), asked)
+  claim is_by_band(result.used, align.stretches(chiller, water, condenser, period), asked)
+  claim is_by_reason(
+    result.excluded_seconds,
+    align.stretches(chiller, water, condenser, period),
+    asked,
+  )
 
   // The engineer never sees a row with no time behind it, an impossible COP, or a mean load that's
   // outside its own band.
@@ -62,7 +72,7 @@ pub fn of_period(chiller: Operation, water: Water, period: Span, band_watts: Ban
   claim every _, evidence in result.used { is_believable(evidence, chiller.power.limit) }
 
   scale = Scale { interval_seconds: chiller.power.limit, band_watts }
-  of_stretches(align.stretches(chiller, water, period), scale)
+  of_stretches(align.stretches(chiller, water, condenser, period), scale)
 }
 
 spec fn seconds_in(stretch: Stretch) -> Int { stretch.span.end - stretch.span.start }

@@ -94,7 +94,7 @@ fn account_of(slots: [Slot], length: Length, period: Span) -> Account {
     leaving: history_of(100, [(0, 7_000)]),
   }
 
-  of_period(Operation(history_of(length, power), 10_000, 0), water, period, 100_000)
+  of_period(Operation(history_of(length, power), 10_000, 0), water, none, period, 100_000)
 }
 
 // The evidence in each band, and the seconds under each reason's label.

@@ -1,7 +1,7 @@
-// Lines up a chiller's four histories, and cuts the period into stretches that are each either
-// usable or excluded.
+// Lines up a chiller's histories, and cuts the period into stretches that are each either usable or
+// excluded. `condenser` is none throughout for a chiller that has no condenser point.
 import ./evaporator { Water }
-import ./history { Second, Signal, Span, Value }
+import ./history { History, Second, Signal, Span, Value }
 import ./operation { Operation, Phase }
 
 // Water takes 4.19 J to warm 1 mL by 1 K, to within 0.5% from 0 to 20 °C.
@@ -12,28 +12,36 @@ const max_plausible_cop = 20
 
 // A second that has several of these gets the first, except that the five about the power and the
 // chiller's state count as one. Those after `near_stop` are given to whole intervals, in account.
-pub table Reason  | label: Str {
-  power_missing   | "no power reading"
-  off             | "chiller off"
-  starting        | "starting up"
-  stopping        | "shutting down"
-  near_power_gap  | "next to a gap in power readings"
-  flow_silent     | "flow sensor silent"
-  flow_faulty     | "flow sensor faulty"
-  entering_silent | "entering temperature sensor silent"
-  entering_faulty | "entering temperature sensor faulty"
-  leaving_silent  | "leaving temperature sensor silent"
-  leaving_faulty  | "leaving temperature sensor faulty"
-  no_flow         | "no water flowing"
-  not_cooling     | "water not being cooled"
-  implausible     | "efficiency too high to be true"
-  near_stop       | "next to a stop in cooling"
-  scrap           | "too little of the meter interval"
-  cop_too_low     | "efficiency too low to be true"
+pub table Reason   | label: Str {
+  power_missing    | "no power reading"
+  off              | "chiller off"
+  starting         | "starting up"
+  stopping         | "shutting down"
+  near_power_gap   | "next to a gap in power readings"
+  flow_silent      | "flow sensor silent"
+  flow_faulty      | "flow sensor faulty"
+  entering_silent  | "entering temperature sensor silent"
+  entering_faulty  | "entering temperature sensor faulty"
+  leaving_silent   | "leaving temperature sensor silent"
+  leaving_faulty   | "leaving temperature sensor faulty"
+  condenser_silent | "condenser temperature sensor silent"
+  condenser_faulty | "condenser temperature sensor faulty"
+  no_flow          | "no water flowing"
+  not_cooling      | "water not being cooled"
+  implausible      | "efficiency too high to be true"
+  near_stop        | "next to a stop in cooling"
+  scrap            | "too little of the meter interval"
+  cop_too_low      | "efficiency too low to be true"
 }
 
 // The readings that a usable stretch rests on.
-pub data Sample { flow: Value, entering: Value, leaving: Value, watts: Value }
+pub data Sample {
+  flow: Value,
+  entering: Value,
+  leaving: Value,
+  condenser: Value? = none,
+  watts: Value,
+}
 
 pub type Verdict = usable(Sample) | excluded(Reason)
 
@@ -56,11 +64,24 @@ pub fn Sample.cooling_watts(self) -> Int {
   @flow * (@entering - @leaving) * centijoules_per_ml_kelvin / 100_000
 }
 
+// There's a reading exactly when there's a sensor, and it's that sensor's fresh one.
+spec fn is_condenser_at(reading: Value?, condenser: History?, second: Int) -> Bool {
+  sensor = condenser else return reading is none
+  reading is some(value) and sensor.is_fresh(second, value)
+}
+
 // Whether all that `sample` holds was fresh at `second`, with the chiller well inside a run.
-spec fn is_trustworthy(sample: Sample, chiller: Operation, water: Water, second: Int) -> Bool {
+spec fn is_trustworthy(
+  sample: Sample,
+  chiller: Operation,
+  water: Water,
+  condenser: History?,
+  second: Int,
+) -> Bool {
   water.flow.is_fresh(second, sample.flow)
     and water.entering.is_fresh(second, sample.entering)
     and water.leaving.is_fresh(second, sample.leaving)
+    and is_condenser_at(sample.condenser, condenser, second)
     and chiller.power.is_fresh(second, sample.watts)
     and chiller.is_in(:steady(sample.watts), second)
 }
@@ -77,14 +98,26 @@ spec fn is_near_stop(chiller: Operation, water: Water, second: Int) -> Bool {
   }
 }
 
-spec fn is_good(sample: Sample, chiller: Operation, water: Water, second: Int) -> Bool {
-  is_trustworthy(sample, chiller, water, second)
+spec fn is_good(
+  sample: Sample,
+  chiller: Operation,
+  water: Water,
+  condenser: History?,
+  second: Int,
+) -> Bool {
+  is_trustworthy(sample, chiller, water, condenser, second)
     and is_plausible(sample)
     and not is_near_stop(chiller, water, second)
 }
 
 // Whether `reason` is true of `second`.
-spec fn applies(reason: Reason, chiller: Operation, water: Water, second: Int) -> Bool {
+spec fn applies(
+  reason: Reason,
+  chiller: Operation,
+  water: Water,
+  condenser: History?,
+  second: Int,
+) -> Bool {
   match reason {
     :power_missing => chiller.is_in(:no_reading, second)
     :off => chiller.is_in(:off, second)
@@ -97,8 +130,10 @@ spec fn applies(reason: Reason, chiller: Operation, water: Water, second: Int) -
     :entering_faulty => water.entering.is_faulty(second)
     :leaving_silent => water.leaving.is_silent(second)
     :leaving_faulty => water.leaving.is_faulty(second)
+    :condenser_silent => condenser is some(sensor) and sensor.is_silent(second)
+    :condenser_faulty => condenser is some(sensor) and sensor.is_faulty(second)
     :no_flow | :not_cooling | :implausible => any sample: Sample {
-      is_trustworthy(sample, chiller, water, second) and fails_check(reason, sample)
+      is_trustworthy(sample, chiller, water, condenser, second) and fails_check(reason, sample)
     }
     :near_stop => is_near_stop(chiller, water, second)
     :scrap | :cop_too_low => false
@@ -116,27 +151,41 @@ spec fn fails_check(reason: Reason, sample: Sample) -> Bool {
 
 // A sensor is only blamed if the chiller is steady, and the sensors before it are fresh. A stop is
 // only blamed if nothing else is wrong.
-spec fn comes_first(reason: Reason, chiller: Operation, water: Water, second: Int) -> Bool {
+spec fn comes_first(
+  reason: Reason,
+  chiller: Operation,
+  water: Water,
+  condenser: History?,
+  second: Int,
+) -> Bool {
   is_steady = any watts: Value { chiller.is_in(:steady(watts), second) }
   has_flow = any flow: Int { water.flow.is_fresh(second, flow) }
   has_entering = any entering: Int { water.entering.is_fresh(second, entering) }
+  has_leaving = any leaving: Int { water.leaving.is_fresh(second, leaving) }
   match reason {
     :flow_silent | :flow_faulty => is_steady
     :entering_silent | :entering_faulty => is_steady and has_flow
     :leaving_silent | :leaving_faulty => is_steady and has_flow and has_entering
+    :condenser_silent | :condenser_faulty => is_steady and has_flow and has_entering and has_leaving
     :near_stop => any sample: Sample {
-      is_trustworthy(sample, chiller, water, second) and is_plausible(sample)
+      is_trustworthy(sample, chiller, water, condenser, second) and is_plausible(sample)
     }
     else => true
   }
 }
 
 // Whether `verdict` is the one that `second` deserves.
-spec fn is_fair(verdict: Verdict, chiller: Operation, water: Water, second: Int) -> Bool {
+spec fn is_fair(
+  verdict: Verdict,
+  chiller: Operation,
+  water: Water,
+  condenser: History?,
+  second: Int,
+) -> Bool {
   match verdict {
-    :usable(sample) => is_good(sample, chiller, water, second)
-    :excluded(reason) =>
-      applies(reason, chiller, water, second) and comes_first(reason, chiller, water, second)
+    :usable(sample) => is_good(sample, chiller, water, condenser, second)
+    :excluded(reason) => applies(reason, chiller, water, condenser, second)
+      and comes_first(reason, chiller, water, condenser, second)
   }
 }
 
@@ -146,10 +195,11 @@ proof fn good_second_is_usable(
   sample: Sample,
   chiller: Operation,
   water: Water,
+  condenser: History?,
   second: Int,
 ) {
-  require is_fair(verdict, chiller, water, second)
-  claim if is_good(sample, chiller, water, second) { verdict == :usable(sample) }
+  require is_fair(verdict, chiller, water, condenser, second)
+  claim if is_good(sample, chiller, water, condenser, second) { verdict == :usable(sample) }
 }
 
 spec fn is_in_its_interval(stretch: Stretch, chiller: Operation) -> Bool {
@@ -158,7 +208,12 @@ spec fn is_in_its_interval(stretch: Stretch, chiller: Operation) -> Bool {
       and chiller.power.lasts_until(stretch.span.start, stretch.interval_end))
 }
 
-pub fn stretches(chiller: Operation, water: Water, period: Span) -> List<Stretch> {
+pub fn stretches(
+  chiller: Operation,
+  water: Water,
+  condenser: History?,
+  period: Span,
+) -> List<Stretch> {
   // The stretches cover the period with no gap and no overlap.
   claim result.size > 0
   claim result[0].span.start == period.start and result[result.size - 1].span.end == period.end
@@ -168,7 +223,7 @@ pub fn stretches(chiller: Operation, water: Water, period: Span) -> List<Stretch
   claim every stretch in result {
     if stretch.verdict is :usable(sample) {
       every second in stretch.span.start..stretch.span.end {
-        is_trustworthy(sample, chiller, water, second)
+        is_trustworthy(sample, chiller, water, condenser, second)
       }
     }
   }
@@ -176,7 +231,7 @@ pub fn stretches(chiller: Operation, water: Water, period: Span) -> List<Stretch
   // A usable second makes physical sense, and an excluded second's reason is true of it.
   claim every stretch in result {
     every second in stretch.span.start..stretch.span.end {
-      is_fair(stretch.verdict, chiller, water, second)
+      is_fair(stretch.verdict, chiller, water, condenser, second)
     }
   }
 
@@ -186,9 +241,9 @@ pub fn stretches(chiller: Operation, water: Water, period: Span) -> List<Stretch
 
   // No good second is left out.
   claim every stretch in result, second in stretch.span.start..stretch.span.end, sample: Sample {
-    if is_good(sample, chiller, water, second) { stretch.verdict == :usable(sample) }
+    if is_good(sample, chiller, water, condenser, second) { stretch.verdict == :usable(sample) }
   } by {
-    good_second_is_usable(stretch.verdict, sample, chiller, water, second)
+    good_second_is_usable(stretch.verdict, sample, chiller, water, condenser, second)
   }
 
   // A usable stretch lies within one of the meter's intervals, and says which.
@@ -225,7 +280,7 @@ pub fn stretches(chiller: Operation, water: Water, period: Span) -> List<Stretch
 
   var found = List<Stretch>(), start = period.start
   while start < period.end {
-    stretch = first_stretch(chiller, water, stops, Span { start, end: period.end })
+    stretch = first_stretch(chiller, water, condenser, stops, Span { start, end: period.end })
     start = stretch.span.end
     found.push(stretch)
   }
@@ -234,7 +289,13 @@ pub fn stretches(chiller: Operation, water: Water, period: Span) -> List<Stretch
 }
 
 // Returns the beginning of `rest`, up to the first change in any history.
-fn first_stretch(chiller: Operation, water: Water, stops: [Span], rest: Span) -> Stretch {
+fn first_stretch(
+  chiller: Operation,
+  water: Water,
+  condenser: History?,
+  stops: [Span],
+  rest: Span,
+) -> Stretch {
   proved require water.has_stops(
     stops,
     rest.start - chiller.power.limit - chiller.startup_seconds,
@@ -244,12 +305,12 @@ fn first_stretch(chiller: Operation, water: Water, stops: [Span], rest: Span) ->
   claim result.span.start == rest.start and result.span.end <= rest.end
   claim if result.verdict is :usable(sample) {
     every second in result.span.start..result.span.end {
-      is_trustworthy(sample, chiller, water, second)
+      is_trustworthy(sample, chiller, water, condenser, second)
     }
   }
 
   claim every second in result.span.start..result.span.end {
-    is_fair(result.verdict, chiller, water, second)
+    is_fair(result.verdict, chiller, water, condenser, second)
   }
 
   claim if result.verdict is :usable(sample) { is_plausible(sample) }
@@ -259,8 +320,10 @@ fn first_stretch(chiller: Operation, water: Water, stops: [Span], rest: Span) ->
   flow = water.flow.at(rest.start)
   entering = water.entering.at(rest.start)
   leaving = water.leaving.at(rest.start)
-  end = min(min(rest.end, power.until), min(flow.until, min(entering.until, leaving.until)))
-  var verdict = judge(power.phase, flow.signal, entering.signal, leaving.signal)
+  warmth = condenser?.at(rest.start)
+  var end = min(min(rest.end, power.until), min(flow.until, min(entering.until, leaving.until)))
+  if warmth is some(held) { end = min(end, held.until) }
+  var verdict = judge(power.phase, flow.signal, entering.signal, leaving.signal, warmth?.signal)
   if verdict is :usable(_) {
     since = power.until - chiller.power.limit - chiller.startup_seconds
     if evaporator.overlap(stops, Span { start: since, end: power.until }) {
@@ -271,12 +334,19 @@ fn first_stretch(chiller: Operation, water: Water, stops: [Span], rest: Span) ->
   Stretch { span: Span { start: rest.start, end }, verdict, interval_end: power.until }
 }
 
-fn judge(phase: Phase, flow: Signal, entering: Signal, leaving: Signal) -> Verdict {
+fn judge(
+  phase: Phase,
+  flow: Signal,
+  entering: Signal,
+  leaving: Signal,
+  condenser: Signal? = none,
+) -> Verdict {
   sample = Sample {
     watts: steady_watts(phase),
     flow: fresh_value(flow, silent: :flow_silent, faulty: :flow_faulty),
     entering: fresh_value(entering, silent: :entering_silent, faulty: :entering_faulty),
     leaving: fresh_value(leaving, silent: :leaving_silent, faulty: :leaving_faulty),
+    condenser: condenser_value(condenser),
   } catch reason {
     return :excluded(reason)
   }
@@ -297,6 +367,10 @@ fn steady_watts(phase: Phase) -> Value {
     :stopping => fail Reason.stopping
     :near_gap => fail Reason.near_power_gap
   }
+}
+
+fn condenser_value(signal: Signal?) -> Value? {
+  fresh_value(try signal, silent: :condenser_silent, faulty: :condenser_faulty)
 }
 
 fn fresh_value(signal: Signal, silent: Reason, faulty: Reason) -> Value {

@@ -82,7 +82,13 @@ fn may_be_stopped(water: Water, second: Int, count: Int) -> Bool {
   false
 }
 
-fn model_verdict(power: History, startup: Int, water: Water, second: Int) -> Verdict {
+fn model_verdict(
+  power: History,
+  startup: Int,
+  water: Water,
+  condenser: History?,
+  second: Int,
+) -> Verdict {
   interval = unexpired(power, second) else return :excluded(:power_missing)
   watts = interval.value else return :excluded(:power_missing)
   if watts < running_watts { return :excluded(:off) }
@@ -96,6 +102,13 @@ fn model_verdict(power: History, startup: Int, water: Water, second: Int) -> Ver
   entering = entering_reading.value else return :excluded(:entering_faulty)
   leaving_reading = unexpired(water.leaving, second) else return :excluded(:leaving_silent)
   leaving = leaving_reading.value else return :excluded(:leaving_faulty)
+  var warmth: Value? = none
+  if condenser is some(sensor) {
+    reading = unexpired(sensor, second) else return :excluded(:condenser_silent)
+    if reading.value is none { return :excluded(:condenser_faulty) }
+    warmth = reading.value
+  }
+
   if flow <= 0 { return :excluded(:no_flow) }
   if entering <= leaving { return :excluded(:not_cooling) }
   if 4.19 * F64(flow) * F64(entering - leaving) / 1000.0 / F64(watts) > 20.0 {
@@ -106,7 +119,7 @@ fn model_verdict(power: History, startup: Int, water: Water, second: Int) -> Ver
     if may_be_stopped(water, near, 2 * power.limit) { return :excluded(:near_stop) }
   }
 
-  :usable(Sample { flow, entering, leaving, watts })
+  :usable(Sample { flow, entering, leaving, condenser: warmth, watts })
 }
 
 data Mishaps {
@@ -114,6 +127,7 @@ data Mishaps {
   flow: List<(Tick, Mishap)>,
   entering: List<(Tick, Mishap)>,
   leaving: List<(Tick, Mishap)>,
+  condenser: List<(Tick, Mishap)>,
 }
 
 test "every second gets the model's verdict" (
@@ -130,14 +144,15 @@ test "every second gets the model's verdict" (
     leaving: readings_with(mishaps.leaving, 5, 7_000, 3 + slack),
   }
 
+  condenser = each(none, some(readings_with(mishaps.condenser, 4, 171_000, 2 + slack)))
   period = Span { start: start - 5, end: 50 }
   var verdicts = List<Verdict>()
-  for stretch in stretches(Operation(power, running_watts, startup - 1), water, period) {
+  for stretch in stretches(Operation(power, running_watts, startup - 1), water, condenser, period) {
     verdicts.grow_by(stretch.span.seconds(), stretch.verdict)
   }
 
   expect verdicts == List.filled_by(
     period.seconds(),
-    i => model_verdict(power, startup - 1, water, start - 5 + i),
+    i => model_verdict(power, startup - 1, water, condenser, start - 5 + i),
   )
 }

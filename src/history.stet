@@ -7,7 +7,8 @@ pub type Second = Int
 pub type Limit = Int where it >= 1
 
 // A flow in mL/s, a temperature in thousandths of a degree Celsius, or a power in watts. The range
-// is far beyond any chiller's: 100 m³/s, or 100 MW.
+// is far beyond any chiller's: 100 m³/s, or 100 MW. A condenser's temperature is in finer steps,
+// which degrees.stet gives.
 pub type Value = Int where -100_000_000 <= it <= 100_000_000
 
 // The seconds from `start` up to, but not including, `end`.

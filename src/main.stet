@@ -85,6 +85,18 @@ spec fn is_water_of(water: Water, plant: Plant, chiller: Chiller, period: Span) 
     and is_trend(water.leaving, chiller.leaving, :temperature, limits.temperature, from, to)
 }
 
+// Whether there's a history just if the chiller has a condenser point, and it's that point's.
+spec fn is_condenser_of(found: History?, plant: Plant, chiller: Chiller, period: Span) -> Bool {
+  minutes = plant.freshness_minutes.temperature
+  from = period.start - plant.startup_minutes * 60 - 10_800
+  to = period.end + 7200
+  if chiller.condenser is some(point) {
+    found is some(sensor) and is_trend(sensor, point, :condenser, minutes, from, to)
+  } else {
+    found is none
+  }
+}
+
 // Whether `running` has this chiller's own meter, and the plant file's settings for it.
 spec fn is_operation_of(running: Operation, plant: Plant, chiller: Chiller, period: Span) -> Bool {
   running.running_watts == chiller.running_kw.units
@@ -107,6 +119,13 @@ fn read_water(server: Trends, plant: Plant, chiller: Chiller, period: Span) -> W
     entering: read_point(server, chiller.entering, :temperature, limits.temperature, span),
     leaving: read_point(server, chiller.leaving, :temperature, limits.temperature, span),
   }
+}
+
+fn read_condenser(server: Trends, plant: Plant, chiller: Chiller, period: Span) -> History? {
+  claim if succeeds { is_condenser_of(result, plant, chiller, period) }
+
+  span = meters.surroundings(period, plant.startup_minutes * 60)
+  read_point(server, try chiller.condenser, :condenser, plant.freshness_minutes.temperature, span)
 }
 
 fn read_point(
@@ -136,9 +155,10 @@ fn read_operation(server: Meters, plant: Plant, chiller: Chiller, period: Span) 
 fn study(servers: Servers, plant: Plant, chiller: Chiller, period: Span) -> Account {
   // An account rests only on histories that were read to their end, under the plant file's
   // settings.
-  claim before account.of_period(running, water, span, band_watts) {
+  claim before account.of_period(running, water, condenser, span, band_watts) {
     is_operation_of(running, plant, chiller, period)
       and is_water_of(water, plant, chiller, period)
+      and is_condenser_of(condenser, plant, chiller, period)
       and span == period
       and band_watts == plant.band_watts()
   }
@@ -147,11 +167,14 @@ fn study(servers: Servers, plant: Plant, chiller: Chiller, period: Span) -> Acco
     last account.of_period returned found and identical(found, result)
   }
 
-  (water, running) = tasks.all(
-    () => read_water(servers.trends, plant, chiller, period),
+  ((water, condenser), running) = tasks.all(
+    () => (
+      read_water(servers.trends, plant, chiller, period),
+      read_condenser(servers.trends, plant, chiller, period),
+    ),
     () => read_operation(servers.meters, plant, chiller, period),
   )
-  account.of_period(running, water, period, plant.band_watts())
+  account.of_period(running, water, condenser, period, plant.band_watts())
 }
 
 fn complain(exit_code: u8, message: Str) -> u8 {

@@ -839,3 +839,166 @@ test "any other status is a fault" with Peers = Pair {} {
     ["used 0", "excluded: flow sensor faulty 21600"],
   )
 }
+
+// ## Chillers that run in different weather
+//
+// Each cools 20 L/s from 12 to 7 °C, which is 419 kW, and is sampled every minute. Its condenser is
+// at 19 °C for its `mild_hours`, and then at 27 °C. The fields after the first two change A's.
+
+table Rival | meter: Str | mild_hours: Int | mild_kilowatts: F64 | warm_kilowatts: F64 {
+  a         | "A"        | 4               | 60.0                | 88.0
+  b         | "B"        | 2               | 55.0                | 80.0
+  c         | "C"        | 3               | 45.0                | 100.0
+  d         | "D"        | 1               | 55.0                | 80.0
+}
+
+fn rival(name: Str) -> Rival {
+  Rival.all.first_where(one => one.meter == name) else panic("unknown")
+}
+
+shared type Seasons {
+  page_minutes: Int = 240,
+  condenser_unit: Text = "degC",
+  steady_celsius: F64? = none,
+  odd_celsius: List<(Int, F64?)> = [],  // a reading or a fault, by seconds from `odd_minute`
+  last_minute: Int? = none,
+}
+
+fn Seasons.condenser_readings(self, name: Str, first: Int, end: Int) -> Map<Int, F64?> {
+  var readings = Map<Int, F64?>()
+  for minute in first..end {
+    if name == "A" and @last_minute is some(last) and minute > last { break }
+    usual = if minute < rival(name).mild_hours * 60 { 19.0 } else { 27.0 }
+    readings[minute * 60] = if name == "A" { @steady_celsius else usual } else { usual }
+  }
+
+  if name == "A" and first <= odd_minute < end {
+    for (late, celsius) in @odd_celsius { readings[odd_minute * 60 + late] = celsius }
+  }
+
+  readings
+}
+
+table on_scale(unit: Str, celsius: F64) -> F64 {
+  "degF" | _ => celsius * 1.8 + 32.0
+  "K"    | _ => celsius + 273.15
+  _      | _ => celsius
+}
+
+fn Seasons.trend_page(self, point: Str, first: Int, to: Int) -> FakeResponse {
+  (name, some(sensor)) = point.cut('-') else return FakeResponse { status: 404 }
+  if sensor != "condenser" {
+    return FakeResponse { body: Pair {}.trend_page(point, first, to) }
+  }
+
+  end = min(first + @page_minutes, to)
+  readings = @condenser_readings(name, first, end).entry_list().sorted_by(entry => entry.key)
+  samples = readings.map(entry => {
+    value = entry.value.map(celsius => on_scale(@condenser_unit, celsius).to_fixed(6)) else "null"
+    "\{\"time\": \"{midnight + 1s * entry.key}\", \"value\": {value}\}"
+  })
+
+  next = if end < to { "\"{end}\"" } else { "null" }
+  FakeResponse {
+    body: "\{\"unit\": \"{@condenser_unit}\", \"samples\": [{samples.join(",")}], \"next\": {next}\}",
+  }
+}
+
+fn Rival.meter_page(self, from: Int, to: Int) -> Text {
+  first = from.ceil_div(5) * 5
+  values = List.filled_by((to - first).ceil_div(5), index => {
+    "{if first + index * 5 < @mild_hours * 60 { @mild_kilowatts } else { @warm_kilowatts }}"
+  })
+
+  """
+    \{"unit": "kW", "interval_seconds": 300, "start": "{midnight + 1m * first}",
+    "values": [{values.join(",")}], "has_more": false\}
+    """
+}
+
+Seasons is Peers {
+  fn respond(edit self, request: PeerRequest) -> FakeResponse {
+    from = minute_in(request, "from")
+    to = minute_in(request, "to")
+
+    // A damaged date mustn't have it make up years of readings.
+    if to - from > 2 * 24 * 60 { return FakeResponse { status: 400 } }
+
+    if request.query.get("meter") is some(meter) {
+      return FakeResponse { body: rival(meter).meter_page(from, to) }
+    }
+
+    @trend_page(parameter(request, "point"), request.query.get("cursor")?.to_int() else from, to)
+  }
+}
+
+const a_and_b: [(Str, Str?)] = [("A", "A-condenser"), ("B", "B-condenser")]
+
+// The report's sections: the period, the summary, any table of loads, and the table of time.
+fn sections_for(file: Str) -> List<Text> {
+  var sections = List<Text>()
+  with_building([], () => {
+    write_file("plant.json", file)
+    run = run_command(six_hours)
+    expect run.exit_code == 0 and run.stderr.is_empty()
+    for section in run.stdout.split_text("\n\n") { sections.push(section) }
+  })
+
+  sections
+}
+
+fn expect_times(sections: [Text], of_a: [Text]) {
+  time_table = CommandResult { stdout: sections[3] }
+  expect rows_of(time_table, "A") == of_a + ["whole period 21600"]
+  expect rows_of(time_table, "B") == ["used 21600", "whole period 21600"]
+}
+
+test "a condenser's last reading only holds for the temperatures' freshness limit"
+    with Peers = Seasons { last_minute: 180 } {
+  expect_times(sections_for(plant_of(a_and_b)), [
+    "used 11700",
+    "excluded: condenser temperature sensor silent 9900",
+  ])
+}
+
+test "that limit is the plant file's" with Peers = Seasons { last_minute: 180 } {
+  expect_times(
+    sections_for(plant_of(a_and_b, `, "freshness_minutes": {"flow": 60, "temperature": 5}`)),
+    ["used 11100", "excluded: condenser temperature sensor silent 10500"],
+  )
+}
+
+test "a condenser may be faulty for a quarter of an interval"
+    with Peers = Seasons { odd_celsius: [(0, none), (60, none), (75, 19.0)] } {
+  expect_times(sections_for(plant_of(a_and_b)), [
+    "used 21525",
+    "excluded: condenser temperature sensor faulty 75",
+  ])
+}
+
+test "a condenser that's faulty for longer leaves too little of the interval"
+    with Peers = Seasons { odd_celsius: [(0, none), (60, none), (76, 19.0)] } {
+  expect_times(sections_for(plant_of(a_and_b)), [
+    "used 21300",
+    "excluded: condenser temperature sensor faulty 76",
+    "excluded: too little of the meter interval 224",
+  ])
+}
+
+test "a condenser below -50 °C is faulty" with Peers = Seasons { steady_celsius: -50.01 } {
+  sections = sections_for(plant_of(a_and_b))
+  expect not sections[2].contains(" A ")
+  expect_times(sections, ["used 0", "excluded: condenser temperature sensor faulty 21600"])
+}
+
+test "a condenser point that can't be read is named, and there's no report"
+    with Peers = Seasons { condenser_unit: "gpm" } {
+  (point, why) = each(
+    ("tower", "the peer refused it: 404"),
+    ("A-condenser", `"gpm" isn't a known unit of temperature`),
+  )
+  with_building([], () => {
+    write_file("plant.json", plant_of([("A", point), ("B", point)]))
+    expect run_command(six_hours) == refusal(1, "can't read {point} from the trend server: {why}")
+  })
+}

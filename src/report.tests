@@ -86,6 +86,8 @@ test "a chiller that never ran at a load takes nobody's place there" {
 
 test "each reason is printed in its own words, beside its own seconds" {
   excluded_seconds = Map.of_pairs([
+    (Reason.condenser_faulty, 19),
+    (Reason.condenser_silent, 18),
     (Reason.cop_too_low, 17),
     (Reason.scrap, 16),
     (Reason.near_stop, 15),
@@ -107,28 +109,30 @@ test "each reason is printed in its own words, beside its own seconds" {
   expect excluded_seconds.size == Reason.all.size
 
   plant = Plant { chillers: [chiller("A")] }
-  expect time_table(plant, Span { start: 0, end: 153 }, [Account { used: Map(), excluded_seconds }])
+  expect time_table(plant, Span { start: 0, end: 190 }, [Account { used: Map(), excluded_seconds }])
     == """
-      Chiller  Time                                          Seconds  Hours
-      A        used                                                0   0.00
-      A        excluded: no power reading                          1   0.00
-      A        excluded: chiller off                               2   0.00
-      A        excluded: starting up                               3   0.00
-      A        excluded: shutting down                             4   0.00
-      A        excluded: next to a gap in power readings           5   0.00
-      A        excluded: flow sensor silent                        6   0.00
-      A        excluded: flow sensor faulty                        7   0.00
-      A        excluded: entering temperature sensor silent        8   0.00
-      A        excluded: entering temperature sensor faulty        9   0.00
-      A        excluded: leaving temperature sensor silent        10   0.00
-      A        excluded: leaving temperature sensor faulty        11   0.00
-      A        excluded: no water flowing                         12   0.00
-      A        excluded: water not being cooled                   13   0.00
-      A        excluded: efficiency too high to be true           14   0.00
-      A        excluded: next to a stop in cooling                15   0.00
-      A        excluded: too little of the meter interval         16   0.00
-      A        excluded: efficiency too low to be true            17   0.00
-      A        whole period                                      153   0.04
+      Chiller  Time                                           Seconds  Hours
+      A        used                                                 0   0.00
+      A        excluded: no power reading                           1   0.00
+      A        excluded: chiller off                                2   0.00
+      A        excluded: starting up                                3   0.00
+      A        excluded: shutting down                              4   0.00
+      A        excluded: next to a gap in power readings            5   0.00
+      A        excluded: flow sensor silent                         6   0.00
+      A        excluded: flow sensor faulty                         7   0.00
+      A        excluded: entering temperature sensor silent         8   0.00
+      A        excluded: entering temperature sensor faulty         9   0.00
+      A        excluded: leaving temperature sensor silent         10   0.00
+      A        excluded: leaving temperature sensor faulty         11   0.00
+      A        excluded: condenser temperature sensor silent       18   0.00
+      A        excluded: condenser temperature sensor faulty       19   0.00
+      A        excluded: no water flowing                          12   0.00
+      A        excluded: water not being cooled                    13   0.00
+      A        excluded: efficiency too high to be true            14   0.00
+      A        excluded: next to a stop in cooling                 15   0.00
+      A        excluded: too little of the meter interval          16   0.00
+      A        excluded: efficiency too low to be true             17   0.00
+      A        whole period                                       190   0.05
 
       """
 }

@@ -131,8 +131,8 @@ fn Page.add_to(self, edit found: History, edit latest: Moment?, quantity: Quanti
     every reading in found.readings { (old found.readings).has(reading) or @has(reading, quantity) }
   }
 
-  unit =
-    units.find(@unit, quantity) else fail error.other("{@unit} isn't a known unit of {quantity}")
+  unit = units.find(@unit, quantity)
+    else fail error.other("{@unit} isn't a known unit of {quantity.label}")
   for sample in @samples {
     if latest is some(time) and sample.time < time {
       fail error.other("the sample at {sample.time} is out of order")

@@ -1,11 +1,14 @@
 // Converts what a server recorded to the units that a history keeps.
+import ./degrees { steps_per_celsius }
 import ./history { Value }
 
-pub table Quantity | lowest: Int  | highest: Int {
-  flow             | -100_000_000 | 100_000_000
+pub table Quantity | label: LogLine | lowest: Int             | highest: Int {
+  flow             | "flow"         | -100_000_000            | 100_000_000
   // Outside this range the water isn't liquid, so it's a broken sensor or a marker such as -999.
-  temperature      | 0            | 100_000
-  power            | -100_000_000 | 100_000_000
+  temperature      | "temperature"  | 0                       | 100_000
+  // A condenser may be cooled by air, which can be below freezing.
+  condenser        | "temperature"  | -50 * steps_per_celsius | 100 * steps_per_celsius
+  power            | "power"        | -100_000_000            | 100_000_000
 }
 
 // A recorded number, less `zero` and times `scale`, is in a history's units. If `is_energy`, that
@@ -34,6 +37,10 @@ table unit_named(name: Str) -> Unit? {
 
 pub fn find(name: Str, quantity: Quantity) -> Unit? {
   unit = try unit_named(name)
+  if quantity is :condenser and unit.quantity is :temperature {
+    return Unit { ..unit, quantity, scale: unit.scale * F64(steps_per_celsius) / 1e3 }
+  }
+
   if unit.quantity == quantity { unit } else { none }
 }
 

@@ -48,6 +48,24 @@ test "the possible numbers end just where the notes say" {
   expect converted(F64(sign) * 100.000001, "MW", :power) is none
 }
 
+type Thousandths = Int where -50_000 <= it <= 100_000
+
+test "a condenser's reading is exact to a thousandth of any degree" (thousandths: Thousandths) {
+  number = F64(thousandths) / 1000.0
+  expect converted(number, "degC", :condenser) == 9 * thousandths
+  expect converted(number * 9.0 / 5.0 + 32.0, "degF", :condenser) == 9 * thousandths
+  expect converted(number + 273.15, "K", :condenser) == 9 * thousandths
+  expect converted(number, "°F", :condenser) == 5 * (thousandths - 32_000)
+}
+
+test "a condenser's reading is good from -50 to 100 °C" {
+  (unit, lowest, highest) =
+    each(("degC", -50.0, 100.0), ("degF", -58.0, 212.0), ("K", 223.15, 373.15))
+  expect converted(lowest, unit, :condenser) == -450_000
+  expect converted(highest, unit, :condenser) == 900_000
+  expect converted(each(lowest - 0.001, highest + 0.001), unit, :condenser) is none
+}
+
 test "an impossible number has no value" {
   expect converted(each(-999.0, -0.1, 327.67), "degC", :temperature) is none
   expect converted(each(1e300, F64.infinity()), "gpm", :flow) is none
@@ -61,5 +79,6 @@ test "energy is spread over its interval, and power isn't" {
 
 test "a unit is never guessed" {
   expect find("kW", :flow) is none
+  expect find(each("kW", "L/s"), :condenser) is none
   expect find(each("mW", "kVA", ""), :power) is none
 }
