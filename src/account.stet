@@ -1,7 +1,8 @@
-// Adds up a chiller's stretches: the evidence at each load, and the time lost for each reason.
+// Adds up a chiller's stretches: the evidence in each condition, and the time lost for each reason.
 part proofs/account
 
 import ./align { Reason, Sample, Stretch }
+import ./degrees
 import ./evaporator { Water }
 import ./history { History, Limit, Second, Span }
 import ./operation { Operation }
@@ -10,17 +11,29 @@ import ./operation { Operation }
 pub type Band = Int
 pub type BandWatts = Int where it >= 1
 
-// The length of the meter's intervals, and the width of the bands that they're sorted into.
-data Scale { interval_seconds: Limit, band_watts: BandWatts }
+// A band of load, with a band of condenser temperature if the chiller has a condenser point.
+pub data Condition { load: Band, condenser: Band? = none }
 
-pub data Evidence { seconds: Int = 0, cooling_joules: i128 = 0, electric_joules: i128 = 0 }
+// The length of the meter's intervals, and the bands that they're sorted into.
+data Scale { interval_seconds: Limit, band_watts: BandWatts, condenser: degrees.Bands? = none }
+
+// `condenser_total` adds up each second's condenser reading, if there's a sensor.
+pub data Evidence {
+  seconds: Int = 0,
+  cooling_joules: i128 = 0,
+  electric_joules: i128 = 0,
+  condenser_total: i128 = 0,
+}
 
 pub fn Evidence.mean_load_watts(self) -> Int { Int(@cooling_joules / @seconds) }
 
-fn Evidence.band(self, band_watts: BandWatts) -> Band {
-  claim if is_sound(self) { is_within(self, result, band_watts) }
+fn Evidence.condition(self, scale: Scale) -> Condition {
+  claim if is_sound(self) { is_within(self, result, scale) }
 
-  @mean_load_watts() / band_watts
+  Condition {
+    load: @mean_load_watts() / scale.band_watts,
+    condenser: scale.condenser?.of_mean(@condenser_total, @seconds),
+  }
 }
 
 // Why the usable seconds of one of the meter's intervals aren't evidence, if they aren't. They're
@@ -35,9 +48,10 @@ fn Evidence.add(edit self, other: Evidence) {
   @seconds += other.seconds
   @cooling_joules += other.cooling_joules
   @electric_joules += other.electric_joules
+  @condenser_total += other.condenser_total
 }
 
-pub data Account { used: Map<Band, Evidence>, excluded_seconds: Map<Reason, Int> }
+pub data Account { used: Map<Condition, Evidence>, excluded_seconds: Map<Reason, Int> }
 
 pub fn Account.used_seconds(self) -> Int { @used.values().sum(evidence => evidence.seconds) }
 
@@ -47,31 +61,42 @@ pub fn of_period(
   condenser: History?,
   period: Span,
   band_watts: BandWatts,
+  condenser_bands: degrees.Bands,
 ) -> Account {
   // Every second of the period is counted once.
   claim result.used.values().sum(evidence => evidence.seconds)
       + result.excluded_seconds.values().sum()
     == period.end - period.start
 
-  // It's counted in its own band or under its own reason, and its energy goes with it.
-  spec asked = Scale { interval_seconds: chiller.power.limit, band_watts }
-  claim is_by_band(result.used, align.stretches(chiller, water, condenser, period), asked)
+  // It's counted in its own condition or under its own reason, and its energy goes with it.
+  spec asked = Scale {
+    interval_seconds: chiller.power.limit,
+    band_watts,
+    condenser: if condenser is none { none } else { condenser_bands },
+  }
+
+  claim is_by_condition(result.used, align.stretches(chiller, water, condenser, period), asked)
   claim is_by_reason(
     result.excluded_seconds,
     align.stretches(chiller, water, condenser, period),
     asked,
   )
 
-  // The engineer never sees a row with no time behind it, an impossible COP, or a mean load that's
-  // outside its own band.
-  claim every band, evidence in result.used {
-    is_sound(evidence) and is_within(evidence, band, band_watts)
+  // The engineer never sees a row with no time behind it, an impossible COP, or a mean load or
+  // condenser temperature that's outside its own band.
+  claim every condition, evidence in result.used {
+    is_sound(evidence) and is_within(evidence, condition, asked)
   }
 
   // Nor a row that rests on a scrap of one of the meter's intervals, or has a COP under 0.5.
   claim every _, evidence in result.used { is_believable(evidence, chiller.power.limit) }
 
-  scale = Scale { interval_seconds: chiller.power.limit, band_watts }
+  scale = Scale {
+    interval_seconds: chiller.power.limit,
+    band_watts,
+    condenser: condenser.map(_ => condenser_bands),
+  }
+
   of_stretches(align.stretches(chiller, water, condenser, period), scale)
 }
 
@@ -81,8 +106,8 @@ spec fn usable_in(stretch: Stretch) -> Int {
   if stretch.verdict is :usable(_) { seconds_in(stretch) } else { 0 }
 }
 
-// The three things that evidence adds up.
-spec type Measure = time | cooling | electricity
+// The four things that evidence adds up.
+spec type Measure = time | cooling | electricity | warmth
 
 spec fn amount_in(stretch: Stretch, measure: Measure) -> Int {
   :usable(sample) = stretch.verdict else return 0
@@ -90,6 +115,7 @@ spec fn amount_in(stretch: Stretch, measure: Measure) -> Int {
     :time => seconds_in(stretch)
     :cooling => align.cooling_of(sample) * seconds_in(stretch)
     :electricity => sample.watts * seconds_in(stretch)
+    :warmth => (sample.condenser else 0) * seconds_in(stretch)
   }
 }
 
@@ -99,6 +125,7 @@ spec fn amount_of(found: Evidence?, measure: Measure) -> Int {
     :time => evidence.seconds
     :cooling => evidence.cooling_joules
     :electricity => evidence.electric_joules
+    :warmth => evidence.condenser_total
   }
 }
 
@@ -111,14 +138,20 @@ spec fn interval_total(stretches: [Stretch], end: Int, measure: Measure) -> Int 
 }
 
 // Where an interval's usable seconds are counted.
-spec type Heading = band(Int) | excluded(Reason)
+spec type Heading = used(load: Int, condenser: Int?) | excluded(Reason)
 
-// They're in the band of their average load, if they're at least 75% of the interval and their COP
-// is at least 0.5.
-spec fn heading_for(seconds: Int, cooling: Int, electricity: Int, scale: Scale) -> Heading {
+// They're in the bands of their average load and condenser temperature, if they're at least 75% of
+// the interval and their COP is at least 0.5.
+spec fn heading_for(
+  seconds: Int,
+  cooling: Int,
+  electricity: Int,
+  warmth: Int,
+  scale: Scale,
+) -> Heading {
   if 100 * seconds < 75 * scale.interval_seconds { return :excluded(:scrap) }
   if 10 * cooling < 5 * electricity { return :excluded(:cop_too_low) }
-  :band(cooling / seconds / scale.band_watts)
+  :used(cooling / seconds / scale.band_watts, scale.condenser?.band_for(warmth, seconds))
 }
 
 spec fn heading_of(stretches: [Stretch], end: Int, scale: Scale) -> Heading {
@@ -126,6 +159,7 @@ spec fn heading_of(stretches: [Stretch], end: Int, scale: Scale) -> Heading {
     interval_total(stretches, end, :time),
     interval_total(stretches, end, :cooling),
     interval_total(stretches, end, :electricity),
+    interval_total(stretches, end, :warmth),
     scale,
   )
 }
@@ -146,11 +180,16 @@ spec fn total_under(stretches: [Stretch], scale: Scale, heading: Heading, measur
   stretches.sum(stretch => part_of(stretch, stretches, scale, heading, measure))
 }
 
-// Whether each band has the time, cooling and electricity of just the usable stretches in that
-// band.
-spec fn is_by_band(used: Map<Band, Evidence>, stretches: [Stretch], scale: Scale) -> Bool {
-  every band: Band, measure: Measure {
-    amount_of(used.get(band), measure) == total_under(stretches, scale, :band(band), measure)
+// Whether each condition has the time, energy and condenser readings of just the usable stretches
+// in that condition.
+spec fn is_by_condition(
+  used: Map<Condition, Evidence>,
+  stretches: [Stretch],
+  scale: Scale,
+) -> Bool {
+  every condition: Condition, measure: Measure {
+    amount_of(used.get(condition), measure)
+      == total_under(stretches, scale, :used(condition.load, condition.condenser), measure)
   }
 }
 
@@ -163,7 +202,17 @@ spec fn is_believable(evidence: Evidence, interval_seconds: Int) -> Bool {
     and evidence.electric_joules <= 2 * evidence.cooling_joules
 }
 
-spec fn is_within(evidence: Evidence, band: Int, band_watts: Int) -> Bool {
+spec fn is_within(evidence: Evidence, condition: Condition, scale: Scale) -> Bool {
+  has_load(evidence, condition.load, scale.band_watts)
+    and if scale.condenser is some(bands) {
+      condition.condenser is some(band)
+        and bands.has_mean(band, evidence.condenser_total, evidence.seconds)
+    } else {
+      condition.condenser is none
+    }
+}
+
+spec fn has_load(evidence: Evidence, band: Int, band_watts: Int) -> Bool {
   band * band_watts * evidence.seconds
     <= evidence.cooling_joules
     < (band + 1) * band_watts * evidence.seconds
@@ -195,12 +244,12 @@ fn of_stretches(stretches: [Stretch], scale: Scale) -> Account {
   claim result.used.values().sum(evidence => evidence.seconds)
       + result.excluded_seconds.values().sum()
     == stretches.sum(seconds_in)
-  claim is_by_band(result.used, stretches, scale)
+  claim is_by_condition(result.used, stretches, scale)
   claim is_by_reason(result.excluded_seconds, stretches, scale)
   claim every _, evidence in result.used { is_believable(evidence, scale.interval_seconds) }
   claim if are_plausible(stretches) {
-    every band, evidence in result.used {
-      is_sound(evidence) and is_within(evidence, band, scale.band_watts)
+    every condition, evidence in result.used {
+      is_sound(evidence) and is_within(evidence, condition, scale)
     }
   }
 
@@ -213,31 +262,35 @@ fn of_stretches(stretches: [Stretch], scale: Scale) -> Account {
   }
 
   var excluded_seconds = seconds_by_reason(stretches)
-  used = evidence_by_band(intervals.values(), scale, edit excluded_seconds)
+  used = evidence_by_condition(intervals.values(), scale, edit excluded_seconds)
   Account { used, excluded_seconds }
 }
 
 // What an interval adds under `heading`.
 spec fn share(interval: Evidence, scale: Scale, heading: Heading, measure: Measure) -> Int {
-  own = heading_for(interval.seconds, interval.cooling_joules, interval.electric_joules, scale)
+  own = heading_for(
+    interval.seconds, interval.cooling_joules, interval.electric_joules, interval.condenser_total,
+    scale,
+  )
   if own == heading { amount_of(interval, measure) } else { 0 }
 }
 
-// Puts each interval in its band, or else adds its seconds to `excluded`.
+// Puts each interval in its condition, or else adds its seconds to `excluded`.
 //
 // The meter only gives an interval's average power, so the cooling is averaged over the same
 // interval before it picks a band. Otherwise a load that swings within an interval would make the
 // chiller look better than it is at high loads, and worse at low ones.
-fn evidence_by_band(
+fn evidence_by_condition(
   intervals: [Evidence],
   scale: Scale,
   edit excluded: Map<Reason, Int>,
-) -> Map<Band, Evidence> {
+) -> Map<Condition, Evidence> {
   claim result.values().sum(evidence => evidence.seconds) + excluded.values().sum()
     == intervals.sum(interval => interval.seconds) + (old excluded).values().sum()
-  claim every band: Band, measure: Measure {
-    amount_of(result.get(band), measure)
-      == intervals.sum(interval => share(interval, scale, :band(band), measure))
+  claim every condition: Condition, measure: Measure {
+    amount_of(result.get(condition), measure) == intervals.sum(
+      interval => share(interval, scale, :used(condition.load, condition.condenser), measure)
+    )
   }
 
   claim every reason: Reason {
@@ -247,18 +300,19 @@ fn evidence_by_band(
 
   claim every _, evidence in result { is_believable(evidence, scale.interval_seconds) }
   claim if intervals.all(is_sound) {
-    every band, evidence in result {
-      is_sound(evidence) and is_within(evidence, band, scale.band_watts)
+    every condition, evidence in result {
+      is_sound(evidence) and is_within(evidence, condition, scale)
     }
   }
 
-  var used = Map<Band, Evidence>()
+  var used = Map<Condition, Evidence>()
   for index, interval in intervals {
     invariant used.values().sum(evidence => evidence.seconds) + excluded.values().sum()
       == intervals[..index].sum(done => done.seconds) + (old excluded).values().sum()
-    invariant every band: Band, measure: Measure {
-      amount_of(used.get(band), measure)
-        == intervals[..index].sum(done => share(done, scale, :band(band), measure))
+    invariant every condition: Condition, measure: Measure {
+      amount_of(used.get(condition), measure) == intervals[..index].sum(
+        done => share(done, scale, :used(condition.load, condition.condenser), measure)
+      )
     }
 
     invariant every reason: Reason {
@@ -268,20 +322,18 @@ fn evidence_by_band(
 
     invariant every _, evidence in used { is_believable(evidence, scale.interval_seconds) }
     invariant if intervals.all(is_sound) {
-      every band, evidence in used {
-        is_sound(evidence) and is_within(evidence, band, scale.band_watts)
+      every condition, evidence in used {
+        is_sound(evidence) and is_within(evidence, condition, scale)
       }
     }
 
     if interval.flaw(scale.interval_seconds) is some(reason) {
       excluded.get_or_insert(reason, 0) += interval.seconds
     } else {
-      band = interval.band(scale.band_watts)
-      edit total = used.get_or_insert(band, Evidence {})
+      condition = interval.condition(scale)
+      edit total = used.get_or_insert(condition, Evidence {})
       total.add(interval)
-      prove if intervals.all(is_sound) {
-        is_sound(total) and is_within(total, band, scale.band_watts)
-      }
+      prove if intervals.all(is_sound) { is_sound(total) and is_within(total, condition, scale) }
     }
   }
 
@@ -322,6 +374,7 @@ fn evidence_of(sample: Sample, span: Span) -> Evidence {
   claim result.seconds == span.end - span.start
   claim result.cooling_joules == align.cooling_of(sample) * (span.end - span.start)
   claim result.electric_joules == sample.watts * (span.end - span.start)
+  claim result.condenser_total == (sample.condenser else 0) * (span.end - span.start)
   claim if align.is_plausible(sample) { is_sound(result) }
 
   seconds = span.seconds()
@@ -329,6 +382,7 @@ fn evidence_of(sample: Sample, span: Span) -> Evidence {
     seconds,
     cooling_joules: i128(sample.cooling_watts()) * seconds,
     electric_joules: i128(sample.watts) * seconds,
+    condenser_total: i128(sample.condenser else 0) * seconds,
   }
 }
 

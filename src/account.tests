@@ -33,8 +33,14 @@ test "time and energy add up by band and by reason" {
   )
 
   expect account.used == Map.of_pairs([
-    (0, Evidence { seconds: 18, cooling_joules: 1_089_400, electric_joules: 260_000 }),
-    (2, Evidence { seconds: 10, cooling_joules: 2_095_000, electric_joules: 400_000 }),
+    (
+      Condition { load: 0 },
+      Evidence { seconds: 18, cooling_joules: 1_089_400, electric_joules: 260_000 },
+    ),
+    (
+      Condition { load: 2 },
+      Evidence { seconds: 10, cooling_joules: 2_095_000, electric_joules: 400_000 },
+    ),
   ])
   expect account.excluded_seconds == Map.of_pairs([(Reason.off, 12), (Reason.flow_silent, 2)])
   expect account.used_seconds() == 28
@@ -47,14 +53,17 @@ test "a load that swings within one of the meter's intervals counts at its avera
     usable(6, 10, 5, 25_000, interval_end: 10),
   ]
   expect of_stretches(swing, bands_of(100_000)).used == Map.of_pairs([
-    (1, Evidence { seconds: 8, cooling_joules: 1_005_600, electric_joules: 200_000 }),
+    (
+      Condition { load: 1 },
+      Evidence { seconds: 8, cooling_joules: 1_005_600, electric_joules: 200_000 },
+    ),
   ])
 }
 
 test "a load on the edge of two bands is in the upper one" {
   steady = [usable(0, 10, 1, 10_000, interval_end: 10)]
-  expect of_stretches(steady, bands_of(41_900)).used.keys() == [1]
-  expect of_stretches(steady, bands_of(41_901)).used.keys() == [0]
+  expect of_stretches(steady, bands_of(41_900)).used.keys() == [Condition { load: 1 }]
+  expect of_stretches(steady, bands_of(41_901)).used.keys() == [Condition { load: 0 }]
 }
 
 // ## A model that judges each of the meter's intervals by itself
@@ -68,23 +77,50 @@ type PowerSteps = Int where 1 <= it <= 12
 type Length = Int where 1 <= it <= 8
 type Offset = Int where 0 <= it <= 7
 
-// One of the meter's intervals, with a flow for each second in which the sensor isn't faulty.
-data Slot { power: PowerSteps, flows: [FlowSteps; 8], faults: Set<Offset> }
+// The condenser is near a whole degree, so that a mean often lands on the edge of a band.
+type Degree = Int where -3 <= it <= 3
+type Thousandths = Int where -10 <= it <= 1
+
+// One of the meter's intervals, with readings for each second in which a sensor isn't faulty.
+data Slot {
+  power: PowerSteps,
+  flows: [FlowSteps; 8],
+  faults: Set<Offset>,
+  degree: Degree,
+  drift: [Thousandths; 8],
+  condenser_fault: Offset?,
+}
+
 type Slots = List<Slot> where it.size <= 6
 
 fn Slot.watts(self) -> Value {
   if @power == 12 { 65_535_000 } else { @power * step_watts }
 }
 
+// The condenser's reading, in thousandths of a degree of any unit.
+fn Slot.thousandths(self, late: Int) -> Int { @degree * 1000 + @drift[late] }
+
+fn in_steps(thousandths: Int, unit: degrees.Unit) -> Value {
+  if unit is :celsius { 9 * thousandths } else { 5 * (thousandths - 32_000) }
+}
+
 // The chiller is already running before the first slot, and goes on after the last.
-fn account_of(slots: [Slot], length: Length, period: Span) -> Account {
-  var power = List<(Int, Value?)>(), flow = List<(Int, Value?)>()
+fn account_of(
+  slots: [Slot],
+  length: Length,
+  period: Span,
+  bands: degrees.Bands,
+  has_condenser: Bool,
+) -> Account {
+  var power = List<(Int, Value?)>(), flow = List<(Int, Value?)>(), warmth = List<(Int, Value?)>()
   for index in -1..=slots.size {
     power.push((index * length, slots.get(index)?.watts() else step_watts))
     slot = slots.get(index) else continue
     for late in 0..length {
       rate: Value? = if slot.faults.has(late) { none } else { slot.flows[late] * 1000 }
       flow.push((index * length + late, rate))
+      steps = in_steps(slot.thousandths(late), bands.unit)
+      warmth.push((index * length + late, if slot.condenser_fault == late { none } else { steps }))
     }
   }
 
@@ -94,23 +130,30 @@ fn account_of(slots: [Slot], length: Length, period: Span) -> Account {
     leaving: history_of(100, [(0, 7_000)]),
   }
 
-  of_period(Operation(history_of(length, power), 10_000, 0), water, none, period, 100_000)
+  chiller = Operation(history_of(length, power), 10_000, 0)
+  condenser: History? = if has_condenser { history_of(1, warmth) } else { none }
+  of_period(chiller, water, condenser, period, 100_000, bands)
 }
 
-// The evidence in each band, and the seconds under each reason's label.
+// The evidence in each condition, and the seconds under each reason's label.
 fn model_account(
   slots: [Slot],
   length: Length,
   period: Span,
-) -> (Map<Band, Evidence>, Map<Text, Int>) {
-  var used = Map<Band, Evidence>(), excluded = Map<Text, Int>()
+  bands: degrees.Bands,
+  has_condenser: Bool,
+) -> (Map<Condition, Evidence>, Map<Text, Int>) {
+  var used = Map<Condition, Evidence>(), excluded = Map<Text, Int>()
   for index, slot in slots {
-    var seconds = 0, cooling = 0
+    var seconds = 0, cooling = 0, readings = List<Int>()
     for late in 0..length {
       if not (period.start <= index * length + late < period.end) { continue }
       if slot.faults.has(late) {
         excluded.increment("flow sensor faulty")
+      } else if has_condenser and slot.condenser_fault == late {
+        excluded.increment("condenser temperature sensor faulty")
       } else {
+        if has_condenser { readings.push(slot.thousandths(late)) }
         seconds += 1
         cooling += slot.flows[late] * step_watts
       }
@@ -123,10 +166,14 @@ fn model_account(
     } else if F64(cooling) / F64(electricity) < 0.5 {
       excluded.get_or_insert("efficiency too low to be true", 0) += seconds
     } else {
-      edit band = used.get_or_insert(cooling / seconds / 100_000, Evidence {})
-      band.seconds += seconds
-      band.cooling_joules += cooling
-      band.electric_joules += electricity
+      mean = (F64(readings.sum()) / F64(10 * seconds) + 0.5).floor() / 100.0
+      condenser = if has_condenser { (mean / F64(bands.width)).floor().to_int() } else { none }
+      edit total =
+        used.get_or_insert(Condition { load: cooling / seconds / 100_000, condenser }, Evidence {})
+      total.seconds += seconds
+      total.cooling_joules += cooling
+      total.electric_joules += electricity
+      total.condenser_total += readings.sum(reading => Int(in_steps(reading, bands.unit)))
     }
   }
 
@@ -138,12 +185,14 @@ test "whatever is read or missed, only the intervals that can be believed are ev
   length: Length,
   cut_from_start: Offset,
   cut_from_end: Offset,
+  bands: degrees.Bands,
 ) {
   end = slots.size * length - cut_from_end
   if end <= cut_from_start { return }
   period = Span { start: cut_from_start, end }
-  found = account_of(slots, length, period)
+  has_condenser = each(false, true)
+  found = account_of(slots, length, period, bands, has_condenser)
   by_label =
     Map.of_pairs(found.excluded_seconds.map((reason, seconds) => ("{reason.label}", seconds)))
-  expect (found.used, by_label) == model_account(slots, length, period)
+  expect (found.used, by_label) == model_account(slots, length, period, bands, has_condenser)
 }

@@ -155,12 +155,14 @@ fn read_operation(server: Meters, plant: Plant, chiller: Chiller, period: Span) 
 fn study(servers: Servers, plant: Plant, chiller: Chiller, period: Span) -> Account {
   // An account rests only on histories that were read to their end, under the plant file's
   // settings.
-  claim before account.of_period(running, water, condenser, span, band_watts) {
+  claim before account.of_period(running, water, condenser, span, band_watts, bands) {
     is_operation_of(running, plant, chiller, period)
       and is_water_of(water, plant, chiller, period)
       and is_condenser_of(condenser, plant, chiller, period)
       and span == period
       and band_watts == plant.band_watts()
+      and bands.unit == plant.condenser_unit
+      and bands.width == plant.condenser_band_width
   }
 
   claim if succeeds {
@@ -174,7 +176,7 @@ fn study(servers: Servers, plant: Plant, chiller: Chiller, period: Span) -> Acco
     ),
     () => read_operation(servers.meters, plant, chiller, period),
   )
-  account.of_period(running, water, condenser, period, plant.band_watts())
+  account.of_period(running, water, condenser, period, plant.band_watts(), plant.condenser_bands())
 }
 
 fn complain(exit_code: u8, message: Str) -> u8 {

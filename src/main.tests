@@ -1002,3 +1002,132 @@ test "a condenser point that can't be read is named, and there's no report"
     expect run_command(six_hours) == refusal(1, "can't read {point} from the trend server: {why}")
   })
 }
+
+// The table of loads, with one space between words and no headings.
+fn load_rows(sections: [Text]) -> List<Text> {
+  sections[2].lines()[1..].map(line => line.words().list().join(" "))
+}
+
+fn load_rows_of_a(file: Str) -> List<Text> {
+  load_rows(sections_for(file)).filter(row => row.contains(" A "))
+}
+
+const like_for_like = """
+  From 2026-07-01T00:00:00.000Z to 2026-07-01T06:00:00.000Z
+
+  B ranks first at 400-500 kW with the condenser at 18 to 20 degC.
+  B ranks first at 400-500 kW with the condenser at 26 to 28 degC.
+  A chiller needs 120 minutes of evidence at a load and condenser temperature to be ranked there.
+
+  Load (kW)  Condenser (degC)  Chiller  Mean load  Mean condenser   COP  kW/ton  Hours  Rank
+  400-500    18 to 20          A              419            19.0  6.98   0.504   4.00  2
+  400-500    18 to 20          B              419            19.0  7.62   0.462   2.00  1
+  400-500    26 to 28          A              419            27.0  4.76   0.739   2.00  2
+  400-500    26 to 28          B              419            27.0  5.24   0.671   4.00  1
+
+  Chiller  Time          Seconds  Hours
+  A        used            21600   6.00
+  A        whole period    21600   6.00
+  B        used            21600   6.00
+  B        whole period    21600   6.00
+
+  """
+
+test "like is compared with like, in any unit and with any size of page" with Peers = Seasons {} {
+  Peers.condenser_unit = each("degC", "degF", "K")
+  Peers.page_minutes = each(7, 1000)
+  expect sections_for(plant_of(a_and_b)).join("\n\n") == like_for_like
+}
+
+test "with no condenser points, the chiller that ran in mild weather ranks first"
+    with Peers = Seasons {} {
+  choices = each("", `, "condenser_unit": "degF", "condenser_band_width": 5`)
+  sections = sections_for(plant_of([("A", none), ("B", none)], choices))
+  expect sections[1..3].join("\n\n") == """
+    A ranks first at 400-500 kW.
+    A chiller needs 120 minutes of evidence at a load to be ranked there.
+
+    Load (kW)  Chiller  Mean load   COP  kW/ton  Hours  Rank
+    400-500    A              419  6.04   0.582   6.00  1
+    400-500    B              419  5.85   0.602   6.00  2
+    """
+}
+
+test "chillers that share a condenser point are in the same conditions" with Peers = Seasons {} {
+  sections = sections_for(plant_of([("A", "B-condenser"), ("B", "B-condenser")]))
+  expect load_rows(sections) == [
+    "400-500 18 to 20 A 419 19.0 6.98 0.504 2.00 2",
+    "400-500 18 to 20 B 419 19.0 7.62 0.462 2.00 1",
+    "400-500 26 to 28 A 419 27.0 5.66 0.621 4.00 1",
+    "400-500 26 to 28 B 419 27.0 5.24 0.671 4.00 2",
+  ]
+}
+
+test "the minimum of evidence is for each condition" with Peers = Seasons {} {
+  sections = sections_for(plant_of(a_and_b, `, "min_evidence_minutes": 121`))
+  expect sections[1] == """
+    A chiller needs 121 minutes of evidence at a load and condenser temperature to be ranked there.
+    """
+  expect load_rows(sections) == [
+    "400-500 18 to 20 A 419 19.0 6.98 0.504 4.00 nothing to compare with",
+    "400-500 18 to 20 B 419 19.0 7.62 0.462 2.00 too little evidence",
+    "400-500 26 to 28 A 419 27.0 4.76 0.739 2.00 too little evidence",
+    "400-500 26 to 28 B 419 27.0 5.24 0.671 4.00 nothing to compare with",
+  ]
+}
+
+test "four chillers are ranked in each condition" with Peers = Seasons {} {
+  sections = sections_for(plant_of(a_and_b + [("C", "C-condenser"), ("D", "D-condenser")]))
+  expect load_rows(sections) == [
+    "400-500 18 to 20 A 419 19.0 6.98 0.504 4.00 3",
+    "400-500 18 to 20 B 419 19.0 7.62 0.462 2.00 2",
+    "400-500 18 to 20 C 419 19.0 9.31 0.378 3.00 1",
+    "400-500 18 to 20 D 419 19.0 7.62 0.462 1.00 too little evidence",
+    "400-500 26 to 28 A 419 27.0 4.76 0.739 2.00 3",
+    "400-500 26 to 28 B 419 27.0 5.24 0.671 4.00 1",
+    "400-500 26 to 28 C 419 27.0 4.19 0.839 3.00 4",
+    "400-500 26 to 28 D 419 27.0 5.24 0.671 5.00 1",
+  ]
+  expect sections[1] == """
+    B ranks first at 400-500 kW with the condenser at 26 to 28 degC.
+    C ranks first at 400-500 kW with the condenser at 18 to 20 degC.
+    D ranks first at 400-500 kW with the condenser at 26 to 28 degC.
+    A chiller needs 120 minutes of evidence at a load and condenser temperature to be ranked there.
+    """
+}
+
+// 20 °C is 68 °F.
+test "a steady condenser has one band, whatever unit it's sent in" with Peers = Seasons {} {
+  (celsius, band, mean, rank) = each(
+    (19.994, "18 to 20", "20.0", "2"),
+    (19.995, "20 to 22", "20.0", "nothing to compare with"),
+    (20.0, "20 to 22", "20.0", "nothing to compare with"),
+    (-0.5, "-2 to 0", "-0.5", "nothing to compare with"),
+    (-50.0, "-50 to -48", "-50.0", "nothing to compare with"),
+  )
+  Peers.steady_celsius = celsius
+  Peers.condenser_unit = each("degC", "degF", "K")
+  expect load_rows_of_a(plant_of(a_and_b)) == ["400-500 {band} A 419 {mean} 6.04 0.582 6.00 {rank}"]
+}
+
+test "the bands may be in degF" with Peers = Seasons {} {
+  Peers.steady_celsius = (each(70.0, 69.995) - 32.0) / 1.8
+  Peers.condenser_unit = each("degC", "degF")
+  sections =
+    sections_for(plant_of(a_and_b, `, "condenser_unit": "degF", "condenser_band_width": 5`))
+  expect sections[2].starts_with("Load (kW)  Condenser (degF)  Chiller")
+  expect load_rows(sections) == [
+    "400-500 65 to 70 B 419 66.2 7.62 0.462 2.00 nothing to compare with",
+    "400-500 70 to 75 A 419 70.0 6.04 0.582 6.00 nothing to compare with",
+    "400-500 80 to 85 B 419 80.6 5.24 0.671 4.00 nothing to compare with",
+  ]
+}
+
+test "a whole interval counts at its mean condenser temperature"
+    with Peers = Seasons { odd_celsius: [(0, 24.0)] } {
+  expect load_rows_of_a(plant_of(a_and_b)) == [
+    "400-500 18 to 20 A 419 19.0 6.98 0.504 3.91 2",
+    "400-500 20 to 22 A 419 20.0 6.98 0.504 0.08 too little evidence",
+    "400-500 26 to 28 A 419 27.0 4.76 0.739 2.00 2",
+  ]
+}

@@ -69,3 +69,7 @@ pub fn Plant.lacks_condenser(self) -> Name? {
 pub fn Plant.band_watts(self) -> Int {
   (F64(@band_width) * @load_unit.watts).round().to_int() else panic("a band's width is in range")
 }
+
+pub fn Plant.condenser_bands(self) -> degrees.Bands {
+  degrees.Bands { unit: @condenser_unit, width: @condenser_band_width }
+}

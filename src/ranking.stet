@@ -1,11 +1,11 @@
-// Compares chillers at one load.
+// Compares chillers in one condition.
 import ./account { Evidence }
 
 // The coefficient of performance: cooling delivered for each unit of electricity.
 pub type Cop = Decimal(2)
 
-// How one chiller did at one load. It's ranked by the rounded figure that the report shows, so two
-// that look the same are tied.
+// How one chiller did in one condition. It's ranked by the rounded figure that the report shows, so
+// two that look the same are tied.
 pub data Score { seconds: Int, cop: Cop }
 
 // Total cooling over total electricity, to the nearest hundredth.
@@ -32,7 +32,7 @@ pub fn score(evidence: Evidence) -> Score {
 // The best place is 1. `unopposed` is a chiller that's the only one with enough evidence.
 pub type Rank = place(Int) | too_little_evidence | unopposed
 
-// Ranks one of `scores`, which has an item for each chiller's time at this load.
+// Ranks one of `scores`, which has an item for each chiller's time in this condition.
 pub fn rank(scores: [Score], index: Size, min_seconds: Int) -> Rank {
   require index < scores.size
 

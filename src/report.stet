@@ -1,40 +1,41 @@
-// Lays out the report: who ranks first, the efficiency at each load, and where the time went.
+// Lays out the report: who ranks first, the efficiency in each condition, and where the time went.
 import unicode
-import ./account { Account, Band, Evidence }
+import ./account { Account, Band, Condition, Evidence }
 import ./align { Reason }
 import ./history { Span }
 import ./plant { Plant, watts_per_ton }
 import ./ranking { Cop, Rank, Score }
 
-// One chiller at one load.
-data Row { band: Band, chiller: Text, evidence: Evidence, cop: Cop, rank: Rank }
+// One chiller in one condition.
+data Row { condition: Condition, chiller: Text, evidence: Evidence, cop: Cop, rank: Rank }
 
-// Whether a chiller has the plant's minimum of evidence in `band`.
-spec fn has_enough(chiller: Account, band: Band, plant: Plant) -> Bool {
-  chiller.used.get(band) is some(evidence) and evidence.seconds >= plant.min_evidence_minutes * 60
+// Whether a chiller has the plant's minimum of evidence in `condition`.
+spec fn has_enough(chiller: Account, condition: Condition, plant: Plant) -> Bool {
+  chiller.used.get(condition) is some(evidence)
+    and evidence.seconds >= plant.min_evidence_minutes * 60
 }
 
-spec fn hundredths_at(chiller: Account, band: Band) -> Int {
-  if chiller.used.get(band) is some(evidence) { ranking.hundredths_of(evidence) } else { 0 }
+spec fn hundredths_at(chiller: Account, condition: Condition) -> Int {
+  if chiller.used.get(condition) is some(evidence) { ranking.hundredths_of(evidence) } else { 0 }
 }
 
-// Whether `rank` is the one that `own` has earned in `band`, among `accounts`.
+// Whether `rank` is the one that `own` has earned in `condition`, among `accounts`.
 spec fn has_earned(
   own: Account,
   rank: Rank,
-  band: Band,
+  condition: Condition,
   plant: Plant,
   accounts: [Account],
 ) -> Bool {
-  contenders = accounts.count(other => has_enough(other, band, plant))
+  contenders = accounts.count(other => has_enough(other, condition, plant))
   ahead = accounts.count(
-    other => has_enough(other, band, plant)
-      and hundredths_at(other, band) > hundredths_at(own, band)
+    other => has_enough(other, condition, plant)
+      and hundredths_at(other, condition) > hundredths_at(own, condition)
   )
   match rank {
-    :too_little_evidence => not has_enough(own, band, plant)
-    :unopposed => has_enough(own, band, plant) and contenders < 2
-    :place(place) => has_enough(own, band, plant) and contenders >= 2 and place == 1 + ahead
+    :too_little_evidence => not has_enough(own, condition, plant)
+    :unopposed => has_enough(own, condition, plant) and contenders < 2
+    :place(place) => has_enough(own, condition, plant) and contenders >= 2 and place == 1 + ahead
   }
 }
 
@@ -42,22 +43,22 @@ spec fn has_earned(
 spec fn is_true(row: Row, plant: Plant, accounts: [Account]) -> Bool {
   any index, own in accounts {
     plant.chillers.get(index)?.name == row.chiller
-      and own.used.get(row.band) == row.evidence
-      and row.cop.units == hundredths_at(own, row.band)
-      and has_earned(own, row.rank, row.band, plant, accounts)
+      and own.used.get(row.condition) == row.evidence
+      and row.cop.units == hundredths_at(own, row.condition)
+      and has_earned(own, row.rank, row.condition, plant, accounts)
   }
 }
 
-spec fn has_row(rows: [Row], name: Str, band: Band) -> Bool {
-  any row in rows { row.chiller == name and row.band == band }
+spec fn has_row(rows: [Row], name: Str, condition: Condition) -> Bool {
+  any row in rows { row.chiller == name and row.condition == condition }
 }
 
-// Whether every row is true, and each chiller has one for each band that it ran in.
+// Whether every row is true, and each chiller has one for each condition that it ran in.
 spec fn are_true(rows: [Row], plant: Plant, accounts: [Account]) -> Bool {
   rows.all(row => is_true(row, plant, accounts))
-    and every index, chiller in plant.chillers, band: Band {
-      if accounts.get(index) is some(own) and own.used.has(band) {
-        has_row(rows, chiller.name, band)
+    and every index, chiller in plant.chillers, condition: Condition {
+      if accounts.get(index) is some(own) and own.used.has(condition) {
+        has_row(rows, chiller.name, condition)
       }
     }
 }
@@ -68,12 +69,13 @@ pub fn text(plant: Plant, period: Span, accounts: [Account]) -> Text {
   claim before summary(_, rows) { are_true(rows, plant, accounts) }
   claim before load_table(_, rows) { are_true(rows, plant, accounts) }
 
-  // "Ranks first" is only said of a chiller that has enough evidence at that load, as has another,
-  // and that none with enough evidence did better than.
-  claim before ranks_first(_, name, bands) {
-    every band in bands {
+  // "Ranks first" is only said of a chiller that has enough evidence in that condition, as has
+  // another, and that none with enough evidence did better than.
+  claim before ranks_first(_, name, loads, condenser) {
+    every load in loads {
       any index, own in accounts {
-        plant.chillers[index].name == name and has_earned(own, :place(1), band, plant, accounts)
+        plant.chillers[index].name == name
+          and has_earned(own, :place(1), Condition { load, condenser }, plant, accounts)
       }
     }
   }
@@ -91,124 +93,179 @@ fn ranked_rows(plant: Plant, accounts: [Account]) -> List<Row> {
   require accounts.size == plant.chillers.size
   claim are_true(result, plant, accounts)
 
-  bands = bands_in(accounts)
+  conditions = conditions_in(accounts)
   var rows = List<Row>()
-  for done, band in bands {
-    invariant every index, own in accounts, earlier in bands[..done] {
+  for done, condition in conditions {
+    invariant every index, own in accounts, earlier in conditions[..done] {
       if own.used.has(earlier) { has_row(rows, plant.chillers[index].name, earlier) }
     }
 
-    rows.append(rows_at(band, plant, accounts))
+    rows.append(rows_at(condition, plant, accounts))
   }
 
   rows
 }
 
-// The bands that any chiller ran in, from the lowest load up.
-fn bands_in(accounts: [Account]) -> List<Band> {
-  claim every own in accounts, band: Band {
-    if own.used.has(band) { result.has(band) }
+// The conditions that any chiller ran in, in order of load and then of temperature.
+fn conditions_in(accounts: [Account]) -> List<Condition> {
+  claim every own in accounts, condition: Condition {
+    if own.used.has(condition) { result.has(condition) }
   }
 
-  var bands = Set<Band>()
+  var conditions = Set<Condition>()
   for index, own in accounts {
-    invariant every done in accounts[..index], band: Band {
-      if done.used.has(band) { bands.has(band) }
+    invariant every done in accounts[..index], condition: Condition {
+      if done.used.has(condition) { conditions.has(condition) }
     }
 
-    bands.extend(own.used.keys())
+    conditions.extend(own.used.keys())
   }
 
-  bands.keys().sorted()
+  conditions.keys().sorted_by(condition => (condition.load, condition.condenser else 0))
 }
 
-fn rows_at(band: Band, plant: Plant, accounts: [Account]) -> List<Row> {
+fn rows_at(condition: Condition, plant: Plant, accounts: [Account]) -> List<Row> {
   require accounts.size == plant.chillers.size
   claim every row in result { is_true(row, plant, accounts) }
   claim every index, own in accounts {
-    if own.used.has(band) { has_row(result, plant.chillers[index].name, band) }
+    if own.used.has(condition) { has_row(result, plant.chillers[index].name, condition) }
   }
 
-  scores = accounts.map(own => score_at(own, band))
+  scores = accounts.map(own => score_at(own, condition))
   prove every index, own in accounts {
-    scores[index].cop.units == hundredths_at(own, band)
-      and (scores[index].seconds >= plant.min_evidence_minutes * 60) == has_enough(own, band, plant)
+    scores[index].cop.units == hundredths_at(own, condition)
+      and (scores[index].seconds >= plant.min_evidence_minutes * 60)
+        == has_enough(own, condition, plant)
   }
 
   var rows = List<Row>()
   for index, chiller in plant.chillers {
     invariant every row in rows { is_true(row, plant, accounts) }
 
-    evidence = accounts[index].used.get(band) else continue
+    evidence = accounts[index].used.get(condition) else continue
     rank = ranking.rank(scores, index, plant.min_evidence_minutes * 60)
     prove scores.count(s => s.seconds >= plant.min_evidence_minutes * 60)
-      == accounts.count(other => has_enough(other, band, plant))
+      == accounts.count(other => has_enough(other, condition, plant))
     prove scores.count(
       s => s.seconds >= plant.min_evidence_minutes * 60 and s.cop > scores[index].cop
     )
       == accounts.count(
-        other => has_enough(other, band, plant)
-          and hundredths_at(other, band) > hundredths_at(accounts[index], band)
+        other => has_enough(other, condition, plant)
+          and hundredths_at(other, condition) > hundredths_at(accounts[index], condition)
       )
-    prove has_earned(accounts[index], rank, band, plant, accounts)
-    rows.push(Row { band, chiller: chiller.name, evidence, cop: scores[index].cop, rank })
+    prove has_earned(accounts[index], rank, condition, plant, accounts)
+    rows.push(Row { condition, chiller: chiller.name, evidence, cop: scores[index].cop, rank })
   }
 
   rows
 }
 
-// A chiller that never ran in `band` has no seconds there, which are never enough.
-fn score_at(own: Account, band: Band) -> Score {
-  evidence = own.used.get(band) else return Score { seconds: 0, cop: 0 }
+// A chiller that never ran in `condition` has no seconds there, which are never enough.
+fn score_at(own: Account, condition: Condition) -> Score {
+  evidence = own.used.get(condition) else return Score { seconds: 0, cop: 0 }
   ranking.score(evidence)
 }
 
-fn ranks_first(plant: Plant, name: Str, bands: [Band]) -> Text {
-  loads = bands.map(band => band_label(plant, band))
-  "{name} ranks first at {loads.join(", ")} {plant.load_unit.label}.\n"
+fn ranks_first(plant: Plant, name: Str, loads: [Band], condenser: Band?) -> Text {
+  labels = loads.map(band => load_label(plant, band))
+  line = "{name} ranks first at {labels.join(", ")} {plant.load_unit.label}"
+  band = condenser else return "{line}.\n"
+  "{line} with the condenser at {condenser_label(plant, band)} {plant.condenser_unit.label}.\n"
+}
+
+// A line for each band of condenser temperature in which `name` ranks first, from the coolest up.
+fn first_places(plant: Plant, name: Str, rows: [Row]) -> Text {
+  claim every row in rows {
+    if row.chiller == name and row.rank is :place(1) { is_mentioned(name, row.condition) }
+  }
+
+  firsts =
+    rows.filter(row => row.chiller == name and row.rank is :place(1)).map(row => row.condition)
+  bands = Set.of(firsts.map(first => first.condenser)).keys().sorted_by(band => band else 0)
+  var lines = ""
+  for band in bands {
+    loads = firsts.filter(first => first.condenser == band).map(first => first.load)
+    lines.add(ranks_first(plant, name, loads, band))
+  }
+
+  lines
+}
+
+spec fn is_mentioned(chiller: Str, condition: Condition) -> Bool {
+  any ranks_first(_, name, loads, condenser) returned _ {
+    name == chiller and loads.has(condition.load) and condenser == condition.condenser
+  }
 }
 
 fn summary(plant: Plant, rows: [Row]) -> Text {
   // No first place goes unmentioned.
   claim every chiller in plant.chillers, row in rows {
     if row.chiller == chiller.name and row.rank is :place(1) {
-      any ranks_first(_, name, bands) returned _ { name == chiller.name and bands.has(row.band) }
+      is_mentioned(chiller.name, row.condition)
     }
   }
 
   var lines = ""
-  for chiller in plant.chillers {
-    bands =
-      rows.filter(row => row.chiller == chiller.name and row.rank is :place(1)).map(row => row.band)
-    if not bands.is_empty() { lines.add(ranks_first(plant, chiller.name, bands)) }
-  }
+  for chiller in plant.chillers { lines.add(first_places(plant, chiller.name, rows)) }
 
   needed = plant.min_evidence_minutes.with_noun("minute", "minutes")
-  if lines.is_empty() {
+  if lines.is_empty() and not plant.has_condensers() {
     return "No load has {needed} of evidence from each of two chillers.\n"
   }
 
-  lines + "A chiller needs {needed} of evidence at a load to be ranked there.\n"
+  place = if plant.has_condensers() { "a load and condenser temperature" } else { "a load" }
+  lines + "A chiller needs {needed} of evidence at {place} to be ranked there.\n"
 }
 
-fn load_table(plant: Plant, rows: [Row]) -> Text {
-  load = "Load ({plant.load_unit.label})"
-  var cells: List<List<Text>> = [[load, "Chiller", "Mean load", "COP", "kW/ton", "Hours", "Rank"]]
-  for Row { band, chiller, evidence, cop, rank } in rows {
-    mean_load = F64(evidence.mean_load_watts()) / plant.load_unit.watts
-    kw_per_ton = F64(evidence.electric_joules) / F64(evidence.cooling_joules) * watts_per_ton / 1e3
-    cells.push([
-      band_label(plant, band),
-      chiller,
-      mean_load.to_fixed(0),
-      cop.text(),
-      kw_per_ton.to_fixed(3),
-      hours(evidence.seconds),
-      rank_label(rank),
-    ])
-  }
+// The table of loads only has the columns that are `for_condensers` if the plant has such points.
+table Column     | align: unicode.Align | for_condensers: Bool {
+  load           | :left                | false
+  condenser      | :left                | true
+  chiller        | :left                | false
+  mean_load      | :right               | false
+  mean_condenser | :right               | true
+  cop            | :right               | false
+  kw_per_ton     | :right               | false
+  hours          | :right               | false
+  rank           | :left                | false
+}
 
-  unicode.format_table(cells, [:left, :left, :right, :right, :right, :right])
+table heading(column: Column, plant: Plant) -> Text {
+  :load           | _ => "Load ({plant.load_unit.label})"
+  :condenser      | _ => "Condenser ({plant.condenser_unit.label})"
+  :chiller        | _ => "Chiller"
+  :mean_load      | _ => "Mean load"
+  :mean_condenser | _ => "Mean condenser"
+  :cop            | _ => "COP"
+  :kw_per_ton     | _ => "kW/ton"
+  :hours          | _ => "Hours"
+  :rank           | _ => "Rank"
+}
+
+fn Row.cell(self, column: Column, plant: Plant) -> Text {
+  Evidence { seconds, cooling_joules, electric_joules, condenser_total } = @evidence
+  match column {
+    :load => load_label(plant, @condition.load)
+    :condenser =>
+      condenser_label(plant, @condition.condenser else panic("every chiller has a condenser"))
+    :chiller => @chiller
+    :mean_load => (F64(@evidence.mean_load_watts()) / plant.load_unit.watts).to_fixed(0)
+    :mean_condenser =>
+      Tenths.units(plant.condenser_unit.mean(condenser_total, seconds, parts: 10)).text()
+    :cop => @cop.text()
+    :kw_per_ton => (F64(electric_joules) / F64(cooling_joules) * watts_per_ton / 1e3).to_fixed(3)
+    :hours => hours(seconds)
+    :rank => rank_label(@rank)
+  }
+}
+
+type Tenths = Decimal(1)
+
+fn load_table(plant: Plant, rows: [Row]) -> Text {
+  columns = Column.all.filter(column => plant.has_condensers() or not column.for_condensers)
+  var cells: List<List<Text>> = [columns.map(column => heading(column, plant))]
+  for row in rows { cells.push(columns.map(column => row.cell(column, plant))) }
+  unicode.format_table(cells, columns.map(column => column.align))
 }
 
 fn time_table(plant: Plant, period: Span, accounts: [Account]) -> Text {
@@ -230,8 +287,12 @@ fn time_row(chiller: Str, label: Str, seconds: Int) -> List<Text> {
   [chiller, label, "{seconds}", hours(seconds)]
 }
 
-fn band_label(plant: Plant, band: Band) -> Text {
+fn load_label(plant: Plant, band: Band) -> Text {
   "{band * plant.band_width}-{(band + 1) * plant.band_width}"
+}
+
+fn condenser_label(plant: Plant, band: Band) -> Text {
+  "{band * plant.condenser_band_width} to {(band + 1) * plant.condenser_band_width}"
 }
 
 table rank_label(rank: Rank) -> Text {

@@ -13,7 +13,7 @@ fn day_of(loads: [(Int, Int, Int)]) -> Account {
   used = Map.of(loads, ((seconds, cooling, electric)) => {
     cooling_joules = i128(seconds * cooling * 1000)
     electric_joules = i128(seconds * electric * 1000)
-    (cooling / 100, Evidence { seconds, cooling_joules, electric_joules })
+    (Condition { load: cooling / 100 }, Evidence { seconds, cooling_joules, electric_joules })
   })
 
   off = 86_400 - 60 - loads.sum(load => load.0)
@@ -135,4 +135,49 @@ test "each reason is printed in its own words, beside its own seconds" {
       A        whole period                                       190   0.05
 
       """
+}
+
+// ## With condenser points
+
+fn condensers_of(names: [Str]) -> Plant {
+  Plant { chillers: names.map(name => Chiller { ..chiller(name), condenser: "tower" }) }
+}
+
+// Two hours at each of these `(kW of cooling, thousandths of a °C, kW of electricity)`.
+fn runs_at(conditions: [(Int, Int, Int)]) -> Account {
+  used = Map.of(conditions, ((cooling, thousandths, electric)) => {
+    evidence = Evidence {
+      seconds: 7200,
+      cooling_joules: i128(7200 * cooling * 1000),
+      electric_joules: i128(7200 * electric * 1000),
+      condenser_total: i128(7200 * thousandths * 9),
+    }
+
+    (Condition { load: cooling / 100, condenser: thousandths.floor_div(2000) }, evidence)
+  })
+
+  Account { used, excluded_seconds: Map() }
+}
+
+test "rows go by load and then temperature, and first places by chiller and then temperature" {
+  a = runs_at([(1050, 19_946, 210), (250, 19_000, 50), (1050, -2_250, 150), (250, -40, 50)])
+  b = runs_at([(250, -50, 40), (250, 19_950, 60), (1050, 19_000, 250), (1050, -2_251, 175)])
+  sections = text(condensers_of(["A", "B"]), day, [a, b]).split_text("\n\n").list()
+  expect sections[1] == """
+    A ranks first at 1000-1100 kW with the condenser at -4 to -2 degC.
+    A ranks first at 200-300, 1000-1100 kW with the condenser at 18 to 20 degC.
+    B ranks first at 200-300 kW with the condenser at -2 to 0 degC.
+    A chiller needs 120 minutes of evidence at a load and condenser temperature to be ranked there.
+    """
+  expect sections[2] == """
+    Load (kW)  Condenser (degC)  Chiller  Mean load  Mean condenser   COP  kW/ton  Hours  Rank
+    200-300    -2 to 0           A              250             0.0  5.00   0.703   2.00  2
+    200-300    -2 to 0           B              250             0.0  6.25   0.563   2.00  1
+    200-300    18 to 20          A              250            19.0  5.00   0.703   2.00  1
+    200-300    18 to 20          B              250            20.0  4.17   0.844   2.00  2
+    1000-1100  -4 to -2          A             1050            -2.2  7.00   0.502   2.00  1
+    1000-1100  -4 to -2          B             1050            -2.3  6.00   0.586   2.00  2
+    1000-1100  18 to 20          A             1050            19.9  5.00   0.703   2.00  1
+    1000-1100  18 to 20          B             1050            19.0  4.20   0.837   2.00  2
+    """
 }

@@ -21,6 +21,7 @@ proof fn regroup(
     prove amount_of(row.value, :time) == interval_total(stretches, row.key, :time)
     prove amount_of(row.value, :cooling) == interval_total(stretches, row.key, :cooling)
     prove amount_of(row.value, :electricity) == interval_total(stretches, row.key, :electricity)
+    prove amount_of(row.value, :warmth) == interval_total(stretches, row.key, :warmth)
     cases heading_of(stretches, row.key, scale) == heading
   }
 
