@@ -955,10 +955,10 @@ fn expect_times(sections: [Text], of_a: [Text]) {
 
 test "a condenser's last reading only holds for the temperatures' freshness limit"
     with Peers = Seasons { last_minute: 180 } {
-  expect_times(sections_for(plant_of(a_and_b)), [
-    "used 11700",
-    "excluded: condenser temperature sensor silent 9900",
-  ])
+  sections = sections_for(plant_of(a_and_b))
+  expect_times(sections, ["used 11700", "excluded: condenser temperature sensor silent 9900"])
+  expect sections[1].lines()[0]
+    == "B uses 8.3% less electricity than A, on 2.00 hours in like conditions."
 }
 
 test "that limit is the plant file's" with Peers = Seasons { last_minute: 180 } {
@@ -1015,6 +1015,7 @@ fn load_rows_of_a(file: Str) -> List<Text> {
 const like_for_like = """
   From 2026-07-01T00:00:00.000Z to 2026-07-01T06:00:00.000Z
 
+  B uses 8.8% less electricity than A, on 4.00 hours in like conditions.
   B ranks first at 400-500 kW with the condenser at 18 to 20 degC.
   B ranks first at 400-500 kW with the condenser at 26 to 28 degC.
   A chiller needs 120 minutes of evidence at a load and condenser temperature to be ranked there.
@@ -1037,6 +1038,15 @@ test "like is compared with like, in any unit and with any size of page" with Pe
   Peers.condenser_unit = each("degC", "degF", "K")
   Peers.page_minutes = each(7, 1000)
   expect sections_for(plant_of(a_and_b)).join("\n\n") == like_for_like
+}
+
+test "whatever fails, the comparison is right or there isn't one"
+    with Peers = Seasons { page_minutes: 1000 } {
+  with_building([], () => {
+    write_file("plant.json", plant_of(a_and_b))
+    run = simulate(() => run_command(six_hours))
+    expect run.stdout == if run.exit_code == 0 { like_for_like } else { "" }
+  })
 }
 
 test "with no condenser points, the chiller that ran in mild weather ranks first"
@@ -1066,6 +1076,7 @@ test "chillers that share a condenser point are in the same conditions" with Pee
 test "the minimum of evidence is for each condition" with Peers = Seasons {} {
   sections = sections_for(plant_of(a_and_b, `, "min_evidence_minutes": 121`))
   expect sections[1] == """
+    A and B have too little evidence in like conditions.
     A chiller needs 121 minutes of evidence at a load and condenser temperature to be ranked there.
     """
   expect load_rows(sections) == [
@@ -1076,7 +1087,7 @@ test "the minimum of evidence is for each condition" with Peers = Seasons {} {
   ]
 }
 
-test "four chillers are ranked in each condition" with Peers = Seasons {} {
+test "four chillers are ranked in each condition, and compared in pairs" with Peers = Seasons {} {
   sections = sections_for(plant_of(a_and_b + [("C", "C-condenser"), ("D", "D-condenser")]))
   expect load_rows(sections) == [
     "400-500 18 to 20 A 419 19.0 6.98 0.504 4.00 3",
@@ -1089,6 +1100,12 @@ test "four chillers are ranked in each condition" with Peers = Seasons {} {
     "400-500 26 to 28 D 419 27.0 5.24 0.671 5.00 1",
   ]
   expect sections[1] == """
+    B uses 8.8% less electricity than A, on 4.00 hours in like conditions.
+    C uses 5.9% less electricity than A, on 5.00 hours in like conditions.
+    D uses 9.1% less electricity than A, on 2.00 hours in like conditions.
+    B uses 10.3% less electricity than C, on 5.00 hours in like conditions.
+    B and D are level, on 4.00 hours in like conditions.
+    D uses 20.0% less electricity than C, on 3.00 hours in like conditions.
     B ranks first at 400-500 kW with the condenser at 26 to 28 degC.
     C ranks first at 400-500 kW with the condenser at 18 to 20 degC.
     D ranks first at 400-500 kW with the condenser at 26 to 28 degC.

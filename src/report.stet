@@ -1,7 +1,9 @@
-// Lays out the report: who ranks first, the efficiency in each condition, and where the time went.
+// Lays out the report: how the chillers differ, who ranks first, the efficiency in each condition,
+// and where the time went.
 import unicode
 import ./account { Account, Band, Condition, Evidence }
 import ./align { Reason }
+import ./difference { Difference }
 import ./history { Span }
 import ./plant { Plant, watts_per_ton }
 import ./ranking { Cop, Rank, Score }
@@ -83,7 +85,10 @@ pub fn text(plant: Plant, period: Span, accounts: [Account]) -> Text {
   rows = ranked_rows(plant, accounts)
   start = Moment.from_seconds(period.start)
   end = Moment.from_seconds(period.end)
-  var sections: List<Text> = ["From {start} to {end}\n", summary(plant, rows)]
+  var sections: List<Text> = [
+    "From {start} to {end}\n",
+    differences(plant, accounts) + summary(plant, rows),
+  ]
   if not rows.is_empty() { sections.push(load_table(plant, rows)) }
   sections.push(time_table(plant, period, accounts))
   sections.join("\n")
@@ -164,6 +169,34 @@ fn rows_at(condition: Condition, plant: Plant, accounts: [Account]) -> List<Row>
 fn score_at(own: Account, condition: Condition) -> Score {
   evidence = own.used.get(condition) else return Score { seconds: 0, cop: 0 }
   ranking.score(evidence)
+}
+
+// A line for each pair of chillers. Without condenser points, their conditions may not be alike.
+fn differences(plant: Plant, accounts: [Account]) -> Text {
+  require accounts.size == plant.chillers.size
+
+  if not plant.has_condensers() { return "" }
+  var lines = ""
+  for first in 0..accounts.size {
+    for second in first + 1..accounts.size {
+      found = difference.between(accounts[first], accounts[second], plant.min_evidence_minutes * 60)
+      lines.add(difference_line(plant.chillers[first].name, plant.chillers[second].name, found))
+    }
+  }
+
+  lines
+}
+
+fn difference_line(first: Str, second: Str, found: Difference?) -> Text {
+  Difference { lead, seconds } =
+    found else return "{first} and {second} have too little evidence in like conditions.\n"
+  verdict = match lead {
+    :first(percent) => "{first} uses {percent}% less electricity than {second}"
+    :second(percent) => "{second} uses {percent}% less electricity than {first}"
+    :level => "{first} and {second} are level"
+  }
+
+  "{verdict}, on {hours(seconds)} hours in like conditions.\n"
 }
 
 fn ranks_first(plant: Plant, name: Str, loads: [Band], condenser: Band?) -> Text {

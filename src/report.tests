@@ -164,6 +164,7 @@ test "rows go by load and then temperature, and first places by chiller and then
   b = runs_at([(250, -50, 40), (250, 19_950, 60), (1050, 19_000, 250), (1050, -2_251, 175)])
   sections = text(condensers_of(["A", "B"]), day, [a, b]).split_text("\n\n").list()
   expect sections[1] == """
+    A uses 12.4% less electricity than B, on 8.00 hours in like conditions.
     A ranks first at 1000-1100 kW with the condenser at -4 to -2 degC.
     A ranks first at 200-300, 1000-1100 kW with the condenser at 18 to 20 degC.
     B ranks first at 200-300 kW with the condenser at -2 to 0 degC.
@@ -180,4 +181,14 @@ test "rows go by load and then temperature, and first places by chiller and then
     1000-1100  18 to 20          A             1050            19.9  5.00   0.703   2.00  1
     1000-1100  18 to 20          B             1050            19.0  4.20   0.837   2.00  2
     """
+}
+
+test "a lone chiller has no pair, and a pair with no evidence has too little" {
+  needs = "A chiller needs 120 minutes of evidence at a load and condenser temperature to be ranked there."
+  expect text(condensers_of(["A"]), day, [runs_at([(250, 19_000, 50)])]).split_text("\n\n").get(1)
+    == needs
+  sections =
+    text(condensers_of(["B", "A"]), day, [runs_at([]), runs_at([])]).split_text("\n\n").list()
+  expect sections[1] == "B and A have too little evidence in like conditions.\n{needs}"
+  expect sections.size == 3
 }
