@@ -1,8 +1,8 @@
 # Chillers
 
-Shows which chiller does the most with its electricity at each load. It pages through flow and
-temperature histories on a trend server and power on a meter server, lines them up second by second,
-and leaves out startups, shutdowns, silent sensors and readings that can't be true.
+Shows which chiller does the most with its electricity at each load and condenser temperature. It pages
+through flow and temperature histories on a trend server and power on a meter server, lines them up
+second by second, and leaves out startups, shutdowns, silent sensors and readings that can't be true.
 
 ## Try it
 
@@ -14,23 +14,35 @@ and leaves out startups, shutdowns, silent sensors and readings that can't be tr
 
 Part of the report:
 
-    CH-1 ranks first at 300-450 kW.
-    CH-2 ranks first at 450-600, 600-750, 750-900 kW.
+    CH-2 uses 12.7% less electricity than CH-1, on 45.44 hours in like conditions.
+    CH-1 ranks first at 300-450 kW with the condenser at 22 to 24 degC.
+    CH-1 ranks first at 300-450 kW with the condenser at 24 to 26 degC.
+    CH-2 ranks first at 450-600, 600-750 kW with the condenser at 22 to 24 degC.
 
-    Load (kW)  Chiller  Mean load   COP  kW/ton  Hours  Rank
-    150-300    CH-1           238  5.91   0.595  14.25  nothing to compare with
-    150-300    CH-2           288  4.91   0.716   0.91  too little evidence
-    300-450    CH-1           384  5.62   0.626  29.95  1
-    300-450    CH-2           386  5.28   0.666  15.48  2
+    Load (kW)  Condenser (degC)  Chiller  Mean load  Mean condenser   COP  kW/ton  Hours  Rank
+    150-300    24 to 26          CH-1           253            24.5  5.81   0.605   2.50  nothing to compare with
+    150-300    24 to 26          CH-2           286            24.8  4.81   0.731   0.66  too little evidence
+    300-450    22 to 24          CH-1           380            23.1  5.77   0.610   7.30  1
+    300-450    22 to 24          CH-2           380            23.1  5.37   0.655   6.39  2
 
-    Chiller  Time                                          Seconds   Hours
-    CH-2     used                                           307473   85.40
-    CH-2     excluded: starting up                           10500    2.91
-    CH-2     excluded: flow sensor silent                    17184    4.77
-    CH-2     excluded: too little of the meter interval        399    0.11
+    Chiller  Time                                           Seconds   Hours
+    CH-2     used                                            307357   85.37
+    CH-2     excluded: starting up                            10500    2.91
+    CH-2     excluded: flow sensor silent                     17184    4.77
+    CH-2     excluded: condenser temperature sensor faulty      116    0.03
+    CH-2     excluded: too little of the meter interval         399    0.11
 
 COP is the cooling delivered for each unit of electricity, so higher is better. kW/ton is the same
-thing upside down. The figures aren't corrected for weather or condenser temperature.
+thing upside down.
+
+A chiller works harder when its condenser is warm, so like is compared with like. A *condition* is one
+band of load with one band of condenser temperature, and two chillers are only compared in those where
+both have enough evidence. The first line charges both for the same cooling in each of those, the
+smaller of their two amounts, at their own COPs there. The percentage is of the larger total, and the
+hours add up the smaller of their two times.
+
+If the plant file has no condenser points, the report goes by load alone and has no percentage. It then
+favors whichever chiller ran in milder weather.
 
 `TRENDS_TOKEN` and `METERS_TOKEN`, if set, are sent as bearer tokens, and need an https or a loopback
 address. The exit code is 0 for a report, 1 if a history couldn't be read, 2 for a mistake in the
@@ -49,6 +61,13 @@ A meter's interval is only evidence if at least three quarters of it is usable, 
 - **A short stop that no sensor shows** is missed, and its restart counts as evidence. That happens if
   it falls in a sensor's silence, or if the sensors show a trickle of cooling.
 
+Even with condenser points, these aren't corrected for:
+
+- **A difference within a band.** A chiller at 18.1 °C is compared with one at 19.9 °C as if they were
+  alike, and so are two loads in one band. `Mean condenser` and `Mean load` show how far apart they
+  were. Narrower bands help, but leave less evidence in each.
+- **The chilled water's temperature.** A chiller that makes colder water works harder, and looks worse.
+
 ## The plant file
 
 See demo/plant.json. Each of its `chillers` has a `name`, three points on the trend server (`flow`,
@@ -57,12 +76,15 @@ optional:
 
 | Field | Default | Meaning |
 |-|-|-|
+| `condenser`, in a chiller | none | The point for the water or air entering its condenser. Give every chiller one, or none. They may share one |
 | `running_kw`, in a chiller | 10 | Below this power, the chiller is off |
 | `freshness_minutes` | `{"flow": 15, "temperature": 15}` | How long a reading holds. Set it above the longest time that a healthy sensor stays quiet |
 | `startup_minutes` | 20 | How long a chiller takes to settle |
-| `min_evidence_minutes` | 120 | What a chiller needs at a load to be ranked there |
+| `min_evidence_minutes` | 120 | What a chiller needs at a load, or in a condition, to be ranked there |
 | `load_unit` | `"kW"` | The unit of cooling load, `"kW"` or `"tons"` |
 | `band_width` | 100 | The width of each band of load, in that unit |
+| `condenser_unit` | `"degC"` | The report's unit of condenser temperature, `"degC"` or `"degF"` |
+| `condenser_band_width` | 2 | The width of each band of it, from 1 to 100 whole degrees |
 
 ## What the servers answer
 
@@ -76,6 +98,9 @@ a fault, and so is a `status` other than the default `"ok"`, which may be in any
 small letters. Only a sample with a bad status may leave out `value`.
 
     {"unit": "gpm", "samples": [{"time": "2026-07-01T05:06:12Z", "value": 475.5}], "next": null}
+
+An empty page is enough to confirm that a trend has reached its end. So if a page ends with a stray
+date beyond `to`, and the next is empty, the rest of the period looks like a silent sensor.
 
 The meter server answers `GET /intervals?meter=…&from=…&to=…` with a value for each interval from
 `start` on, or null for one that it missed. An interval is at most an hour. If `has_more`, it's asked
@@ -146,5 +171,5 @@ on a made-up one with a steady load, whose sensors record each of its stops.
 It isn't proved that the tool never panics. Its arithmetic is checked for overflow at run time, and a
 panic ends it with exit code 101 and no report.
 
-A year of two chillers, with about three million readings, took about 3 s of processor time and
-127 MB.
+A year of two chillers, with about four million readings, took about 4 s of processor time and 175 MB.
+Without condenser points, it took about 3 s and 138 MB.

@@ -1,7 +1,8 @@
 """A made-up building with two chillers, for any period.
 
 `python3 demo/servers.py` serves its trends on port 8601 and its meters on 8602, for ten minutes.
-CH-1 is better below 450 kW of cooling, and CH-2 above.
+In like conditions, CH-1 is better below 450 kW of cooling, and CH-2 above. Both do worse when their
+condensers are warm, and CH-2's is always the warmer.
 """
 import datetime
 import http.server
@@ -16,10 +17,17 @@ HOUR, DAY, WEEK = 3600, 86400, 7 * 86400
 PAGE_SIZE = 1000
 INTERVAL = 300
 HOURS_RUN = {"ch1": (5.1, 23.2), "ch2": (7.3, 20.6)}
+LOSS_PER_DEGREE = 0.025
 
 
-def true_cop(chiller, load):
-    return 5.5 + (load - 450) / 300 * (-0.6 if chiller == "ch1" else 1.1)
+def true_cop(chiller, load, celsius=24):
+    at_24 = 5.5 + (load - 450) / 300 * (-0.6 if chiller == "ch1" else 1.1)
+    return at_24 * (1 - LOSS_PER_DEGREE * (celsius - 24))
+
+
+def condenser_celsius(chiller, second):
+    weather = 23 - 2 * math.cos((second / HOUR - 3) / 24 * math.tau) + 2.5 * math.sin(second / 70_000)
+    return weather + (2 if chiller == "ch2" else 0)
 
 
 def cooling_kw(chiller, second):
@@ -35,7 +43,7 @@ def electric_kw(chiller, second):
     if load == 0:
         return 0.8
     is_starting = second % DAY < HOURS_RUN[chiller][0] * HOUR + 900
-    return load / true_cop(chiller, load) * (2 if is_starting else 1)
+    return load / true_cop(chiller, load, condenser_celsius(chiller, second)) * (2 if is_starting else 1)
 
 
 def sample(point, minute):
@@ -47,7 +55,12 @@ def sample(point, minute):
         return None
 
     load = cooling_kw(chiller, second)
-    value = {"flow": 30 if load else 0, "entering": 6.5 + load / 30 / 4.19, "leaving": 6.5}[sensor]
+    value = {
+        "flow": 30 if load else 0,
+        "entering": 6.5 + load / 30 / 4.19,
+        "leaving": 6.5,
+        "condenser": condenser_celsius(chiller, second),
+    }[sensor]
     if chiller == "ch1":
         value = value * 15.850323 if sensor == "flow" else value * 1.8 + 32
     return {"time": stamp(second), "value": round(value, 2), "status": "ok" if chance % 2003 else "fault"}
