@@ -19,6 +19,10 @@ pub Unit is Json {
 // of `parts` of a degree, and a half goes up even below zero.
 pub fn Unit.mean(self, total: i128, seconds: Int, parts: Int) -> Int {
   require seconds > 0
+  spec above_freezing = result - @freezing_point * parts
+  claim (2 * above_freezing - 1) * (seconds * @steps_per_degree)
+    <= 2 * total * parts
+    < (2 * above_freezing + 1) * (seconds * @steps_per_degree)
 
   divisor = i128(seconds) * @steps_per_degree
   Int((2 * total * parts + divisor).floor_div(2 * divisor)) + @freezing_point * parts
@@ -35,28 +39,42 @@ pub fn Bands.of_mean(self, total: i128, seconds: Int) -> Int {
   claim result == @band_for(total, seconds)
   claim @has_mean(result, total, seconds)
 
-  @unit.mean(total, seconds, parts: 100).floor_div(100 * @width)
+  hundredths = @unit.mean(total, seconds, parts: 100)
+  band = hundredths.floor_div(100 * @width)
+  prove 100 * (band * @width) <= hundredths < 100 * ((band + 1) * @width)
+  prove @lowest_for(hundredths) * seconds <= total < @lowest_for(hundredths + 1) * seconds by {
+    cases @unit
+  }
+
+  prove hundredths == @hundredths_for(total, seconds) by { cases @unit }
+  prove @lowest_for(100 * (band * @width)) * seconds <= @lowest_for(hundredths) * seconds
+  prove @lowest_for(hundredths + 1) * seconds <= @lowest_for(100 * ((band + 1) * @width)) * seconds
+  band
 }
 
 // The claims have their own figures, so that they don't follow a slip in the table above.
 pub spec fn Bands.band_for(self, total: Int, seconds: Int) -> Int {
+  @hundredths_for(total, seconds).floor_div(100 * @width)
+}
+
+spec fn Bands.hundredths_for(self, total: Int, seconds: Int) -> Int {
   if seconds <= 0 { return 0 }
-  hundredths = match @unit {
+  match @unit {
     :celsius => (total + 45 * seconds).floor_div(90 * seconds)
     :fahrenheit => (total + 25 * seconds).floor_div(50 * seconds) + 3200
   }
-
-  hundredths.floor_div(100 * @width)
 }
 
 pub spec fn Bands.has_mean(self, band: Int, total: Int, seconds: Int) -> Bool {
-  @lowest_mean(band) * seconds <= total < @lowest_mean(band + 1) * seconds
+  @lowest_for(100 * (band * @width)) * seconds
+    <= total
+    < @lowest_for(100 * ((band + 1) * @width)) * seconds
 }
 
-// Half a hundredth of a degree below where `band` begins, in steps.
-spec fn Bands.lowest_mean(self, band: Int) -> Int {
+// The lowest mean, in steps, that's rounded to `hundredths`.
+spec fn Bands.lowest_for(self, hundredths: Int) -> Int {
   match @unit {
-    :celsius => 9000 * band * @width - 45
-    :fahrenheit => 5000 * (band * @width - 32) - 25
+    :celsius => 90 * hundredths - 45
+    :fahrenheit => 50 * (hundredths - 3200) - 25
   }
 }

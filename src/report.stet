@@ -69,6 +69,10 @@ spec fn are_true(rows: [Row], plant: Plant, accounts: [Account]) -> Bool {
 pub fn text(plant: Plant, period: Span, accounts: [Account]) -> Text {
   require accounts.size == plant.chillers.size
   claim before summary(_, rows) { are_true(rows, plant, accounts) }
+  claim before differences(compared, all) {
+    identical(compared, plant) and identical(all, accounts)
+  }
+
   claim before load_table(_, rows) { are_true(rows, plant, accounts) }
 
   // "Ranks first" is only said of a chiller that has enough evidence in that condition, as has
@@ -175,6 +179,30 @@ fn score_at(own: Account, condition: Condition) -> Score {
 fn differences(plant: Plant, accounts: [Account]) -> Text {
   require accounts.size == plant.chillers.size
 
+  // Each line has its own two chillers' difference, under the plant file's minimum of evidence.
+  claim before difference_line(one, other, found) {
+    any first in 0..accounts.size, second in first + 1..accounts.size {
+      one == plant.chillers[first].name
+        and other == plant.chillers[second].name
+        and last difference.between(own, rival, min_seconds) returned answer
+        and identical(own, accounts[first])
+        and identical(rival, accounts[second])
+        and min_seconds == plant.min_evidence_minutes * 60
+        and answer == found
+    }
+  }
+
+  // There's a line for every pair if there are condenser points, and otherwise for none.
+  claim if plant.has_condensers() {
+    every first in 0..accounts.size, second in first + 1..accounts.size {
+      any difference_line(one, other, _) returned _ {
+        one == plant.chillers[first].name and other == plant.chillers[second].name
+      }
+    }
+  } else {
+    difference_line never called
+  }
+
   if not plant.has_condensers() { return "" }
   var lines = ""
   for first in 0..accounts.size {
@@ -216,7 +244,12 @@ fn first_places(plant: Plant, name: Str, rows: [Row]) -> Text {
     rows.filter(row => row.chiller == name and row.rank is :place(1)).map(row => row.condition)
   bands = Set.of(firsts.map(first => first.condenser)).keys().sorted_by(band => band else 0)
   var lines = ""
-  for band in bands {
+  prove every first in firsts { bands.has(first.condenser) }
+  for done, band in bands {
+    invariant every first in firsts {
+      if bands[..done].has(first.condenser) { is_mentioned(name, first) }
+    }
+
     loads = firsts.filter(first => first.condenser == band).map(first => first.load)
     lines.add(ranks_first(plant, name, loads, band))
   }
