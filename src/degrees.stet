@@ -42,13 +42,8 @@ pub fn Bands.of_mean(self, total: i128, seconds: Int) -> Int {
   hundredths = @unit.mean(total, seconds, parts: 100)
   band = hundredths.floor_div(100 * @width)
   prove 100 * (band * @width) <= hundredths < 100 * ((band + 1) * @width)
-  prove @lowest_for(hundredths) * seconds <= total < @lowest_for(hundredths + 1) * seconds by {
-    cases @unit
-  }
-
-  prove hundredths == @hundredths_for(total, seconds) by { cases @unit }
-  prove @lowest_for(100 * (band * @width)) * seconds <= @lowest_for(hundredths) * seconds
-  prove @lowest_for(hundredths + 1) * seconds <= @lowest_for(100 * ((band + 1) * @width)) * seconds
+  prove @lowest_for(hundredths) * seconds <= total < @lowest_for(hundredths + 1) * seconds
+  prove hundredths == @hundredths_for(total, seconds)
   band
 }
 

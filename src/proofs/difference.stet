@@ -20,22 +20,18 @@ proof fn never_better_never_less(matches: [Match], is_first: Bool) {
     cooling = min(both.first.cooling_joules, both.second.cooling_joules)
     if not matches.any(each => is_ahead(each, is_first)) {
       prove not is_ahead(both, is_first)
-      prove not earlier.any(each => is_ahead(each, is_first))
       c = Fraction { over: cooling * one.electric_joules, under: one.cooling_joules }
       d = Fraction { over: cooling * other.electric_joules, under: other.cooling_joules }
-      prove is_at_least(c, d)
       sums_keep_order(a, b, c, d)
     }
   }
 }
 
+// If a is at least b, and c is at least d, then a + c is at least b + d.
 proof fn sums_keep_order(a: Fraction, b: Fraction, c: Fraction, d: Fraction) {
   require a.under > 0, b.under > 0, c.under > 0, d.under > 0
   require is_at_least(a, b), is_at_least(c, d)
   claim is_at_least(a.plus(c), b.plus(d))
-
-  prove a.over * b.under * (c.under * d.under) >= b.over * a.under * (c.under * d.under)
-  prove c.over * d.under * (a.under * b.under) >= d.over * c.under * (a.under * b.under)
 }
 
 spec fn is_at_least(one: Fraction, other: Fraction) -> Bool {
