@@ -123,15 +123,17 @@ Proved, for any pages that the servers send. Each part says where its proof stop
 - If a trend page reaches that end but says that there's more, exactly one more is read.
 - A chiller is studied on its own points and meter, with the plant file's freshness limits, startup
   time and running power. A power value's limit is its meter's interval.
+- There's no report if only some chillers have a condenser point.
 - If a history can't be read, there's no report and the exit code is 1.
 - Only tested: the URLs, retries and tokens; reading JSON; which pages are refused, such as those
-  that go back in time; that good pages are accepted; unit conversion; that the last of a second's
-  samples is the one that's kept; and that what's fetched on each side of the period is enough.
+  that go back in time; that good pages are accepted; unit conversion and each sensor's range;
+  that the last of a second's samples is the one that's kept; and that what's fetched on each side of
+  the period is enough.
 
 **Judging each second**
 - A second is usable exactly when all of these hold:
   - Its flow, temperatures and power are each their sensor's latest reading, and within its freshness
-    limit.
+    limit. That includes the condenser's temperature, if it has such a point.
   - The meter shows the chiller running through its whole interval, the startup time and one interval
     before that, and one interval after.
   - Water flows and is cooled, at a COP of at most 20.
@@ -149,20 +151,32 @@ Proved, for any pages that the servers send. Each part says where its proof stop
 - Every second of the period is counted once: under its own reason, or with the other usable seconds
   of its meter interval.
 - Those are "too little of the meter interval" if they're under three quarters of it, and otherwise
-  "efficiency too low to be true" if their COP is under 0.5. If not, they're used, in the band of
-  their average load.
-- A band's cooling and electricity come from just the seconds that it counts. Its mean load is inside
-  the band, and its COP is from 0.5 to 20.
+  "efficiency too low to be true" if their COP is under 0.5. If not, they're used, in the condition
+  of their average load and their mean condenser temperature, to the nearest hundredth. Without
+  condenser points, a condition is just a band of load.
+- A condition's cooling, electricity and condenser readings come from just the seconds that it counts.
+  Its COP is from 0.5 to 20, and its mean load is inside its band. So is its mean condenser temperature,
+  to the nearest hundredth.
 - Only tested: turning `band_width` and `load_unit` into watts.
 
 **Ranking**
-- Each chiller has a row for each band that it has used seconds in, with its own evidence there, and
-  its COP to the nearest hundredth.
+- Each chiller has a row for each condition that it has used seconds in, with its own evidence there,
+  and its COP to the nearest hundredth.
 - It gets a place exactly when both it and another have the plant file's minimum of evidence in that
-  band, and it comes behind just those that have enough and did better.
+  condition, and it comes behind just those that have enough and did better.
 - The "ranks first" lines are made from all of the first places, and from nothing else.
 - Only tested: turning those rows and lines into text. That's the wording, the order, the labels of
-  the bands, the columns for mean load, kW/ton and hours, and the whole table of time.
+  the bands, the columns for mean load, mean condenser, kW/ton and hours, and the whole table of time.
+
+**The difference**
+- With condenser points, a difference is worked out for each pair of chillers, from their own evidence
+  in just the conditions where both have the plant file's minimum. They have too little evidence exactly
+  when there's no such condition.
+- The percentage is the nearest tenth to the exact one, and they're level exactly when that's 0.0. The
+  time adds up the smaller of their two in each condition.
+- A chiller never comes out as using less unless it has the higher COP in one of those conditions.
+- Only tested: turning that into lines of text. That's the wording, the order, the hours, and which name
+  goes where.
 
 Also only tested are reading the plant file and the command line, and that a plant gets the same
 report in any units and with any size of page. That these rules give a chiller its true COP is tested

@@ -193,7 +193,7 @@ fn differences(plant: Plant, accounts: [Account]) -> Text {
   }
 
   // There's a line for every pair if there are condenser points, and otherwise for none.
-  claim if plant.has_condensers() {
+  claim if plant.chillers.any(chiller => chiller.condenser is not none) {
     every first in 0..accounts.size, second in first + 1..accounts.size {
       any difference_line(one, other, _) returned _ {
         one == plant.chillers[first].name and other == plant.chillers[second].name
