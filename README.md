@@ -187,3 +187,6 @@ panic ends it with exit code 101 and no report.
 
 A year of two chillers, with about four million readings, took about 4 s of processor time and 175 MB.
 Without condenser points, it took about 3 s and 138 MB.
+
+The percentage is exact, so its time grows with the square of the number of like conditions. Some
+thousands aren't noticed, but a year in which each of 105,000 intervals had its own took 22 s.
