@@ -1,10 +1,14 @@
 # Notes
 
 ## Open questions
-- **Is `Mean condenser` the mean of the readings, or of the intervals' rounded means?** We take the
-  readings, so it's only rounded once. A steady 19.946 °C shows as 19.9, and would otherwise be 20.0.
-- **Which way does a half go in `Mean condenser` and in a percentage?** The ticket only says so for an
-  interval's mean. We take it up in these too, so -0.25 degrees is -0.2, and 8.75% is 8.8%.
+- **What of a meter interval that's only partly left out?** Its one power value is an average over the
+  left-out seconds too, so using the rest would break rule 8. We use none of it. If three quarters or
+  more remain, they get a reason that the ticket doesn't have, "next to time left out". So each end of
+  a stretch can cost up to one more interval.
+- **Which `why` gets a second that's in two stretches?** We count it once, under the first stretch in
+  the list that's for that chiller and has that second.
+- **Does a flow or a temperature that was read in a stretch hold after it?** We let it hold as usual,
+  since the server records each change. So a stretch should last until the readings are true again.
 
 ## Rules that must always hold
 1. A reading is never carried forward past its freshness limit.
@@ -18,6 +22,9 @@
    silent sensor, except that an empty page confirms a trend's end.
 7. A power value is evidence only when at least three quarters of its interval is used, at a COP of at
    least 0.5.
+8. No second that's left out counts as evidence for a COP, a rank or a percentage.
+9. Leaving out one chiller's time never changes another chiller's COPs or hours.
+10. With nothing left out, the report is exactly as it would be without `leave_out`.
 
 ## Other rules
 - A reading counts from the start of the second that it's in. Of several in one second, the last wins.
@@ -49,14 +56,19 @@
 - Cooling is worked out for plain water, at 4.19 kJ per liter and kelvin. Glycol isn't allowed for.
 - Cooling is rounded down to a whole watt, and a band's width in tons is rounded to the nearest.
 - A second is excluded if no water flows, the water isn't cooled, or the COP would be over 20.
-- A second with several reasons to be excluded gets the first of: the power and the chiller's state,
-  the flow sensor, the entering sensor, the leaving sensor, the condenser sensor, the checks in the
-  line above, and being next to a stop in cooling.
+- A second with several reasons to be excluded gets the first of: being left out, the power and the
+  chiller's state, the flow sensor, the entering sensor, the leaving sensor, the condenser sensor, the
+  checks in the line above, and being next to a stop in cooling.
 - A second is usable if it's in the period, and none of those reasons excludes it. An interval's usable
   seconds are then judged together. If they're under three quarters of its length, they're excluded as
-  "too little of the meter interval". Otherwise, if their COP is under 0.5, they're excluded as
-  "efficiency too low to be true". Its other seconds keep their reasons, and the intervals next to it
-  aren't affected.
+  "too little of the meter interval". Otherwise, if any of the interval is left out, even outside the
+  period, they're "next to time left out". Otherwise, if their COP is under 0.5, they're "efficiency
+  too low to be true". Its other seconds keep their reasons, and the intervals next to it aren't
+  affected.
+- A stretch that's left out isn't a stop, so no startup time follows it. But a stop or a gap in power
+  that the readings show during it still excludes the time around it, as rule 4 needs.
+- Each `why` has one row for each chiller, right after `used`. They're in the order in which each first
+  appears in the whole of `leave_out`, whichever chiller or time that stretch is for.
 - A load is an amount of cooling, and not a share of the chiller's capacity. So a ranking says which
   chiller to run for a given demand, even if their sizes differ.
 - The used seconds of one meter interval all count at their average load, and at the whole interval's
@@ -64,6 +76,8 @@
 - They also all count at their mean condenser temperature over time, in `condenser_unit`, to the nearest
   hundredth, with halves going up. Its bands begin at multiples of their width, and an edge is in the
   upper one. Rows, the minimum of evidence and ranks then go by condition.
+- `Mean condenser` is the mean of the readings, and not of the intervals' rounded means. A half goes up
+  there and in a percentage, so -0.25 degrees is -0.2, and 8.75% is 8.8%.
 - A COP is total cooling over total electricity. Chillers are ranked by it as it's printed, and equal
   ones share a place. With three or more, those that have enough evidence are ranked among themselves.
 - With condenser points, each pair of chillers is compared over the conditions where both have enough
@@ -86,3 +100,6 @@
 - Either every chiller has a `condenser` or none does, and a null one is none. Chillers may share one,
   but it can't be a chiller's own `entering` or `leaving`. With none, `condenser_unit` and
   `condenser_band_width` are still checked, but change nothing.
+- A stretch in `leave_out` needs `from` before `to`, both in whole seconds, and a `why` that could be a
+  name. Its `chiller` has to be one of the plant's, and a missing or null one means every chiller. It
+  may lie partly or wholly outside the period.
