@@ -3,6 +3,10 @@
 // A second, counted from the start of 1970 in UTC.
 pub type Second = Int
 
+// A time that the engineer gives, on the command line or in the plant file.
+pub type WholeSecond = Moment
+  where it == Moment.from_seconds(it.seconds()), "must be a whole second"
+
 // A freshness limit, in seconds.
 pub type Limit = Int where it >= 1
 

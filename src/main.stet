@@ -10,7 +10,7 @@ import tasks
 import web
 import ./account { Account }
 import ./evaporator { Water }
-import ./history { History, Span }
+import ./history { History, Span, WholeSecond }
 import ./meters { Meters }
 import ./operation { Operation }
 import ./plant { Chiller, Plant }
@@ -27,8 +27,6 @@ data Options {
 } where from < to, "--from has to be before --to"
 
 Options is cli.Cli { plant as "PLANT", from as "--from TIME", to as "--to TIME" }
-
-type WholeSecond = Moment where it == Moment.from_seconds(it.seconds()), "must be a whole second"
 
 data Servers { trends: Trends, meters: Meters }
 
@@ -224,6 +222,10 @@ fn main() -> u8 {
   plant = settings.json_file<Plant>(options.plant.path()) catch e { return complain(2, "{e}") }
   if plant.lacks_condenser() is some(name) {
     return complain(2, "{name} has no condenser: give every chiller one, or none")
+  }
+
+  if plant.unknown_chiller() is some(name) {
+    return complain(2, "leave_out names {name}, which isn't one of the chillers")
   }
 
   servers = connect() catch e { return io.report(2, "chillers: {e}") }

@@ -324,6 +324,46 @@ test "a condenser's unit is degC or degF" {
   )
 }
 
+// An entry in `leave_out`. Its times are on the first day, such as "01:30" or "01:30:15".
+fn stretch(chiller: Str?, from: Str, to: Str, why: Str) -> Text {
+  whose = chiller.map(name => "\"chiller\": \"{name}\", ") else ""
+  "\{{whose}\"from\": \"{on_the_day(from)}\", \"to\": \"{on_the_day(to)}\", \"why\": \"{why}\"\}"
+}
+
+fn on_the_day(clock: Str) -> Text {
+  "2026-07-01T{clock}{if clock.size == 5 { ":00" } else { "" }}Z"
+}
+
+fn leaving_out(stretches: [Text]) -> Text { ", \"leave_out\": [{stretches.join(",")}]" }
+
+const north_and_south: [(Str, Str?)] = [("North", none), ("South", none)]
+
+test "a stretch for a chiller that the plant doesn't have is refused" {
+  stretches = ["North", "West"].map(name => stretch(name, "01:00", "02:00", "meter test"))
+  expect_refused(
+    plant_of(north_and_south, leaving_out(stretches)),
+    "leave_out names West, which isn't one of the chillers",
+  )
+}
+
+test "a stretch that's malformed is refused, and its field is named" {
+  (right, wrong, message) = each(
+    ("2026-07-01T02:00:00Z", "2026-06-30T20:00:00-05:00", "from has to be before to"),
+    ("T02", "T00", "from has to be before to"),
+    ("meter test", " ", "why: can't be blank"),
+    ("meter test", `meter\ntest`, "why: can't have control characters"),
+    ("01:00:00Z", "01:00:00.5Z", "from: must be a whole second"),
+    ("02:00:00Z", "02:00:00.5Z", "to: must be a whole second"),
+    ("02:00:00Z", "02:00:00", "to must be a date and time, such as 2026-01-02T03:04:05Z"),
+    (`"North"`, "1", "chiller must be a string"),
+    (`"from": "2026-07-01T01:00:00Z", `, "", "from is needed"),
+    (`"to": "2026-07-01T02:00:00Z", `, "", "to is needed"),
+    (`, "why": "meter test"`, "", "why is needed"),
+  )
+  damaged = stretch("North", "01:00", "02:00", "meter test").replace(right, wrong)
+  expect_refused(plant_of(north_and_south, leaving_out([damaged])), "\"plant.json\":3: {message}")
+}
+
 test "both servers have to be named" {
   scenarios.run(main, autostart: false, files: [("plant.json", plant_file)], () => {
     expect run_command(half_day) == refusal(2, "TRENDS_URL: isn't set")

@@ -1,6 +1,7 @@
 // The plant file, in which the engineer lists the chillers and says what to trust.
 import json { Json }
 import ./degrees
+import ./history { WholeSecond }
 
 // A ton of refrigeration is 12,000 Btu an hour.
 pub const watts_per_ton = 3_516.852842
@@ -45,6 +46,10 @@ type Chillers = List<Chiller>
     Set.of(it.map(chiller => chiller.name)).size == it.size, "two have the same name",
     Set.of(it.map(chiller => chiller.meter)).size == it.size, "two have the same meter"
 
+// A stretch of time whose readings the engineer knows to be bad. With no `chiller`, it's for all.
+pub data LeaveOut is Json { chiller: Name? = none, from: WholeSecond, to: WholeSecond, why: Name }
+  where from < to, "from has to be before to"
+
 pub data Plant is Json {
   chillers: Chillers,
   freshness_minutes: Freshness = Freshness {},
@@ -54,6 +59,7 @@ pub data Plant is Json {
   band_width: BandWidth = 100,
   condenser_unit: degrees.Unit = :celsius,
   condenser_band_width: degrees.Width = 2,
+  leave_out: List<LeaveOut> = [],
 }
 
 pub fn Plant.has_condensers(self) -> Bool {
@@ -64,6 +70,16 @@ pub fn Plant.has_condensers(self) -> Bool {
 pub fn Plant.lacks_condenser(self) -> Name? {
   if not @has_condensers() { return none }
   @chillers.first_where(chiller => chiller.condenser is none)?.name
+}
+
+// The first name in `leave_out` that isn't a chiller's.
+pub fn Plant.unknown_chiller(self) -> Name? {
+  for entry in @leave_out {
+    name = entry.chiller else continue
+    if not @chillers.any(chiller => chiller.name == name) { return name }
+  }
+
+  none
 }
 
 pub fn Plant.band_watts(self) -> Int {

@@ -17,6 +17,7 @@ test "only the chillers are required" {
   expect plant.band_watts() == 100_000
   expect not plant.has_condensers() and plant.lacks_condenser() is none
   expect plant.condenser_unit is :celsius and plant.condenser_band_width == 2
+  expect plant.leave_out.is_empty()
 }
 
 test "bands may be in either unit" {
@@ -59,4 +60,21 @@ test "a mistake about condensers is refused" {
   expect refusal([with_condenser("A", `" "`)]).contains("can't be blank")
   expect refusal([one], ", \"condenser_band_width\": {each("0", "101", "2.5")}")
     .contains("condenser_band_width")
+}
+
+const meter_test = `{"from": "2026-07-01T01:00:00Z", "to": "2026-07-01T02:00:00Z", "why": "test"}`
+
+fn with_stretches(stretches: [Text]) -> Text { ", \"leave_out\": [{stretches.join(",")}]" }
+
+fn meter_test_for(chiller: Str) -> Text {
+  meter_test.replace(`"why"`, "\"chiller\": {chiller}, \"why\"")
+}
+
+test "a stretch may be for one of the plant's chillers, or for all" {
+  stretches: List<Text> = [meter_test, meter_test_for("null"), meter_test_for(`"A"`)]
+  plant = plant_with([one], with_stretches(stretches))
+  expect plant.leave_out.map(entry => entry.chiller else "all") == ["all", "all", "A"]
+  expect plant.unknown_chiller() is none
+  expect plant_with([one], with_stretches(stretches + [meter_test_for(`"a"`)])).unknown_chiller()
+    == "a"
 }
