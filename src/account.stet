@@ -5,6 +5,7 @@ import ./align { Reason, Sample, Stretch }
 import ./degrees
 import ./evaporator { Water }
 import ./history { History, Limit, Second, Span }
+import ./omissions { Omission }
 import ./operation { Operation }
 
 // Band n has the loads from n band widths up to, but not including, n + 1.
@@ -51,7 +52,11 @@ fn Evidence.add(edit self, other: Evidence) {
   @condenser_total += other.condenser_total
 }
 
-pub data Account { used: Map<Condition, Evidence>, excluded_seconds: Map<Reason, Int> }
+pub data Account {
+  used: Map<Condition, Evidence>,
+  left_out_seconds: Map<Text, Int> = Map(),  // by `why`
+  excluded_seconds: Map<Reason, Int>,
+}
 
 pub fn Account.used_seconds(self) -> Int { @used.values().sum(evidence => evidence.seconds) }
 
@@ -59,12 +64,14 @@ pub fn of_period(
   chiller: Operation,
   water: Water,
   condenser: History?,
+  left_out: [Omission],
   period: Span,
   band_watts: BandWatts,
   condenser_bands: degrees.Bands,
 ) -> Account {
   // Every second of the period is counted once.
   claim result.used.values().sum(evidence => evidence.seconds)
+      + result.left_out_seconds.values().sum()
       + result.excluded_seconds.values().sum()
     == period.end - period.start
 
@@ -75,11 +82,20 @@ pub fn of_period(
     condenser: if condenser is none { none } else { condenser_bands },
   }
 
-  claim is_by_condition(result.used, align.stretches(chiller, water, condenser, period), asked)
+  claim is_by_condition(
+    result.used,
+    align.stretches(chiller, water, condenser, left_out, period),
+    asked,
+  )
   claim is_by_reason(
     result.excluded_seconds,
-    align.stretches(chiller, water, condenser, period),
+    align.stretches(chiller, water, condenser, left_out, period),
     asked,
+  )
+
+  claim is_by_why(
+    result.left_out_seconds,
+    align.stretches(chiller, water, condenser, left_out, period),
   )
 
   // The engineer never sees a row with no time behind it, an impossible COP, or a mean load or
@@ -97,13 +113,17 @@ pub fn of_period(
     condenser: condenser.map(_ => condenser_bands),
   }
 
-  of_stretches(align.stretches(chiller, water, condenser, period), scale)
+  of_stretches(align.stretches(chiller, water, condenser, left_out, period), scale)
 }
 
 spec fn seconds_in(stretch: Stretch) -> Int { stretch.span.end - stretch.span.start }
 
 spec fn usable_in(stretch: Stretch) -> Int {
   if stretch.verdict is :usable(_) { seconds_in(stretch) } else { 0 }
+}
+
+spec fn left_out_in(stretch: Stretch) -> Int {
+  if stretch.verdict is :left_out(_) { seconds_in(stretch) } else { 0 }
 }
 
 // The four things that evidence adds up.
@@ -240,12 +260,25 @@ spec fn is_by_reason(totals: Map<Reason, Int>, stretches: [Stretch], scale: Scal
   }
 }
 
+// Whether each `why` has just the stretches that are left out for it.
+spec fn is_by_why(totals: Map<Text, Int>, stretches: [Stretch]) -> Bool {
+  every why: Text {
+    (totals.get(why) else 0) == stretches.sum(stretch => if stretch.verdict == :left_out(why) {
+      seconds_in(stretch)
+    } else {
+      0
+    })
+  }
+}
+
 fn of_stretches(stretches: [Stretch], scale: Scale) -> Account {
   claim result.used.values().sum(evidence => evidence.seconds)
+      + result.left_out_seconds.values().sum()
       + result.excluded_seconds.values().sum()
     == stretches.sum(seconds_in)
   claim is_by_condition(result.used, stretches, scale)
   claim is_by_reason(result.excluded_seconds, stretches, scale)
+  claim is_by_why(result.left_out_seconds, stretches)
   claim every _, evidence in result.used { is_believable(evidence, scale.interval_seconds) }
   claim if are_plausible(stretches) {
     every condition, evidence in result.used {
@@ -263,7 +296,7 @@ fn of_stretches(stretches: [Stretch], scale: Scale) -> Account {
 
   var excluded_seconds = seconds_by_reason(stretches)
   used = evidence_by_condition(intervals.values(), scale, edit excluded_seconds)
-  Account { used, excluded_seconds }
+  Account { used, left_out_seconds: seconds_by_why(stretches), excluded_seconds }
 }
 
 // What an interval adds under `heading`.
@@ -341,7 +374,7 @@ fn evidence_by_condition(
 }
 
 spec fn is_by_interval(intervals: Map<Second, Evidence>, stretches: [Stretch]) -> Bool {
-  stretches.all(stretch => stretch.verdict is :excluded(_) or intervals.has(stretch.interval_end))
+  stretches.all(stretch => stretch.verdict is not :usable(_) or intervals.has(stretch.interval_end))
     and every end: Second, measure: Measure {
       amount_of(intervals.get(end), measure) == interval_total(stretches, end, measure)
     }
@@ -387,7 +420,8 @@ fn evidence_of(sample: Sample, span: Span) -> Evidence {
 }
 
 fn seconds_by_reason(stretches: [Stretch]) -> Map<Reason, Int> {
-  claim result.values().sum() == stretches.sum(seconds_in) - stretches.sum(usable_in)
+  claim result.values().sum()
+    == stretches.sum(seconds_in) - stretches.sum(usable_in) - stretches.sum(left_out_in)
   claim every reason: Reason {
     (result.get(reason) else 0) == excluded_for(reason, stretches)
   }
@@ -396,11 +430,25 @@ fn seconds_by_reason(stretches: [Stretch]) -> Map<Reason, Int> {
   for index, stretch in stretches {
     // The prover finds this by itself, but only after a long search.
     invariant totals.values().sum()
-      == stretches[..index].sum(seconds_in) - stretches[..index].sum(usable_in)
+      == stretches[..index].sum(seconds_in)
+        - stretches[..index].sum(usable_in)
+        - stretches[..index].sum(left_out_in)
 
     if stretch.verdict is :excluded(reason) {
       totals.get_or_insert(reason, 0) += stretch.span.seconds()
     }
+  }
+
+  totals
+}
+
+fn seconds_by_why(stretches: [Stretch]) -> Map<Text, Int> {
+  claim result.values().sum() == stretches.sum(left_out_in)
+  claim is_by_why(result, stretches)
+
+  var totals = Map<Text, Int>()
+  for stretch in stretches {
+    if stretch.verdict is :left_out(why) { totals.get_or_insert(why, 0) += stretch.span.seconds() }
   }
 
   totals

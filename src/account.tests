@@ -132,7 +132,7 @@ fn account_of(
 
   chiller = Operation(history_of(length, power), 10_000, 0)
   condenser: History? = if has_condenser { history_of(1, warmth) } else { none }
-  of_period(chiller, water, condenser, period, 100_000, bands)
+  of_period(chiller, water, condenser, [], period, 100_000, bands)
 }
 
 // The evidence in each condition, and the seconds under each reason's label.

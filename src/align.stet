@@ -1,7 +1,8 @@
-// Lines up a chiller's histories, and cuts the period into stretches that are each either usable or
-// excluded. `condenser` is none throughout for a chiller that has no condenser point.
+// Lines up a chiller's histories, and cuts the period into stretches that are each usable, left out
+// or excluded. `condenser` is none throughout for a chiller that has no condenser point.
 import ./evaporator { Water }
 import ./history { History, Second, Signal, Span, Value }
+import ./omissions { Omission }
 import ./operation { Operation, Phase }
 
 // Water takes 4.19 J to warm 1 mL by 1 K, to within 0.5% from 0 to 20 °C.
@@ -43,7 +44,7 @@ pub data Sample {
   watts: Value,
 }
 
-pub type Verdict = usable(Sample) | excluded(Reason)
+pub type Verdict = usable(Sample) | left_out(why: Text) | excluded(Reason)
 
 // `interval_end` tells one of the meter's intervals from another, in a stretch that's usable.
 pub data Stretch { span: Span, verdict: Verdict, interval_end: Second }
@@ -174,7 +175,7 @@ spec fn comes_first(
   }
 }
 
-// Whether `verdict` is the one that `second` deserves.
+// Whether `verdict` is the one that `second` deserves, going by its readings.
 spec fn is_fair(
   verdict: Verdict,
   chiller: Operation,
@@ -184,6 +185,7 @@ spec fn is_fair(
 ) -> Bool {
   match verdict {
     :usable(sample) => is_good(sample, chiller, water, condenser, second)
+    :left_out(_) => false
     :excluded(reason) => applies(reason, chiller, water, condenser, second)
       and comes_first(reason, chiller, water, condenser, second)
   }
@@ -203,7 +205,7 @@ proof fn good_second_is_usable(
 }
 
 spec fn is_in_its_interval(stretch: Stretch, chiller: Operation) -> Bool {
-  stretch.verdict is :excluded(_)
+  stretch.verdict is not :usable(_)
     or (stretch.span.end <= stretch.interval_end
       and chiller.power.lasts_until(stretch.span.start, stretch.interval_end))
 }
@@ -212,6 +214,7 @@ pub fn stretches(
   chiller: Operation,
   water: Water,
   condenser: History?,
+  left_out: [Omission],
   period: Span,
 ) -> List<Stretch> {
   // The stretches cover the period with no gap and no overlap.
@@ -228,10 +231,16 @@ pub fn stretches(
     }
   }
 
-  // A usable second makes physical sense, and an excluded second's reason is true of it.
+  // A second that's left out gets its `why`, whatever its readings. Of the others, a usable second
+  // makes physical sense, and an excluded second's reason is true of it.
   claim every stretch in result {
     every second in stretch.span.start..stretch.span.end {
-      is_fair(stretch.verdict, chiller, water, condenser, second)
+      if stretch.verdict is :left_out(why) {
+        omissions.gives(left_out, second, why)
+      } else {
+        not omissions.has(left_out, second)
+          and is_fair(stretch.verdict, chiller, water, condenser, second)
+      }
     }
   }
 
@@ -239,9 +248,11 @@ pub fn stretches(
     if stretch.verdict is :usable(sample) { is_plausible(sample) }
   }
 
-  // No good second is left out.
+  // No good second is lost, unless the engineer left it out.
   claim every stretch in result, second in stretch.span.start..stretch.span.end, sample: Sample {
-    if is_good(sample, chiller, water, condenser, second) { stretch.verdict == :usable(sample) }
+    if is_good(sample, chiller, water, condenser, second) and not omissions.has(left_out, second) {
+      stretch.verdict == :usable(sample)
+    }
   } by {
     good_second_is_usable(stretch.verdict, sample, chiller, water, condenser, second)
   }
@@ -278,9 +289,17 @@ pub fn stretches(
 
   stops = water.stops(around, 2 * interval)
 
-  var found = List<Stretch>(), start = period.start
+  var found = List<Stretch>(), start = period.start, held = omissions.at(left_out, period.start)
   while start < period.end {
-    stretch = first_stretch(chiller, water, condenser, stops, Span { start, end: period.end })
+    // This searches the whole list, so it's only asked again when its answer may have changed.
+    if start == held.until { held = omissions.at(left_out, start) }
+    rest = Span { start, end: min(held.until, period.end) }
+    stretch = if held.why is some(why) {
+      Stretch { span: rest, verdict: :left_out(why), interval_end: rest.end }
+    } else {
+      first_stretch(chiller, water, condenser, stops, rest)
+    }
+
     start = stretch.span.end
     found.push(stretch)
   }

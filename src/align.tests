@@ -87,8 +87,13 @@ fn model_verdict(
   startup: Int,
   water: Water,
   condenser: History?,
+  left_out: [Omission],
   second: Int,
 ) -> Verdict {
+  for omission in left_out {
+    if omission.span.start <= second < omission.span.end { return :left_out(omission.why) }
+  }
+
   interval = unexpired(power, second) else return :excluded(:power_missing)
   watts = interval.value else return :excluded(:power_missing)
   if watts < running_watts { return :excluded(:off) }
@@ -130,8 +135,12 @@ data Mishaps {
   condenser: List<(Tick, Mishap)>,
 }
 
+// Each has its start, its length in steps of three seconds, and the number of its `why`.
+type Stretches = List<(Tick, Short, Short)> where it.size <= 4
+
 test "every second gets the model's verdict" (
   mishaps: Mishaps,
+  listed: Stretches,
   interval: Short,
   startup: Short,
   slack: Short,
@@ -146,13 +155,20 @@ test "every second gets the model's verdict" (
 
   condenser = each(none, some(readings_with(mishaps.condenser, 4, 171_000, 2 + slack)))
   period = Span { start: start - 5, end: 50 }
+  omitted = listed.map(((from, steps, why)) => Omission {
+    span: Span { start: from, end: from + 3 * steps },
+    why: "{why}",
+  })
+
+  left_out = each(List<Omission>(), omitted)
+  chiller = Operation(power, running_watts, startup - 1)
   var verdicts = List<Verdict>()
-  for stretch in stretches(Operation(power, running_watts, startup - 1), water, condenser, period) {
+  for stretch in stretches(chiller, water, condenser, left_out, period) {
     verdicts.grow_by(stretch.span.seconds(), stretch.verdict)
   }
 
   expect verdicts == List.filled_by(
     period.seconds(),
-    i => model_verdict(power, startup - 1, water, condenser, start - 5 + i),
+    i => model_verdict(power, startup - 1, water, condenser, left_out, start - 5 + i),
   )
 }

@@ -153,10 +153,11 @@ fn read_operation(server: Meters, plant: Plant, chiller: Chiller, period: Span) 
 fn study(servers: Servers, plant: Plant, chiller: Chiller, period: Span) -> Account {
   // An account rests only on histories that were read to their end, under the plant file's
   // settings.
-  claim before account.of_period(running, water, condenser, span, band_watts, bands) {
+  claim before account.of_period(running, water, condenser, left_out, span, band_watts, bands) {
     is_operation_of(running, plant, chiller, period)
       and is_water_of(water, plant, chiller, period)
       and is_condenser_of(condenser, plant, chiller, period)
+      and left_out == plant.omissions_of(chiller.name)
       and span == period
       and band_watts == plant.band_watts()
       and bands.unit == plant.condenser_unit
@@ -174,7 +175,16 @@ fn study(servers: Servers, plant: Plant, chiller: Chiller, period: Span) -> Acco
     ),
     () => read_operation(servers.meters, plant, chiller, period),
   )
-  account.of_period(running, water, condenser, period, plant.band_watts(), plant.condenser_bands())
+  left_out = plant.omissions_of(chiller.name)
+  account.of_period(
+    running,
+    water,
+    condenser,
+    left_out,
+    period,
+    plant.band_watts(),
+    plant.condenser_bands(),
+  )
 }
 
 fn complain(exit_code: u8, message: Str) -> u8 {

@@ -703,7 +703,8 @@ test "however a chiller stops and starts, and wherever the period is cut, its CO
 const odd_minute = 60
 
 shared type Pair {
-  odd_kilowatts: F64 = 70.0,         // in the interval that begins at `odd_minute`
+  odd_kilowatts: F64 = 70.0,  // for `odd_minutes` from `odd_minute`
+  odd_minutes: Int = 5,
   odd_flow: List<(Int, Int?)> = [],  // L/s or a fault, by seconds from `odd_minute`
   flow_status: Text = "ok",
   sends_running_total: Bool = false,
@@ -744,7 +745,7 @@ fn Pair.meter_page(self, meter: Str, from: Int, to: Int) -> Text {
   values = List.filled_by((to - first).ceil_div(5), index => {
     if meter == "B" { return "80" }
     if is_total { return "{5000 + 6 * index}" }
-    if first + index * 5 == odd_minute { "{@odd_kilowatts}" } else { "70" }
+    if 0 <= first + index * 5 - odd_minute < @odd_minutes { "{@odd_kilowatts}" } else { "70" }
   })
 
   """
@@ -1187,4 +1188,116 @@ test "a whole interval counts at its mean condenser temperature"
     "400-500 20 to 22 A 419 20.0 6.98 0.504 0.08 too little evidence",
     "400-500 26 to 28 A 419 27.0 4.76 0.739 2.00 2",
   ]
+}
+
+// ## Time that's left out
+
+// The report's sections for the two steady chillers.
+fn sections_without(stretches: [Text]) -> List<Text> {
+  sections_for(plant_of([("A", none), ("B", none)], leaving_out(stretches)))
+}
+
+test "an hour of a meter test only changes the winner if it isn't left out"
+    with Peers = Pair { odd_kilowatts: 140.0, odd_minutes: 60 } {
+  whole = sections_without([])
+  expect whole == sections_for(plant_file)
+  expect load_rows(whole) == ["400-500 A 419 5.13 0.685 6.00 2", "400-500 B 419 5.24 0.671 6.00 1"]
+
+  sections = sections_without([stretch("A", "01:00", "02:00", "meter test")])
+  expect load_rows(sections)
+    == ["400-500 A 419 5.99 0.588 5.00 1", "400-500 B 419 5.24 0.671 6.00 2"]
+  expect_times(sections, ["used 18000", "excluded: left out (meter test) 3600"])
+}
+
+test "each why has one row for each chiller that it's for, in the order of the list"
+    with Peers = Pair { odd_kilowatts: 140.0, odd_minutes: 60 } {
+  sections = sections_without([
+    stretch(none, "05:00", "05:30", "tower repair"),
+    stretch("A", "01:00", "02:00", "meter test"),
+    stretch("A", "03:00", "03:30", "meter test"),
+  ])
+  expect load_rows(sections)
+    == ["400-500 A 419 5.99 0.588 4.00 1", "400-500 B 419 5.24 0.671 5.50 2"]
+  expect sections[3] == """
+    Chiller  Time                               Seconds  Hours
+    A        used                                 14400   4.00
+    A        excluded: left out (tower repair)     1800   0.50
+    A        excluded: left out (meter test)       5400   1.50
+    A        whole period                         21600   6.00
+    B        used                                 19800   5.50
+    B        excluded: left out (tower repair)     1800   0.50
+    B        whole period                         21600   6.00
+
+    """
+}
+
+test "being left out comes before a sensor's fault" with Peers = Pair {} {
+  for minute in 0..90 { Peers.odd_flow.push((minute * 60, none)) }
+  expect_times(sections_without([stretch("A", "01:00", "02:00", "new sensor")]), [
+    "used 16200",
+    "excluded: left out (new sensor) 3600",
+    "excluded: flow sensor faulty 1800",
+  ])
+}
+
+test "time that's left out isn't evidence for the percentage" with Peers = Seasons {} {
+  cleaning = stretch("A", "04:00", "04:30", "tube cleaning")
+  sections = sections_for(plant_of(a_and_b, leaving_out([cleaning])))
+  expect sections[1].lines()[0]
+    == "B uses 8.3% less electricity than A, on 2.00 hours in like conditions."
+  expect load_rows(sections).last_items(2) == [
+    "400-500 26 to 28 A 419 27.0 4.76 0.739 1.50 too little evidence",
+    "400-500 26 to 28 B 419 27.0 5.24 0.671 4.00 nothing to compare with",
+  ]
+}
+
+// A's stretch puts "repair" first in the table, but mustn't give it any more of B's seconds.
+test "a second in several stretches is counted once, under the first that's for its chiller"
+    with Peers = Pair {} {
+  sections = sections_without([
+    stretch("A", "04:00", "04:30", "repair"),
+    stretch("B", "01:00", "02:00", "test"),
+    stretch(none, "00:30", "02:30", "repair"),
+    stretch("A", "02:00", "03:00", "repair"),
+    stretch(none, "01:00", "01:30", "hidden"),
+  ])
+  time_table = CommandResult { stdout: sections[3] }
+  expect rows_of(time_table, "A")
+    == ["used 10800", "excluded: left out (repair) 10800", "whole period 21600"]
+  expect rows_of(time_table, "B") == [
+    "used 14400",
+    "excluded: left out (repair) 3600",
+    "excluded: left out (test) 3600",
+    "whole period 21600",
+  ]
+}
+
+test "only the period's part of a stretch is counted" with Peers = Pair {} {
+  sections = sections_without([
+    stretch("A", "00:00", "00:10", "early").replace("2026-07-01T00:00", "0001-01-01T00:00"),
+    stretch(none, "06:00", "07:00", "after"),
+    stretch("A", "05:30", "06:00", "late").replace("2026-07-01T06", "9999-12-31T06"),
+  ])
+  expect_times(sections, [
+    "used 19200",
+    "excluded: left out (early) 600",
+    "excluded: left out (late) 1800",
+  ])
+}
+
+test "with everything left out, nobody is ranked" with Peers = Pair {} {
+  sections = sections_without([stretch(none, "00:00", "06:00", "refit")])
+  expect sections[1] == "No load has 120 minutes of evidence from each of two chillers."
+  expect rows_of(CommandResult { stdout: sections[2] }, each("A", "B"))
+    == ["used 0", "excluded: left out (refit) 21600", "whole period 21600"]
+}
+
+test "a stop in time that's left out is still followed by its startup"
+    with Peers = Pair { odd_kilowatts: 0.0, odd_minutes: 60 } {
+  expect_times(sections_without([stretch("A", "01:00", "02:00", "repair")]), [
+    "used 16200",
+    "excluded: left out (repair) 3600",
+    "excluded: starting up 1500",
+    "excluded: shutting down 300",
+  ])
 }

@@ -1,7 +1,8 @@
 // The plant file, in which the engineer lists the chillers and says what to trust.
 import json { Json }
 import ./degrees
-import ./history { WholeSecond }
+import ./history { Span, WholeSecond }
+import ./omissions { Omission }
 
 // A ton of refrigeration is 12,000 Btu an hour.
 pub const watts_per_ton = 3_516.852842
@@ -80,6 +81,13 @@ pub fn Plant.unknown_chiller(self) -> Name? {
   }
 
   none
+}
+
+pub fn Plant.omissions_of(self, name: Str) -> List<Omission> {
+  @leave_out.filter(entry => entry.chiller is none or entry.chiller == name).map(entry => Omission {
+    span: Span { start: entry.from.seconds(), end: entry.to.seconds() },
+    why: entry.why,
+  })
 }
 
 pub fn Plant.band_watts(self) -> Int {

@@ -336,8 +336,14 @@ fn load_table(plant: Plant, rows: [Row]) -> Text {
 
 fn time_table(plant: Plant, period: Span, accounts: [Account]) -> Text {
   var cells: List<List<Text>> = [["Chiller", "Time", "Seconds", "Hours"]]
+  whys = Set.of(plant.leave_out.map(entry => entry.why))
   for index, chiller in plant.chillers {
     cells.push(time_row(chiller.name, "used", accounts[index].used_seconds()))
+    for why in whys {
+      seconds = accounts[index].left_out_seconds.get(why) else continue
+      cells.push(time_row(chiller.name, "excluded: left out ({why})", seconds))
+    }
+
     for reason in Reason.all {
       seconds = accounts[index].excluded_seconds.get(reason) else continue
       cells.push(time_row(chiller.name, "excluded: {reason.label}", seconds))

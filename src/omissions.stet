@@ -1,0 +1,40 @@
+// The time that the engineer leaves out of one chiller's evidence. A list of omissions is in the
+// plant file's order, which needn't be that of time, and they may overlap.
+import ./history { Second, Span }
+
+pub data Omission { span: Span, why: Text }
+
+// Why a second is left out, if it is, and the first second at which that may be different.
+pub data HeldWhy { why: Text?, until: Second }
+
+pub spec fn has(left_out: [Omission], second: Int) -> Bool {
+  any omission in left_out { omission.span.start <= second < omission.span.end }
+}
+
+// Whether `why` is that of the first omission that has `second`.
+pub spec fn gives(left_out: [Omission], second: Int, why: Str) -> Bool {
+  any index, omission in left_out {
+    omission.span.start <= second < omission.span.end
+      and omission.why == why
+      and not has(left_out[..index], second)
+  }
+}
+
+pub fn at(left_out: [Omission], second: Second) -> HeldWhy {
+  require second < Int.max_value()
+  claim result.until > second
+  claim every held in second..result.until {
+    if result.why is some(why) { gives(left_out, held, why) } else { not has(left_out, held) }
+  }
+
+  var until = Int.max_value()
+  for omission in left_out {
+    if second < omission.span.start {
+      until = min(until, omission.span.start)
+    } else if second < omission.span.end {
+      return HeldWhy { why: omission.why, until: min(until, omission.span.end) }
+    }
+  }
+
+  HeldWhy { why: none, until }
+}
