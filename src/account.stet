@@ -15,8 +15,14 @@ pub type BandWatts = Int where it >= 1
 // A band of load, with a band of condenser temperature if the chiller has a condenser point.
 pub data Condition { load: Band, condenser: Band? = none }
 
-// The length of the meter's intervals, and the bands that they're sorted into.
-data Scale { interval_seconds: Limit, band_watts: BandWatts, condenser: degrees.Bands? = none }
+// The length of the meter's intervals, the bands that they're sorted into, and the time that they
+// mustn't have any of.
+data Scale {
+  interval_seconds: Limit,
+  band_watts: BandWatts,
+  condenser: degrees.Bands? = none,
+  left_out: List<Omission> = [],
+}
 
 // `condenser_total` adds up each second's condenser reading, if there's a sensor.
 pub data Evidence {
@@ -37,10 +43,13 @@ fn Evidence.condition(self, scale: Scale) -> Condition {
   }
 }
 
-// Why the usable seconds of one of the meter's intervals aren't evidence, if they aren't. They're
-// charged its average power, so they're judged together, and have to be most of it.
-fn Evidence.flaw(self, interval_seconds: Limit) -> Reason? {
-  if 4 * @seconds < 3 * interval_seconds { return :scrap }
+// Why the usable seconds of the meter's interval up to `end` aren't evidence, if they aren't.
+// They're charged its average power, so they're judged together, and have to be most of it. Any
+// second of it that's left out is in that average too.
+fn Evidence.flaw(self, end: Second, scale: Scale) -> Reason? {
+  if 4 * @seconds < 3 * scale.interval_seconds { return :scrap }
+  whole = Span { start: end - scale.interval_seconds, end }
+  if omissions.overlap(scale.left_out, whole) { return :near_left_out }
   if 2 * @cooling_joules < @electric_joules { return :cop_too_low }
   none
 }
@@ -80,6 +89,7 @@ pub fn of_period(
     interval_seconds: chiller.power.limit,
     band_watts,
     condenser: if condenser is none { none } else { condenser_bands },
+    left_out,
   }
 
   claim is_by_condition(
@@ -111,6 +121,7 @@ pub fn of_period(
     interval_seconds: chiller.power.limit,
     band_watts,
     condenser: condenser.map(_ => condenser_bands),
+    left_out,
   }
 
   of_stretches(align.stretches(chiller, water, condenser, left_out, period), scale)
@@ -157,12 +168,17 @@ spec fn interval_total(stretches: [Stretch], end: Int, measure: Measure) -> Int 
   })
 }
 
+spec fn is_partly_left_out(end: Int, scale: Scale) -> Bool {
+  any second in end - scale.interval_seconds..end { omissions.has(scale.left_out, second) }
+}
+
 // Where an interval's usable seconds are counted.
 spec type Heading = used(load: Int, condenser: Int?) | excluded(Reason)
 
 // They're in the bands of their average load and condenser temperature, if they're at least 75% of
-// the interval and their COP is at least 0.5.
+// the interval, none of it is left out, and their COP is at least 0.5.
 spec fn heading_for(
+  end: Int,
   seconds: Int,
   cooling: Int,
   electricity: Int,
@@ -170,12 +186,14 @@ spec fn heading_for(
   scale: Scale,
 ) -> Heading {
   if 100 * seconds < 75 * scale.interval_seconds { return :excluded(:scrap) }
+  if is_partly_left_out(end, scale) { return :excluded(:near_left_out) }
   if 10 * cooling < 5 * electricity { return :excluded(:cop_too_low) }
   :used(cooling / seconds / scale.band_watts, scale.condenser?.band_for(warmth, seconds))
 }
 
 spec fn heading_of(stretches: [Stretch], end: Int, scale: Scale) -> Heading {
   heading_for(
+    end,
     interval_total(stretches, end, :time),
     interval_total(stretches, end, :cooling),
     interval_total(stretches, end, :electricity),
@@ -289,23 +307,28 @@ fn of_stretches(stretches: [Stretch], scale: Scale) -> Account {
   intervals = evidence_by_interval(stretches)
   prove every heading: Heading, measure: Measure {
     total_under(stretches, scale, heading, measure)
-      == intervals.values().sum(interval => share(interval, scale, heading, measure))
+      == intervals.entry_list().sum(interval => share(interval, scale, heading, measure))
   } by {
     regroup(stretches, intervals, scale, heading, measure)
   }
 
   var excluded_seconds = seconds_by_reason(stretches)
-  used = evidence_by_condition(intervals.values(), scale, edit excluded_seconds)
+  used = evidence_by_condition(intervals.entry_list(), scale, edit excluded_seconds)
   Account { used, left_out_seconds: seconds_by_why(stretches), excluded_seconds }
 }
 
+// The end of one of the meter's intervals, and what its usable seconds add up to.
+type Interval = MapEntry<Second, Evidence>
+
 // What an interval adds under `heading`.
-spec fn share(interval: Evidence, scale: Scale, heading: Heading, measure: Measure) -> Int {
-  own = heading_for(
-    interval.seconds, interval.cooling_joules, interval.electric_joules, interval.condenser_total,
-    scale,
-  )
-  if own == heading { amount_of(interval, measure) } else { 0 }
+spec fn share(interval: Interval, scale: Scale, heading: Heading, measure: Measure) -> Int {
+  Evidence { seconds, cooling_joules, electric_joules, condenser_total } = interval.value
+  own = heading_for(interval.key, seconds, cooling_joules, electric_joules, condenser_total, scale)
+  if own == heading { amount_of(interval.value, measure) } else { 0 }
+}
+
+spec fn are_sound(intervals: [Interval]) -> Bool {
+  every interval in intervals { is_sound(interval.value) }
 }
 
 // Puts each interval in its condition, or else adds its seconds to `excluded`.
@@ -314,12 +337,12 @@ spec fn share(interval: Evidence, scale: Scale, heading: Heading, measure: Measu
 // interval before it picks a band. Otherwise a load that swings within an interval would make the
 // chiller look better than it is at high loads, and worse at low ones.
 fn evidence_by_condition(
-  intervals: [Evidence],
+  intervals: [Interval],
   scale: Scale,
   edit excluded: Map<Reason, Int>,
 ) -> Map<Condition, Evidence> {
   claim result.values().sum(evidence => evidence.seconds) + excluded.values().sum()
-    == intervals.sum(interval => interval.seconds) + (old excluded).values().sum()
+    == intervals.sum(interval => interval.value.seconds) + (old excluded).values().sum()
   claim every condition: Condition, measure: Measure {
     amount_of(result.get(condition), measure) == intervals.sum(
       interval => share(interval, scale, :used(condition.load, condition.condenser), measure)
@@ -332,7 +355,7 @@ fn evidence_by_condition(
   }
 
   claim every _, evidence in result { is_believable(evidence, scale.interval_seconds) }
-  claim if intervals.all(is_sound) {
+  claim if are_sound(intervals) {
     every condition, evidence in result {
       is_sound(evidence) and is_within(evidence, condition, scale)
     }
@@ -341,7 +364,7 @@ fn evidence_by_condition(
   var used = Map<Condition, Evidence>()
   for index, interval in intervals {
     invariant used.values().sum(evidence => evidence.seconds) + excluded.values().sum()
-      == intervals[..index].sum(done => done.seconds) + (old excluded).values().sum()
+      == intervals[..index].sum(done => done.value.seconds) + (old excluded).values().sum()
     invariant every condition: Condition, measure: Measure {
       amount_of(used.get(condition), measure) == intervals[..index].sum(
         done => share(done, scale, :used(condition.load, condition.condenser), measure)
@@ -354,19 +377,20 @@ fn evidence_by_condition(
     }
 
     invariant every _, evidence in used { is_believable(evidence, scale.interval_seconds) }
-    invariant if intervals.all(is_sound) {
+    invariant if are_sound(intervals) {
       every condition, evidence in used {
         is_sound(evidence) and is_within(evidence, condition, scale)
       }
     }
 
-    if interval.flaw(scale.interval_seconds) is some(reason) {
-      excluded.get_or_insert(reason, 0) += interval.seconds
+    MapEntry { key: end, value: usable } = interval
+    if usable.flaw(end, scale) is some(reason) {
+      excluded.get_or_insert(reason, 0) += usable.seconds
     } else {
-      condition = interval.condition(scale)
+      condition = usable.condition(scale)
       edit total = used.get_or_insert(condition, Evidence {})
-      total.add(interval)
-      prove if intervals.all(is_sound) { is_sound(total) and is_within(total, condition, scale) }
+      total.add(usable)
+      prove if are_sound(intervals) { is_sound(total) and is_within(total, condition, scale) }
     }
   }
 

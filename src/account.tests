@@ -108,6 +108,7 @@ fn in_steps(thousandths: Int, unit: degrees.Unit) -> Value {
 fn account_of(
   slots: [Slot],
   length: Length,
+  left_out: [Omission],
   period: Span,
   bands: degrees.Bands,
   has_condenser: Bool,
@@ -132,23 +133,43 @@ fn account_of(
 
   chiller = Operation(history_of(length, power), 10_000, 0)
   condenser: History? = if has_condenser { history_of(1, warmth) } else { none }
-  of_period(chiller, water, condenser, [], period, 100_000, bands)
+  of_period(chiller, water, condenser, left_out, period, 100_000, bands)
 }
 
-// The evidence in each condition, and the seconds under each reason's label.
+// Each has its start, its length and its `why`. Most are short, to leave most of an interval.
+type Start = Int where -2 <= it <= 48
+type Why = Int where 1 <= it <= 2
+type Listed = List<(Start, Length, Why)> where it.size <= 3
+
+fn omissions_in(listed: Listed) -> List<Omission> {
+  listed.map(((start, length, why)) => {
+    Omission { span: Span { start, end: start + max(1, 3 * length - 12) }, why: "why {why}" }
+  })
+}
+
+fn why_at(left_out: [Omission], second: Int) -> Text? {
+  left_out.first_where(omission => omission.span.start <= second < omission.span.end)?.why
+}
+
+// The evidence in each condition, and the seconds under each `why` and each reason's label.
 fn model_account(
   slots: [Slot],
   length: Length,
+  left_out: [Omission],
   period: Span,
   bands: degrees.Bands,
   has_condenser: Bool,
 ) -> (Map<Condition, Evidence>, Map<Text, Int>) {
   var used = Map<Condition, Evidence>(), excluded = Map<Text, Int>()
   for index, slot in slots {
-    var seconds = 0, cooling = 0, readings = List<Int>()
+    var seconds = 0, cooling = 0, readings = List<Int>(), has_left_out = false
     for late in 0..length {
+      why = why_at(left_out, index * length + late)
+      if why is not none { has_left_out = true }
       if not (period.start <= index * length + late < period.end) { continue }
-      if slot.faults.has(late) {
+      if why is some(label) {
+        excluded.increment(label)
+      } else if slot.faults.has(late) {
         excluded.increment("flow sensor faulty")
       } else if has_condenser and slot.condenser_fault == late {
         excluded.increment("condenser temperature sensor faulty")
@@ -163,6 +184,8 @@ fn model_account(
     electricity = slot.watts() * seconds
     if F64(seconds) / F64(length) < 0.75 {
       excluded.get_or_insert("too little of the meter interval", 0) += seconds
+    } else if has_left_out {
+      excluded.get_or_insert("next to time left out", 0) += seconds
     } else if F64(cooling) / F64(electricity) < 0.5 {
       excluded.get_or_insert("efficiency too low to be true", 0) += seconds
     } else {
@@ -183,6 +206,7 @@ fn model_account(
 test "whatever is read or missed, only the intervals that can be believed are evidence" (
   slots: Slots,
   length: Length,
+  listed: Listed,
   cut_from_start: Offset,
   cut_from_end: Offset,
   bands: degrees.Bands,
@@ -191,8 +215,36 @@ test "whatever is read or missed, only the intervals that can be believed are ev
   if end <= cut_from_start { return }
   period = Span { start: cut_from_start, end }
   has_condenser = each(false, true)
-  found = account_of(slots, length, period, bands, has_condenser)
-  by_label =
+  left_out = each(List<Omission>(), omissions_in(listed))
+  found = account_of(slots, length, left_out, period, bands, has_condenser)
+  var by_label =
     Map.of_pairs(found.excluded_seconds.map((reason, seconds) => ("{reason.label}", seconds)))
-  expect (found.used, by_label) == model_account(slots, length, period, bands, has_condenser)
+  for why, seconds in found.left_out_seconds { by_label[why] = seconds }
+  expect (found.used, by_label)
+    == model_account(slots, length, left_out, period, bands, has_condenser)
+}
+
+// A false reading in one second also changes its interval's average power.
+test "false readings in time that's left out change nothing" (
+  slots: Slots,
+  length: Length,
+  listed: Listed,
+  lie: Slot,
+  bands: degrees.Bands,
+) {
+  if slots.is_empty() { return }
+  left_out = omissions_in(listed)
+  var misread = slots
+  for second in 0..slots.size * length {
+    if why_at(left_out, second) is none { continue }
+    edit slot = misread[second / length]
+    late = second % length
+    slot.power = lie.power
+    slot.flows[late] = lie.flows[late]
+    slot.drift[late] = lie.drift[late]
+  }
+
+  period = Span { start: 0, end: slots.size * length }
+  expect account_of(misread, length, left_out, period, bands, true)
+    == account_of(slots, length, left_out, period, bands, true)
 }

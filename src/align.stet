@@ -32,6 +32,7 @@ pub table Reason   | label: Str {
   implausible      | "efficiency too high to be true"
   near_stop        | "next to a stop in cooling"
   scrap            | "too little of the meter interval"
+  near_left_out    | "next to time left out"
   cop_too_low      | "efficiency too low to be true"
 }
 
@@ -137,7 +138,7 @@ spec fn applies(
       is_trustworthy(sample, chiller, water, condenser, second) and fails_check(reason, sample)
     }
     :near_stop => is_near_stop(chiller, water, second)
-    :scrap | :cop_too_low => false
+    :scrap | :near_left_out | :cop_too_low => false
   }
 }
 

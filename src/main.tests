@@ -1301,3 +1301,40 @@ test "a stop in time that's left out is still followed by its startup"
     "excluded: shutting down 300",
   ])
 }
+
+// The meter reads 3,000 kW for the minute of the test, so its interval's average is 656.
+test "a left-out minute doesn't reach a COP through its interval's average power"
+    with Peers = Pair { odd_kilowatts: 656.0 } {
+  sections = sections_without([stretch("A", "01:04", "01:05", "meter test")])
+  expect load_rows(sections)
+    == ["400-500 A 419 5.99 0.588 5.91 1", "400-500 B 419 5.24 0.671 6.00 2"]
+  expect_times(sections, [
+    "used 21300",
+    "excluded: left out (meter test) 60",
+    "excluded: next to time left out 240",
+  ])
+}
+
+test "what a stretch leaves of an interval is still too little if it's under three quarters"
+    with Peers = Pair {} {
+  Peers.odd_kilowatts = each(70.0, 65_535.0)
+  expect_times(sections_without([stretch("A", "01:03:45", "02:01:16", "meter test")]), [
+    "used 17700",
+    "excluded: left out (meter test) 3451",
+    "excluded: too little of the meter interval 224",
+    "excluded: next to time left out 225",
+  ])
+}
+
+test "nor does a left-out minute that's outside the period reach a COP"
+    with Peers = Pair { odd_kilowatts: 656.0 } {
+  (from, to, period) = each(
+    ("01:00", "01:01", "--from 2026-07-01T01:01:00Z --to 2026-07-01T01:10:00Z"),
+    ("01:04", "01:05", "--from 2026-07-01T00:55:00Z --to 2026-07-01T01:04:00Z"),
+  )
+  with_building([], () => {
+    write_file("plant.json", plant_of([("A", none)], leaving_out([stretch("A", from, to, "test")])))
+    expect rows_of(run_command("plant.json {period}"), "A")
+      == ["used 300", "excluded: next to time left out 240", "whole period 540"]
+  })
+}

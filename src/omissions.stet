@@ -38,3 +38,10 @@ pub fn at(left_out: [Omission], second: Second) -> HeldWhy {
 
   HeldWhy { why: none, until }
 }
+
+// Whether any second of `span` is left out.
+pub fn overlap(left_out: [Omission], span: Span) -> Bool {
+  claim result == any second in span.start..span.end { has(left_out, second) }
+
+  left_out.any(omission => omission.span.start < span.end and span.start < omission.span.end)
+}

@@ -11,11 +11,11 @@ proof fn regroup(
 ) {
   require is_by_interval(intervals, stretches)
   claim total_under(stretches, scale, heading, measure)
-    == intervals.values().sum(interval => share(interval, scale, heading, measure))
+    == intervals.entry_list().sum(interval => share(interval, scale, heading, measure))
 
   rows = intervals.entry_list()
   prove every row in rows {
-    share(row.value, scale, heading, measure)
+    share(row, scale, heading, measure)
       == stretches.sum(stretch => cell(row.key, stretch, stretches, scale, heading, measure))
   } by {
     prove amount_of(row.value, :time) == interval_total(stretches, row.key, :time)
@@ -43,7 +43,7 @@ proof fn regroup(
     rows,
     stretches,
     (row, stretch) => cell(row.key, stretch, stretches, scale, heading, measure),
-    row => share(row.value, scale, heading, measure),
+    row => share(row, scale, heading, measure),
     stretch => part_of(stretch, stretches, scale, heading, measure),
   )
 }
