@@ -92,21 +92,15 @@ pub fn of_period(
     left_out,
   }
 
-  claim is_by_condition(
-    result.used,
-    align.stretches(chiller, water, condenser, left_out, period),
-    asked,
-  )
-  claim is_by_reason(
-    result.excluded_seconds,
-    align.stretches(chiller, water, condenser, left_out, period),
-    asked,
-  )
+  spec judged = align.stretches(chiller, water, condenser, left_out, period)
+  claim is_by_condition(result.used, judged, asked)
+  claim is_by_reason(result.excluded_seconds, judged, asked)
+  claim is_by_why(result.left_out_seconds, judged)
 
-  claim is_by_why(
-    result.left_out_seconds,
-    align.stretches(chiller, water, condenser, left_out, period),
-  )
+  // No second that's left out adds to any evidence, even through its interval's average power.
+  claim is_clear_of(left_out, result.used, judged, asked) by {
+    left_out_adds_nothing(left_out, result.used, judged, asked)
+  }
 
   // The engineer never sees a row with no time behind it, an impossible COP, or a mean load or
   // condenser temperature that's outside its own band.
@@ -229,6 +223,41 @@ spec fn is_by_condition(
     amount_of(used.get(condition), measure)
       == total_under(stretches, scale, :used(condition.load, condition.condenser), measure)
   }
+}
+
+// Whether all of the evidence is from stretches that have no time that's left out, and whose power
+// values have none either.
+spec fn is_clear_of(
+  left_out: [Omission],
+  used: Map<Condition, Evidence>,
+  stretches: [Stretch],
+  scale: Scale,
+) -> Bool {
+  every condition: Condition, measure: Measure {
+    amount_of(used.get(condition), measure)
+      == stretches
+        .filter(stretch => is_clear(stretch, left_out, scale.interval_seconds))
+        .sum(
+          stretch => part_of(
+            stretch,
+            stretches,
+            scale,
+            :used(condition.load, condition.condenser),
+            measure,
+          )
+        )
+  }
+}
+
+spec fn is_clear(stretch: Stretch, left_out: [Omission], interval_seconds: Int) -> Bool {
+  every omission in left_out {
+    is_apart(omission.span, stretch.span.start, stretch.span.end)
+      and is_apart(omission.span, stretch.interval_end - interval_seconds, stretch.interval_end)
+  }
+}
+
+spec fn is_apart(span: Span, start: Int, end: Int) -> Bool {
+  span.end <= start or end <= span.start
 }
 
 spec fn is_sound(evidence: Evidence) -> Bool {

@@ -249,6 +249,16 @@ pub fn stretches(
     if stretch.verdict is :usable(sample) { is_plausible(sample) }
   }
 
+  // No usable stretch has any time that's left out.
+  claim every stretch in result, omission in left_out {
+    if stretch.verdict is :usable(_) {
+      omission.span.end <= stretch.span.start or stretch.span.end <= omission.span.start
+    }
+  } by {
+    prove omissions.has(left_out, omission.span.start)
+    prove if stretch.verdict is :usable(_) { not omissions.has(left_out, stretch.span.start) }
+  }
+
   // No good second is lost, unless the engineer left it out.
   claim every stretch in result, second in stretch.span.start..stretch.span.end, sample: Sample {
     if is_good(sample, chiller, water, condenser, second) and not omissions.has(left_out, second) {
@@ -292,6 +302,14 @@ pub fn stretches(
 
   var found = List<Stretch>(), start = period.start, held = omissions.at(left_out, period.start)
   while start < period.end {
+    invariant start <= held.until
+    invariant every second in start..held.until { held.is_true_of(left_out, second) }
+    invariant if found.is_empty() {
+      start == period.start
+    } else {
+      found[0].span.start == period.start and found[found.size - 1].span.end == start
+    }
+
     // This searches the whole list, so it's only asked again when its answer may have changed.
     if start == held.until { held = omissions.at(left_out, start) }
     rest = Span { start, end: min(held.until, period.end) }

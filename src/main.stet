@@ -207,6 +207,15 @@ fn main() -> u8 {
     }
   }
 
+  // A stretch is never ignored because its chiller's name is misspelled.
+  claim before report.text(plant, _, _) {
+    every entry in plant.leave_out {
+      if entry.chiller is some(name) {
+        any chiller in plant.chillers { chiller.name == name }
+      }
+    }
+  }
+
   // The report is written as it is, and has each chiller's own account, in the plant file's order.
   claim before io.write_stdout(printed) { last report.text returned text and printed == text.bytes }
   claim before report.text(plant, period, accounts) {

@@ -20,12 +20,14 @@ pub spec fn gives(left_out: [Omission], second: Int, why: Str) -> Bool {
   }
 }
 
+pub spec fn HeldWhy.is_true_of(self, left_out: [Omission], second: Int) -> Bool {
+  if @why is some(why) { gives(left_out, second, why) } else { not has(left_out, second) }
+}
+
 pub fn at(left_out: [Omission], second: Second) -> HeldWhy {
   require second < Int.max_value()
   claim result.until > second
-  claim every held in second..result.until {
-    if result.why is some(why) { gives(left_out, held, why) } else { not has(left_out, held) }
-  }
+  claim every held in second..result.until { result.is_true_of(left_out, held) }
 
   var until = Int.max_value()
   for omission in left_out {
@@ -42,6 +44,11 @@ pub fn at(left_out: [Omission], second: Second) -> HeldWhy {
 // Whether any second of `span` is left out.
 pub fn overlap(left_out: [Omission], span: Span) -> Bool {
   claim result == any second in span.start..span.end { has(left_out, second) }
+
+  prove every omission in left_out { has(left_out, omission.span.start) }
+  prove every omission in left_out {
+    if omission.span.start <= span.start < omission.span.end { has(left_out, span.start) }
+  }
 
   left_out.any(omission => omission.span.start < span.end and span.start < omission.span.end)
 }

@@ -75,6 +75,12 @@ pub fn Plant.lacks_condenser(self) -> Name? {
 
 // The first name in `leave_out` that isn't a chiller's.
 pub fn Plant.unknown_chiller(self) -> Name? {
+  claim (result is none) == every entry in @leave_out {
+    if entry.chiller is some(name) {
+      any chiller in @chillers { chiller.name == name }
+    }
+  }
+
   for entry in @leave_out {
     name = entry.chiller else continue
     if not @chillers.any(chiller => chiller.name == name) { return name }
@@ -83,7 +89,25 @@ pub fn Plant.unknown_chiller(self) -> Name? {
   none
 }
 
+// Whether `entry` leaves out `second` for the chiller that's called `name`.
+spec fn leaves_out(entry: LeaveOut, name: Str, second: Int) -> Bool {
+  entry.from.seconds() <= second < entry.to.seconds()
+    and if entry.chiller is some(named) { named == name } else { true }
+}
+
 pub fn Plant.omissions_of(self, name: Str) -> List<Omission> {
+  // A chiller loses all the time that's listed for it, and none that's only listed for another.
+  claim every second: Int {
+    omissions.has(result, second) == any entry in @leave_out { leaves_out(entry, name, second) }
+  }
+
+  // A second's `why` is that of a stretch that's for this chiller and has that second.
+  claim every second: Int, why: Text {
+    if omissions.gives(result, second, why) {
+      any entry in @leave_out { entry.why == why and leaves_out(entry, name, second) }
+    }
+  }
+
   @leave_out.filter(entry => entry.chiller is none or entry.chiller == name).map(entry => Omission {
     span: Span { start: entry.from.seconds(), end: entry.to.seconds() },
     why: entry.why,

@@ -58,3 +58,43 @@ spec fn cell(
 ) -> Int {
   if stretch.interval_end == end { part_of(stretch, stretches, scale, heading, measure) } else { 0 }
 }
+
+proof fn left_out_adds_nothing(
+  left_out: [Omission],
+  used: Map<Condition, Evidence>,
+  stretches: [Stretch],
+  scale: Scale,
+) {
+  require scale.left_out == left_out, is_by_condition(used, stretches, scale)
+  require every stretch in stretches, omission in left_out {
+    if stretch.verdict is :usable(_) {
+      is_apart(omission.span, stretch.span.start, stretch.span.end)
+    }
+  }
+
+  claim is_clear_of(left_out, used, stretches, scale)
+
+  // An omission and an interval that overlap share the first second of one or the other.
+  prove every omission in left_out, end: Int {
+    if not is_partly_left_out(end, scale) {
+      is_apart(omission.span, end - scale.interval_seconds, end)
+    }
+  } by {
+    prove omissions.has(scale.left_out, omission.span.start)
+    prove not omissions.has(scale.left_out, end - scale.interval_seconds)
+  }
+
+  prove every heading: Heading, measure: Measure {
+    if heading is :used(_, _) {
+      total_under(stretches, scale, heading, measure)
+        == stretches
+          .filter(stretch => is_clear(stretch, left_out, scale.interval_seconds))
+          .sum(stretch => part_of(stretch, stretches, scale, heading, measure))
+    }
+  } by {
+    prove every stretch in stretches {
+      is_clear(stretch, left_out, scale.interval_seconds)
+        or part_of(stretch, stretches, scale, heading, measure) == 0
+    }
+  }
+}
