@@ -46,9 +46,6 @@ pub fn overlap(left_out: [Omission], span: Span) -> Bool {
   claim result == any second in span.start..span.end { has(left_out, second) }
 
   prove every omission in left_out { has(left_out, omission.span.start) }
-  prove every omission in left_out {
-    if omission.span.start <= span.start < omission.span.end { has(left_out, span.start) }
-  }
 
   left_out.any(omission => omission.span.start < span.end and span.start < omission.span.end)
 }

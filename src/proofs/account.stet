@@ -81,7 +81,6 @@ proof fn left_out_adds_nothing(
     }
   } by {
     prove omissions.has(scale.left_out, omission.span.start)
-    prove not omissions.has(scale.left_out, end - scale.interval_seconds)
   }
 
   prove every heading: Heading, measure: Measure {
@@ -90,11 +89,6 @@ proof fn left_out_adds_nothing(
         == stretches
           .filter(stretch => is_clear(stretch, left_out, scale.interval_seconds))
           .sum(stretch => part_of(stretch, stretches, scale, heading, measure))
-    }
-  } by {
-    prove every stretch in stretches {
-      is_clear(stretch, left_out, scale.interval_seconds)
-        or part_of(stretch, stretches, scale, heading, measure) == 0
     }
   }
 }
