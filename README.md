@@ -48,6 +48,33 @@ favors whichever chiller ran in milder weather.
 address. The exit code is 0 for a report, 1 if a history couldn't be read, 2 for a mistake in the
 options, settings or plant file, and 3 if the report couldn't be written.
 
+## Leaving out a stretch that you know is bad
+
+During maintenance, readings can be false but believable. List such stretches in the plant file, in any
+order:
+
+    "leave_out": [
+      {"chiller": "CH-1", "from": "2026-07-01T09:00:00Z", "to": "2026-07-01T10:01:00Z", "why": "meter test"},
+      {"from": "2026-07-03T14:00:00Z", "to": "2026-07-03T16:30:00Z", "why": "tower repair"}
+    ]
+
+`from` and `to` are written as on the command line, and `to` isn't part of the stretch. Without
+`chiller`, it's for every chiller. That time isn't evidence, and the table of time has a row for each
+`why`, ahead of any other reason. With those two in the demo's file, it has these among its rows:
+
+    Chiller  Time                                           Seconds   Hours
+    CH-1     used                                            424010  117.78
+    CH-1     excluded: left out (meter test)                   3660    1.01
+    CH-1     excluded: left out (tower repair)                 9000    2.50
+    CH-1     excluded: next to time left out                    240    0.06
+    CH-2     used                                            298357   82.87
+    CH-2     excluded: left out (tower repair)                 9000    2.50
+
+A power value is an average over its whole interval, so none of an interval is used if any of it is
+left out. The rest is "next to time left out", as 10:01 to 10:05 is here, or "too little of the meter
+interval" if it's under three quarters. A second that's in two stretches goes under the first in the
+list.
+
 ## Where a COP can still be wrong
 
 A meter's interval is only evidence if at least three quarters of it is usable, at a COP of at least
@@ -60,6 +87,8 @@ A meter's interval is only evidence if at least three quarters of it is usable, 
   halves.
 - **A short stop that no sensor shows** is missed, and its restart counts as evidence. That happens if
   it falls in a sensor's silence, or if the sensors show a trickle of cooling.
+- **A false flow or temperature from a stretch that's left out** still holds after it, until the
+  sensor's next reading or its freshness limit. So end the stretch once the readings are true again.
 
 Even with condenser points, these aren't corrected for:
 
@@ -85,6 +114,7 @@ optional:
 | `band_width` | 100 | The width of each band of load, in that unit |
 | `condenser_unit` | `"degC"` | The report's unit of condenser temperature, `"degC"` or `"degF"` |
 | `condenser_band_width` | 2 | The width of each band of it, from 1 to 100 whole degrees |
+| `leave_out` | `[]` | Stretches of time that aren't evidence. Each has `from`, `to` and `why`, and may have `chiller` |
 
 ## What the servers answer
 
@@ -123,7 +153,8 @@ Proved, for any pages that the servers send. Each part says where its proof stop
 - If a trend page reaches that end but says that there's more, exactly one more is read.
 - A chiller is studied on its own points and meter, with the plant file's freshness limits, startup
   time and running power. A power value's limit is its meter's interval.
-- There's no report if only some chillers have a condenser point.
+- There's no report if only some chillers have a condenser point, or if `leave_out` names a chiller
+  that the plant doesn't have.
 - If a history can't be read, there's no report and the exit code is 1.
 - Only tested: the URLs, retries and tokens; reading JSON; which pages are refused, such as those
   that go back in time; that good pages are accepted; unit conversion and each sensor's range;
@@ -132,6 +163,7 @@ Proved, for any pages that the servers send. Each part says where its proof stop
 
 **Judging each second**
 - A second is usable exactly when all of these hold:
+  - It isn't left out.
   - Its flow, temperatures and power are each their sensor's latest reading, and within its freshness
     limit. That includes the condenser's temperature, if it has such a point.
   - The meter shows the chiller running through its whole interval, the startup time and one interval
@@ -151,13 +183,23 @@ Proved, for any pages that the servers send. Each part says where its proof stop
 - Every second of the period is counted once: under its own reason, or with the other usable seconds
   of its meter interval.
 - Those are "too little of the meter interval" if they're under three quarters of it, and otherwise
-  "efficiency too low to be true" if their COP is under 0.5. If not, they're used, in the condition
-  of their average load and their mean condenser temperature, to the nearest hundredth. Without
-  condenser points, a condition is just a band of load.
+  "next to time left out" if any of it is left out, and otherwise "efficiency too low to be true" if
+  their COP is under 0.5. If not, they're used, in the condition of their average load and their mean
+  condenser temperature, to the nearest hundredth. Without condenser points, a condition is just a
+  band of load.
 - A condition's cooling, electricity and condenser readings come from just the seconds that it counts.
   Its COP is from 0.5 to 20, and its mean load is inside its band. So is its mean condenser temperature,
   to the nearest hundredth.
 - Only tested: turning `band_width` and `load_unit` into watts.
+
+**Leaving out**
+- A chiller's second is left out exactly when a stretch has it that's for that chiller, or for all. So
+  another chiller's stretches take none of its time.
+- It's counted under the `why` of such a stretch, whatever its readings.
+- It adds nothing to the evidence that COPs, ranks and percentages are made from. Nor does the power
+  value of an interval that has such a second.
+- Only tested: which `why` it gets if stretches overlap, and that an empty list gives the same report
+  as none.
 
 **Ranking**
 - Each chiller has a row for each condition that it has used seconds in, with its own evidence there,
@@ -187,6 +229,9 @@ panic ends it with exit code 101 and no report.
 
 A year of two chillers, with about four million readings, took about 4 s of processor time and 175 MB.
 Without condenser points, it took about 3 s and 138 MB.
+
+The time for `leave_out` grows with the square of its length. In that year, 1,000 stretches weren't
+noticed, 10,000 added 3 s, and 100,000 added nearly three minutes.
 
 The percentage is exact, so its time grows with the square of the number of like conditions. Some
 thousands aren't noticed, but a year in which each of 105,000 intervals had its own took 22 s.
