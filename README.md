@@ -87,6 +87,9 @@ A meter's interval is only evidence if at least three quarters of it is usable, 
   halves.
 - **A short stop that no sensor shows** is missed, and its restart counts as evidence. That happens if
   it falls in a sensor's silence, or if the sensors show a trickle of cooling.
+- **A long stop that the meter doesn't show** seems to end early if the water's sensors fall silent, and
+  its restart counts as evidence. So set `running_kw` above what the chiller draws on standby. If it was
+  stopped while its meter read falsely, leave out its startup too.
 - **A false flow or temperature from a stretch that's left out** still holds after it, until the
   sensor's next reading or its freshness limit. So end the stretch once the readings are true again.
 
@@ -130,7 +133,8 @@ small letters. Only a sample with a bad status may leave out `value`.
     {"unit": "gpm", "samples": [{"time": "2026-07-01T05:06:12Z", "value": 475.5}], "next": null}
 
 An empty page is enough to confirm that a trend has reached its end. So if a page ends with a stray
-date beyond `to`, and the next is empty, the rest of the period looks like a silent sensor.
+date beyond `to`, and the next is empty or has only such dates, the rest of the period looks like a
+silent sensor.
 
 The meter server answers `GET /intervals?meter=…&from=…&to=…` with a value for each interval from
 `start` on, or null for one that it missed. An interval is at most an hour. If `has_more`, it's asked
@@ -143,13 +147,16 @@ MW, or as each interval's Wh or kWh.
 
 ## What's proved, and what's tested
 
-Proved, for any pages that the servers send. Each part says where its proof stops.
+These rules are proved, for any pages that the servers send, except where a line says "only tested".
+The proofs are about the figures, and stop where those are turned into text. So printing is only
+tested: the wording, the order, which name goes where, and every column of both tables.
 
 **Reading the servers**
 - A history's readings all come from its pages, with their own times, values and faults, and no
   second that has a sample or a power value is left without a reading.
-- Each page is asked for from where the one before left off. There's only a history if no page
-  failed, and the last one said that it was the last or the end of what was asked for was reached.
+- Each page is asked for from where the one before left off. A history is only used if no page failed,
+  and either a page said that it was the last, or the server's dates reached the end of the time asked
+  for.
 - If a trend page reaches that end but says that there's more, exactly one more is read.
 - A chiller is studied on its own points and meter, with the plant file's freshness limits, startup
   time and running power. A power value's limit is its meter's interval.
@@ -169,10 +176,10 @@ Proved, for any pages that the servers send. Each part says where its proof stop
   - The meter shows the chiller running through its whole interval, the startup time and one interval
     before that, and one interval after.
   - Water flows and is cooled, at a COP of at most 20.
-  - The water's sensors show no stop in that interval, or in the startup time before it. NOTES.md says
-    how long a stop lasts if they fall silent.
-- So a usable second's power is never averaged over a stop that the meter or the water showed, or over
-  the startup time after one.
+  - The water's sensors show no stop in that interval, or in the startup time before it. If they fall
+    silent or fail during a stop, it's taken to last at most two intervals past its last sign.
+- So a usable second's power is never averaged over time when the meter or the water showed a stop, or
+  over the startup time after that. A stop that goes on unseen isn't covered, and nor is its restart.
 - An excluded second's reason is true of it. A sensor is only blamed if the chiller is steady, and the
   sensors before it in the report's order are fresh. A second is only "next to a stop in cooling" if
   nothing else is wrong with it.
@@ -182,11 +189,12 @@ Proved, for any pages that the servers send. Each part says where its proof stop
 **Adding up**
 - Every second of the period is counted once: under its own reason, or with the other usable seconds
   of its meter interval.
-- Those are "too little of the meter interval" if they're under three quarters of it, and otherwise
-  "next to time left out" if any of it is left out, and otherwise "efficiency too low to be true" if
-  their COP is under 0.5. If not, they're used, in the condition of their average load and their mean
-  condenser temperature, to the nearest hundredth. Without condenser points, a condition is just a
-  band of load.
+- An interval's usable seconds all get the first of these that fits:
+  - "too little of the meter interval", if they're under three quarters of it
+  - "next to time left out", if any of it is left out
+  - "efficiency too low to be true", if their COP is under 0.5
+  - "used", in the condition of their average load and their mean condenser temperature, to the nearest
+    hundredth. Without condenser points, a condition is just a band of load.
 - A condition's cooling, electricity and condenser readings come from just the seconds that it counts.
   Its COP is from 0.5 to 20, and its mean load is inside its band. So is its mean condenser temperature,
   to the nearest hundredth.
@@ -198,6 +206,8 @@ Proved, for any pages that the servers send. Each part says where its proof stop
 - It's counted under the `why` of such a stretch, whatever its readings.
 - It adds nothing to the evidence that COPs, ranks and percentages are made from. Nor does the power
   value of an interval that has such a second.
+- That's proved of the time, and not of the readings taken in it. Those can still change a COP: a flow
+  or a temperature holds after the stretch, and they all still say whether the chiller was running.
 - Only tested: which `why` it gets if stretches overlap, and that an empty list gives the same report
   as none.
 
@@ -205,10 +215,10 @@ Proved, for any pages that the servers send. Each part says where its proof stop
 - Each chiller has a row for each condition that it has used seconds in, with its own evidence there,
   and its COP to the nearest hundredth.
 - It gets a place exactly when both it and another have the plant file's minimum of evidence in that
-  condition, and it comes behind just those that have enough and did better.
+  condition. It comes behind just those that have enough and a higher COP, to the nearest hundredth.
 - The "ranks first" lines are made from all of the first places, and from nothing else.
-- Only tested: turning those rows and lines into text. That's the wording, the order, the labels of
-  the bands, the columns for mean load, mean condenser, kW/ton and hours, and the whole table of time.
+- Only tested: working out the columns for mean load, mean condenser, kW/ton and hours from a row's
+  evidence.
 
 **The difference**
 - With condenser points, a difference is worked out for each pair of chillers, from their own evidence
@@ -217,8 +227,6 @@ Proved, for any pages that the servers send. Each part says where its proof stop
 - The percentage is the nearest tenth to the exact one, and they're level exactly when that's 0.0. The
   time adds up the smaller of their two in each condition.
 - A chiller never comes out as using less unless it has the higher COP in one of those conditions.
-- Only tested: turning that into lines of text. That's the wording, the order, the hours, and which name
-  goes where.
 
 Also only tested are reading the plant file and the command line, and that a plant gets the same
 report in any units and with any size of page. That these rules give a chiller its true COP is tested
