@@ -56,3 +56,80 @@ The owner has already accepted these, and they act as README.md or NOTES.md says
   turns the rest of the period into "no power reading".
 - A healthy temperature that never changes gives just 15 minutes of evidence.
 - Condensers at 18.1 and 19.9 °C are "like conditions", as are chillers that make 4 and 7 °C water.
+
+## 2027-01-07, of f4369e0
+
+A second review, which looked where the first didn't. **It found one bug.**
+
+### Bug: with every reading true, a rise in load can put the better chiller second
+**Input.** The settings are the defaults, the period is six hours, and the meters are hourly, on the
+hour. A and B each cool water from 12 to 7 °C, with the condenser at 25 °C. Each has 5 L/s (105 kW),
+except for 40 L/s (838 kW) from 2:50 to 4:00. Every point is sampled each minute, from long before the
+period until long after it, and nothing stops or fails. The meters give the true averages, in kW:
+
+| Hour from | 2:00 | 3:00 | Any other | True COP, in every hour |
+|-|-|-|-|-|
+| A | 37.92 | 140 | 17.5 | 5.99 |
+| B | 43.33 | 160 | 20 | 5.24 |
+
+**The right answer** is that A ranks first, and uses 12.5% less electricity. It delivers the same cooling
+as B in every second, and takes 12.5% less in every hour.
+
+**The program** ends with exit code 0, and says:
+
+    B uses 4.9% less electricity than A, on 4.00 hours in like conditions.
+    B ranks first at 100-200 kW with the condenser at 24 to 26 degC.
+
+A's COP there is 4.98, and 600 of its seconds are "efficiency too high to be true", though its COP in
+them was 5.99. If A takes *more* in the hour from 2:00, 42 kW, it comes first at 5.99.
+
+It also happens over a week in which the load is 840 kW from 6:50 to 18:00 each day, and otherwise 120.
+With true COPs of 6.00 and 5.70, A comes second at 100-200 kW, with 5.63. With the rise at 7:00, it's
+first with 6.00. With 15-minute meters and the rise at 6:58, the ranks hold but both COPs are 0.08 low.
+
+NOTES.md does exclude a second whose "COP would be over 20", so a fix may have to change that rule. It's
+counted as a bug because a chiller loses its rank for using less electricity, on good readings. README.md's
+limit on "the unseen quarter of an interval" doesn't cover it, since the sensors saw all of this one.
+
+### What else was tried, on the built tool
+- Addresses with a path or a query, odd tokens, both servers on one host, and https with a good, an
+  untrusted and a misnamed certificate. No token reached the wrong server or a message.
+- Answers that were gzipped, chunked, ended by closing or cut short, a gzip bomb, `Retry-After`, and
+  pages of 16 MiB and one byte more. Repeated keys, odd numbers and fractions of a second in a page.
+- Forms of time on the command line, a full or closed output, wide names, ties, the edges of bands, and
+  meters whose intervals differ or don't divide an hour.
+- A year of two one-second meters, which took 37 s of processor time and **7 GB**. With ten-second meters,
+  it took 4 s and 723 MB.
+
+### More gaps for the owner to decide
+Each changes the plant of the first review's gaps. All but 12 and 13 ended with exit code 0 and no warning.
+
+7. **The shutdown before a stop that only the water shows can count as evidence.** B takes 74 kW (5.66),
+   but stops from two minutes before each hour until four minutes after. Its water only shows that from
+   the hour on, and its meter reads 44.4 kW and then 14.8. The first of those is used, and **B comes
+   first, at 6.01**. If the stop lasts a minute longer, so that the meter shows it, that interval is
+   "shutting down" and B has 5.66. Should the interval before any stop be excluded?
+8. **A stretch with a mistyped date does nothing.** In the ticket's case 5, with the year of the stretch
+   given as 2025, **A comes second, at 5.13**. The only sign is a row that's missing. NOTES.md allows a
+   stretch outside the period. Should the report say how many there were?
+9. **A frozen meter is trusted.** Both flows fall to 17 L/s at 1:00, and B's power falls to 68 kW, but A's
+   meter goes on repeating 70. **A comes second, at 5.09.** Should a value that never changes be flagged?
+10. **A broken sensor's 0 °C is a good reading.** B's leaving temperature reads 0 from 1:00 to 2:00. That
+    gives a row with a COP of 12.57, and with a `band_width` of 2000, **B comes first, at 6.46**. Should
+    exactly 0 be a fault?
+11. **`leave_out` costs its length times the number of meter intervals,** as well as the square that
+    README.md gives. With one-second meters, 2,184 stretches took 13 weeks from 9 s to 34 s, and 1,095
+    took a year from 37 s to 82 s. Does anyone have such meters?
+12. **A call doesn't always get its four tries.** If every call fails once with 503 and then works, and
+    pages have 100 samples, the HTTP library stops retrying after about 30 s. There's no report, and the
+    exit code is 1. Should a server that's this unsteady be waited for?
+13. **A bad sample's `value` still has to be a number or null.** One `"status": "fault", "value": "ERR"`
+    means no report, and exit code 1. Should it just be a fault?
+
+README.md or NOTES.md names these, and the first review didn't try them. They act as described:
+- A meter that stamps the end of each interval isn't noticed. With hourly meters and a load that halves
+  every other hour, A has COPs of 2.99 and 11.97 for a true 5.99, and comes second at the lower load.
+- Glycol isn't allowed for. If it makes B's flow 14% higher for the same cooling, and B takes 76 kW, B has
+  6.26 for a true 5.51, and comes first with a `band_width` of 500.
+- A short stop in a ten-minute silence of the flow sensor has its restart used, and gives 5.70.
+- A stop that begins and ends within one second is missed, since the second's last sample wins.
