@@ -1338,3 +1338,126 @@ test "nor does a left-out minute that's outside the period reach a COP"
       == ["used 300", "excluded: next to time left out 240", "whole period 540"]
   })
 }
+
+// ## Two steady chillers, with changes to any of their readings
+//
+// Each cools 20 L/s from 12 to 7 °C, which is 419 kW. A takes 70 kW and B takes 80, and any
+// condenser is at 25 °C. A point is sampled each minute, and as each of its spells begins and ends.
+
+// The seconds in which a point or a meter reads `value`, or has no samples if that's none.
+data Spell { source: Text, seconds: Span, value: F64? }
+
+// Where spells overlap, the later in the list wins.
+shared type Site { interval_minutes: Int = 5, spells: List<Spell> = [] }
+
+// A time into the period, such as "1:30" or "1:30:15".
+fn second_at(clock: Str) -> Int {
+  parts = clock.split(':').map(part => part.to_int() else panic("not a time"))
+  parts[0] * 3600 + parts[1] * 60 + (parts.get(2) else 0)
+}
+
+fn spell(source: Str, from: Str, to: Str, value: F64?) -> Spell {
+  Spell { source, seconds: Span { start: second_at(from), end: second_at(to) }, value }
+}
+
+fn always_reads(source: Str, value: F64) -> Spell { spell(source, "-24:00", "24:00", value) }
+
+table usual_value(source: Str) -> F64 {
+  "A"                  => 70.0
+  "B"                  => 80.0
+  "A-flow" or "B-flow" => 20.0
+  "A-in" or "B-in"     => 12.0
+  "A-out" or "B-out"   => 7.0
+  else                 => 25.0
+}
+
+fn Site.value(self, source: Str, second: Int) -> F64? {
+  latest = @spells.last_where(
+    one => one.source == source and one.seconds.start <= second < one.seconds.end
+  )
+  if latest is some(found) { found.value } else { usual_value(source) }
+}
+
+fn Site.trend_page(self, point: Str, from: Int, to: Int) -> Text {
+  var times = Set.of(List.filled_by(to - from, late => (from + late) * 60))
+  for one in @spells {
+    if one.source == point { times.extend([one.seconds.start, one.seconds.end]) }
+  }
+
+  var samples = List<Text>()
+  for second in times.keys().filter(at => from * 60 <= at < to * 60).sorted() {
+    value = @value(point, second) else continue
+    samples.push("\{\"time\": \"{midnight + 1s * second}\", \"value\": {value}\}")
+  }
+
+  unit = if point.ends_with("flow") { "L/s" } else { "degC" }
+  "\{\"unit\": \"{unit}\", \"samples\": [{samples.join(",")}], \"next\": null\}"
+}
+
+fn Site.meter_page(self, meter: Str, from: Int, to: Int) -> Text {
+  size = @interval_minutes
+  first = from.ceil_div(size) * size
+  values = List.filled_by((to - first).ceil_div(size), index => {
+    @value(meter, (first + index * size) * 60).map(number => "{number}") else "null"
+  })
+
+  """
+    \{"unit": "kW", "interval_seconds": {size * 60}, "start": "{midnight + 1m * first}",
+    "values": [{values.join(",")}], "has_more": false\}
+    """
+}
+
+Site is Peers {
+  fn respond(edit self, request: PeerRequest) -> FakeResponse {
+    from = minute_in(request, "from")
+    to = minute_in(request, "to")
+
+    // It answers in one page, so a damaged date mustn't have it make up years of readings.
+    if to - from > 2 * 24 * 60 { return FakeResponse { status: 400 } }
+
+    if request.query.get("meter") is some(meter) {
+      return FakeResponse { body: @meter_page(meter, from, to) }
+    }
+
+    FakeResponse { body: @trend_page(parameter(request, "point"), from, to) }
+  }
+}
+
+test "a rise in load late in an interval doesn't put the better chiller second"
+    with Peers = Site { interval_minutes: 60 } {
+  for (name, low, mixed, high) in [("A", 17.5, 37.92, 140.0), ("B", 20.0, 43.33, 160.0)] {
+    Peers.spells.extend([
+      always_reads("{name}-flow", 5.0),
+      spell("{name}-flow", "2:50", "4:00", 40.0),
+      always_reads(name, low),
+      spell(name, "2:00", "3:00", mixed),
+      spell(name, "3:00", "4:00", high),
+    ])
+  }
+
+  sections = sections_for(plant_of(a_and_b))
+  expect sections[1].lines()[0]
+    == "A uses 12.5% less electricity than B, on 4.00 hours in like conditions."
+  expect load_rows(sections).first_items(2) == [
+    "100-200 24 to 26 A 105 25.0 5.99 0.588 4.00 1",
+    "100-200 24 to 26 B 105 25.0 5.24 0.671 4.00 2",
+  ]
+  expect_times(sections, [
+    "used 18000",
+    "excluded: efficiency too high to be true 600",
+    "excluded: next to efficiency too high 3000",
+  ])
+}
+
+test "a spike in flow costs its whole interval" with Peers = Site {} {
+  (end, spike, rest) = each(
+    ("1:01", 60, "next to efficiency too high 240"),
+    ("1:02", 120, "too little of the meter interval 180"),
+  )
+  Peers.spells = [spell("A-flow", "1:00", end, 100.0)]
+  expect_six_hours(true_loads, [
+    "used 21300",
+    "excluded: efficiency too high to be true {spike}",
+    "excluded: {rest}",
+  ])
+}
