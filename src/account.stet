@@ -97,9 +97,10 @@ pub fn of_period(
   claim is_by_reason(result.excluded_seconds, judged, asked)
   claim is_by_why(result.left_out_seconds, judged)
 
-  // No second that's left out adds to any evidence, even through its interval's average power.
+  // No second that's left out, or dropped for too high an efficiency, adds to any evidence, even
+  // through its interval's average power.
   claim is_clear_of(left_out, result.used, judged, asked) by {
-    left_out_adds_nothing(left_out, result.used, judged, asked)
+    dropped_time_adds_nothing(left_out, result.used, judged, asked)
   }
 
   // The engineer never sees a row with no time behind it, an impossible COP, or a mean load or
@@ -166,6 +167,13 @@ spec fn is_partly_left_out(end: Int, scale: Scale) -> Bool {
   any second in end - scale.interval_seconds..end { omissions.has(scale.left_out, second) }
 }
 
+// Whether some of the meter's interval up to `end` has too high an efficiency.
+spec fn has_implausible(stretches: [Stretch], end: Int) -> Bool {
+  any stretch in stretches {
+    stretch.interval_end == end and stretch.verdict is :excluded(:implausible)
+  }
+}
+
 // Where an interval's usable seconds are counted.
 spec type Heading = used(load: Int, condenser: Int?) | excluded(Reason)
 
@@ -226,7 +234,7 @@ spec fn is_by_condition(
 }
 
 // Whether all of the evidence is from stretches that have no time that's left out, and whose power
-// values have none either.
+// values have none either, nor any that was dropped for too high an efficiency.
 spec fn is_clear_of(
   left_out: [Omission],
   used: Map<Condition, Evidence>,
@@ -236,7 +244,7 @@ spec fn is_clear_of(
   every condition: Condition, measure: Measure {
     amount_of(used.get(condition), measure)
       == stretches
-        .filter(stretch => is_clear(stretch, left_out, scale.interval_seconds))
+        .filter(stretch => is_clear(stretch, stretches, left_out, scale.interval_seconds))
         .sum(
           stretch => part_of(
             stretch,
@@ -249,8 +257,13 @@ spec fn is_clear_of(
   }
 }
 
-spec fn is_clear(stretch: Stretch, left_out: [Omission], interval_seconds: Int) -> Bool {
-  every omission in left_out {
+spec fn is_clear(
+  stretch: Stretch,
+  stretches: [Stretch],
+  left_out: [Omission],
+  interval_seconds: Int,
+) -> Bool {
+  not has_implausible(stretches, stretch.interval_end) and every omission in left_out {
     is_apart(omission.span, stretch.span.start, stretch.span.end)
       and is_apart(omission.span, stretch.interval_end - interval_seconds, stretch.interval_end)
   }

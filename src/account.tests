@@ -248,3 +248,36 @@ test "false readings in time that's left out change nothing" (
   expect account_of(misread, length, left_out, period, bands, true)
     == account_of(slots, length, left_out, period, bands, true)
 }
+
+// ## A load that changes in any way
+
+// A second's flow is 10 L/s, doubled this many times.
+type Doublings = Int where 0 <= it <= 5
+type Loads = List<[Doublings; 8]> where 1 <= it.size <= 6
+type TrueCop = Int where 1 <= it <= 20
+
+test "with true readings, a chiller gets its true COP however its load changes" (
+  loads: Loads,
+  cop: TrueCop,
+) {
+  var power: List<(Int, Value?)> = [(-8, step_watts)], flow = List<(Int, Value?)>()
+  for index, doublings in loads {
+    liters = doublings.map(times => 10 << times)
+    for late, rate in liters { flow.push((index * 8 + late, rate * 1000)) }
+    power.push((index * 8, (liters.sum() * step_watts).ceil_div(8 * cop)))
+  }
+
+  period = Span { start: 0, end: loads.size * 8 }
+  power.push((period.end, step_watts))
+  water = Water {
+    flow: history_of(1, flow),
+    entering: history_of(100, [(0, 17_000)]),
+    leaving: history_of(100, [(0, 7_000)]),
+  }
+
+  chiller = Operation(history_of(8, power), 10_000, 0)
+  bands = degrees.Bands { unit: :celsius, width: 2 }
+  for _, evidence in of_period(chiller, water, none, [], period, 100_000, bands).used {
+    expect (F64(evidence.cooling_joules) / F64(evidence.electric_joules)).to_fixed(2) == "{cop}.00"
+  }
+}

@@ -47,7 +47,8 @@ pub data Sample {
 
 pub type Verdict = usable(Sample) | left_out(why: Text) | excluded(Reason)
 
-// `interval_end` tells one of the meter's intervals from another, in a stretch that's usable.
+// `interval_end` tells one of the meter's intervals from another, in a stretch that's usable or
+// has too high an efficiency.
 pub data Stretch { span: Span, verdict: Verdict, interval_end: Second }
 
 // The cooling in whole watts: 4.19 J for each mL and kelvin. The claims have their own figures, so
@@ -206,7 +207,7 @@ proof fn good_second_is_usable(
 }
 
 spec fn is_in_its_interval(stretch: Stretch, chiller: Operation) -> Bool {
-  stretch.verdict is not :usable(_)
+  stretch.verdict is not :usable(_) | :excluded(:implausible)
     or (stretch.span.end <= stretch.interval_end
       and chiller.power.lasts_until(stretch.span.start, stretch.interval_end))
 }
@@ -268,7 +269,8 @@ pub fn stretches(
     good_second_is_usable(stretch.verdict, sample, chiller, water, condenser, second)
   }
 
-  // A usable stretch lies within one of the meter's intervals, and says which.
+  // A stretch that's usable, or has too high an efficiency, lies within one of the meter's
+  // intervals, and says which.
   claim every stretch in result { is_in_its_interval(stretch, chiller) }
 
   // A usable stretch is charged its whole interval's average power. None of that electricity was

@@ -59,7 +59,7 @@ spec fn cell(
   if stretch.interval_end == end { part_of(stretch, stretches, scale, heading, measure) } else { 0 }
 }
 
-proof fn left_out_adds_nothing(
+proof fn dropped_time_adds_nothing(
   left_out: [Omission],
   used: Map<Condition, Evidence>,
   stretches: [Stretch],
@@ -87,7 +87,7 @@ proof fn left_out_adds_nothing(
     if heading is :used(_, _) {
       total_under(stretches, scale, heading, measure)
         == stretches
-          .filter(stretch => is_clear(stretch, left_out, scale.interval_seconds))
+          .filter(stretch => is_clear(stretch, stretches, left_out, scale.interval_seconds))
           .sum(stretch => part_of(stretch, stretches, scale, heading, measure))
     }
   }
