@@ -1,6 +1,9 @@
 # Notes
 
 ## Open questions
+- **Should a second that's too efficient cost its interval if it's outside the period?** It isn't
+  counted under any reason, so it doesn't. An interval that the period cuts can still be used, as it
+  can after any other change of load in its unseen quarter.
 - **What of a meter interval that's only partly left out?** Its one power value is an average over the
   left-out seconds too, so using the rest would break rule 8. We use none of it. If three quarters or
   more remain, they get a reason that the ticket doesn't have, "next to time left out". So each end of
@@ -25,6 +28,7 @@
 8. No second that's left out counts as evidence for a COP, a rank or a percentage.
 9. Leaving out one chiller's time never changes another chiller's COPs or hours.
 10. With nothing left out, the report is exactly as it would be without `leave_out`.
+11. No power value is evidence if some of its interval was dropped for too high an efficiency.
 
 ## Other rules
 - A reading counts from the start of the second that it's in. Of several in one second, the last wins.
@@ -62,9 +66,10 @@
 - A second is usable if it's in the period, and none of those reasons excludes it. An interval's usable
   seconds are then judged together. If they're under three quarters of its length, they're excluded as
   "too little of the meter interval". Otherwise, if any of the interval is left out, even outside the
-  period, they're "next to time left out". Otherwise, if their COP is under 0.5, they're "efficiency
-  too low to be true". Its other seconds keep their reasons, and the intervals next to it aren't
-  affected.
+  period, they're "next to time left out". Otherwise, if any of its seconds is counted as "efficiency
+  too high to be true", they're "next to efficiency too high", whose row comes right after that one.
+  Otherwise, if their COP is under 0.5, they're "efficiency too low to be true". Its other seconds keep
+  their reasons, and the intervals next to it aren't affected.
 - A stretch that's left out isn't a stop, so no startup time follows it. But a stop or a gap in power
   that the readings show during it still excludes the time around it, as rule 4 needs.
 - Each `why` has one row for each chiller, right after `used`. They're in the order in which each first

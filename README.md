@@ -78,7 +78,9 @@ list.
 ## Where a COP can still be wrong
 
 A meter's interval is only evidence if at least three quarters of it is usable, at a COP of at least
-0.5. That keeps out the worst readings, but not these:
+0.5. None of it is used if any second is counted as "efficiency too high to be true", which is a COP
+over 20, since the readings can't tell a true rise in load from a false spike. That keeps out the worst
+readings, but not these:
 
 - **A wrong power value that leaves the COP between 0.5 and 20** is used, and can change a rank. In six
   hours at 70 kW, five minutes that read 838 kW take a COP from 5.99 to 5.19.
@@ -192,9 +194,11 @@ tested: the wording, the order, which name goes where, and every column of both 
 - An interval's usable seconds all get the first of these that fits:
   - "too little of the meter interval", if they're under three quarters of it
   - "next to time left out", if any of it is left out
+  - "next to efficiency too high", if any of it is counted as "efficiency too high to be true"
   - "efficiency too low to be true", if their COP is under 0.5
   - "used", in the condition of their average load and their mean condenser temperature, to the nearest
     hundredth. Without condenser points, a condition is just a band of load.
+- No power value is evidence if some of its interval was dropped for too high an efficiency.
 - A condition's cooling, electricity and condenser readings come from just the seconds that it counts.
   Its COP is from 0.5 to 20, and its mean load is inside its band. So is its mean condenser temperature,
   to the nearest hundredth.
@@ -230,7 +234,8 @@ tested: the wording, the order, which name goes where, and every column of both 
 
 Also only tested are reading the plant file and the command line, and that a plant gets the same
 report in any units and with any size of page. That these rules give a chiller its true COP is tested
-on a made-up one with a steady load, whose sensors record each of its stops.
+on a made-up one with a steady load, whose sensors record each of its stops, and on one that never
+stops, whose load changes in any way.
 
 It isn't proved that the tool never panics. Its arithmetic is checked for overflow at run time, and a
 panic ends it with exit code 101 and no report.

@@ -45,11 +45,13 @@ fn Evidence.condition(self, scale: Scale) -> Condition {
 
 // Why the usable seconds of the meter's interval up to `end` aren't evidence, if they aren't.
 // They're charged its average power, so they're judged together, and have to be most of it. Any
-// second of it that's left out is in that average too.
-fn Evidence.flaw(self, end: Second, scale: Scale) -> Reason? {
+// second of it that's left out is in that average too. So is one whose efficiency is too high,
+// which may be a true rise in load.
+fn Evidence.flaw(self, end: Second, implausible_ends: Set<Second>, scale: Scale) -> Reason? {
   if 4 * @seconds < 3 * scale.interval_seconds { return :scrap }
   whole = Span { start: end - scale.interval_seconds, end }
   if omissions.overlap(scale.left_out, whole) { return :near_left_out }
+  if implausible_ends.has(end) { return :near_implausible }
   if 2 * @cooling_joules < @electric_joules { return :cop_too_low }
   none
 }
@@ -178,9 +180,10 @@ spec fn has_implausible(stretches: [Stretch], end: Int) -> Bool {
 spec type Heading = used(load: Int, condenser: Int?) | excluded(Reason)
 
 // They're in the bands of their average load and condenser temperature, if they're at least 75% of
-// the interval, none of it is left out, and their COP is at least 0.5.
+// the interval, none of it is left out or too efficient, and their COP is at least 0.5.
 spec fn heading_for(
   end: Int,
+  is_partly_implausible: Bool,
   seconds: Int,
   cooling: Int,
   electricity: Int,
@@ -189,6 +192,7 @@ spec fn heading_for(
 ) -> Heading {
   if 100 * seconds < 75 * scale.interval_seconds { return :excluded(:scrap) }
   if is_partly_left_out(end, scale) { return :excluded(:near_left_out) }
+  if is_partly_implausible { return :excluded(:near_implausible) }
   if 10 * cooling < 5 * electricity { return :excluded(:cop_too_low) }
   :used(cooling / seconds / scale.band_watts, scale.condenser?.band_for(warmth, seconds))
 }
@@ -196,6 +200,7 @@ spec fn heading_for(
 spec fn heading_of(stretches: [Stretch], end: Int, scale: Scale) -> Heading {
   heading_for(
     end,
+    has_implausible(stretches, end),
     interval_total(stretches, end, :time),
     interval_total(stretches, end, :cooling),
     interval_total(stretches, end, :electricity),
@@ -347,15 +352,17 @@ fn of_stretches(stretches: [Stretch], scale: Scale) -> Account {
   }
 
   intervals = evidence_by_interval(stretches)
+  implausible_ends = ends_of_implausible(stretches)
   prove every heading: Heading, measure: Measure {
-    total_under(stretches, scale, heading, measure)
-      == intervals.entry_list().sum(interval => share(interval, scale, heading, measure))
+    total_under(stretches, scale, heading, measure) == intervals.entry_list()
+      .sum(interval => share(interval, implausible_ends, scale, heading, measure))
   } by {
-    regroup(stretches, intervals, scale, heading, measure)
+    regroup(stretches, intervals, implausible_ends, scale, heading, measure)
   }
 
   var excluded_seconds = seconds_by_reason(stretches)
-  used = evidence_by_condition(intervals.entry_list(), scale, edit excluded_seconds)
+  used =
+    evidence_by_condition(intervals.entry_list(), implausible_ends, scale, edit excluded_seconds)
   Account { used, left_out_seconds: seconds_by_why(stretches), excluded_seconds }
 }
 
@@ -363,9 +370,23 @@ fn of_stretches(stretches: [Stretch], scale: Scale) -> Account {
 type Interval = MapEntry<Second, Evidence>
 
 // What an interval adds under `heading`.
-spec fn share(interval: Interval, scale: Scale, heading: Heading, measure: Measure) -> Int {
+spec fn share(
+  interval: Interval,
+  implausible_ends: Set<Second>,
+  scale: Scale,
+  heading: Heading,
+  measure: Measure,
+) -> Int {
   Evidence { seconds, cooling_joules, electric_joules, condenser_total } = interval.value
-  own = heading_for(interval.key, seconds, cooling_joules, electric_joules, condenser_total, scale)
+  own = heading_for(
+    interval.key,
+    implausible_ends.has(interval.key),
+    seconds,
+    cooling_joules,
+    electric_joules,
+    condenser_total,
+    scale,
+  )
   if own == heading { amount_of(interval.value, measure) } else { 0 }
 }
 
@@ -380,6 +401,7 @@ spec fn are_sound(intervals: [Interval]) -> Bool {
 // chiller look better than it is at high loads, and worse at low ones.
 fn evidence_by_condition(
   intervals: [Interval],
+  implausible_ends: Set<Second>,
   scale: Scale,
   edit excluded: Map<Reason, Int>,
 ) -> Map<Condition, Evidence> {
@@ -387,13 +409,20 @@ fn evidence_by_condition(
     == intervals.sum(interval => interval.value.seconds) + (old excluded).values().sum()
   claim every condition: Condition, measure: Measure {
     amount_of(result.get(condition), measure) == intervals.sum(
-      interval => share(interval, scale, :used(condition.load, condition.condenser), measure)
+      interval => share(
+        interval,
+        implausible_ends,
+        scale,
+        :used(condition.load, condition.condenser),
+        measure,
+      )
     )
   }
 
   claim every reason: Reason {
-    (excluded.get(reason) else 0) - ((old excluded).get(reason) else 0)
-      == intervals.sum(interval => share(interval, scale, :excluded(reason), :time))
+    (excluded.get(reason) else 0) - ((old excluded).get(reason) else 0) == intervals.sum(
+      interval => share(interval, implausible_ends, scale, :excluded(reason), :time)
+    )
   }
 
   claim every _, evidence in result { is_believable(evidence, scale.interval_seconds) }
@@ -409,13 +438,20 @@ fn evidence_by_condition(
       == intervals[..index].sum(done => done.value.seconds) + (old excluded).values().sum()
     invariant every condition: Condition, measure: Measure {
       amount_of(used.get(condition), measure) == intervals[..index].sum(
-        done => share(done, scale, :used(condition.load, condition.condenser), measure)
+        done => share(
+          done,
+          implausible_ends,
+          scale,
+          :used(condition.load, condition.condenser),
+          measure,
+        )
       )
     }
 
     invariant every reason: Reason {
-      (excluded.get(reason) else 0) - ((old excluded).get(reason) else 0)
-        == intervals[..index].sum(done => share(done, scale, :excluded(reason), :time))
+      (excluded.get(reason) else 0) - ((old excluded).get(reason) else 0) == intervals[..index].sum(
+        done => share(done, implausible_ends, scale, :excluded(reason), :time)
+      )
     }
 
     invariant every _, evidence in used { is_believable(evidence, scale.interval_seconds) }
@@ -426,7 +462,7 @@ fn evidence_by_condition(
     }
 
     MapEntry { key: end, value: usable } = interval
-    if usable.flaw(end, scale) is some(reason) {
+    if usable.flaw(end, implausible_ends, scale) is some(reason) {
       excluded.get_or_insert(reason, 0) += usable.seconds
     } else {
       condition = usable.condition(scale)
@@ -467,6 +503,14 @@ fn evidence_by_interval(stretches: [Stretch]) -> Map<Second, Evidence> {
   }
 
   intervals
+}
+
+// The end of each interval that has a second whose efficiency is too high.
+fn ends_of_implausible(stretches: [Stretch]) -> Set<Second> {
+  claim every end: Second { result.has(end) == has_implausible(stretches, end) }
+
+  implausible = stretches.filter(stretch => stretch.verdict is :excluded(:implausible))
+  Set.of(implausible.map(stretch => stretch.interval_end))
 }
 
 fn evidence_of(sample: Sample, span: Span) -> Evidence {

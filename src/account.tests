@@ -69,7 +69,7 @@ test "a load on the edge of two bands is in the upper one" {
 // ## A model that judges each of the meter's intervals by itself
 
 // Flow and power are both in steps that are worth 41.9 kW, so a COP is the one over the other, and
-// often lands on a limit. The top step of power is absurd.
+// often lands on a limit. The top step of power is absurd, and so may one second's flow be.
 const step_watts = 41_900
 
 type FlowSteps = Int where 1 <= it <= 5
@@ -85,6 +85,7 @@ type Thousandths = Int where -10 <= it <= 1
 data Slot {
   power: PowerSteps,
   flows: [FlowSteps; 8],
+  spike: Offset?,
   faults: Set<Offset>,
   degree: Degree,
   drift: [Thousandths; 8],
@@ -95,6 +96,10 @@ type Slots = List<Slot> where it.size <= 6
 
 fn Slot.watts(self) -> Value {
   if @power == 12 { 65_535_000 } else { @power * step_watts }
+}
+
+fn Slot.flow_steps(self, late: Int) -> Int {
+  if @spike == late { 100 } else { @flows[late] }
 }
 
 // The condenser's reading, in thousandths of a degree of any unit.
@@ -118,7 +123,7 @@ fn account_of(
     power.push((index * length, slots.get(index)?.watts() else step_watts))
     slot = slots.get(index) else continue
     for late in 0..length {
-      rate: Value? = if slot.faults.has(late) { none } else { slot.flows[late] * 1000 }
+      rate: Value? = if slot.faults.has(late) { none } else { slot.flow_steps(late) * 1000 }
       flow.push((index * length + late, rate))
       steps = in_steps(slot.thousandths(late), bands.unit)
       warmth.push((index * length + late, if slot.condenser_fault == late { none } else { steps }))
@@ -163,6 +168,7 @@ fn model_account(
   var used = Map<Condition, Evidence>(), excluded = Map<Text, Int>()
   for index, slot in slots {
     var seconds = 0, cooling = 0, readings = List<Int>(), has_left_out = false
+    var has_too_high = false
     for late in 0..length {
       why = why_at(left_out, index * length + late)
       if why is not none { has_left_out = true }
@@ -173,10 +179,13 @@ fn model_account(
         excluded.increment("flow sensor faulty")
       } else if has_condenser and slot.condenser_fault == late {
         excluded.increment("condenser temperature sensor faulty")
+      } else if F64(slot.flow_steps(late) * step_watts) / F64(slot.watts()) > 20.0 {
+        excluded.increment("efficiency too high to be true")
+        has_too_high = true
       } else {
         if has_condenser { readings.push(slot.thousandths(late)) }
         seconds += 1
-        cooling += slot.flows[late] * step_watts
+        cooling += slot.flow_steps(late) * step_watts
       }
     }
 
@@ -186,6 +195,8 @@ fn model_account(
       excluded.get_or_insert("too little of the meter interval", 0) += seconds
     } else if has_left_out {
       excluded.get_or_insert("next to time left out", 0) += seconds
+    } else if has_too_high {
+      excluded.get_or_insert("next to efficiency too high", 0) += seconds
     } else if F64(cooling) / F64(electricity) < 0.5 {
       excluded.get_or_insert("efficiency too low to be true", 0) += seconds
     } else {
@@ -224,7 +235,8 @@ test "whatever is read or missed, only the intervals that can be believed are ev
     == model_account(slots, length, left_out, period, bands, has_condenser)
 }
 
-// A false reading in one second also changes its interval's average power.
+// A false reading in one second also changes its interval's average power. That power decides
+// whether a spike in the interval is too efficient, so with spikes only the evidence is the same.
 test "false readings in time that's left out change nothing" (
   slots: Slots,
   length: Length,
@@ -234,7 +246,9 @@ test "false readings in time that's left out change nothing" (
 ) {
   if slots.is_empty() { return }
   left_out = omissions_in(listed)
-  var misread = slots
+  has_spikes = each(false, true)
+  true_slots = if has_spikes { slots } else { slots.map(slot => Slot { ..slot, spike: none }) }
+  var misread = copy true_slots
   for second in 0..slots.size * length {
     if why_at(left_out, second) is none { continue }
     edit slot = misread[second / length]
@@ -245,8 +259,9 @@ test "false readings in time that's left out change nothing" (
   }
 
   period = Span { start: 0, end: slots.size * length }
-  expect account_of(misread, length, left_out, period, bands, true)
-    == account_of(slots, length, left_out, period, bands, true)
+  found = account_of(misread, length, left_out, period, bands, true)
+  expected = account_of(true_slots, length, left_out, period, bands, true)
+  expect if has_spikes { found.used == expected.used } else { found == expected }
 }
 
 // ## A load that changes in any way

@@ -11,8 +11,9 @@ const centijoules_per_ml_kelvin = 419
 // The best chillers reach about 12 on a cold day, so more than this means that a sensor is wrong.
 const max_plausible_cop = 20
 
-// A second that has several of these gets the first, except that the five about the power and the
-// chiller's state count as one. Those after `near_stop` are given to whole intervals, in account.
+// These are in the report's order. A second that has several gets the first, except that the five
+// about the power and the chiller's state count as one. `near_implausible` and those after
+// `near_stop` are given to an interval's usable seconds together, in account's own order.
 pub table Reason   | label: Str {
   power_missing    | "no power reading"
   off              | "chiller off"
@@ -30,6 +31,7 @@ pub table Reason   | label: Str {
   no_flow          | "no water flowing"
   not_cooling      | "water not being cooled"
   implausible      | "efficiency too high to be true"
+  near_implausible | "next to efficiency too high"
   near_stop        | "next to a stop in cooling"
   scrap            | "too little of the meter interval"
   near_left_out    | "next to time left out"
@@ -139,7 +141,7 @@ spec fn applies(
       is_trustworthy(sample, chiller, water, condenser, second) and fails_check(reason, sample)
     }
     :near_stop => is_near_stop(chiller, water, second)
-    :scrap | :near_left_out | :cop_too_low => false
+    :scrap | :near_left_out | :near_implausible | :cop_too_low => false
   }
 }
 

@@ -86,6 +86,7 @@ test "a chiller that never ran at a load takes nobody's place there" {
 
 test "each reason is printed in its own words, beside its own seconds" {
   excluded_seconds = Map.of_pairs([
+    (Reason.near_implausible, 21),
     (Reason.near_left_out, 20),
     (Reason.condenser_faulty, 19),
     (Reason.condenser_silent, 18),
@@ -110,7 +111,7 @@ test "each reason is printed in its own words, beside its own seconds" {
   expect excluded_seconds.size == Reason.all.size
 
   plant = Plant { chillers: [chiller("A")] }
-  expect time_table(plant, Span { start: 0, end: 210 }, [Account { used: Map(), excluded_seconds }])
+  expect time_table(plant, Span { start: 0, end: 231 }, [Account { used: Map(), excluded_seconds }])
     == """
       Chiller  Time                                           Seconds  Hours
       A        used                                                 0   0.00
@@ -130,11 +131,12 @@ test "each reason is printed in its own words, beside its own seconds" {
       A        excluded: no water flowing                          12   0.00
       A        excluded: water not being cooled                    13   0.00
       A        excluded: efficiency too high to be true            14   0.00
+      A        excluded: next to efficiency too high               21   0.00
       A        excluded: next to a stop in cooling                 15   0.00
       A        excluded: too little of the meter interval          16   0.00
       A        excluded: next to time left out                     20   0.00
       A        excluded: efficiency too low to be true             17   0.00
-      A        whole period                                       210   0.05
+      A        whole period                                       231   0.06
 
       """
 }

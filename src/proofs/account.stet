@@ -5,17 +5,19 @@ part of account
 proof fn regroup(
   stretches: [Stretch],
   intervals: Map<Second, Evidence>,
+  implausible_ends: Set<Second>,
   scale: Scale,
   heading: Heading,
   measure: Measure,
 ) {
   require is_by_interval(intervals, stretches)
-  claim total_under(stretches, scale, heading, measure)
-    == intervals.entry_list().sum(interval => share(interval, scale, heading, measure))
+  require every end: Second { implausible_ends.has(end) == has_implausible(stretches, end) }
+  claim total_under(stretches, scale, heading, measure) == intervals.entry_list()
+    .sum(interval => share(interval, implausible_ends, scale, heading, measure))
 
   rows = intervals.entry_list()
   prove every row in rows {
-    share(row, scale, heading, measure)
+    share(row, implausible_ends, scale, heading, measure)
       == stretches.sum(stretch => cell(row.key, stretch, stretches, scale, heading, measure))
   } by {
     prove amount_of(row.value, :time) == interval_total(stretches, row.key, :time)
@@ -43,7 +45,7 @@ proof fn regroup(
     rows,
     stretches,
     (row, stretch) => cell(row.key, stretch, stretches, scale, heading, measure),
-    row => share(row, scale, heading, measure),
+    row => share(row, implausible_ends, scale, heading, measure),
     stretch => part_of(stretch, stretches, scale, heading, measure),
   )
 }
