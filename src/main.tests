@@ -1461,3 +1461,49 @@ test "a spike in flow costs its whole interval" with Peers = Site {} {
     "excluded: {rest}",
   ])
 }
+
+// B's water shows each of its stops two minutes late.
+test "a shutdown that the water shows late doesn't put the worse chiller first"
+    with Peers = Site {} {
+  Peers.spells = [always_reads("B", 74.0)]
+  for hour in -4..9 {
+    at = hour * 3600
+    Peers.spells.extend([
+      Spell { source: "B", seconds: Span { start: at - 300, end: at }, value: 44.4 },
+      Spell { source: "B", seconds: Span { start: at, end: at + 300 }, value: 14.8 },
+      Spell { source: "B-flow", seconds: Span { start: at, end: at + 240 }, value: 0.0 },
+    ])
+  }
+
+  sections = sections_without([])
+  expect load_rows(sections)
+    == ["400-500 A 419 5.99 0.588 6.00 1", "400-500 B 419 5.66 0.621 3.00 2"]
+  expect rows_of(CommandResult { stdout: sections[3] }, "B") == [
+    "used 10800",
+    "excluded: no water flowing 1440",
+    "excluded: efficiency too high to be true 360",
+    "excluded: next to a stop in cooling 9000",
+    "whole period 21600",
+  ]
+}
+
+test "a stop costs each interval that has any of the five minutes before it" with Peers = Site {} {
+  Peers.spells = [
+    each(spell("A-flow", "1:04:59", "1:05", 0.0), spell("A-flow", "1:05", "1:05:01", 0.0)),
+  ]
+  expect_six_hours(true_loads, [
+    "used 19800",
+    "excluded: no water flowing 1",
+    "excluded: next to a stop in cooling 1799",
+  ])
+}
+
+test "so does a stop that's after the period" with Peers = Site {} {
+  Peers.spells = [spell("A-flow", "6:04:59", "6:05", 0.0)]
+  expect_six_hours(true_loads, ["used 21300", "excluded: next to a stop in cooling 300"])
+}
+
+test "a stop that's five minutes after the period costs none of it" with Peers = Site {} {
+  Peers.spells = [spell("A-flow", "6:05", "6:05:01", 0.0)]
+  expect_six_hours(true_loads, ["used 21600"])
+}
