@@ -285,11 +285,12 @@ pub fn stretches(
     }
   }
 
-  // Nor did the water show a stop in that interval, or in the startup time before it.
+  // Nor did the water show a stop in that interval, in the startup time before it, or in the five
+  // minutes after it.
   claim every stretch in result {
     interval_start = stretch.interval_end - chiller.power.limit
     if stretch.verdict is :usable(_) {
-      every second in interval_start - chiller.startup_seconds..stretch.interval_end {
+      every second in interval_start - chiller.startup_seconds..stretch.interval_end + 300 {
         not water.is_seen_stopped(second)
       }
     }

@@ -497,12 +497,14 @@ test "each token goes to its own server and nowhere else" {
 //
 // Once it's settled, it cools 10 L/s from 12 to 7 °C on 41.9 kW, which is a COP of 5. For 20
 // minutes after each stop it takes twice that power. Its meter only has each interval's average.
+// A stop's times are the water's, and the power falls `lag_minutes` before that.
 
 data Stop { from: Int, minutes: Int }
 
 shared type Machine {
   interval_minutes: Int = 15,
   stops: List<Stop> = [],
+  lag_minutes: Int = 0,
   keeps_pumping: Bool = false,
   is_quiet_when_stopped: Bool = false,
 }
@@ -512,7 +514,7 @@ fn Machine.is_stopped(self, minute: Int) -> Bool {
 }
 
 fn Machine.watts(self, minute: Int) -> Int {
-  if @is_stopped(minute) { return 0 }
+  if @stops.any(stop => stop.from - @lag_minutes <= minute < stop.from + stop.minutes) { return 0 }
   is_starting = @stops.any(stop => 0 <= minute - stop.from - stop.minutes < 20)
   if is_starting { 83_800 } else { 41_900 }
 }
@@ -641,6 +643,7 @@ test "a second stop during a startup begins the startup time again"
 type StopMinute = Int where 0 <= it <= 240
 type StopLength = Int where 1 <= it <= 150
 type Stops = List<(StopMinute, StopLength)> where it.size <= 3
+type Lag = Int where 0 <= it <= 5
 type Cut = Int where 1 <= it <= 420
 
 table MeterInterval | minutes: Int {
@@ -663,12 +666,14 @@ fn seconds_by_label(rows: [Text]) -> Map<Text, Int> {
 test "however a chiller stops and starts, and wherever the period is cut, its COP is its true one" (
   stops: Stops,
   interval: MeterInterval,
+  lag: Lag,
   keeps_pumping: Bool,
   is_quiet_when_stopped: Bool,
   cut: Cut,
 ) with Peers = Machine {} {
   Peers.stops = stops.map(((from, minutes)) => Stop { from, minutes })
   Peers.interval_minutes = interval.minutes
+  Peers.lag_minutes = lag
   Peers.keeps_pumping = keeps_pumping
   Peers.is_quiet_when_stopped = is_quiet_when_stopped
   with_building([], () => {
@@ -692,6 +697,17 @@ test "however a chiller stops and starts, and wherever the period is cut, its CO
     }
 
     expect seconds_by_label(parts) == expected
+  })
+}
+
+// Drawn stops are seldom both too short for the meter to show and just after an interval's edge.
+test "a short stop that the water shows up to five minutes late never flatters a chiller"
+    with Peers = Machine {} {
+  Peers.interval_minutes = each(MeterInterval.all).minutes
+  Peers.stops = [Stop { from: each(59..=65), minutes: 1 }]
+  Peers.lag_minutes = each(1..=5)
+  with_building([], () => {
+    expect machine_rows(0, 180).filter(row => row.contains(" M ")) == ["200-300 M 210 5.00"]
   })
 }
 
