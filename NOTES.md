@@ -42,8 +42,8 @@
 - A chiller may have stopped during a gap in its power readings, so the time on each side of a gap is
   excluded as for a shutdown and a startup.
 - A meter can miss a short stop, so no flow, or water that isn't cooled, is a stop too, even for a
-  moment. An interval is excluded as "next to a stop in cooling" if there was one in it, or in the
-  startup time before it.
+  moment. An interval is excluded as "next to a stop in cooling" if there was one in it, in the
+  startup time before it, or in the five minutes after it, even beyond the period.
 - Such a stop lasts until the water is seen to be cooled again. If the sensors are silent or faulty,
   it lasts at most two intervals past the last sign of it, since the meter shows a longer one.
 - A stop that no sensor shows is missed. So rule 4 holds for the stops that the readings show.

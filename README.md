@@ -89,6 +89,9 @@ readings, but not these:
   halves.
 - **A short stop that no sensor shows** is missed, and its restart counts as evidence. That happens if
   it falls in a sensor's silence, or if the sensors show a trickle of cooling.
+- **A stop that the water shows more than five minutes late** has part of its shutdown used, unless the
+  meter shows the stop. Only the intervals that have any of the five minutes before a stop in cooling are
+  excluded, so a longer lag is missed.
 - **A long stop that the meter doesn't show** seems to end early if the water's sensors fall silent, and
   its restart counts as evidence. So set `running_kw` above what the chiller draws on standby. If it was
   stopped while its meter read falsely, leave out its startup too.
@@ -178,10 +181,11 @@ tested: the wording, the order, which name goes where, and every column of both 
   - The meter shows the chiller running through its whole interval, the startup time and one interval
     before that, and one interval after.
   - Water flows and is cooled, at a COP of at most 20.
-  - The water's sensors show no stop in that interval, or in the startup time before it. If they fall
-    silent or fail during a stop, it's taken to last at most two intervals past its last sign.
-- So a usable second's power is never averaged over time when the meter or the water showed a stop, or
-  over the startup time after that. A stop that goes on unseen isn't covered, and nor is its restart.
+  - The water's sensors show no stop in that interval, in the startup time before it, or in the five
+    minutes after it. If they fall silent or fail during a stop, it's taken to last at most two
+    intervals past its last sign.
+- So a usable second's power is never averaged over time when the meter or the water showed a stop, over
+  the startup time after that, or over the five minutes before the water showed it. A stop that goes on unseen isn't covered, and nor is its restart.
 - An excluded second's reason is true of it. A sensor is only blamed if the chiller is steady, and the
   sensors before it in the report's order are fresh. A second is only "next to a stop in cooling" if
   nothing else is wrong with it.

@@ -11,6 +11,9 @@ const centijoules_per_ml_kelvin = 419
 // The best chillers reach about 12 on a cold day, so more than this means that a sensor is wrong.
 const max_plausible_cop = 20
 
+// A chiller's power can fall this long before its water shows that it has stopped.
+const shutdown_seconds = 300
+
 // These are in the report's order. A second that has several gets the first, except that the five
 // about the power and the chiller's state count as one. `near_implausible` and those after
 // `near_stop` are given to an interval's usable seconds together, in account's own order.
@@ -91,13 +94,13 @@ spec fn is_trustworthy(
     and chiller.is_in(:steady(sample.watts), second)
 }
 
-// Whether the water may have stopped in the meter's interval that has `second`, or in the startup
-// time before that interval.
+// Whether the water may have stopped in the meter's interval that has `second`, in the startup time
+// before that interval, or in the five minutes after it.
 spec fn is_near_stop(chiller: Operation, water: Water, second: Int) -> Bool {
   interval = chiller.power.limit
   any end: Int {
     chiller.power.lasts_until(second, end)
-      and any near in end - interval - chiller.startup_seconds..end {
+      and any near in end - interval - chiller.startup_seconds..end + 300 {
         water.may_be_stopped(near, 2 * interval)
       }
   }
@@ -300,7 +303,7 @@ pub fn stretches(
   interval = chiller.power.limit
   around = Span {
     start: period.start - interval - chiller.startup_seconds,
-    end: period.end + interval,
+    end: period.end + interval + shutdown_seconds,
   }
 
   stops = water.stops(around, 2 * interval)
@@ -342,7 +345,7 @@ fn first_stretch(
   proved require water.has_stops(
     stops,
     rest.start - chiller.power.limit - chiller.startup_seconds,
-    rest.end + chiller.power.limit,
+    rest.end + chiller.power.limit + shutdown_seconds,
     2 * chiller.power.limit,
   )
   claim result.span.start == rest.start and result.span.end <= rest.end
@@ -369,7 +372,7 @@ fn first_stretch(
   var verdict = judge(power.phase, flow.signal, entering.signal, leaving.signal, warmth?.signal)
   if verdict is :usable(_) {
     since = power.until - chiller.power.limit - chiller.startup_seconds
-    if evaporator.overlap(stops, Span { start: since, end: power.until }) {
+    if evaporator.overlap(stops, Span { start: since, end: power.until + shutdown_seconds }) {
       verdict = :excluded(:near_stop)
     }
   }

@@ -85,6 +85,7 @@ fn may_be_stopped(water: Water, second: Int, count: Int) -> Bool {
 fn model_verdict(
   power: History,
   startup: Int,
+  five_minutes: Int,
   water: Water,
   condenser: History?,
   left_out: [Omission],
@@ -120,7 +121,7 @@ fn model_verdict(
     return :excluded(:implausible)
   }
 
-  for near in interval.at - startup..interval.at + power.limit {
+  for near in interval.at - startup..interval.at + power.limit + five_minutes {
     if may_be_stopped(water, near, 2 * power.limit) { return :excluded(:near_stop) }
   }
 
@@ -137,6 +138,15 @@ data Mishaps {
 
 // Each has its start, its length in steps of three seconds, and the number of its `why`.
 type Stretches = List<(Tick, Short, Short)> where it.size <= 4
+
+fn slowed(sensor: History, pace: Limit) -> History {
+  readings = sensor.readings.map(reading => (reading.at * pace, reading.value))
+  history_of(sensor.limit * pace, readings)
+}
+
+fn slowed_span(span: Span, pace: Limit) -> Span {
+  Span { start: span.start * pace, end: span.end * pace }
+}
 
 test "every second gets the model's verdict" (
   mishaps: Mishaps,
@@ -161,14 +171,29 @@ test "every second gets the model's verdict" (
   })
 
   left_out = each(List<Omission>(), omitted)
-  chiller = Operation(power, running_watts, startup - 1)
+
+  // All of that is shorter than five minutes, so it's also tried with 100 seconds for each one.
+  pace = each(1, 100)
+  found = stretches(
+    Operation(slowed(power, pace), running_watts, (startup - 1) * pace),
+    Water {
+      flow: slowed(water.flow, pace),
+      entering: slowed(water.entering, pace),
+      leaving: slowed(water.leaving, pace),
+    },
+    condenser.map(sensor => slowed(sensor, pace)),
+    left_out.map(omission => Omission { ..omission, span: slowed_span(omission.span, pace) }),
+    slowed_span(period, pace),
+  )
+
   var verdicts = List<Verdict>()
-  for stretch in stretches(chiller, water, condenser, left_out, period) {
-    verdicts.grow_by(stretch.span.seconds(), stretch.verdict)
+  for stretch in found {
+    expect stretch.span.seconds() % pace == 0
+    verdicts.grow_by(stretch.span.seconds() / pace, stretch.verdict)
   }
 
   expect verdicts == List.filled_by(
     period.seconds(),
-    i => model_verdict(power, startup - 1, water, condenser, left_out, start - 5 + i),
+    i => model_verdict(power, startup - 1, 300 / pace, water, condenser, left_out, start - 5 + i),
   )
 }
