@@ -1523,3 +1523,61 @@ test "a stop that's five minutes after the period costs none of it" with Peers =
   Peers.spells = [spell("A-flow", "6:05", "6:05:01", 0.0)]
   expect_six_hours(true_loads, ["used 21600"])
 }
+
+// A's flow has one sample of 0 at 1:00, and no other until it restarts at 2:00.
+fn stop_for_an_hour(kilowatts: F64) -> List<Spell> {
+  [
+    always_reads("B", 74.0),
+    spell("A-flow", "1:00", "2:00", none),
+    spell("A-flow", "1:00", "1:00:01", 0.0),
+    spell("A", "1:00", "2:00", kilowatts),
+    spell("A", "2:00", "2:20", 140.0),
+  ]
+}
+
+const loads_around_the_stop: List<Text> = [
+  "400-500 A 419 5.99 0.588 4.58 1",
+  "400-500 B 419 5.66 0.621 6.00 2",
+]
+
+test "the restart after a long stop that only the flow shows isn't used" with Peers = Site {} {
+  Peers.spells = stop_for_an_hour(12.0)
+  sections = sections_without([])
+  expect load_rows(sections) == loads_around_the_stop
+  expect_times(sections, [
+    "used 16500",
+    "excluded: flow sensor silent 2700",
+    "excluded: no water flowing 900",
+    "excluded: next to a stop in cooling 1500",
+  ])
+}
+
+test "nor is it if the stop is left out" with Peers = Site {} {
+  Peers.spells = stop_for_an_hour(140.0)
+  sections = sections_without([stretch("A", "01:00", "02:00", "test")])
+  expect load_rows(sections) == loads_around_the_stop
+  expect_times(sections, [
+    "used 16500",
+    "excluded: left out (test) 3600",
+    "excluded: next to a stop in cooling 1500",
+  ])
+}
+
+// The flow is read from the startup time, three hours and its freshness limit before the period.
+test "a stop lasts into the period from as far back as the water is read" with Peers = Site {} {
+  (minutes, times) = each<(Int, List<Text>)>(
+    (215, ["used 20400", "excluded: next to a stop in cooling 1200"]),
+    (216, ["used 21600"]),
+  )
+  start = -minutes * 60
+  Peers.spells = [
+    Spell { source: "A-flow", seconds: Span { start, end: 0 }, value: none },
+    Spell { source: "A-flow", seconds: Span { start, end: start + 1 }, value: 0.0 },
+  ]
+  expect_six_hours(true_loads, times)
+}
+
+test "a long silence alone isn't a stop" with Peers = Site {} {
+  Peers.spells = [spell("A-flow", "1:01", "4:00", none)]
+  expect_six_hours(true_loads, ["used 11700", "excluded: flow sensor silent 9900"])
+}
