@@ -299,6 +299,15 @@ pub fn stretches(
     }
   }
 
+  // And after any earlier stop, however long ago, the water was seen to be cooled by the time that
+  // startup time began.
+  claim every stretch in result, seen: Int {
+    latest_start = stretch.interval_end - chiller.power.limit - chiller.startup_seconds
+    if stretch.verdict is :usable(_) and seen < latest_start and water.is_seen_stopped(seen) {
+      any later in seen..=latest_start { water.is_seen_cooled(later) }
+    }
+  }
+
   // A stop of two intervals or more has a whole one, so it's the meter that shows when it ends.
   interval = chiller.power.limit
   around = Span {

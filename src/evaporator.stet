@@ -21,7 +21,7 @@ pub spec fn Water.is_seen_stopped(self, second: Int) -> Bool {
     }
 }
 
-spec fn Water.is_seen_cooled(self, second: Int) -> Bool {
+pub spec fn Water.is_seen_cooled(self, second: Int) -> Bool {
   (any flow: Int { flow > 0 and @flow.is_fresh(second, flow) })
     and any entering: Int, leaving: Int {
       entering > leaving

@@ -505,6 +505,7 @@ shared type Machine {
   interval_minutes: Int = 15,
   stops: List<Stop> = [],
   lag_minutes: Int = 0,
+  standby_watts: Int = 0,
   keeps_pumping: Bool = false,
   is_quiet_when_stopped: Bool = false,
 }
@@ -514,7 +515,10 @@ fn Machine.is_stopped(self, minute: Int) -> Bool {
 }
 
 fn Machine.watts(self, minute: Int) -> Int {
-  if @stops.any(stop => stop.from - @lag_minutes <= minute < stop.from + stop.minutes) { return 0 }
+  if @stops.any(stop => stop.from - @lag_minutes <= minute < stop.from + stop.minutes) {
+    return @standby_watts
+  }
+
   is_starting = @stops.any(stop => 0 <= minute - stop.from - stop.minutes < 20)
   if is_starting { 83_800 } else { 41_900 }
 }
@@ -667,6 +671,7 @@ test "however a chiller stops and starts, and wherever the period is cut, its CO
   stops: Stops,
   interval: MeterInterval,
   lag: Lag,
+  seems_on_when_stopped: Bool,
   keeps_pumping: Bool,
   is_quiet_when_stopped: Bool,
   cut: Cut,
@@ -674,6 +679,7 @@ test "however a chiller stops and starts, and wherever the period is cut, its CO
   Peers.stops = stops.map(((from, minutes)) => Stop { from, minutes })
   Peers.interval_minutes = interval.minutes
   Peers.lag_minutes = lag
+  Peers.standby_watts = if seems_on_when_stopped { 12_000 } else { 0 }
   Peers.keeps_pumping = keeps_pumping
   Peers.is_quiet_when_stopped = is_quiet_when_stopped
   with_building([], () => {
@@ -708,6 +714,16 @@ test "a short stop that the water shows up to five minutes late never flatters a
   Peers.lag_minutes = each(1..=5)
   with_building([], () => {
     expect machine_rows(0, 180).filter(row => row.contains(" M ")) == ["200-300 M 210 5.00"]
+  })
+}
+
+test "a stop of any length that the meter doesn't show never counts against a chiller"
+    with Peers = Machine { standby_watts: 12_000, is_quiet_when_stopped: true } {
+  Peers.interval_minutes = each(MeterInterval.all).minutes
+  Peers.stops = [Stop { from: each(-180, 60), minutes: each(1, 20, 45, 180, 300) }]
+  Peers.keeps_pumping = each(false, true)
+  with_building([], () => {
+    expect machine_rows(0, 600).filter(row => row.contains(" M ")) == ["200-300 M 210 5.00"]
   })
 }
 
