@@ -19,7 +19,7 @@
 3. Chillers are ranked only at loads where both have enough evidence. With condenser points, a rank or
    a percentage rests only on conditions where both have enough. A condition is one band of load with
    one band of condenser temperature.
-4. A chiller is never judged on time when it was off, starting or stopping.
+4. A chiller is never judged on time when its readings show that it was off, starting or stopping.
 5. The same plant gets the same figures, whatever units and page sizes its servers use.
 6. If a history can't be read to its end, there's no report. A failing server never passes for a
    silent sensor, except that an empty page confirms a trend's end.
@@ -44,9 +44,8 @@
 - A meter can miss a short stop, so no flow, or water that isn't cooled, is a stop too, even for a
   moment. An interval is excluded as "next to a stop in cooling" if there was one in it, in the
   startup time before it, or in the five minutes after it, even beyond the period.
-- Such a stop lasts until the water is seen to be cooled again. If the sensors are silent or faulty,
-  it lasts at most two intervals past the last sign of it, since the meter shows a longer one.
-- A stop that no sensor shows is missed. So rule 4 holds for the stops that the readings show.
+- Such a stop lasts until the water is seen to be cooled again, however long the sensors are silent or
+  faulty. A silence alone isn't a stop.
 - Readings from before and after the period are fetched too, so that its edges are judged like the
   rest. But an interval that the period cuts short may have too little left to be used.
 - A sample that has no `status` is "ok", and so is one that has that word in any mix of capitals and

@@ -92,9 +92,9 @@ readings, but not these:
 - **A stop that the water shows more than five minutes late** has part of its shutdown used, unless the
   meter shows the stop. Only the intervals that have any of the five minutes before a stop in cooling are
   excluded, so a longer lag is missed.
-- **A long stop that the meter doesn't show** seems to end early if the water's sensors fall silent, and
-  its restart counts as evidence. So set `running_kw` above what the chiller draws on standby. If it was
-  stopped while its meter read falsely, leave out its startup too.
+- **A stop whose last sign is long before the period** is missed if the meter doesn't show it, and its
+  restart counts as evidence. A flow or a temperature is only read from the startup time, three hours and
+  its freshness limit before the period, which is 3 hours 35 minutes by default.
 - **A false flow or temperature from a stretch that's left out** still holds after it, until the
   sensor's next reading or its freshness limit. So end the stretch once the readings are true again.
 
@@ -182,10 +182,11 @@ tested: the wording, the order, which name goes where, and every column of both 
     before that, and one interval after.
   - Water flows and is cooled, at a COP of at most 20.
   - The water's sensors show no stop in that interval, in the startup time before it, or in the five
-    minutes after it. If they fall silent or fail during a stop, it's taken to last at most two
-    intervals past its last sign.
+    minutes after it. A stop lasts until the water is seen to be cooled again, however long they're
+    silent or faulty.
 - So a usable second's power is never averaged over time when the meter or the water showed a stop, over
-  the startup time after that, or over the five minutes before the water showed it. A stop that goes on unseen isn't covered, and nor is its restart.
+  the startup time after that, or over the five minutes before the water showed it. A stop that
+  none of the fetched readings show isn't covered, and nor is its restart.
 - An excluded second's reason is true of it. A sensor is only blamed if the chiller is steady, and the
   sensors before it in the report's order are fresh. A second is only "next to a stop in cooling" if
   nothing else is wrong with it.

@@ -101,7 +101,7 @@ spec fn is_near_stop(chiller: Operation, water: Water, second: Int) -> Bool {
   any end: Int {
     chiller.power.lasts_until(second, end)
       and any near in end - interval - chiller.startup_seconds..end + 300 {
-        water.may_be_stopped(near, 2 * interval)
+        water.may_be_stopped(near)
       }
   }
 }
@@ -306,16 +306,18 @@ pub fn stretches(
     if stretch.verdict is :usable(_) and seen < latest_start and water.is_seen_stopped(seen) {
       any later in seen..=latest_start { water.is_seen_cooled(later) }
     }
+  } by {
+    prove if stretch.verdict is :usable(_) {
+      not water.may_be_stopped(stretch.interval_end - chiller.power.limit - chiller.startup_seconds)
+    }
+
+    water.stop_ends_in_cooling(
+      seen,
+      stretch.interval_end - chiller.power.limit - chiller.startup_seconds,
+    )
   }
 
-  // A stop of two intervals or more has a whole one, so it's the meter that shows when it ends.
-  interval = chiller.power.limit
-  around = Span {
-    start: period.start - interval - chiller.startup_seconds,
-    end: period.end + interval + shutdown_seconds,
-  }
-
-  stops = water.stops(around, 2 * interval)
+  stops = water.stops_before(period.end + chiller.power.limit + shutdown_seconds)
 
   var found = List<Stretch>(), start = period.start, held = omissions.at(left_out, period.start)
   while start < period.end {
@@ -351,12 +353,7 @@ fn first_stretch(
   stops: [Span],
   rest: Span,
 ) -> Stretch {
-  proved require water.has_stops(
-    stops,
-    rest.start - chiller.power.limit - chiller.startup_seconds,
-    rest.end + chiller.power.limit + shutdown_seconds,
-    2 * chiller.power.limit,
-  )
+  proved require water.has_stops(stops, rest.end + chiller.power.limit + shutdown_seconds)
   claim result.span.start == rest.start and result.span.end <= rest.end
   claim if result.verdict is :usable(sample) {
     every second in result.span.start..result.span.end {

@@ -68,15 +68,20 @@ fn break_within(
   none
 }
 
-// Looks back from `second`, for up to `count` more, to the last sign of whether water was cooled.
-fn may_be_stopped(water: Water, second: Int, count: Int) -> Bool {
-  for earlier in reverse second - count..=second {
-    flow = unexpired(water.flow, earlier)?.value
-    if flow is some(rate) and rate <= 0 { return true }
-    entering = unexpired(water.entering, earlier)?.value else continue
-    leaving = unexpired(water.leaving, earlier)?.value else continue
-    if entering <= leaving { return true }
-    if flow is not none { return false }
+// What `second` shows of whether the water is stopped, if anything.
+fn sign_of_stop(water: Water, second: Int) -> Bool? {
+  flow = unexpired(water.flow, second)?.value
+  if flow is some(rate) and rate <= 0 { return true }
+  entering = try unexpired(water.entering, second)?.value
+  leaving = try unexpired(water.leaving, second)?.value
+  if entering <= leaving { return true }
+  if flow is none { none } else { false }
+}
+
+// Looks back from `second` to the last sign of whether the water was stopped.
+fn may_be_stopped(water: Water, second: Int) -> Bool {
+  for earlier in reverse 0..=second {
+    if sign_of_stop(water, earlier) is some(is_stopped) { return is_stopped }
   }
 
   false
@@ -121,8 +126,9 @@ fn model_verdict(
     return :excluded(:implausible)
   }
 
+  if may_be_stopped(water, interval.at - startup) { return :excluded(:near_stop) }
   for near in interval.at - startup..interval.at + power.limit + five_minutes {
-    if may_be_stopped(water, near, 2 * power.limit) { return :excluded(:near_stop) }
+    if sign_of_stop(water, near) == true { return :excluded(:near_stop) }
   }
 
   :usable(Sample { flow, entering, leaving, condenser: warmth, watts })

@@ -1,5 +1,5 @@
 // The water that a chiller cools, and the stops that it shows. A meter only has averages, so it can
-// miss a stop that's shorter than two of its intervals.
+// miss a short stop. It misses a long one too, if the chiller draws enough on standby.
 import ./history { History, Second, Signal, Span }
 
 // The flow through a chiller's evaporator, and the temperatures of the water that enters and
@@ -31,9 +31,9 @@ pub spec fn Water.is_seen_cooled(self, second: Int) -> Bool {
 }
 
 // Sensors often fall silent during a stop, since nothing changes. So a stop may last until the
-// water is seen to be cooled again, or for `doubt_seconds` after the last sign of it.
-pub spec fn Water.may_be_stopped(self, second: Int, doubt_seconds: Int) -> Bool {
-  any seen in second - doubt_seconds..=second { @is_uncooled_since(seen, second + 1) }
+// water is seen to be cooled again, however long that takes.
+pub spec fn Water.may_be_stopped(self, second: Int) -> Bool {
+  any seen: Int { seen <= second and @is_uncooled_since(seen, second + 1) }
 }
 
 // Whether the water was seen to be stopped at `seen`, and not to be cooled again before `end`.
@@ -41,10 +41,16 @@ spec fn Water.is_uncooled_since(self, seen: Int, end: Int) -> Bool {
   @is_seen_stopped(seen) and every later in seen..end { not @is_seen_cooled(later) }
 }
 
-// Whether `stops` are in order, and have just the seconds in `from..to` that may be in a stop.
-pub spec fn Water.has_stops(self, stops: [Span], from: Int, to: Int, doubt_seconds: Int) -> Bool {
-  are_in_order(stops) and every second in from..to {
-    @may_be_stopped(second, doubt_seconds) == covers(stops, second)
+pub proof fn Water.stop_ends_in_cooling(self, seen: Int, second: Int) {
+  claim if seen <= second and @is_seen_stopped(seen) and not @may_be_stopped(second) {
+    any later in seen..=second { @is_seen_cooled(later) }
+  }
+}
+
+// Whether `stops` are in order, and have just the seconds before `end` that may be in a stop.
+pub spec fn Water.has_stops(self, stops: [Span], end: Int) -> Bool {
+  are_in_order(stops) and every second: Int {
+    if second < end { @may_be_stopped(second) == covers(stops, second) }
   }
 }
 
@@ -56,33 +62,39 @@ spec fn covers(stops: [Span], second: Int) -> Bool {
   any stop in stops { stop.start <= second < stop.end }
 }
 
-pub fn Water.stops(self, span: Span, doubt_seconds: Size) -> List<Span> {
-  claim @has_stops(result, span.start, span.end, doubt_seconds)
+// A stop may have begun at any time, so this goes back to the first reading.
+pub fn Water.stops_before(self, end: Second) -> List<Span> {
+  claim @has_stops(result, end)
 
-  var stops = List<Span>(), start = span.start - doubt_seconds, doubt_end = start
-  while start < span.end {
-    invariant are_in_order(stops) and every stop in stops { stop.end <= start }
-
-    // `doubt_end` comes from the last sign of a stop, unless the water has been cooled since.
-    invariant doubt_end - doubt_seconds <= start
-    invariant if start < doubt_end { @is_uncooled_since(doubt_end - doubt_seconds - 1, start) }
-    invariant every seen in span.start - doubt_seconds..start {
-      if @is_uncooled_since(seen, start) { seen + doubt_seconds < doubt_end }
-    }
+  var stops = List<Span>(), start = @first_reading_or(end), is_stopped = false
+  while start < end {
+    invariant @has_stops(stops, start) and every stop in stops { stop.end <= start }
+    invariant is_stopped == @may_be_stopped(start - 1)
 
     HeldState { state, until } = @state_at(start)
-    end = min(until, span.end)
     match state {
-      :stopped => doubt_end = end + doubt_seconds
-      :cooled => doubt_end = start
+      :stopped => is_stopped = true
+      :cooled => is_stopped = false
       :unknown => {}
     }
 
-    if start < doubt_end { stops.push(Span { start, end: min(end, doubt_end) }) }
-    start = end
+    if is_stopped { stops.push(Span { start, end: until }) }
+    start = until
   }
 
   stops
+}
+
+// The time of the first reading, or `end` if that's sooner.
+fn Water.first_reading_or(self, end: Second) -> Second {
+  claim every second: Int {
+    if second < result { not @is_seen_stopped(second) }
+  }
+
+  flow = @flow.readings.first()?.at else end
+  entering = @entering.readings.first()?.at else end
+  leaving = @leaving.readings.first()?.at else end
+  min(min(flow, entering), min(leaving, end))
 }
 
 // Whether any of `stops` has a second of `span`.

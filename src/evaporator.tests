@@ -1,7 +1,7 @@
 import ./history { Value }
 import ./samples { history_of }
 
-// One letter for each of 12 seconds, where a reading holds for 2 s and a stop is in doubt for 3 s.
+// One letter for each of 12 seconds, where a reading of flow holds for 2 s.
 fn stopped(flow: [(Int, Value?)], entering: [(Int, Value?)]) -> Text {
   water = Water {
     flow: history_of(2, flow),
@@ -9,7 +9,7 @@ fn stopped(flow: [(Int, Value?)], entering: [(Int, Value?)]) -> Text {
     leaving: history_of(99, [(-9, 7)]),
   }
 
-  stops = water.stops(Span { start: 0, end: 12 }, 3)
+  stops = water.stops_before(12)
   var letters = ""
   for start in 0..12 {
     letters.add(if overlap(stops, Span { start, end: start + 1 }) { "x" } else { "." })
@@ -23,13 +23,14 @@ test "a stop lasts until the water is seen to be cooled" {
   expect stopped([(0, 5), (2, 0), (6, 5)], [(0, 12)]) == "..xxxx......"
 }
 
-test "a stop is only in doubt for so long, even if it began before the span" {
-  expect stopped([(2, 0)], [(0, 12)]) == "..xxxxx....."
-  expect stopped([(-4, 0)], [(0, 12)]) == "x..........."
+test "a stop lasts however long the sensors are silent or faulty, and however early it began" {
+  expect stopped([(2, 0)], [(0, 12)]) == "..xxxxxxxxxx"
+  expect stopped([(2, 0), (3, none), (9, none), (10, 5)], [(0, 12)]) == "..xxxxxxxx.."
+  expect stopped([(-1000, 0), (4, 5)], [(0, 12)]) == "xxxx........"
 }
 
 test "the temperatures can show a stop by themselves, but not a restart" {
-  expect stopped([], [(0, 12), (2, 7), (4, 12)]) == "..xxxxx....."
+  expect stopped([], [(0, 12), (2, 7), (4, 12)]) == "..xxxxxxxxxx"
 }
 
 test "a silent or faulty sensor isn't a stop" {
