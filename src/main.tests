@@ -1597,3 +1597,76 @@ test "a long silence alone isn't a stop" with Peers = Site {} {
   Peers.spells = [spell("A-flow", "1:01", "4:00", none)]
   expect_six_hours(true_loads, ["used 11700", "excluded: flow sensor silent 9900"])
 }
+
+// A's flow reads `liters` from 1:00 to 1:59, and its next sample is at `next`.
+fn false_flow_until(next: Str, liters: F64 = 5.0) -> List<Spell> {
+  [
+    always_reads("B", 72.0),
+    spell("A-flow", "1:00", "2:00", liters),
+    spell("A-flow", "2:00", next, none),
+  ]
+}
+
+// The report's sections, with one band for every load and 1:00 to 2:00 left out for A.
+fn sections_without_the_test() -> List<Text> {
+  choices = `, "band_width": 500` + leaving_out([stretch("A", "01:00", "02:00", "test")])
+  sections_for(plant_of([("A", none), ("B", none)], choices))
+}
+
+test "a false flow that's left out doesn't count after its stretch" with Peers = Site {} {
+  Peers.spells = false_flow_until("2:14")
+  sections = sections_without_the_test()
+  expect load_rows(sections) == ["0-500 A 419 5.99 0.588 4.75 1", "0-500 B 419 5.82 0.604 6.00 2"]
+  expect_times(sections, [
+    "used 17100",
+    "excluded: left out (test) 3600",
+    "excluded: too little of the meter interval 60",
+    "excluded: next to time left out 840",
+  ])
+}
+
+test "the rest of the interval that it holds in is judged as usual" with Peers = Site {} {
+  Peers.spells = false_flow_until("2:01")
+  expect_times(sections_without_the_test(), [
+    "used 17940",
+    "excluded: left out (test) 3600",
+    "excluded: next to time left out 60",
+  ])
+}
+
+test "a flow that's left out still shows a stop" with Peers = Site {} {
+  Peers.spells = false_flow_until("2:05", liters: 0.0)
+  expect_times(sections_without_the_test(), [
+    "used 16200",
+    "excluded: left out (test) 3600",
+    "excluded: no water flowing 300",
+    "excluded: next to a stop in cooling 1500",
+  ])
+}
+
+fn sections_at_one_tower(without: Text) -> List<Text> {
+  sections_for(plant_of([("A", "tower"), ("B", "tower")], leaving_out([without])))
+}
+
+test "a shared condenser's reading is only lost to the chiller that it's left out for"
+    with Peers = Site { spells: [spell("tower", "2:00", "2:10", none)] } {
+  expect_times(sections_at_one_tower(stretch("A", "01:00", "02:00", "test")), [
+    "used 17400",
+    "excluded: left out (test) 3600",
+    "excluded: next to time left out 600",
+  ])
+}
+
+test "a reading from before a stretch still holds after it"
+    with Peers = Site { spells: [spell("tower", "1:00", "1:10", none)] } {
+  expect_times(sections_at_one_tower(stretch("A", "01:00", "01:05", "test")), [
+    "used 21300",
+    "excluded: left out (test) 300",
+  ])
+}
+
+test "no sensor's reading counts if it's from a stretch before the period" with Peers = Site {} {
+  Peers.spells = [spell(each("A-flow", "A-in", "A-out", "tower"), "0:00", "0:05", none)]
+  early = stretch("A", "23:50", "23:59:01", "test").replace("07-01", "06-30")
+  expect_times(sections_at_one_tower(early), ["used 21300", "excluded: next to time left out 300"])
+}
