@@ -264,6 +264,45 @@ test "false readings in time that's left out change nothing" (
   expect if has_spikes { found.used == expected.used } else { found == expected }
 }
 
+// ## Sensors that are read now and then
+
+type Pace = Int where 1 <= it <= 12
+
+// A reading every `pace` seconds, which is `error` too high if it's taken in `left_out`.
+fn misread_sensor(pace: Pace, truth: Value, error: Int, left_out: [Omission]) -> History {
+  var readings = List<(Int, Value?)>()
+  for index in 0..60 / pace {
+    at = index * pace - 2
+    readings.push((at, if why_at(left_out, at) is none { truth } else { truth + error }))
+  }
+
+  history_of(12, readings)
+}
+
+test "a believable reading that's left out changes nothing, however long it holds" (
+  paces: [Pace; 4],
+  listed: Listed,
+  start: Offset,
+) {
+  left_out = omissions_in(listed)
+  var power = List<(Int, Value?)>()
+  for at in -4..52 by 4 { power.push((at, 70_000)) }
+  chiller = Operation(history_of(4, power), 10_000, 0)
+  bands = degrees.Bands { unit: :celsius, width: 2 }
+  accounts = [0, 1000].map(error => {
+    water = Water {
+      flow: misread_sensor(paces[0], 20_000, error, left_out),
+      entering: misread_sensor(paces[1], 12_000, error, left_out),
+      leaving: misread_sensor(paces[2], 7_000, -error, left_out),
+    }
+
+    condenser = misread_sensor(paces[3], 225_000, error, left_out)
+    of_period(chiller, water, condenser, left_out, Span { start, end: 48 }, 100_000, bands)
+  })
+
+  expect accounts[0] == accounts[1]
+}
+
 // ## A load that changes in any way
 
 // A second's flow is 10 L/s, doubled this many times.

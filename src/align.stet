@@ -106,6 +106,19 @@ spec fn is_near_stop(chiller: Operation, water: Water, second: Int) -> Bool {
   }
 }
 
+// Whether a flow or a temperature that holds at `second` was read in time that's left out.
+spec fn has_left_out_reading(
+  water: Water,
+  condenser: History?,
+  left_out: [Omission],
+  second: Int,
+) -> Bool {
+  omissions.has_reading(left_out, water.flow, second)
+    or omissions.has_reading(left_out, water.entering, second)
+    or omissions.has_reading(left_out, water.leaving, second)
+    or (condenser is some(sensor) and omissions.has_reading(left_out, sensor, second))
+}
+
 spec fn is_good(
   sample: Sample,
   chiller: Operation,
@@ -263,6 +276,13 @@ pub fn stretches(
   } by {
     prove omissions.has(left_out, omission.span.start)
     prove if stretch.verdict is :usable(_) { not omissions.has(left_out, stretch.span.start) }
+  }
+
+  // Nor does it rest on a flow or a temperature that was read in such time.
+  claim every stretch in result, second in stretch.span.start..stretch.span.end {
+    if stretch.verdict is :usable(_) {
+      not has_left_out_reading(water, condenser, left_out, second)
+    }
   }
 
   // No good second is lost, unless the engineer left it out.

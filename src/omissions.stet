@@ -1,6 +1,6 @@
 // The time that the engineer leaves out of one chiller's evidence. A list of omissions is in the
 // plant file's order, which needn't be that of time, and they may overlap.
-import ./history { Second, Span }
+import ./history { History, Second, Span }
 
 pub data Omission { span: Span, why: Text }
 
@@ -17,6 +17,13 @@ pub spec fn gives(left_out: [Omission], second: Int, why: Str) -> Bool {
     omission.span.start <= second < omission.span.end
       and omission.why == why
       and not has(left_out[..index], second)
+  }
+}
+
+// Whether the reading of `sensor` that holds at `second` was taken in time that's left out.
+pub spec fn has_reading(left_out: [Omission], sensor: History, second: Int) -> Bool {
+  any index, reading in sensor.readings {
+    sensor.holds(index, second) and has(left_out, reading.at)
   }
 }
 
