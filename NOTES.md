@@ -4,14 +4,9 @@
 - **Should a second that's too efficient cost its interval if it's outside the period?** It isn't
   counted under any reason, so it doesn't. An interval that the period cuts can still be used, as it
   can after any other change of load in its unseen quarter.
-- **What of a meter interval that's only partly left out?** Its one power value is an average over the
-  left-out seconds too, so using the rest would break rule 8. We use none of it. If three quarters or
-  more remain, they get a reason that the ticket doesn't have, "next to time left out". So each end of
-  a stretch can cost up to one more interval.
-- **Which `why` gets a second that's in two stretches?** We count it once, under the first stretch in
-  the list that's for that chiller and has that second.
-- **Does a flow or a temperature that was read in a stretch hold after it?** We let it hold as usual,
-  since the server records each change. So a stretch should last until the readings are true again.
+- **Can a reading that's left out end a stop?** Such readings still show stops, so we let them show
+  the water being cooled again too. If a sensor falsely shows cooling while the chiller is stopped, and
+  its meter doesn't show the stop, the stretch has to cover the startup as well.
 
 ## Rules that must always hold
 1. A reading is never carried forward past its freshness limit.
@@ -29,6 +24,7 @@
 9. Leaving out one chiller's time never changes another chiller's COPs or hours.
 10. With nothing left out, the report is exactly as it would be without `leave_out`.
 11. No power value is evidence if some of its interval was dropped for too high an efficiency.
+12. No flow or temperature read in time that's left out for a chiller adds to that chiller's evidence.
 
 ## Other rules
 - A reading counts from the start of the second that it's in. Of several in one second, the last wins.
@@ -61,7 +57,7 @@
 - A second is excluded if no water flows, the water isn't cooled, or the COP would be over 20.
 - A second with several reasons to be excluded gets the first of: being left out, the power and the
   chiller's state, the flow sensor, the entering sensor, the leaving sensor, the condenser sensor, the
-  checks in the line above, and being next to a stop in cooling.
+  checks in the line above, being next to a stop in cooling, and resting on a reading that's left out.
 - A second is usable if it's in the period, and none of those reasons excludes it. An interval's usable
   seconds are then judged together. If they're under three quarters of its length, they're excluded as
   "too little of the meter interval". Otherwise, if any of the interval is left out, even outside the
@@ -71,6 +67,10 @@
   their reasons, and the intervals next to it aren't affected.
 - A stretch that's left out isn't a stop, so no startup time follows it. But a stop or a gap in power
   that the readings show during it still excludes the time around it, as rule 4 needs.
+- A flow or a temperature, the condenser's included, that was read in a stretch makes each later second
+  that it holds in "next to time left out", even if the stretch is before the period. The rest of that
+  interval is judged as usual. A reading from before a stretch holds after it.
+- A second that's in several stretches is counted under the first in the list that's for its chiller.
 - Each `why` has one row for each chiller, right after `used`. They're in the order in which each first
   appears in the whole of `leave_out`, whichever chiller or time that stretch is for.
 - A load is an amount of cooling, and not a share of the chiller's capacity. So a ranking says which

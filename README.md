@@ -63,17 +63,23 @@ order:
 `why`, ahead of any other reason. With those two in the demo's file, it has these among its rows:
 
     Chiller  Time                                           Seconds   Hours
-    CH-1     used                                            424010  117.78
+    CH-1     used                                            422758  117.43
     CH-1     excluded: left out (meter test)                   3660    1.01
     CH-1     excluded: left out (tower repair)                 9000    2.50
-    CH-1     excluded: next to time left out                    240    0.06
-    CH-2     used                                            298357   82.87
+    CH-1     excluded: next to time left out                    292    0.08
+    CH-2     used                                            296233   82.28
     CH-2     excluded: left out (tower repair)                 9000    2.50
+    CH-2     excluded: next to time left out                     24    0.00
 
 A power value is an average over its whole interval, so none of an interval is used if any of it is
 left out. The rest is "next to time left out", as 10:01 to 10:05 is here, or "too little of the meter
 interval" if it's under three quarters. A second that's in two stretches goes under the first in the
 list.
+
+A flow or a temperature that was read in a stretch isn't evidence after it either, though it can still
+show a stop. Until that sensor's next reading, a second that would have been usable is "next to time
+left out". So a steady sensor, which is seldom recorded, can cost some time after a stretch, up to its
+freshness limit.
 
 ## Where a COP can still be wrong
 
@@ -95,8 +101,8 @@ readings, but not these:
 - **A stop whose last sign is long before the period** is missed if the meter doesn't show it, and its
   restart counts as evidence. A flow or a temperature is only read from the startup time, three hours and
   its freshness limit before the period, which is 3 hours 35 minutes by default.
-- **A false flow or temperature from a stretch that's left out** still holds after it, until the
-  sensor's next reading or its freshness limit. So end the stretch once the readings are true again.
+- **A stop that false readings hide** is missed, even in a stretch that's left out. If the meter and the
+  water both show a stopped chiller running, leave out its startup too.
 
 Even with condenser points, these aren't corrected for:
 
@@ -175,7 +181,7 @@ tested: the wording, the order, which name goes where, and every column of both 
 
 **Judging each second**
 - A second is usable exactly when all of these hold:
-  - It isn't left out.
+  - It isn't left out, and its flow and temperatures weren't read in time that is.
   - Its flow, temperatures and power are each their sensor's latest reading, and within its freshness
     limit. That includes the condenser's temperature, if it has such a point.
   - The meter shows the chiller running through its whole interval, the startup time and one interval
@@ -188,8 +194,8 @@ tested: the wording, the order, which name goes where, and every column of both 
   the startup time after that, or over the five minutes before the water showed it. A stop that
   none of the fetched readings show isn't covered, and nor is its restart.
 - An excluded second's reason is true of it. A sensor is only blamed if the chiller is steady, and the
-  sensors before it in the report's order are fresh. A second is only "next to a stop in cooling" if
-  nothing else is wrong with it.
+  sensors before it in the report's order are fresh. A second is only "next to a stop in cooling" if its
+  readings are otherwise good, and a left-out reading is only blamed if nothing else is wrong.
 - Only tested: the choice among starting up, shutting down and being next to a gap, where more than
   one is true. It's compared with a model that judges each second by itself.
 
@@ -215,8 +221,9 @@ tested: the wording, the order, which name goes where, and every column of both 
 - It's counted under the `why` of such a stretch, whatever its readings.
 - It adds nothing to the evidence that COPs, ranks and percentages are made from. Nor does the power
   value of an interval that has such a second.
-- That's proved of the time, and not of the readings taken in it. Those can still change a COP: a flow
-  or a temperature holds after the stretch, and they all still say whether the chiller was running.
+- No second is evidence while it rests on a flow or a temperature that was read in such time.
+- Left-out readings can still change which other seconds are used. They say whether the chiller was
+  running, and one that holds after its stretch can make an efficiency too high.
 - Only tested: which `why` it gets if stretches overlap, and that an empty list gives the same report
   as none.
 

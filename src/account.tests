@@ -109,7 +109,8 @@ fn in_steps(thousandths: Int, unit: degrees.Unit) -> Value {
   if unit is :celsius { 9 * thousandths } else { 5 * (thousandths - 32_000) }
 }
 
-// The chiller is already running before the first slot, and goes on after the last.
+// The chiller is already running before the first slot, and goes on after the last. Its water's
+// temperatures are read once, before any time that's left out.
 fn account_of(
   slots: [Slot],
   length: Length,
@@ -132,8 +133,8 @@ fn account_of(
 
   water = Water {
     flow: history_of(1, flow),
-    entering: history_of(100, [(0, 17_000)]),
-    leaving: history_of(100, [(0, 7_000)]),
+    entering: history_of(100, [(-3, 17_000)]),
+    leaving: history_of(100, [(-3, 7_000)]),
   }
 
   chiller = Operation(history_of(length, power), 10_000, 0)

@@ -16,7 +16,8 @@ const shutdown_seconds = 300
 
 // These are in the report's order. A second that has several gets the first, except that the five
 // about the power and the chiller's state count as one. `near_implausible` and those after
-// `near_stop` are given to an interval's usable seconds together, in account's own order.
+// `near_stop` are given to an interval's usable seconds together, in account's own order. A second
+// is also `near_left_out` by itself, if it would be usable but for a reading that's left out.
 pub table Reason   | label: Str {
   power_missing    | "no power reading"
   off              | "chiller off"
@@ -201,27 +202,40 @@ spec fn is_fair(
   chiller: Operation,
   water: Water,
   condenser: History?,
+  left_out: [Omission],
   second: Int,
 ) -> Bool {
   match verdict {
     :usable(sample) => is_good(sample, chiller, water, condenser, second)
+      and not has_left_out_reading(water, condenser, left_out, second)
     :left_out(_) => false
+    :excluded(:near_left_out) => has_left_out_reading(water, condenser, left_out, second)
+      and any sample: Sample { is_good(sample, chiller, water, condenser, second) }
     :excluded(reason) => applies(reason, chiller, water, condenser, second)
       and comes_first(reason, chiller, water, condenser, second)
   }
 }
 
-// A good second can't fairly be excluded, or be usable with any other readings.
+// A good second can only fairly be excluded for a reading that's left out, and can't be usable with
+// any other readings.
 proof fn good_second_is_usable(
   verdict: Verdict,
   sample: Sample,
   chiller: Operation,
   water: Water,
   condenser: History?,
+  left_out: [Omission],
   second: Int,
 ) {
-  require is_fair(verdict, chiller, water, condenser, second)
-  claim if is_good(sample, chiller, water, condenser, second) { verdict == :usable(sample) }
+  require is_fair(verdict, chiller, water, condenser, left_out, second)
+  claim if is_good(sample, chiller, water, condenser, second) {
+    verdict
+      == if has_left_out_reading(water, condenser, left_out, second) {
+        :excluded(:near_left_out)
+      } else {
+        :usable(sample)
+      }
+  }
 }
 
 spec fn is_in_its_interval(stretch: Stretch, chiller: Operation) -> Bool {
@@ -259,7 +273,7 @@ pub fn stretches(
         omissions.gives(left_out, second, why)
       } else {
         not omissions.has(left_out, second)
-          and is_fair(stretch.verdict, chiller, water, condenser, second)
+          and is_fair(stretch.verdict, chiller, water, condenser, left_out, second)
       }
     }
   }
@@ -285,13 +299,18 @@ pub fn stretches(
     }
   }
 
-  // No good second is lost, unless the engineer left it out.
+  // No good second is lost, unless the engineer left out it or one of its readings.
   claim every stretch in result, second in stretch.span.start..stretch.span.end, sample: Sample {
     if is_good(sample, chiller, water, condenser, second) and not omissions.has(left_out, second) {
-      stretch.verdict == :usable(sample)
+      stretch.verdict
+        == if has_left_out_reading(water, condenser, left_out, second) {
+          :excluded(:near_left_out)
+        } else {
+          :usable(sample)
+        }
     }
   } by {
-    good_second_is_usable(stretch.verdict, sample, chiller, water, condenser, second)
+    good_second_is_usable(stretch.verdict, sample, chiller, water, condenser, left_out, second)
   }
 
   // A stretch that's usable, or has too high an efficiency, lies within one of the meter's
@@ -338,6 +357,7 @@ pub fn stretches(
   }
 
   stops = water.stops_before(period.end + chiller.power.limit + shutdown_seconds)
+  held_over = held_over_times(water, condenser, left_out)
 
   var found = List<Stretch>(), start = period.start, held = omissions.at(left_out, period.start)
   while start < period.end {
@@ -355,7 +375,7 @@ pub fn stretches(
     stretch = if held.why is some(why) {
       Stretch { span: rest, verdict: :left_out(why), interval_end: rest.end }
     } else {
-      first_stretch(chiller, water, condenser, stops, rest)
+      first_stretch(chiller, water, condenser, left_out, stops, held_over, rest)
     }
 
     start = stretch.span.end
@@ -365,14 +385,46 @@ pub fn stretches(
   found
 }
 
+spec fn are_held_over(
+  times: Set<Second>,
+  water: Water,
+  condenser: History?,
+  left_out: [Omission],
+) -> Bool {
+  omissions.are_held_over(times, left_out, water.flow)
+    and omissions.are_held_over(times, left_out, water.entering)
+    and omissions.are_held_over(times, left_out, water.leaving)
+    and if condenser is some(sensor) {
+      omissions.are_held_over(times, left_out, sensor)
+    } else {
+      true
+    }
+}
+
+// When the readings were taken that may hold after time that's left out. They're found once, since
+// searching `left_out` for every reading would be slow.
+fn held_over_times(water: Water, condenser: History?, left_out: [Omission]) -> Set<Second> {
+  claim are_held_over(result, water, condenser, left_out)
+
+  var times = omissions.held_over(left_out, water.flow)
+  times.add_all(omissions.held_over(left_out, water.entering))
+  times.add_all(omissions.held_over(left_out, water.leaving))
+  if condenser is some(sensor) { times.add_all(omissions.held_over(left_out, sensor)) }
+  times
+}
+
 // Returns the beginning of `rest`, up to the first change in any history.
 fn first_stretch(
   chiller: Operation,
   water: Water,
   condenser: History?,
+  left_out: [Omission],
   stops: [Span],
+  held_over: Set<Second>,
   rest: Span,
 ) -> Stretch {
+  proved require every second in rest.start..rest.end { not omissions.has(left_out, second) }
+  proved require are_held_over(held_over, water, condenser, left_out)
   proved require water.has_stops(stops, rest.end + chiller.power.limit + shutdown_seconds)
   claim result.span.start == rest.start and result.span.end <= rest.end
   claim if result.verdict is :usable(sample) {
@@ -382,7 +434,7 @@ fn first_stretch(
   }
 
   claim every second in result.span.start..result.span.end {
-    is_fair(result.verdict, chiller, water, condenser, second)
+    is_fair(result.verdict, chiller, water, condenser, left_out, second)
   }
 
   claim if result.verdict is :usable(sample) { is_plausible(sample) }
@@ -398,8 +450,11 @@ fn first_stretch(
   var verdict = judge(power.phase, flow.signal, entering.signal, leaving.signal, warmth?.signal)
   if verdict is :usable(_) {
     since = power.until - chiller.power.limit - chiller.startup_seconds
+    read_at = [flow.read_at, entering.read_at, leaving.read_at, warmth?.read_at]
     if evaporator.overlap(stops, Span { start: since, end: power.until + shutdown_seconds }) {
       verdict = :excluded(:near_stop)
+    } else if read_at.any(time => time is some(at) and held_over.has(at)) {
+      verdict = :excluded(:near_left_out)
     }
   }
 

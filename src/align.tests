@@ -114,10 +114,12 @@ fn model_verdict(
   leaving_reading = unexpired(water.leaving, second) else return :excluded(:leaving_silent)
   leaving = leaving_reading.value else return :excluded(:leaving_faulty)
   var warmth: Value? = none
+  var readings: List<Reading> = [flow_reading, entering_reading, leaving_reading]
   if condenser is some(sensor) {
     reading = unexpired(sensor, second) else return :excluded(:condenser_silent)
     if reading.value is none { return :excluded(:condenser_faulty) }
     warmth = reading.value
+    readings.push(reading)
   }
 
   if flow <= 0 { return :excluded(:no_flow) }
@@ -129,6 +131,12 @@ fn model_verdict(
   if may_be_stopped(water, interval.at - startup) { return :excluded(:near_stop) }
   for near in interval.at - startup..interval.at + power.limit + five_minutes {
     if sign_of_stop(water, near) == true { return :excluded(:near_stop) }
+  }
+
+  for omission in left_out {
+    if readings.any(reading => omission.span.start <= reading.at < omission.span.end) {
+      return :excluded(:near_left_out)
+    }
   }
 
   :usable(Sample { flow, entering, leaving, condenser: warmth, watts })

@@ -25,8 +25,9 @@ pub data Reading { at: Second, value: Value? }
 
 pub type Signal = fresh(Value) | faulty | silent
 
-// A signal, and the first second at which it may be different.
-pub data Held { signal: Signal, until: Second }
+// A signal, the time of its reading unless it's silent, and the first second at which it may be
+// different.
+pub data Held { signal: Signal, read_at: Second? = none, until: Second }
 
 pub type History { pub readonly readings: List<Reading>, pub readonly limit: Limit }
   claim every i in 0..@readings.size, j in 0..i { @readings[j].at < @readings[i].at }
@@ -122,6 +123,15 @@ pub fn History.at(self, second: Second) -> Held {
   // Nor is it dropped early.
   claim if result.signal is not :silent { @lasts_until(second, result.until) }
 
+  // `read_at` is the time of the one reading that holds, if any does.
+  claim if result.read_at is some(at) {
+    any i in 0..@readings.size { @holds(i, second) and @readings[i].at == at }
+  }
+
+  claim every i in 0..@readings.size, held in second..result.until {
+    if @holds(i, held) { result.read_at == @readings[i].at }
+  }
+
   // A sensor is only called faulty while its latest reading is a fault.
   claim if result.signal is :faulty {
     every held in second..result.until { @is_faulty(held) }
@@ -139,5 +149,5 @@ pub fn History.at(self, second: Second) -> Held {
   if second >= expiry { return Held { signal: :silent, until: next } }
 
   signal: Signal = if latest.value is some(value) { :fresh(value) } else { :faulty }
-  Held { signal, until: min(next, expiry) }
+  Held { signal, read_at: latest.at, until: min(next, expiry) }
 }

@@ -3,16 +3,16 @@ import ./samples { history_of }
 test "a reading holds from its own second until its limit" {
   sensor = history_of(60, [(100, 7)])
   expect sensor.at(99) == Held { signal: :silent, until: 100 }
-  expect sensor.at(100) == Held { signal: :fresh(7), until: 160 }
+  expect sensor.at(100) == Held { signal: :fresh(7), read_at: 100, until: 160 }
   expect sensor.at(159).signal == :fresh(7)
   expect sensor.at(160).signal == :silent
 }
 
 test "a newer reading or a fault ends a reading early" {
   sensor = history_of(60, [(100, 7), (110, 8), (120, none)])
-  expect sensor.at(100) == Held { signal: :fresh(7), until: 110 }
-  expect sensor.at(110) == Held { signal: :fresh(8), until: 120 }
-  expect sensor.at(120) == Held { signal: :faulty, until: 180 }
+  expect sensor.at(100) == Held { signal: :fresh(7), read_at: 100, until: 110 }
+  expect sensor.at(110) == Held { signal: :fresh(8), read_at: 110, until: 120 }
+  expect sensor.at(120) == Held { signal: :faulty, read_at: 120, until: 180 }
   expect sensor.at(180).signal == :silent
 }
 

@@ -1347,9 +1347,12 @@ test "a left-out minute doesn't reach a COP through its interval's average power
   ])
 }
 
+// Each sensor is read as the stretch ends, so that no left-out reading holds after it.
 test "what a stretch leaves of an interval is still too little if it's under three quarters"
-    with Peers = Pair {} {
-  Peers.odd_kilowatts = each(70.0, 65_535.0)
+    with Peers = Site {} {
+  Peers.spells =
+    ["A-flow", "A-in", "A-out"].map(point => spell(point, "2:01:16", "2:02", usual_value(point)))
+  Peers.spells.push(spell("A", "1:00", "1:05", each(70.0, 65_535.0)))
   expect_times(sections_without([stretch("A", "01:03:45", "02:01:16", "meter test")]), [
     "used 17700",
     "excluded: left out (meter test) 3451",

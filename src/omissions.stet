@@ -56,3 +56,29 @@ pub fn overlap(left_out: [Omission], span: Span) -> Bool {
 
   left_out.any(omission => omission.span.start < span.end and span.start < omission.span.end)
 }
+
+// Whether `times` are all left out, and have each left-out reading of `sensor` that holds later, in
+// time that isn't.
+pub spec fn are_held_over(times: Set<Second>, left_out: [Omission], sensor: History) -> Bool {
+  (every at: Second {
+    if times.has(at) { has(left_out, at) }
+  })
+    and every index, reading in sensor.readings, second: Int {
+      if sensor.holds(index, second) and has(left_out, reading.at) and not has(left_out, second) {
+        times.has(reading.at)
+      }
+    }
+}
+
+// The time of the last reading in each omission, which is the only one that can hold after it.
+pub fn held_over(left_out: [Omission], sensor: History) -> Set<Second> {
+  claim are_held_over(result, left_out, sensor)
+
+  var times = Set<Second>()
+  for omission in left_out {
+    at = sensor.at(omission.span.end - 1).read_at else continue
+    if at >= omission.span.start { times.add(at) }
+  }
+
+  times
+}

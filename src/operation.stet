@@ -138,7 +138,7 @@ pub fn Operation.at(self, second: Second) -> HeldPhase {
       and every held in result.until - @power.limit..result.until { @is_settled(held) }
   }
 
-  Held { signal, until } = @power.at(second)
+  Held { signal, until, .. } = @power.at(second)
   :fresh(watts) = signal else return HeldPhase { phase: :no_reading, until }
   run = @run_at(second) else return HeldPhase { phase: :off, until }
 
