@@ -493,6 +493,34 @@ test "each token goes to its own server and nowhere else" {
   })
 }
 
+// Runs the tool with `token` and `address` for `server`, which is "TRENDS" or "METERS".
+fn with_token(server: Str, token: Str, address: Str, scene: fn()) {
+  other = if server == "TRENDS" { "METERS" } else { "TRENDS" }
+  scenarios.run(
+    main,
+    autostart: false,
+    settings: [
+      "{server}_TOKEN={token}",
+      "{server}_URL={address}",
+      "{other}_URL={peer_address(other.lower_ascii())}",
+    ],
+    files: [("plant.json", plant_file)],
+    scene,
+  )
+}
+
+test "a token for a plain http address is refused in the engineer's own terms" {
+  server = each("TRENDS", "METERS")
+  with_token(server, "placeholder", "http://{server.lower_ascii()}.example", () => {
+    since = checkpoint()
+    expect run_command(half_day) == refusal(
+      2,
+      "{server}_TOKEN is set, so {server}_URL has to be an https or a loopback address",
+    )
+    expect since.outgoing_calls("GET").is_empty()
+  })
+}
+
 // ## A chiller that stops and starts at any minute
 //
 // Once it's settled, it cools 10 L/s from 12 to 7 °C on 41.9 kW, which is a COP of 5. For 20
