@@ -521,6 +521,58 @@ test "a token for a plain http address is refused in the engineer's own terms" {
   })
 }
 
+table Host            | text: Str            | is_loopback: Bool {
+  name                | "trends.example"     | false
+  private             | "10.0.0.1"           | false
+  unspecified         | "0.0.0.0"            | false
+  below_localhost     | "a.localhost"        | false
+  localhost_as_prefix | "localhost.example"  | false
+  loopback_as_prefix  | "127.0.0.1.example"  | false
+  mapped              | "[::ffff:127.0.0.1]" | false
+  localhost           | "localhost"          | true
+  capitals            | "LOCALHOST"          | true
+  v4                  | "127.0.0.2"          | true
+  v6                  | "[::1]"              | true
+}
+
+// Nothing answers at these addresses, so one that's accepted ends with exit code 1.
+test "however an address is written, a token is refused just if it isn't https or loopback" {
+  (scheme, is_encrypted) = each(
+    ("http", false),
+    ("HTTP", false),
+    ("ws", false),
+    ("https", true),
+    ("HTTPS", true),
+    ("wss", true),
+  )
+  host = each(Host.all)
+  with_token("TRENDS", "placeholder", "{scheme}://{host.text}{each("", ":9/https")}", () => {
+    run = run_command(half_day)
+    if is_encrypted or host.is_loopback {
+      expect run.exit_code == 1 and not run.stderr.contains("placeholder")
+    } else {
+      expect run
+        == refusal(2, "TRENDS_TOKEN is set, so TRENDS_URL has to be an https or a loopback address")
+    }
+  })
+}
+
+test "a token that's malformed is named, and never shown" {
+  (token, why) = each(
+    (
+      "Bearer placeholder",
+      "it starts with the scheme, which is added automatically. Set it to just the token",
+    ),
+    (
+      " placeholder",
+      "it has to be 1 to 16,384 bytes, with no control characters, line breaks or surrounding spaces",
+    ),
+  )
+  with_token("METERS", token, "https://meters.example", () => {
+    expect run_command(half_day) == refusal(2, "\"METERS_TOKEN\": {why}")
+  })
+}
+
 // ## A chiller that stops and starts at any minute
 //
 // Once it's settled, it cools 10 L/s from 12 to 7 °C on 41.9 kW, which is a COP of 5. For 20
