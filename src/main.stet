@@ -3,7 +3,9 @@
 // Reads each chiller's histories from the two building servers, and reports how efficiently it ran
 // at each load.
 import cli
+import error
 import io
+import net
 import settings
 import system
 import tasks
@@ -38,14 +40,24 @@ fn connect() -> Servers {
   meters_url = settings.url("METERS_URL") else fail settings.invalid("METERS_URL", "isn't set")
   var trends_api = patient_client(trends_url), meters_api = patient_client(meters_url)
   if settings.has("TRENDS_TOKEN") {
+    require_safe_address("TRENDS_TOKEN", "TRENDS_URL", trends_url)
     trends_api.auth = web.bearer_from_env("TRENDS_TOKEN", trends_url)
   }
 
   if settings.has("METERS_TOKEN") {
+    require_safe_address("METERS_TOKEN", "METERS_URL", meters_url)
     meters_api.auth = web.bearer_from_env("METERS_TOKEN", meters_url)
   }
 
   Servers { trends: Trends { api: trends_api }, meters: Meters { api: meters_api } }
+}
+
+// The HTTP library refuses the same addresses, but its advice is for a programmer.
+fn require_safe_address(token_name: Literal, url_name: Literal, url: Url) {
+  origin = Url.raw_parts(url.origin()) else panic("a setting's URL has a valid origin")
+  is_loopback = origin.host is some(host) and net.is_loopback(host.lower_ascii())
+  if origin.scheme == "https" or is_loopback { return }
+  fail error.other("{token_name} is set, so {url_name} has to be an https or a loopback address")
 }
 
 // Building servers are slow, and every call only reads, so one that fails can be made again.
