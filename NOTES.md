@@ -67,9 +67,10 @@
   their reasons, and the intervals next to it aren't affected.
 - A stretch that's left out isn't a stop, so no startup time follows it. But a stop or a gap in power
   that the readings show during it still excludes the time around it, as rule 4 needs.
-- A flow or a temperature, the condenser's included, that was read in a stretch makes each later second
-  that it holds in "next to time left out", even if the stretch is before the period. The rest of that
-  interval is judged as usual. A reading from before a stretch holds after it.
+- A flow or a temperature, the condenser's included, that was read in a stretch isn't evidence after it,
+  even if the stretch is before the period. While it holds, a second that would be usable is "next to
+  time left out", and the rest of that interval is judged as usual. A reading from before a stretch
+  holds after it.
 - A second that's in several stretches is counted under the first in the list that's for its chiller.
 - Each `why` has one row for each chiller, right after `used`. They're in the order in which each first
   appears in the whole of `leave_out`, whichever chiller or time that stretch is for.

@@ -14,22 +14,23 @@ second by second, and leaves out startups, shutdowns, silent sensors and reading
 
 Part of the report:
 
-    CH-2 uses 12.7% less electricity than CH-1, on 45.44 hours in like conditions.
+    CH-2 uses 12.8% less electricity than CH-1, on 45.19 hours in like conditions.
     CH-1 ranks first at 300-450 kW with the condenser at 22 to 24 degC.
     CH-1 ranks first at 300-450 kW with the condenser at 24 to 26 degC.
     CH-2 ranks first at 450-600, 600-750 kW with the condenser at 22 to 24 degC.
 
     Load (kW)  Condenser (degC)  Chiller  Mean load  Mean condenser   COP  kW/ton  Hours  Rank
-    150-300    24 to 26          CH-1           253            24.5  5.81   0.605   2.50  nothing to compare with
-    150-300    24 to 26          CH-2           286            24.8  4.81   0.731   0.66  too little evidence
-    300-450    22 to 24          CH-1           380            23.1  5.77   0.610   7.30  1
-    300-450    22 to 24          CH-2           380            23.1  5.37   0.655   6.39  2
+    150-300    24 to 26          CH-1           255            24.5  5.81   0.605   2.41  nothing to compare with
+    150-300    24 to 26          CH-2           289            24.8  4.82   0.730   0.58  too little evidence
+    300-450    22 to 24          CH-1           381            23.0  5.77   0.610   7.22  1
+    300-450    22 to 24          CH-2           381            23.1  5.38   0.654   6.31  2
 
     Chiller  Time                                           Seconds   Hours
-    CH-2     used                                            307357   85.37
+    CH-2     used                                            305257   84.79
     CH-2     excluded: starting up                            10500    2.91
     CH-2     excluded: flow sensor silent                     17184    4.77
     CH-2     excluded: condenser temperature sensor faulty      116    0.03
+    CH-2     excluded: next to a stop in cooling               2100    0.58
     CH-2     excluded: too little of the meter interval         399    0.11
 
 COP is the cooling delivered for each unit of electricity, so higher is better. kW/ton is the same
@@ -191,8 +192,8 @@ tested: the wording, the order, which name goes where, and every column of both 
     minutes after it. A stop lasts until the water is seen to be cooled again, however long they're
     silent or faulty.
 - So a usable second's power is never averaged over time when the meter or the water showed a stop, over
-  the startup time after that, or over the five minutes before the water showed it. A stop that
-  none of the fetched readings show isn't covered, and nor is its restart.
+  the startup time after that, or over the five minutes before the water showed it. A stop that none of
+  the fetched readings show isn't covered, and nor is its restart.
 - An excluded second's reason is true of it. A sensor is only blamed if the chiller is steady, and the
   sensors before it in the report's order are fresh. A second is only "next to a stop in cooling" if its
   readings are otherwise good, and a left-out reading is only blamed if nothing else is wrong.
