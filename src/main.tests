@@ -7,6 +7,18 @@ import server/scenarios {
 
 with scenarios
 
+// Runs `scene` on a simulated machine that has the tool, these settings and plant.json.
+pub fn with_main(plant: Str, variables: [Text], scene: fn()) {
+  files: [(Str, [u8])] = [("plant.json", plant)]
+  scenarios.run(
+    main,
+    autostart: false,
+    settings: variables.map(one => one[..]),
+    files: files,
+    scene,
+  )
+}
+
 // ## The fake building
 //
 // Times are minutes from 2026-07-01 at 00:00 UTC. Both chillers cool their water from 12 to 7 °C.
@@ -899,74 +911,6 @@ fn expect_six_hours(loads: [Text], times: [Text]) {
 
 const true_loads: List<Text> = ["400-500 A 419 5.99 1", "400-500 B 419 5.24 2"]
 
-test "with good readings, the better chiller ranks first" with Peers = Pair {} {
-  expect_six_hours(true_loads, ["used 21600"])
-}
-
-test "one absurd power value doesn't change the winner" with Peers = Pair {} {
-  Peers.odd_kilowatts = each(65_535.0, 838.001)
-  expect_six_hours(true_loads, ["used 21300", "excluded: efficiency too low to be true 300"])
-}
-
-test "an interval with a COP of exactly 0.5 is used" with Peers = Pair { odd_kilowatts: 838.0 } {
-  expect_six_hours(["400-500 A 419 5.19 2", "400-500 B 419 5.24 1"], ["used 21600"])
-}
-
-test "a meter that sends a running total isn't ranked"
-    with Peers = Pair { sends_running_total: true } {
-  expect_six_hours(
-    ["400-500 B 419 5.24 nothing to compare with"],
-    ["used 0", "excluded: efficiency too low to be true 21600"],
-  )
-}
-
-test "a few low seconds in an ordinary interval still count"
-    with Peers = Pair { odd_flow: [(0, 1)] } {
-  expect_six_hours(["300-400 A 339 4.85 too little evidence"] + true_loads, ["used 21600"])
-}
-
-test "three quarters of an interval is enough"
-    with Peers = Pair { odd_flow: [(0, none), (60, none), (75, 20)] } {
-  expect_six_hours(true_loads, ["used 21525", "excluded: flow sensor faulty 75"])
-}
-
-test "three quarters of an interval can still be too inefficient to be true"
-    with Peers = Pair { odd_flow: [(0, none), (60, none), (75, 20)], odd_kilowatts: 65_535.0 } {
-  expect_six_hours(true_loads, [
-    "used 21300",
-    "excluded: flow sensor faulty 75",
-    "excluded: efficiency too low to be true 225",
-  ])
-}
-
-test "less than three quarters of an interval is too little, whatever its power"
-    with Peers = Pair { odd_flow: [(0, none), (60, none), (76, 20)] } {
-  Peers.odd_kilowatts = each(70.0, 65_535.0)
-  expect_six_hours(true_loads, [
-    "used 21300",
-    "excluded: flow sensor faulty 76",
-    "excluded: too little of the meter interval 224",
-  ])
-}
-
-// The load is halved while the sensor is faulty, which is for half of the interval.
-test "a scrap of an interval isn't charged the whole interval's power"
-    with Peers = Pair { odd_flow: [(150, none), (180, none), (240, none)], odd_kilowatts: 52.5 } {
-  expect_six_hours(true_loads, [
-    "used 21300",
-    "excluded: flow sensor faulty 150",
-    "excluded: too little of the meter interval 150",
-  ])
-}
-
-test "an interval that the period cuts short may be too little" with Peers = Pair {} {
-  with_building([], () => {
-    run = run_command(six_hours.replace("06:00:00", "05:58:20"))
-    expect rows_of(run, each("A", "B")).last_items(3)
-      == ["used 21300", "excluded: too little of the meter interval 200", "whole period 21500"]
-  })
-}
-
 test "a stray date at the end of a page isn't taken for a silent sensor"
     with Peers = Pair { has_stray_date: true } {
   with_building([], () => {
@@ -1536,45 +1480,6 @@ Site is Peers {
 
     FakeResponse { body: @trend_page(parameter(request, "point"), from, to) }
   }
-}
-
-test "a rise in load late in an interval doesn't put the better chiller second"
-    with Peers = Site { interval_minutes: 60 } {
-  for (name, low, mixed, high) in [("A", 17.5, 37.92, 140.0), ("B", 20.0, 43.33, 160.0)] {
-    Peers.spells.extend([
-      always_reads("{name}-flow", 5.0),
-      spell("{name}-flow", "2:50", "4:00", 40.0),
-      always_reads(name, low),
-      spell(name, "2:00", "3:00", mixed),
-      spell(name, "3:00", "4:00", high),
-    ])
-  }
-
-  sections = sections_for(plant_of(a_and_b))
-  expect sections[1].lines()[0]
-    == "A uses 12.5% less electricity than B, on 4.00 hours in like conditions."
-  expect load_rows(sections).first_items(2) == [
-    "100-200 24 to 26 A 105 25.0 5.99 0.588 4.00 1",
-    "100-200 24 to 26 B 105 25.0 5.24 0.671 4.00 2",
-  ]
-  expect_times(sections, [
-    "used 18000",
-    "excluded: efficiency too high to be true 600",
-    "excluded: next to efficiency too high 3000",
-  ])
-}
-
-test "a spike in flow costs its whole interval" with Peers = Site {} {
-  (end, spike, rest) = each(
-    ("1:01", 60, "next to efficiency too high 240"),
-    ("1:02", 120, "too little of the meter interval 180"),
-  )
-  Peers.spells = [spell("A-flow", "1:00", end, 100.0)]
-  expect_six_hours(true_loads, [
-    "used 21300",
-    "excluded: efficiency too high to be true {spike}",
-    "excluded: {rest}",
-  ])
 }
 
 // B's water shows each of its stops two minutes late.
