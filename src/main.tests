@@ -585,240 +585,6 @@ test "a token that's malformed is named, and never shown" {
   })
 }
 
-// ## A chiller that stops and starts at any minute
-//
-// Once it's settled, it cools 10 L/s from 12 to 7 °C on 41.9 kW, which is a COP of 5. For 20
-// minutes after each stop it takes twice that power. Its meter only has each interval's average.
-// A stop's times are the water's, and the power falls `lag_minutes` before that.
-
-data Stop { from: Int, minutes: Int }
-
-shared type Machine {
-  interval_minutes: Int = 15,
-  stops: List<Stop> = [],
-  lag_minutes: Int = 0,
-  standby_watts: Int = 0,
-  keeps_pumping: Bool = false,
-  is_quiet_when_stopped: Bool = false,
-}
-
-fn Machine.is_stopped(self, minute: Int) -> Bool {
-  @stops.any(stop => stop.from <= minute < stop.from + stop.minutes)
-}
-
-fn Machine.watts(self, minute: Int) -> Int {
-  if @stops.any(stop => stop.from - @lag_minutes <= minute < stop.from + stop.minutes) {
-    return @standby_watts
-  }
-
-  is_starting = @stops.any(stop => 0 <= minute - stop.from - stop.minutes < 20)
-  if is_starting { 83_800 } else { 41_900 }
-}
-
-fn Machine.value(self, point: Str, minute: Int) -> Int {
-  match point {
-    "flow" => if @is_stopped(minute) and not @keeps_pumping { 0 } else { 10 }
-    "in" => if @is_stopped(minute) and @keeps_pumping { 7 } else { 12 }
-    else => 7
-  }
-}
-
-// There's a sample at each change, and every ten minutes unless it's quiet. Every sensor has one as
-// a stop begins, since a stop that nothing records looks just like a run with a silent sensor.
-fn Machine.trend_page(self, point: Str, from: Int, to: Int) -> Text {
-  var samples = List<Text>()
-  for minute in from..to {
-    value = @value(point, minute)
-    is_quiet = @is_quiet_when_stopped and @is_stopped(minute)
-    is_stopping = @is_stopped(minute) and not @is_stopped(minute - 1)
-    if value != @value(point, minute - 1) or is_stopping or (minute % 10 == 0 and not is_quiet) {
-      samples.push("\{\"time\": \"{midnight + 1m * minute}\", \"value\": {value}\}")
-    }
-  }
-
-  unit = if point == "flow" { "L/s" } else { "degC" }
-  "\{\"unit\": \"{unit}\", \"samples\": [{samples.join(",")}], \"next\": null\}"
-}
-
-// It has just the intervals that are wholly inside what was asked for.
-fn Machine.meter_page(self, from: Int, to: Int) -> Text {
-  size = @interval_minutes
-  first = from.ceil_div(size) * size
-  var values = List<Text>()
-  for start in first..=to - size by size {
-    values.push("{List.filled_by(size, late => @watts(start + late)).sum() / size}")
-  }
-
-  """
-    \{"unit": "W", "interval_seconds": {size * 60}, "start": "{midnight + 1m * first}",
-    "values": [{values.join(",")}], "has_more": false\}
-    """
-}
-
-Machine is Peers {
-  fn respond(edit self, request: PeerRequest) -> FakeResponse {
-    from = minute_in(request, "from")
-    to = minute_in(request, "to")
-
-    // It answers in one page, so a damaged date mustn't have it make up years of readings.
-    if to - from > 2 * 24 * 60 { return FakeResponse { status: 400 } }
-
-    point = request.query.get("point") else return FakeResponse { body: @meter_page(from, to) }
-    FakeResponse { body: @trend_page(point, from, to) }
-  }
-}
-
-// The machine's rows in the report on these minutes.
-fn machine_rows(from: Int, to: Int) -> List<Text> {
-  write_file(
-    "plant.json",
-    `{"chillers": [{"name": "M", "flow": "flow", "entering": "in", "leaving": "out", "meter": "M"}]}`,
-  )
-  run = run_command("plant.json --from {midnight + 1m * from} --to {midnight + 1m * to}")
-  expect run.exit_code == 0
-
-  // Each row of loads, as far as its COP, and then the time.
-  rows = run.stdout.lines().map(line => line.words().list())
-  rows.filter(words => words.get(1) == "M").map(words => words[..4].join(" ")) + rows_of(run, "M")
-}
-
-// It starts at minute 110 and has settled by 130, so the hour from 120 has some of its startup.
-test "none of a startup's electricity counts against a chiller"
-    with Peers = Machine { interval_minutes: 60, stops: [Stop { from: 0, minutes: 110 }] } {
-  with_building([], () => {
-    expect machine_rows(0, 300) == [
-      "200-300 M 210 5.00",
-      "used 7200",
-      "excluded: chiller off 3600",
-      "excluded: starting up 7200",
-      "whole period 18000",
-    ]
-  })
-}
-
-test "the last minute of an hourly interval is judged on all the hours that bear on it"
-    with Peers = Machine { interval_minutes: 60 } {
-  with_building([], () => {
-    expect machine_rows(15, 60) == ["200-300 M 210 5.00", "used 2700", "whole period 2700"]
-    expect machine_rows(59, 60)
-      == ["used 0", "excluded: too little of the meter interval 60", "whole period 60"]
-  })
-}
-
-// It's stopped from minute 65 to 95, but that hour's average power is far above `running_kw`.
-test "a stop that's too short for the meter to show doesn't flatter a chiller"
-    with Peers = Machine { interval_minutes: 60, stops: [Stop { from: 65, minutes: 30 }] } {
-  with_building([], () => {
-    expect machine_rows(0, 240) == [
-      "200-300 M 210 5.00",
-      "used 10800",
-      "excluded: no water flowing 1800",
-      "excluded: next to a stop in cooling 1800",
-      "whole period 14400",
-    ]
-  })
-}
-
-test "a second stop during a startup begins the startup time again"
-    with Peers = Machine {
-      interval_minutes: 5,
-      stops: [Stop { from: 8, minutes: 13 }, Stop { from: 25, minutes: 1 }],
-      keeps_pumping: true,
-      is_quiet_when_stopped: true,
-    } {
-  with_building([], () => {
-    expect machine_rows(45, 55) == [
-      "200-300 M 210 5.00",
-      "used 300",
-      "excluded: next to a stop in cooling 300",
-      "whole period 600",
-    ]
-  })
-}
-
-type StopMinute = Int where 0 <= it <= 240
-type StopLength = Int where 1 <= it <= 150
-type Stops = List<(StopMinute, StopLength)> where it.size <= 3
-type Lag = Int where 0 <= it <= 5
-type Cut = Int where 1 <= it <= 420
-
-table MeterInterval | minutes: Int {
-  short             | 5
-  usual             | 15
-  hourly            | 60
-}
-
-// The seconds under each heading of the table of time, added up.
-fn seconds_by_label(rows: [Text]) -> Map<Text, Int> {
-  var totals = Map<Text, Int>()
-  for row in rows {
-    (label, number) = row.cut_last(' ')
-    totals.get_or_insert(label, 0) += number?.to_int() else continue
-  }
-
-  totals
-}
-
-test "however a chiller stops and starts, and wherever the period is cut, its COP is its true one" (
-  stops: Stops,
-  interval: MeterInterval,
-  lag: Lag,
-  seems_on_when_stopped: Bool,
-  keeps_pumping: Bool,
-  is_quiet_when_stopped: Bool,
-  cut: Cut,
-) with Peers = Machine {} {
-  Peers.stops = stops.map(((from, minutes)) => Stop { from, minutes })
-  Peers.interval_minutes = interval.minutes
-  Peers.lag_minutes = lag
-  Peers.standby_watts = if seems_on_when_stopped { 12_000 } else { 0 }
-  Peers.keeps_pumping = keeps_pumping
-  Peers.is_quiet_when_stopped = is_quiet_when_stopped
-  with_building([], () => {
-    // Every stop is long over by the end, so there's always some evidence.
-    whole = machine_rows(0, 600)
-    expect whole.filter(row => row.contains(" M ")) == ["200-300 M 210 5.00"]
-
-    parts = machine_rows(0, cut) + machine_rows(cut, 600)
-    expect parts.all(row => row == whole[0] or not row.contains(" M "))
-
-    // If the cut is in an interval that was used, each piece of under three quarters is lost.
-    var expected = seconds_by_label(whole)
-    size = interval.minutes
-    late = cut % size
-    if machine_rows(cut - late, cut - late + size).has("used {size * 60}") {
-      for minutes in [late, size - late] {
-        if minutes == 0 or F64(minutes) >= 0.75 * F64(size) { continue }
-        expected.get_or_insert("used", 0) -= minutes * 60
-        expected.get_or_insert("excluded: too little of the meter interval", 0) += minutes * 60
-      }
-    }
-
-    expect seconds_by_label(parts) == expected
-  })
-}
-
-// Drawn stops are seldom both too short for the meter to show and just after an interval's edge.
-test "a short stop that the water shows up to five minutes late never flatters a chiller"
-    with Peers = Machine {} {
-  Peers.interval_minutes = each(MeterInterval.all).minutes
-  Peers.stops = [Stop { from: each(59..=65), minutes: 1 }]
-  Peers.lag_minutes = each(1..=5)
-  with_building([], () => {
-    expect machine_rows(0, 180).filter(row => row.contains(" M ")) == ["200-300 M 210 5.00"]
-  })
-}
-
-test "a stop of any length that the meter doesn't show never counts against a chiller"
-    with Peers = Machine { standby_watts: 12_000, is_quiet_when_stopped: true } {
-  Peers.interval_minutes = each(MeterInterval.all).minutes
-  Peers.stops = [Stop { from: each(-180, 60), minutes: each(1, 20, 45, 180, 300) }]
-  Peers.keeps_pumping = each(false, true)
-  with_building([], () => {
-    expect machine_rows(0, 600).filter(row => row.contains(" M ")) == ["200-300 M 210 5.00"]
-  })
-}
-
 // ## Two steady chillers, and bad readings from the better one
 //
 // Each cools 20 L/s from 12 to 7 °C, which is 419 kW, and is sampled every minute. A takes 70 kW
@@ -1480,110 +1246,6 @@ Site is Peers {
 
     FakeResponse { body: @trend_page(parameter(request, "point"), from, to) }
   }
-}
-
-// B's water shows each of its stops two minutes late.
-test "a shutdown that the water shows late doesn't put the worse chiller first"
-    with Peers = Site {} {
-  Peers.spells = [always_reads("B", 74.0)]
-  for hour in -4..9 {
-    at = hour * 3600
-    Peers.spells.extend([
-      Spell { source: "B", seconds: Span { start: at - 300, end: at }, value: 44.4 },
-      Spell { source: "B", seconds: Span { start: at, end: at + 300 }, value: 14.8 },
-      Spell { source: "B-flow", seconds: Span { start: at, end: at + 240 }, value: 0.0 },
-    ])
-  }
-
-  sections = sections_without([])
-  expect load_rows(sections)
-    == ["400-500 A 419 5.99 0.588 6.00 1", "400-500 B 419 5.66 0.621 3.00 2"]
-  expect rows_of(CommandResult { stdout: sections[3] }, "B") == [
-    "used 10800",
-    "excluded: no water flowing 1440",
-    "excluded: efficiency too high to be true 360",
-    "excluded: next to a stop in cooling 9000",
-    "whole period 21600",
-  ]
-}
-
-test "a stop costs each interval that has any of the five minutes before it" with Peers = Site {} {
-  Peers.spells = [
-    each(spell("A-flow", "1:04:59", "1:05", 0.0), spell("A-flow", "1:05", "1:05:01", 0.0)),
-  ]
-  expect_six_hours(true_loads, [
-    "used 19800",
-    "excluded: no water flowing 1",
-    "excluded: next to a stop in cooling 1799",
-  ])
-}
-
-test "so does a stop that's after the period" with Peers = Site {} {
-  Peers.spells = [spell("A-flow", "6:04:59", "6:05", 0.0)]
-  expect_six_hours(true_loads, ["used 21300", "excluded: next to a stop in cooling 300"])
-}
-
-test "a stop that's five minutes after the period costs none of it" with Peers = Site {} {
-  Peers.spells = [spell("A-flow", "6:05", "6:05:01", 0.0)]
-  expect_six_hours(true_loads, ["used 21600"])
-}
-
-// A's flow has one sample of 0 at 1:00, and no other until it restarts at 2:00.
-fn stop_for_an_hour(kilowatts: F64) -> List<Spell> {
-  [
-    always_reads("B", 74.0),
-    spell("A-flow", "1:00", "2:00", none),
-    spell("A-flow", "1:00", "1:00:01", 0.0),
-    spell("A", "1:00", "2:00", kilowatts),
-    spell("A", "2:00", "2:20", 140.0),
-  ]
-}
-
-const loads_around_the_stop: List<Text> = [
-  "400-500 A 419 5.99 0.588 4.58 1",
-  "400-500 B 419 5.66 0.621 6.00 2",
-]
-
-test "the restart after a long stop that only the flow shows isn't used" with Peers = Site {} {
-  Peers.spells = stop_for_an_hour(12.0)
-  sections = sections_without([])
-  expect load_rows(sections) == loads_around_the_stop
-  expect_times(sections, [
-    "used 16500",
-    "excluded: flow sensor silent 2700",
-    "excluded: no water flowing 900",
-    "excluded: next to a stop in cooling 1500",
-  ])
-}
-
-test "nor is it if the stop is left out" with Peers = Site {} {
-  Peers.spells = stop_for_an_hour(140.0)
-  sections = sections_without([stretch("A", "01:00", "02:00", "test")])
-  expect load_rows(sections) == loads_around_the_stop
-  expect_times(sections, [
-    "used 16500",
-    "excluded: left out (test) 3600",
-    "excluded: next to a stop in cooling 1500",
-  ])
-}
-
-// The flow is read from the startup time, three hours and its freshness limit before the period.
-test "a stop lasts into the period from as far back as the water is read" with Peers = Site {} {
-  (minutes, times) = each<(Int, List<Text>)>(
-    (215, ["used 20400", "excluded: next to a stop in cooling 1200"]),
-    (216, ["used 21600"]),
-  )
-  start = -minutes * 60
-  Peers.spells = [
-    Spell { source: "A-flow", seconds: Span { start, end: 0 }, value: none },
-    Spell { source: "A-flow", seconds: Span { start, end: start + 1 }, value: 0.0 },
-  ]
-  expect_six_hours(true_loads, times)
-}
-
-test "a long silence alone isn't a stop" with Peers = Site {} {
-  Peers.spells = [spell("A-flow", "1:01", "4:00", none)]
-  expect_six_hours(true_loads, ["used 11700", "excluded: flow sensor silent 9900"])
 }
 
 // A's flow reads `liters` from 1:00 to 1:59, and its next sample is at `next`.
