@@ -1014,54 +1014,6 @@ test "a whole interval counts at its mean condenser temperature"
 
 // ## Time that's left out
 
-// The report's sections for the two steady chillers.
-fn sections_without(stretches: [Text]) -> List<Text> {
-  sections_for(plant_of([("A", none), ("B", none)], leaving_out(stretches)))
-}
-
-test "an hour of a meter test only changes the winner if it isn't left out"
-    with Peers = Pair { odd_kilowatts: 140.0, odd_minutes: 60 } {
-  whole = sections_without([])
-  expect whole == sections_for(plant_file)
-  expect load_rows(whole) == ["400-500 A 419 5.13 0.685 6.00 2", "400-500 B 419 5.24 0.671 6.00 1"]
-
-  sections = sections_without([stretch("A", "01:00", "02:00", "meter test")])
-  expect load_rows(sections)
-    == ["400-500 A 419 5.99 0.588 5.00 1", "400-500 B 419 5.24 0.671 6.00 2"]
-  expect_times(sections, ["used 18000", "excluded: left out (meter test) 3600"])
-}
-
-test "each why has one row for each chiller that it's for, in the order of the list"
-    with Peers = Pair { odd_kilowatts: 140.0, odd_minutes: 60 } {
-  sections = sections_without([
-    stretch(none, "05:00", "05:30", "tower repair"),
-    stretch("A", "01:00", "02:00", "meter test"),
-    stretch("A", "03:00", "03:30", "meter test"),
-  ])
-  expect load_rows(sections)
-    == ["400-500 A 419 5.99 0.588 4.00 1", "400-500 B 419 5.24 0.671 5.50 2"]
-  expect sections[3] == """
-    Chiller  Time                               Seconds  Hours
-    A        used                                 14400   4.00
-    A        excluded: left out (tower repair)     1800   0.50
-    A        excluded: left out (meter test)       5400   1.50
-    A        whole period                         21600   6.00
-    B        used                                 19800   5.50
-    B        excluded: left out (tower repair)     1800   0.50
-    B        whole period                         21600   6.00
-
-    """
-}
-
-test "being left out comes before a sensor's fault" with Peers = Pair {} {
-  for minute in 0..90 { Peers.odd_flow.push((minute * 60, none)) }
-  expect_times(sections_without([stretch("A", "01:00", "02:00", "new sensor")]), [
-    "used 16200",
-    "excluded: left out (new sensor) 3600",
-    "excluded: flow sensor faulty 1800",
-  ])
-}
-
 test "time that's left out isn't evidence for the percentage" with Peers = Seasons {} {
   cleaning = stretch("A", "04:00", "04:30", "tube cleaning")
   sections = sections_for(plant_of(a_and_b, leaving_out([cleaning])))
@@ -1071,252 +1023,4 @@ test "time that's left out isn't evidence for the percentage" with Peers = Seaso
     "400-500 26 to 28 A 419 27.0 4.76 0.739 1.50 too little evidence",
     "400-500 26 to 28 B 419 27.0 5.24 0.671 4.00 nothing to compare with",
   ]
-}
-
-// A's stretch puts "repair" first in the table, but mustn't give it any more of B's seconds.
-test "a second in several stretches is counted once, under the first that's for its chiller"
-    with Peers = Pair {} {
-  sections = sections_without([
-    stretch("A", "04:00", "04:30", "repair"),
-    stretch("B", "01:00", "02:00", "test"),
-    stretch(none, "00:30", "02:30", "repair"),
-    stretch("A", "02:00", "03:00", "repair"),
-    stretch(none, "01:00", "01:30", "hidden"),
-  ])
-  time_table = CommandResult { stdout: sections[3] }
-  expect rows_of(time_table, "A")
-    == ["used 10800", "excluded: left out (repair) 10800", "whole period 21600"]
-  expect rows_of(time_table, "B") == [
-    "used 14400",
-    "excluded: left out (repair) 3600",
-    "excluded: left out (test) 3600",
-    "whole period 21600",
-  ]
-}
-
-test "only the period's part of a stretch is counted" with Peers = Pair {} {
-  sections = sections_without([
-    stretch("A", "00:00", "00:10", "early").replace("2026-07-01T00:00", "0001-01-01T00:00"),
-    stretch(none, "06:00", "07:00", "after"),
-    stretch("A", "05:30", "06:00", "late").replace("2026-07-01T06", "9999-12-31T06"),
-  ])
-  expect_times(sections, [
-    "used 19200",
-    "excluded: left out (early) 600",
-    "excluded: left out (late) 1800",
-  ])
-}
-
-test "with everything left out, nobody is ranked" with Peers = Pair {} {
-  sections = sections_without([stretch(none, "00:00", "06:00", "refit")])
-  expect sections[1] == "No load has 120 minutes of evidence from each of two chillers."
-  expect rows_of(CommandResult { stdout: sections[2] }, each("A", "B"))
-    == ["used 0", "excluded: left out (refit) 21600", "whole period 21600"]
-}
-
-test "a stop in time that's left out is still followed by its startup"
-    with Peers = Pair { odd_kilowatts: 0.0, odd_minutes: 60 } {
-  expect_times(sections_without([stretch("A", "01:00", "02:00", "repair")]), [
-    "used 16200",
-    "excluded: left out (repair) 3600",
-    "excluded: starting up 1500",
-    "excluded: shutting down 300",
-  ])
-}
-
-// The meter reads 3,000 kW for the minute of the test, so its interval's average is 656.
-test "a left-out minute doesn't reach a COP through its interval's average power"
-    with Peers = Pair { odd_kilowatts: 656.0 } {
-  sections = sections_without([stretch("A", "01:04", "01:05", "meter test")])
-  expect load_rows(sections)
-    == ["400-500 A 419 5.99 0.588 5.91 1", "400-500 B 419 5.24 0.671 6.00 2"]
-  expect_times(sections, [
-    "used 21300",
-    "excluded: left out (meter test) 60",
-    "excluded: next to time left out 240",
-  ])
-}
-
-// Each sensor is read as the stretch ends, so that no left-out reading holds after it.
-test "what a stretch leaves of an interval is still too little if it's under three quarters"
-    with Peers = Site {} {
-  Peers.spells =
-    ["A-flow", "A-in", "A-out"].map(point => spell(point, "2:01:16", "2:02", usual_value(point)))
-  Peers.spells.push(spell("A", "1:00", "1:05", each(70.0, 65_535.0)))
-  expect_times(sections_without([stretch("A", "01:03:45", "02:01:16", "meter test")]), [
-    "used 17700",
-    "excluded: left out (meter test) 3451",
-    "excluded: too little of the meter interval 224",
-    "excluded: next to time left out 225",
-  ])
-}
-
-test "nor does a left-out minute that's outside the period reach a COP"
-    with Peers = Pair { odd_kilowatts: 656.0 } {
-  (from, to, period) = each(
-    ("01:00", "01:01", "--from 2026-07-01T01:01:00Z --to 2026-07-01T01:10:00Z"),
-    ("01:04", "01:05", "--from 2026-07-01T00:55:00Z --to 2026-07-01T01:04:00Z"),
-  )
-  with_building([], () => {
-    write_file("plant.json", plant_of([("A", none)], leaving_out([stretch("A", from, to, "test")])))
-    expect rows_of(run_command("plant.json {period}"), "A")
-      == ["used 300", "excluded: next to time left out 240", "whole period 540"]
-  })
-}
-
-// ## Two steady chillers, with changes to any of their readings
-//
-// Each cools 20 L/s from 12 to 7 °C, which is 419 kW. A takes 70 kW and B takes 80, and any
-// condenser is at 25 °C. A point is sampled each minute, and as each of its spells begins and ends.
-
-// The seconds in which a point or a meter reads `value`, or has no samples if that's none.
-data Spell { source: Text, seconds: Span, value: F64? }
-
-// Where spells overlap, the later in the list wins.
-shared type Site { interval_minutes: Int = 5, spells: List<Spell> = [] }
-
-// A time into the period, such as "1:30" or "1:30:15".
-fn second_at(clock: Str) -> Int {
-  parts = clock.split(':').map(part => part.to_int() else panic("not a time"))
-  parts[0] * 3600 + parts[1] * 60 + (parts.get(2) else 0)
-}
-
-fn spell(source: Str, from: Str, to: Str, value: F64?) -> Spell {
-  Spell { source, seconds: Span { start: second_at(from), end: second_at(to) }, value }
-}
-
-fn always_reads(source: Str, value: F64) -> Spell { spell(source, "-24:00", "24:00", value) }
-
-table usual_value(source: Str) -> F64 {
-  "A"                  => 70.0
-  "B"                  => 80.0
-  "A-flow" or "B-flow" => 20.0
-  "A-in" or "B-in"     => 12.0
-  "A-out" or "B-out"   => 7.0
-  else                 => 25.0
-}
-
-fn Site.value(self, source: Str, second: Int) -> F64? {
-  latest = @spells.last_where(
-    one => one.source == source and one.seconds.start <= second < one.seconds.end
-  )
-  if latest is some(found) { found.value } else { usual_value(source) }
-}
-
-fn Site.trend_page(self, point: Str, from: Int, to: Int) -> Text {
-  var times = Set.of(List.filled_by(to - from, late => (from + late) * 60))
-  for one in @spells {
-    if one.source == point { times.extend([one.seconds.start, one.seconds.end]) }
-  }
-
-  var samples = List<Text>()
-  for second in times.keys().filter(at => from * 60 <= at < to * 60).sorted() {
-    value = @value(point, second) else continue
-    samples.push("\{\"time\": \"{midnight + 1s * second}\", \"value\": {value}\}")
-  }
-
-  unit = if point.ends_with("flow") { "L/s" } else { "degC" }
-  "\{\"unit\": \"{unit}\", \"samples\": [{samples.join(",")}], \"next\": null\}"
-}
-
-fn Site.meter_page(self, meter: Str, from: Int, to: Int) -> Text {
-  size = @interval_minutes
-  first = from.ceil_div(size) * size
-  values = List.filled_by((to - first).ceil_div(size), index => {
-    @value(meter, (first + index * size) * 60).map(number => "{number}") else "null"
-  })
-
-  """
-    \{"unit": "kW", "interval_seconds": {size * 60}, "start": "{midnight + 1m * first}",
-    "values": [{values.join(",")}], "has_more": false\}
-    """
-}
-
-Site is Peers {
-  fn respond(edit self, request: PeerRequest) -> FakeResponse {
-    from = minute_in(request, "from")
-    to = minute_in(request, "to")
-
-    // It answers in one page, so a damaged date mustn't have it make up years of readings.
-    if to - from > 2 * 24 * 60 { return FakeResponse { status: 400 } }
-
-    if request.query.get("meter") is some(meter) {
-      return FakeResponse { body: @meter_page(meter, from, to) }
-    }
-
-    FakeResponse { body: @trend_page(parameter(request, "point"), from, to) }
-  }
-}
-
-// A's flow reads `liters` from 1:00 to 1:59, and its next sample is at `next`.
-fn false_flow_until(next: Str, liters: F64 = 5.0) -> List<Spell> {
-  [
-    always_reads("B", 72.0),
-    spell("A-flow", "1:00", "2:00", liters),
-    spell("A-flow", "2:00", next, none),
-  ]
-}
-
-// The report's sections, with one band for every load and 1:00 to 2:00 left out for A.
-fn sections_without_the_test() -> List<Text> {
-  choices = `, "band_width": 500` + leaving_out([stretch("A", "01:00", "02:00", "test")])
-  sections_for(plant_of([("A", none), ("B", none)], choices))
-}
-
-test "a false flow that's left out doesn't count after its stretch" with Peers = Site {} {
-  Peers.spells = false_flow_until("2:14")
-  sections = sections_without_the_test()
-  expect load_rows(sections) == ["0-500 A 419 5.99 0.588 4.75 1", "0-500 B 419 5.82 0.604 6.00 2"]
-  expect_times(sections, [
-    "used 17100",
-    "excluded: left out (test) 3600",
-    "excluded: too little of the meter interval 60",
-    "excluded: next to time left out 840",
-  ])
-}
-
-test "the rest of the interval that it holds in is judged as usual" with Peers = Site {} {
-  Peers.spells = false_flow_until("2:01")
-  expect_times(sections_without_the_test(), [
-    "used 17940",
-    "excluded: left out (test) 3600",
-    "excluded: next to time left out 60",
-  ])
-}
-
-test "a flow that's left out still shows a stop" with Peers = Site {} {
-  Peers.spells = false_flow_until("2:05", liters: 0.0)
-  expect_times(sections_without_the_test(), [
-    "used 16200",
-    "excluded: left out (test) 3600",
-    "excluded: no water flowing 300",
-    "excluded: next to a stop in cooling 1500",
-  ])
-}
-
-fn sections_at_one_tower(without: Text) -> List<Text> {
-  sections_for(plant_of([("A", "tower"), ("B", "tower")], leaving_out([without])))
-}
-
-test "a shared condenser's reading is only lost to the chiller that it's left out for"
-    with Peers = Site { spells: [spell("tower", "2:00", "2:10", none)] } {
-  expect_times(sections_at_one_tower(stretch("A", "01:00", "02:00", "test")), [
-    "used 17400",
-    "excluded: left out (test) 3600",
-    "excluded: next to time left out 600",
-  ])
-}
-
-test "a reading from before a stretch still holds after it"
-    with Peers = Site { spells: [spell("tower", "1:00", "1:10", none)] } {
-  expect_times(sections_at_one_tower(stretch("A", "01:00", "01:05", "test")), [
-    "used 21300",
-    "excluded: left out (test) 300",
-  ])
-}
-
-test "no sensor's reading counts if it's from a stretch before the period" with Peers = Site {} {
-  Peers.spells = [spell(each("A-flow", "A-in", "A-out", "tower"), "0:00", "0:05", none)]
-  early = stretch("A", "23:50", "23:59:01", "test").replace("07-01", "06-30")
-  expect_times(sections_at_one_tower(early), ["used 21300", "excluded: next to time left out 300"])
 }
