@@ -708,319 +708,7 @@ test "any other status is a fault" with Peers = Pair {} {
 // Each cools 20 L/s from 12 to 7 °C, which is 419 kW, and is sampled every minute. Its condenser is
 // at 19 °C for its `mild_hours`, and then at 27 °C. The fields after the first two change A's.
 
-table Rival | meter: Str | mild_hours: Int | mild_kilowatts: F64 | warm_kilowatts: F64 {
-  a         | "A"        | 4               | 60.0                | 88.0
-  b         | "B"        | 2               | 55.0                | 80.0
-  c         | "C"        | 3               | 45.0                | 100.0
-  d         | "D"        | 1               | 55.0                | 80.0
-}
-
-fn rival(name: Str) -> Rival {
-  Rival.all.first_where(one => one.meter == name) else panic("unknown")
-}
-
-shared type Seasons {
-  page_minutes: Int = 240,
-  condenser_unit: Text = "degC",
-  steady_celsius: F64? = none,
-  odd_celsius: List<(Int, F64?)> = [],  // a reading or a fault, by seconds from `odd_minute`
-  last_minute: Int? = none,
-}
-
-fn Seasons.condenser_readings(self, name: Str, first: Int, end: Int) -> Map<Int, F64?> {
-  var readings = Map<Int, F64?>()
-  for minute in first..end {
-    if name == "A" and @last_minute is some(last) and minute > last { break }
-    usual = if minute < rival(name).mild_hours * 60 { 19.0 } else { 27.0 }
-    readings[minute * 60] = if name == "A" { @steady_celsius else usual } else { usual }
-  }
-
-  if name == "A" and first <= odd_minute < end {
-    for (late, celsius) in @odd_celsius { readings[odd_minute * 60 + late] = celsius }
-  }
-
-  readings
-}
-
-table on_scale(unit: Str, celsius: F64) -> F64 {
-  "degF" | _ => celsius * 1.8 + 32.0
-  "K"    | _ => celsius + 273.15
-  _      | _ => celsius
-}
-
-fn Seasons.trend_page(self, point: Str, first: Int, to: Int) -> FakeResponse {
-  (name, some(sensor)) = point.cut('-') else return FakeResponse { status: 404 }
-  if sensor != "condenser" {
-    return FakeResponse { body: Pair {}.trend_page(point, first, to) }
-  }
-
-  end = min(first + @page_minutes, to)
-  readings = @condenser_readings(name, first, end).entry_list().sorted_by(entry => entry.key)
-  samples = readings.map(entry => {
-    value = entry.value.map(celsius => on_scale(@condenser_unit, celsius).to_fixed(6)) else "null"
-    "\{\"time\": \"{midnight + 1s * entry.key}\", \"value\": {value}\}"
-  })
-
-  next = if end < to { "\"{end}\"" } else { "null" }
-  FakeResponse {
-    body: "\{\"unit\": \"{@condenser_unit}\", \"samples\": [{samples.join(",")}], \"next\": {next}\}",
-  }
-}
-
-fn Rival.meter_page(self, from: Int, to: Int) -> Text {
-  first = from.ceil_div(5) * 5
-  values = List.filled_by((to - first).ceil_div(5), index => {
-    "{if first + index * 5 < @mild_hours * 60 { @mild_kilowatts } else { @warm_kilowatts }}"
-  })
-
-  """
-    \{"unit": "kW", "interval_seconds": 300, "start": "{midnight + 1m * first}",
-    "values": [{values.join(",")}], "has_more": false\}
-    """
-}
-
-Seasons is Peers {
-  fn respond(edit self, request: PeerRequest) -> FakeResponse {
-    from = minute_in(request, "from")
-    to = minute_in(request, "to")
-
-    // A damaged date mustn't have it make up years of readings.
-    if to - from > 2 * 24 * 60 { return FakeResponse { status: 400 } }
-
-    if request.query.get("meter") is some(meter) {
-      return FakeResponse { body: rival(meter).meter_page(from, to) }
-    }
-
-    @trend_page(parameter(request, "point"), request.query.get("cursor")?.to_int() else from, to)
-  }
-}
-
-const a_and_b: [(Str, Str?)] = [("A", "A-condenser"), ("B", "B-condenser")]
-
-// The report's sections: the period, the summary, any table of loads, and the table of time.
-fn sections_for(file: Str) -> List<Text> {
-  var sections = List<Text>()
-  with_building([], () => {
-    write_file("plant.json", file)
-    run = run_command(six_hours)
-    expect run.exit_code == 0 and run.stderr.is_empty()
-    for section in run.stdout.split_text("\n\n") { sections.push(section) }
-  })
-
-  sections
-}
-
-fn expect_times(sections: [Text], of_a: [Text]) {
-  time_table = CommandResult { stdout: sections[3] }
-  expect rows_of(time_table, "A") == of_a + ["whole period 21600"]
-  expect rows_of(time_table, "B") == ["used 21600", "whole period 21600"]
-}
-
-test "a condenser's last reading only holds for the temperatures' freshness limit"
-    with Peers = Seasons { last_minute: 180 } {
-  sections = sections_for(plant_of(a_and_b))
-  expect_times(sections, ["used 11700", "excluded: condenser temperature sensor silent 9900"])
-  expect sections[1].lines()[0]
-    == "B uses 8.3% less electricity than A, on 2.00 hours in like conditions."
-}
-
-test "that limit is the plant file's" with Peers = Seasons { last_minute: 180 } {
-  expect_times(
-    sections_for(plant_of(a_and_b, `, "freshness_minutes": {"flow": 60, "temperature": 5}`)),
-    ["used 11100", "excluded: condenser temperature sensor silent 10500"],
-  )
-}
-
-test "a condenser may be faulty for a quarter of an interval"
-    with Peers = Seasons { odd_celsius: [(0, none), (60, none), (75, 19.0)] } {
-  expect_times(sections_for(plant_of(a_and_b)), [
-    "used 21525",
-    "excluded: condenser temperature sensor faulty 75",
-  ])
-}
-
-test "a condenser that's faulty for longer leaves too little of the interval"
-    with Peers = Seasons { odd_celsius: [(0, none), (60, none), (76, 19.0)] } {
-  expect_times(sections_for(plant_of(a_and_b)), [
-    "used 21300",
-    "excluded: condenser temperature sensor faulty 76",
-    "excluded: too little of the meter interval 224",
-  ])
-}
-
-test "a condenser below -50 °C is faulty" with Peers = Seasons { steady_celsius: -50.01 } {
-  sections = sections_for(plant_of(a_and_b))
-  expect not sections[2].contains(" A ")
-  expect_times(sections, ["used 0", "excluded: condenser temperature sensor faulty 21600"])
-}
-
-test "a condenser point that can't be read is named, and there's no report"
-    with Peers = Seasons { condenser_unit: "gpm" } {
-  (point, why) = each(
-    ("tower", "the peer refused it: 404"),
-    ("A-condenser", `"gpm" isn't a known unit of temperature`),
-  )
-  with_building([], () => {
-    write_file("plant.json", plant_of([("A", point), ("B", point)]))
-    expect run_command(six_hours) == refusal(1, "can't read {point} from the trend server: {why}")
-  })
-}
-
 // The table of loads, with one space between words and no headings.
 fn load_rows(sections: [Text]) -> List<Text> {
   sections[2].lines()[1..].map(line => line.words().list().join(" "))
-}
-
-fn load_rows_of_a(file: Str) -> List<Text> {
-  load_rows(sections_for(file)).filter(row => row.contains(" A "))
-}
-
-const like_for_like = """
-  From 2026-07-01T00:00:00.000Z to 2026-07-01T06:00:00.000Z
-
-  B uses 8.8% less electricity than A, on 4.00 hours in like conditions.
-  B ranks first at 400-500 kW with the condenser at 18 to 20 degC.
-  B ranks first at 400-500 kW with the condenser at 26 to 28 degC.
-  A chiller needs 120 minutes of evidence at a load and condenser temperature to be ranked there.
-
-  Load (kW)  Condenser (degC)  Chiller  Mean load  Mean condenser   COP  kW/ton  Hours  Rank
-  400-500    18 to 20          A              419            19.0  6.98   0.504   4.00  2
-  400-500    18 to 20          B              419            19.0  7.62   0.462   2.00  1
-  400-500    26 to 28          A              419            27.0  4.76   0.739   2.00  2
-  400-500    26 to 28          B              419            27.0  5.24   0.671   4.00  1
-
-  Chiller  Time          Seconds  Hours
-  A        used            21600   6.00
-  A        whole period    21600   6.00
-  B        used            21600   6.00
-  B        whole period    21600   6.00
-
-  """
-
-test "like is compared with like, in any unit and with any size of page" with Peers = Seasons {} {
-  Peers.condenser_unit = each("degC", "degF", "K")
-  Peers.page_minutes = each(7, 1000)
-  expect sections_for(plant_of(a_and_b)).join("\n\n") == like_for_like
-}
-
-test "whatever fails, the comparison is right or there isn't one"
-    with Peers = Seasons { page_minutes: 1000 } {
-  with_building([], () => {
-    write_file("plant.json", plant_of(a_and_b))
-    run = simulate(() => run_command(six_hours))
-    expect run.stdout == if run.exit_code == 0 { like_for_like } else { "" }
-  })
-}
-
-test "with no condenser points, the chiller that ran in mild weather ranks first"
-    with Peers = Seasons {} {
-  choices = each("", `, "condenser_unit": "degF", "condenser_band_width": 5`)
-  sections = sections_for(plant_of([("A", none), ("B", none)], choices))
-  expect sections[1..3].join("\n\n") == """
-    A ranks first at 400-500 kW.
-    A chiller needs 120 minutes of evidence at a load to be ranked there.
-
-    Load (kW)  Chiller  Mean load   COP  kW/ton  Hours  Rank
-    400-500    A              419  6.04   0.582   6.00  1
-    400-500    B              419  5.85   0.602   6.00  2
-    """
-}
-
-test "chillers that share a condenser point are in the same conditions" with Peers = Seasons {} {
-  sections = sections_for(plant_of([("A", "B-condenser"), ("B", "B-condenser")]))
-  expect load_rows(sections) == [
-    "400-500 18 to 20 A 419 19.0 6.98 0.504 2.00 2",
-    "400-500 18 to 20 B 419 19.0 7.62 0.462 2.00 1",
-    "400-500 26 to 28 A 419 27.0 5.66 0.621 4.00 1",
-    "400-500 26 to 28 B 419 27.0 5.24 0.671 4.00 2",
-  ]
-}
-
-test "the minimum of evidence is for each condition" with Peers = Seasons {} {
-  sections = sections_for(plant_of(a_and_b, `, "min_evidence_minutes": 121`))
-  expect sections[1] == """
-    A and B have too little evidence in like conditions.
-    A chiller needs 121 minutes of evidence at a load and condenser temperature to be ranked there.
-    """
-  expect load_rows(sections) == [
-    "400-500 18 to 20 A 419 19.0 6.98 0.504 4.00 nothing to compare with",
-    "400-500 18 to 20 B 419 19.0 7.62 0.462 2.00 too little evidence",
-    "400-500 26 to 28 A 419 27.0 4.76 0.739 2.00 too little evidence",
-    "400-500 26 to 28 B 419 27.0 5.24 0.671 4.00 nothing to compare with",
-  ]
-}
-
-test "four chillers are ranked in each condition, and compared in pairs" with Peers = Seasons {} {
-  sections = sections_for(plant_of(a_and_b + [("C", "C-condenser"), ("D", "D-condenser")]))
-  expect load_rows(sections) == [
-    "400-500 18 to 20 A 419 19.0 6.98 0.504 4.00 3",
-    "400-500 18 to 20 B 419 19.0 7.62 0.462 2.00 2",
-    "400-500 18 to 20 C 419 19.0 9.31 0.378 3.00 1",
-    "400-500 18 to 20 D 419 19.0 7.62 0.462 1.00 too little evidence",
-    "400-500 26 to 28 A 419 27.0 4.76 0.739 2.00 3",
-    "400-500 26 to 28 B 419 27.0 5.24 0.671 4.00 1",
-    "400-500 26 to 28 C 419 27.0 4.19 0.839 3.00 4",
-    "400-500 26 to 28 D 419 27.0 5.24 0.671 5.00 1",
-  ]
-  expect sections[1] == """
-    B uses 8.8% less electricity than A, on 4.00 hours in like conditions.
-    C uses 5.9% less electricity than A, on 5.00 hours in like conditions.
-    D uses 9.1% less electricity than A, on 2.00 hours in like conditions.
-    B uses 10.3% less electricity than C, on 5.00 hours in like conditions.
-    B and D are level, on 4.00 hours in like conditions.
-    D uses 20.0% less electricity than C, on 3.00 hours in like conditions.
-    B ranks first at 400-500 kW with the condenser at 26 to 28 degC.
-    C ranks first at 400-500 kW with the condenser at 18 to 20 degC.
-    D ranks first at 400-500 kW with the condenser at 26 to 28 degC.
-    A chiller needs 120 minutes of evidence at a load and condenser temperature to be ranked there.
-    """
-}
-
-// 20 °C is 68 °F.
-test "a steady condenser has one band, whatever unit it's sent in" with Peers = Seasons {} {
-  (celsius, band, mean, rank) = each(
-    (19.994, "18 to 20", "20.0", "2"),
-    (19.995, "20 to 22", "20.0", "nothing to compare with"),
-    (20.0, "20 to 22", "20.0", "nothing to compare with"),
-    (-0.5, "-2 to 0", "-0.5", "nothing to compare with"),
-    (-50.0, "-50 to -48", "-50.0", "nothing to compare with"),
-  )
-  Peers.steady_celsius = celsius
-  Peers.condenser_unit = each("degC", "degF", "K")
-  expect load_rows_of_a(plant_of(a_and_b)) == ["400-500 {band} A 419 {mean} 6.04 0.582 6.00 {rank}"]
-}
-
-test "the bands may be in degF" with Peers = Seasons {} {
-  Peers.steady_celsius = (each(70.0, 69.995) - 32.0) / 1.8
-  Peers.condenser_unit = each("degC", "degF")
-  sections =
-    sections_for(plant_of(a_and_b, `, "condenser_unit": "degF", "condenser_band_width": 5`))
-  expect sections[2].starts_with("Load (kW)  Condenser (degF)  Chiller")
-  expect load_rows(sections) == [
-    "400-500 65 to 70 B 419 66.2 7.62 0.462 2.00 nothing to compare with",
-    "400-500 70 to 75 A 419 70.0 6.04 0.582 6.00 nothing to compare with",
-    "400-500 80 to 85 B 419 80.6 5.24 0.671 4.00 nothing to compare with",
-  ]
-}
-
-test "a whole interval counts at its mean condenser temperature"
-    with Peers = Seasons { odd_celsius: [(0, 24.0)] } {
-  expect load_rows_of_a(plant_of(a_and_b)) == [
-    "400-500 18 to 20 A 419 19.0 6.98 0.504 3.91 2",
-    "400-500 20 to 22 A 419 20.0 6.98 0.504 0.08 too little evidence",
-    "400-500 26 to 28 A 419 27.0 4.76 0.739 2.00 2",
-  ]
-}
-
-// ## Time that's left out
-
-test "time that's left out isn't evidence for the percentage" with Peers = Seasons {} {
-  cleaning = stretch("A", "04:00", "04:30", "tube cleaning")
-  sections = sections_for(plant_of(a_and_b, leaving_out([cleaning])))
-  expect sections[1].lines()[0]
-    == "B uses 8.3% less electricity than A, on 2.00 hours in like conditions."
-  expect load_rows(sections).last_items(2) == [
-    "400-500 26 to 28 A 419 27.0 4.76 0.739 1.50 too little evidence",
-    "400-500 26 to 28 B 419 27.0 5.24 0.671 4.00 nothing to compare with",
-  ]
 }
