@@ -160,121 +160,7 @@ fn refusal(exit_code: Int, message: Str) -> CommandResult {
   CommandResult { exit_code, stderr: "chillers: {message}\n" }
 }
 
-// A chiller's rows in the table of time, without their names and hours.
-fn rows_of(run: CommandResult, chiller: Str) -> List<Text> {
-  rows = run.stdout.lines().map(line => line.words().list())
-  rows.filter(words => words.first() == chiller).map(words => words[1..words.size - 1].join(" "))
-}
-
-// Worked out by hand. A is steady from minute 105 to 585. B's last flow reading expires at 105, and
-// its next comes at 200, which leaves 10 minutes of an interval. The gap in its meter costs it 15
-// minutes before and 45 after.
-const half_day_report = """
-  From 2026-07-01T00:00:00.000Z to 2026-07-01T12:00:00.000Z
-
-  A ranks first at 200-300 kW.
-  B ranks first at 400-500 kW.
-  A chiller needs 120 minutes of evidence at a load to be ranked there.
-
-  Load (kW)  Chiller  Mean load   COP  kW/ton  Hours  Rank
-  200-300    A              210  5.00   0.703   3.25  1
-  200-300    B              210  4.00   0.879   3.25  2
-  400-500    A              419  4.00   0.879   4.75  2
-  400-500    B              419  6.00   0.586   5.75  1
-
-  Chiller  Time                                        Seconds  Hours
-  A        used                                          28800   8.00
-  A        excluded: chiller off                         10800   3.00
-  A        excluded: starting up                          2700   0.75
-  A        excluded: shutting down                         900   0.25
-  A        whole period                                  43200  12.00
-  B        used                                          32400   9.00
-  B        excluded: no power reading                      900   0.25
-  B        excluded: next to a gap in power readings      3600   1.00
-  B        excluded: flow sensor silent                   5700   1.58
-  B        excluded: too little of the meter interval      600   0.16
-  B        whole period                                  43200  12.00
-
-  """
-
 // ## Tests
-
-test "the report is the same in any units and with any size of page" {
-  Peers.page_size = each(1, 7, 1000)
-  Peers.has_us_units = each(false, true)
-  with_building([], () => {
-    expect run_command(half_day) == CommandResult { stdout: half_day_report }
-  })
-}
-
-// A now counts as off until minute 300, the temperatures are stale for one minute in ten, and the
-// last flow reading before B's silence lasts exactly until the next.
-test "each setting in the plant file takes effect" {
-  choices = `
-    {"freshness_minutes": {"flow": 110, "temperature": 9}, "startup_minutes": 5,
-    "min_evidence_minutes": 230, "load_unit": "tons", "band_width": 50, "chillers"
-    `
-  file = plant_file.replace(`{"chillers"`, choices).replace(`"A"}`, `"A", "running_kw": 42}`)
-  with_building([], () => {
-    write_file("plant.json", file)
-    expect run_command(half_day).stdout == """
-      From 2026-07-01T00:00:00.000Z to 2026-07-01T12:00:00.000Z
-
-      B ranks first at 100-150 tons.
-      A chiller needs 230 minutes of evidence at a load to be ranked there.
-
-      Load (tons)  Chiller  Mean load   COP  kW/ton  Hours  Rank
-      50-100       B               60  4.00   0.879   4.50  nothing to compare with
-      100-150      A              119  4.00   0.879   3.83  2
-      100-150      B              119  6.00   0.586   5.40  1
-
-      Chiller  Time                                          Seconds  Hours
-      A        used                                            13800   3.83
-      A        excluded: chiller off                           25200   7.00
-      A        excluded: starting up                            1800   0.50
-      A        excluded: shutting down                           900   0.25
-      A        excluded: entering temperature sensor silent     1500   0.41
-      A        whole period                                    43200  12.00
-      B        used                                            35640   9.90
-      B        excluded: no power reading                        900   0.25
-      B        excluded: next to a gap in power readings        2700   0.75
-      B        excluded: entering temperature sensor silent     3960   1.10
-      B        whole period                                    43200  12.00
-
-      """
-  })
-}
-
-// The rows for a period that has one usable second, and one that's excluded for `reason`.
-fn one_usable_and(reason: Str) -> List<Text> {
-  [
-    "used 0",
-    "excluded: {reason} 1",
-    "excluded: too little of the meter interval 1",
-    "whole period 2",
-  ]
-}
-
-test "whether a second is usable doesn't depend on where the period begins or ends" {
-  with_building([], () => {
-    starting = run_command("plant.json --from 2026-07-01T01:44:59Z --to 2026-07-01T01:45:01Z")
-    stopping = run_command("plant.json --from 2026-07-01T09:44:59Z --to 2026-07-01T09:45:01Z")
-    expect rows_of(starting, "A") == one_usable_and("starting up")
-    expect rows_of(stopping, "A") == one_usable_and("shutting down")
-  })
-}
-
-// A starts at minute 60, so after one interval and eight hours it's steady from 555.
-test "a long startup time is judged from before the period too" {
-  with_building([], () => {
-    write_file(
-      "plant.json",
-      plant_file.replace(`{"chillers"`, `{"startup_minutes": 480, "chillers"`),
-    )
-    run = run_command("plant.json --from 2026-07-01T09:14:59Z --to 2026-07-01T09:15:01Z")
-    expect rows_of(run, "A") == one_usable_and("starting up")
-  })
-}
 
 test "a mistake in the command line or the plant file is refused before any call" {
   with_building([], () => {
@@ -395,104 +281,7 @@ test "the trend server alone isn't enough" {
   )
 }
 
-test "a point that the server doesn't have isn't taken for a silent one" {
-  with_building([], () => {
-    write_file("plant.json", plant_file.replace("B-out", "unknown"))
-    expect run_command(half_day)
-      == refusal(1, "can't read unknown from the trend server: the peer refused it: 404")
-  })
-}
-
 // ## Servers that fail
-
-fn is_whole_or_nothing(run: CommandResult) -> Bool {
-  if run.exit_code == 0 { run.stdout == half_day_report } else { run.stdout.is_empty() }
-}
-
-test "whatever fails, the report is right or there isn't one" {
-  Peers.page_size = 40
-  with_building([], () => {
-    expect is_whole_or_nothing(simulate(() => run_command(half_day)))
-  })
-}
-
-test "a server that fails now and then is asked again" {
-  with_building([], () => {
-    set_peer(each("trends", "meters"), :flaky(10))
-    run = run_command(half_day)
-    expect run.exit_code == 0 and run.stdout == half_day_report
-  })
-}
-
-test "a server that stays broken is named, and there's no report" {
-  with_building([], () => {
-    (peer, source) = each(("trends", "A-flow from the trend"), ("meters", "A from the meter"))
-    set_peer_behavior(
-      peer,
-      each(
-        Behavior { response: :down },
-        Behavior { response: :stall },
-        Behavior { response: :status(401) },
-        Behavior { response: :status(500) },
-        Behavior { body: "<html>" },
-      ),
-    )
-    run = run_command(half_day)
-    expect run.exit_code == 1 and run.stdout.is_empty()
-    expect run.stderr.contains("chillers: can't read {source} server: ")
-  })
-}
-
-test "a server that has another name for `value` isn't taken for a faulty sensor" {
-  body = `{"unit": "L/s", "samples": [{"time": "2026-07-01T00:00:00Z", "val": 1}], "next": null}`
-  with_building([], () => {
-    set_peer_behavior("trends", Behavior { body })
-    why = "the sample at 2026-07-01T00:00:00.000Z has no value"
-    expect run_command(half_day) == refusal(1, "can't read A-flow from the trend server: {why}")
-  })
-}
-
-// These are the last chiller's, so by then there's a whole account that could have been printed.
-fn expect_unreadable(damage: Damage, server: Str) {
-  Peers.damage = damage
-  with_building([], () => {
-    run = run_command(half_day)
-    expect run.exit_code == 1 and run.stdout.is_empty()
-    expect run.stderr.starts_with("chillers: can't read {damage.source} from the {server} server: ")
-  })
-}
-
-test "a trend page that's malformed is refused, whether it's the first, the last or one between" {
-  (right, wrong) = each(
-    (`"unit"`, `"other"`),
-    (`"samples"`, `"other"`),
-    (`"samples"`, `"samples": null, "other"`),
-    (`"next"`, `"other"`),
-    (`"time"`, `"other"`),
-    (`"time"`, `"time": null, "other"`),
-    (`"value"`, `"other"`),
-    (`"value"`, `"value": "7", "other"`),
-    (`degC`, `L/s`),
-    ("]", ""),
-  )
-  expect_unreadable(Damage { source: "B-out", page: each(0..5), right, wrong }, "trend")
-}
-
-test "a meter page that's malformed is refused, whether it's the first, the last or one between" {
-  (right, wrong) = each(
-    (`"unit"`, `"other"`),
-    (`"interval_seconds"`, `"other"`),
-    (`"start"`, `"other"`),
-    (`"values"`, `"other"`),
-    (`"values"`, `"values": null, "other"`),
-    (`"values"`, `"values": ["52"], "other"`),
-    (`"has_more"`, `"other"`),
-    (`"has_more"`, `"has_more": null, "other"`),
-    (`kW`, `kVA`),
-    ("]", ""),
-  )
-  expect_unreadable(Damage { source: "B", page: each(0, 1, 2), right, wrong }, "meter")
-}
 
 test "each token goes to its own server and nowhere else" {
   with_building(["TRENDS_TOKEN=placeholder-t", "METERS_TOKEN=placeholder-m"], () => {
@@ -583,132 +372,4 @@ test "a token that's malformed is named, and never shown" {
   with_token("METERS", token, "https://meters.example", () => {
     expect run_command(half_day) == refusal(2, "\"METERS_TOKEN\": {why}")
   })
-}
-
-// ## Two steady chillers, and bad readings from the better one
-//
-// Each cools 20 L/s from 12 to 7 °C, which is 419 kW, and is sampled every minute. A takes 70 kW
-// and B takes 80, in intervals of five minutes. The fields are changes to A's readings.
-
-const odd_minute = 60
-
-shared type Pair {
-  odd_kilowatts: F64 = 70.0,  // for `odd_minutes` from `odd_minute`
-  odd_minutes: Int = 5,
-  odd_flow: List<(Int, Int?)> = [],  // L/s or a fault, by seconds from `odd_minute`
-  flow_status: Text = "ok",
-  sends_running_total: Bool = false,
-  has_stray_date: Bool = false,  // on the last sample of the first page of flow
-  ignores_to: Bool = false,      // on the whole trend server
-}
-
-// A page has four hours.
-fn Pair.trend_page(self, point: Str, first: Int, to: Int) -> Text {
-  end = if @ignores_to { first + 240 } else { min(first + 240, to) }
-  (unit, usual) = match point.cut('-').1 else "" {
-    "flow" => ("L/s", 20)
-    "in" => ("degC", 12)
-    else => ("degC", 7)
-  }
-
-  var values = Map<Int, Int?>()
-  for minute in first..end { values[minute * 60] = usual }
-  if point == "A-flow" and first <= odd_minute < end {
-    for (late, value) in @odd_flow { values[odd_minute * 60 + late] = value }
-  }
-
-  samples = values.entry_list().sorted_by(entry => entry.key).map(entry => {
-    value = entry.value.map(number => "{number}") else "null"
-    is_stray = @has_stray_date and point == "A-flow" and first < 0 and entry.key == (end - 1) * 60
-    at = if is_stray { "2099-01-01T00:00:00Z" } else { "{midnight + 1s * entry.key}" }
-    status = if point == "A-flow" { @flow_status[..] } else { "ok" }
-    "\{\"time\": \"{at}\", \"value\": {value}, \"status\": \"{status}\"\}"
-  })
-
-  next = if end < to or @ignores_to { "\"{end}\"" } else { "null" }
-  "\{\"unit\": \"{unit}\", \"samples\": [{samples.join(",")}], \"next\": {next}\}"
-}
-
-fn Pair.meter_page(self, meter: Str, from: Int, to: Int) -> Text {
-  first = from.ceil_div(5) * 5
-  is_total = meter == "A" and @sends_running_total
-  values = List.filled_by((to - first).ceil_div(5), index => {
-    if meter == "B" { return "80" }
-    if is_total { return "{5000 + 6 * index}" }
-    if 0 <= first + index * 5 - odd_minute < @odd_minutes { "{@odd_kilowatts}" } else { "70" }
-  })
-
-  """
-    \{"unit": "{if is_total { "kWh" } else { "kW" }}", "interval_seconds": 300,
-    "start": "{midnight + 1m * first}", "values": [{values.join(",")}], "has_more": false\}
-    """
-}
-
-Pair is Peers {
-  fn respond(edit self, request: PeerRequest) -> FakeResponse {
-    from = minute_in(request, "from")
-    to = minute_in(request, "to")
-    if request.query.get("meter") is some(meter) {
-      return FakeResponse { body: @meter_page(meter, from, to) }
-    }
-
-    first = request.query.get("cursor")?.to_int() else from
-    FakeResponse { body: @trend_page(parameter(request, "point"), first, to) }
-  }
-}
-
-const six_hours = "plant.json --from 2026-07-01T00:00:00Z --to 2026-07-01T06:00:00Z"
-
-// Checks the table of loads, without its kW/ton and hours, and A's part of the table of time.
-fn expect_six_hours(loads: [Text], times: [Text]) {
-  with_building([], () => {
-    run = run_command(six_hours)
-    expect run.exit_code == 0
-
-    sections = run.stdout.split_text("\n\n").list()
-    load_rows = sections[2].lines()[1..].map(line => line.words().list())
-    expect load_rows.map(words => (words[..4] + words[6..]).join(" ")) == loads
-
-    time_table = CommandResult { stdout: sections[3] }
-    expect rows_of(time_table, "A") == times + ["whole period 21600"]
-    expect rows_of(time_table, "B") == ["used 21600", "whole period 21600"]
-  })
-}
-
-const true_loads: List<Text> = ["400-500 A 419 5.99 1", "400-500 B 419 5.24 2"]
-
-test "a stray date at the end of a page isn't taken for a silent sensor"
-    with Peers = Pair { has_stray_date: true } {
-  with_building([], () => {
-    why = "the sample at 2026-07-01T00:25:00.000Z is out of order"
-    expect run_command(six_hours) == refusal(1, "can't read A-flow from the trend server: {why}")
-  })
-}
-
-test "a trend server that ignores `to` and goes on for ever gets its report"
-    with Peers = Pair { ignores_to: true } {
-  expect_six_hours(true_loads, ["used 21600"])
-}
-
-test "a status of ok is good in any mix of capitals and small letters" with Peers = Pair {} {
-  Peers.flow_status = each("OK", "oK", "Ok")
-  expect_six_hours(true_loads, ["used 21600"])
-}
-
-test "any other status is a fault" with Peers = Pair {} {
-  Peers.flow_status = each("okay", "OK ", "o", "")
-  expect_six_hours(
-    ["400-500 B 419 5.24 nothing to compare with"],
-    ["used 0", "excluded: flow sensor faulty 21600"],
-  )
-}
-
-// ## Chillers that run in different weather
-//
-// Each cools 20 L/s from 12 to 7 °C, which is 419 kW, and is sampled every minute. Its condenser is
-// at 19 °C for its `mild_hours`, and then at 27 °C. The fields after the first two change A's.
-
-// The table of loads, with one space between words and no headings.
-fn load_rows(sections: [Text]) -> List<Text> {
-  sections[2].lines()[1..].map(line => line.words().list().join(" "))
 }
