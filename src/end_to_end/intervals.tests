@@ -144,3 +144,10 @@ test "a spike in flow costs its whole interval" {
     "excluded: {rest}",
   ])
 }
+
+test "a spike in flow that's after the period doesn't cost the interval that the period cuts" {
+  Peers.spells = [reads("A-flow", "5:59", "6:00", 100.0)]
+  report = report_on(plant_file(), to: "5:59")
+  expect report.ranks() == true_ranks
+  expect report.times(each("A", "B")) == ["used 21540", "whole period 21540"]
+}

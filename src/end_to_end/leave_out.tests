@@ -1,7 +1,7 @@
 // Stretches that the engineer leaves out, and the intervals and readings that they touch.
 import server/scenarios { Peers }
 import ../fixtures/building { Building, Spell, always_reads, faulty, reads, silent }
-import ../fixtures/tool { Report, plant_file, report_on, stretch }
+import ../fixtures/tool { Report, plant_file, report_on, stretch, true_ranks }
 
 with scenarios
 with Peers = Building {}
@@ -163,6 +163,18 @@ test "the rest of an interval that a left-out reading holds in is judged as usua
   ])
 }
 
+test "a left-out flow that holds after its stretch can make an efficiency too high" {
+  Peers.spells = [reads("A-flow", "1:00", "2:00", 100.0), silent("A-flow", "2:00", "2:01")]
+  report = report_on(plant_file(leave_out: [stretch("A", "1:00", "2:00", "test")]))
+  expect report.ranks() == true_ranks
+  report.expect_times_of_a([
+    "used 17700",
+    "excluded: left out (test) 3600",
+    "excluded: efficiency too high to be true 60",
+    "excluded: next to efficiency too high 240",
+  ])
+}
+
 fn report_at_one_tower(without: Text) -> Report {
   report_on(plant_file(condensers: ["tower", "tower"], leave_out: [without]))
 }
@@ -207,5 +219,16 @@ test "a flow that's left out still shows a stop" {
     "excluded: left out (test) 3600",
     "excluded: no water flowing 300",
     "excluded: next to a stop in cooling 1500",
+  ])
+}
+
+test "a flow that's left out can end a stop" {
+  Peers.spells = [reads("A-flow", "1:00", "1:10", 0.0)]
+  report = report_on(plant_file(leave_out: [stretch("A", "1:00", "2:00", "test")]))
+  expect report.ranks() == true_ranks
+  report.expect_times_of_a([
+    "used 17700",
+    "excluded: left out (test) 3600",
+    "excluded: next to a stop in cooling 300",
   ])
 }

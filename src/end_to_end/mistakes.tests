@@ -25,6 +25,35 @@ test "a mistake in the command line or the plant file is refused before any call
   })
 }
 
+test "a period is empty if its ends are the same moment in two time zones" {
+  with_plant(plant_file(), () => {
+    expect run_command("plant.json --from 2026-07-01T00:00:00Z --to 2026-06-30T19:00:00-05:00")
+      == refusal(2, "--from has to be before --to (see --help)")
+  })
+}
+
+// ## Chillers
+
+test "two chillers can't share a meter" {
+  expect_refused(
+    plant_file().replace(`"meter": "B"`, `"meter": "A"`),
+    `"plant.json":3: two have the same meter`,
+  )
+}
+
+test "a chiller's running power has to be over 0" {
+  expect_refused(
+    plant_file().replace(`"meter": "B"`, `"meter": "B", "running_kw": 0`),
+    `"plant.json":3: running_kw must be more than 0 and at most 100000`,
+  )
+}
+
+test "a shared flow point and a stretch in another year are both accepted" {
+  last_year = stretch("A", "1:00", "2:00", "meter test").replace("2026", "2025")
+  plant = plant_file(leave_out: [last_year]).replace("B-flow", "A-flow")
+  expect_refused(plant, "TRENDS_URL: isn't set")
+}
+
 // ## Condensers
 
 test "if only some chillers have a condenser point, the first that doesn't is named" {
@@ -65,6 +94,14 @@ test "a stretch for a chiller that the plant doesn't have is refused" {
   )
 }
 
+test "a missing condenser point is named before a stretch's unknown chiller" {
+  meter_test = stretch("West", "1:00", "2:00", "meter test")
+  expect_refused(
+    plant_file(["North", "South"], ["tower"], leave_out: [meter_test]),
+    "South has no condenser: give every chiller one, or none",
+  )
+}
+
 test "a stretch that's malformed is refused, and its field is named" {
   (right, wrong, message) = each(
     ("2026-07-01T02:00:00.000Z", "2026-06-30T20:00:00-05:00", "from has to be before to"),
@@ -92,6 +129,12 @@ test "both servers have to be named" { expect_refused(plant_file(), "TRENDS_URL:
 
 test "the trend server alone isn't enough" {
   with_main(plant_file(), ["TRENDS_URL={peer_address("trends")}"], () => {
+    expect run_command(command()) == refusal(2, "METERS_URL: isn't set")
+  })
+}
+
+test "a missing address is named before a token that can't be sent" {
+  with_main(plant_file(), ["TRENDS_URL=http://trends.example", "TRENDS_TOKEN=placeholder"], () => {
     expect run_command(command()) == refusal(2, "METERS_URL: isn't set")
   })
 }
