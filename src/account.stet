@@ -1,11 +1,11 @@
-// Adds up a chiller's stretches: the evidence in each condition, and the time lost for each reason.
+// Adds up a chiller's segments: the evidence in each condition, and the time lost for each reason.
 part proofs/account
 
-import ./align { Reason, Sample, Stretch }
+import ./align { Reason, Snapshot, Segment }
 import ./degrees
 import ./evaporator { Water }
 import ./history { History, Limit, Second, Span }
-import ./omissions { Omission }
+import ./stretches { Stretch }
 import ./operation { Operation }
 
 // Band n has the loads from n band widths up to, but not including, n + 1.
@@ -21,7 +21,7 @@ data Scale {
   interval_seconds: Limit,
   band_watts: BandWatts,
   condenser: degrees.Bands? = none,
-  left_out: List<Omission> = [],
+  left_out: List<Stretch> = [],
 }
 
 // `condenser_total` adds up each second's condenser reading, if there's a sensor.
@@ -50,7 +50,7 @@ fn Evidence.condition(self, scale: Scale) -> Condition {
 fn Evidence.flaw(self, end: Second, implausible_ends: Set<Second>, scale: Scale) -> Reason? {
   if 4 * @seconds < 3 * scale.interval_seconds { return :scrap }
   whole = Span { start: end - scale.interval_seconds, end }
-  if omissions.overlap(scale.left_out, whole) { return :near_left_out }
+  if stretches.overlap(scale.left_out, whole) { return :near_left_out }
   if implausible_ends.has(end) { return :near_implausible }
   if 2 * @cooling_joules < @electric_joules { return :cop_too_low }
   none
@@ -75,7 +75,7 @@ pub fn of_period(
   chiller: Operation,
   water: Water,
   condenser: History?,
-  left_out: [Omission],
+  left_out: [Stretch],
   period: Span,
   band_watts: BandWatts,
   condenser_bands: degrees.Bands,
@@ -94,7 +94,7 @@ pub fn of_period(
     left_out,
   }
 
-  spec judged = align.stretches(chiller, water, condenser, left_out, period)
+  spec judged = align.segments(chiller, water, condenser, left_out, period)
   claim is_by_condition(result.used, judged, asked)
   claim is_by_reason(result.excluded_seconds, judged, asked)
   claim is_by_why(result.left_out_seconds, judged)
@@ -121,29 +121,29 @@ pub fn of_period(
     left_out,
   }
 
-  of_stretches(align.stretches(chiller, water, condenser, left_out, period), scale)
+  of_segments(align.segments(chiller, water, condenser, left_out, period), scale)
 }
 
-spec fn seconds_in(stretch: Stretch) -> Int { stretch.span.end - stretch.span.start }
+spec fn seconds_in(segment: Segment) -> Int { segment.span.end - segment.span.start }
 
-spec fn usable_in(stretch: Stretch) -> Int {
-  if stretch.verdict is :usable(_) { seconds_in(stretch) } else { 0 }
+spec fn usable_in(segment: Segment) -> Int {
+  if segment.verdict is :usable(_) { seconds_in(segment) } else { 0 }
 }
 
-spec fn left_out_in(stretch: Stretch) -> Int {
-  if stretch.verdict is :left_out(_) { seconds_in(stretch) } else { 0 }
+spec fn left_out_in(segment: Segment) -> Int {
+  if segment.verdict is :left_out(_) { seconds_in(segment) } else { 0 }
 }
 
 // The four things that evidence adds up.
 spec type Measure = time | cooling | electricity | warmth
 
-spec fn amount_in(stretch: Stretch, measure: Measure) -> Int {
-  :usable(sample) = stretch.verdict else return 0
+spec fn amount_in(segment: Segment, measure: Measure) -> Int {
+  :usable(snapshot) = segment.verdict else return 0
   match measure {
-    :time => seconds_in(stretch)
-    :cooling => align.cooling_of(sample) * seconds_in(stretch)
-    :electricity => sample.watts * seconds_in(stretch)
-    :warmth => (sample.condenser else 0) * seconds_in(stretch)
+    :time => seconds_in(segment)
+    :cooling => align.cooling_of(snapshot) * seconds_in(segment)
+    :electricity => snapshot.watts * seconds_in(segment)
+    :warmth => (snapshot.condenser else 0) * seconds_in(segment)
   }
 }
 
@@ -157,22 +157,18 @@ spec fn amount_of(found: Evidence?, measure: Measure) -> Int {
   }
 }
 
-spec fn interval_total(stretches: [Stretch], end: Int, measure: Measure) -> Int {
-  stretches.sum(stretch => if stretch.interval_end == end {
-    amount_in(stretch, measure)
-  } else {
-    0
-  })
+spec fn interval_total(segments: [Segment], end: Int, measure: Measure) -> Int {
+  segments.sum(segment => if segment.interval_end == end { amount_in(segment, measure) } else { 0 })
 }
 
 spec fn is_partly_left_out(end: Int, scale: Scale) -> Bool {
-  any second in end - scale.interval_seconds..end { omissions.has(scale.left_out, second) }
+  any second in end - scale.interval_seconds..end { stretches.has(scale.left_out, second) }
 }
 
 // Whether some of the meter's interval up to `end` has too high an efficiency.
-spec fn has_implausible(stretches: [Stretch], end: Int) -> Bool {
-  any stretch in stretches {
-    stretch.interval_end == end and stretch.verdict is :excluded(:implausible)
+spec fn has_implausible(segments: [Segment], end: Int) -> Bool {
+  any segment in segments {
+    segment.interval_end == end and segment.verdict is :excluded(:implausible)
   }
 }
 
@@ -197,63 +193,59 @@ spec fn heading_for(
   :used(cooling / seconds / scale.band_watts, scale.condenser?.band_for(warmth, seconds))
 }
 
-spec fn heading_of(stretches: [Stretch], end: Int, scale: Scale) -> Heading {
+spec fn heading_of(segments: [Segment], end: Int, scale: Scale) -> Heading {
   heading_for(
     end,
-    has_implausible(stretches, end),
-    interval_total(stretches, end, :time),
-    interval_total(stretches, end, :cooling),
-    interval_total(stretches, end, :electricity),
-    interval_total(stretches, end, :warmth),
+    has_implausible(segments, end),
+    interval_total(segments, end, :time),
+    interval_total(segments, end, :cooling),
+    interval_total(segments, end, :electricity),
+    interval_total(segments, end, :warmth),
     scale,
   )
 }
 
-// What one of `stretches` adds under `heading`.
+// What one of `segments` adds under `heading`.
 spec fn part_of(
-  stretch: Stretch,
-  stretches: [Stretch],
+  segment: Segment,
+  segments: [Segment],
   scale: Scale,
   heading: Heading,
   measure: Measure,
 ) -> Int {
-  is_under = heading_of(stretches, stretch.interval_end, scale) == heading
-  if is_under { amount_in(stretch, measure) } else { 0 }
+  is_under = heading_of(segments, segment.interval_end, scale) == heading
+  if is_under { amount_in(segment, measure) } else { 0 }
 }
 
-spec fn total_under(stretches: [Stretch], scale: Scale, heading: Heading, measure: Measure) -> Int {
-  stretches.sum(stretch => part_of(stretch, stretches, scale, heading, measure))
+spec fn total_under(segments: [Segment], scale: Scale, heading: Heading, measure: Measure) -> Int {
+  segments.sum(segment => part_of(segment, segments, scale, heading, measure))
 }
 
-// Whether each condition has the time, energy and condenser readings of just the usable stretches
+// Whether each condition has the time, energy and condenser readings of just the usable segments
 // in that condition.
-spec fn is_by_condition(
-  used: Map<Condition, Evidence>,
-  stretches: [Stretch],
-  scale: Scale,
-) -> Bool {
+spec fn is_by_condition(used: Map<Condition, Evidence>, segments: [Segment], scale: Scale) -> Bool {
   every condition: Condition, measure: Measure {
     amount_of(used.get(condition), measure)
-      == total_under(stretches, scale, :used(condition.load, condition.condenser), measure)
+      == total_under(segments, scale, :used(condition.load, condition.condenser), measure)
   }
 }
 
-// Whether all of the evidence is from stretches that have no time that's left out, and whose power
+// Whether all of the evidence is from segments that have no time that's left out, and whose power
 // values have none either, nor any that was dropped for too high an efficiency.
 spec fn is_clear_of(
-  left_out: [Omission],
+  left_out: [Stretch],
   used: Map<Condition, Evidence>,
-  stretches: [Stretch],
+  segments: [Segment],
   scale: Scale,
 ) -> Bool {
   every condition: Condition, measure: Measure {
     amount_of(used.get(condition), measure)
-      == stretches
-        .filter(stretch => is_clear(stretch, stretches, left_out, scale.interval_seconds))
+      == segments
+        .filter(segment => is_clear(segment, segments, left_out, scale.interval_seconds))
         .sum(
-          stretch => part_of(
-            stretch,
-            stretches,
+          segment => part_of(
+            segment,
+            segments,
             scale,
             :used(condition.load, condition.condenser),
             measure,
@@ -263,14 +255,14 @@ spec fn is_clear_of(
 }
 
 spec fn is_clear(
-  stretch: Stretch,
-  stretches: [Stretch],
-  left_out: [Omission],
+  segment: Segment,
+  segments: [Segment],
+  left_out: [Stretch],
   interval_seconds: Int,
 ) -> Bool {
-  not has_implausible(stretches, stretch.interval_end) and every omission in left_out {
-    is_apart(omission.span, stretch.span.start, stretch.span.end)
-      and is_apart(omission.span, stretch.interval_end - interval_seconds, stretch.interval_end)
+  not has_implausible(segments, segment.interval_end) and every stretch in left_out {
+    is_apart(stretch.span, segment.span.start, segment.span.end)
+      and is_apart(stretch.span, segment.interval_end - interval_seconds, segment.interval_end)
   }
 }
 
@@ -303,67 +295,67 @@ spec fn has_load(evidence: Evidence, band: Int, band_watts: Int) -> Bool {
     < (band + 1) * band_watts * evidence.seconds
 }
 
-spec fn are_plausible(stretches: [Stretch]) -> Bool {
-  every stretch in stretches {
-    if stretch.verdict is :usable(sample) { align.is_plausible(sample) }
+spec fn are_plausible(segments: [Segment]) -> Bool {
+  every segment in segments {
+    if segment.verdict is :usable(snapshot) { align.is_plausible(snapshot) }
   }
 }
 
-spec fn excluded_for(reason: Reason, stretches: [Stretch]) -> Int {
-  stretches.sum(stretch => if stretch.verdict == :excluded(reason) {
-    seconds_in(stretch)
+spec fn excluded_for(reason: Reason, segments: [Segment]) -> Int {
+  segments.sum(segment => if segment.verdict == :excluded(reason) {
+    seconds_in(segment)
   } else {
     0
   })
 }
 
-// Whether each reason has just the stretches and the intervals that it excludes.
-spec fn is_by_reason(totals: Map<Reason, Int>, stretches: [Stretch], scale: Scale) -> Bool {
+// Whether each reason has just the segments and the intervals that it excludes.
+spec fn is_by_reason(totals: Map<Reason, Int>, segments: [Segment], scale: Scale) -> Bool {
   every reason: Reason {
     (totals.get(reason) else 0)
-      == excluded_for(reason, stretches) + total_under(stretches, scale, :excluded(reason), :time)
+      == excluded_for(reason, segments) + total_under(segments, scale, :excluded(reason), :time)
   }
 }
 
-// Whether each `why` has just the stretches that are left out for it.
-spec fn is_by_why(totals: Map<Text, Int>, stretches: [Stretch]) -> Bool {
+// Whether each `why` has just the segments that are left out for it.
+spec fn is_by_why(totals: Map<Text, Int>, segments: [Segment]) -> Bool {
   every why: Text {
-    (totals.get(why) else 0) == stretches.sum(stretch => if stretch.verdict == :left_out(why) {
-      seconds_in(stretch)
+    (totals.get(why) else 0) == segments.sum(segment => if segment.verdict == :left_out(why) {
+      seconds_in(segment)
     } else {
       0
     })
   }
 }
 
-fn of_stretches(stretches: [Stretch], scale: Scale) -> Account {
+fn of_segments(segments: [Segment], scale: Scale) -> Account {
   claim result.used.values().sum(evidence => evidence.seconds)
       + result.left_out_seconds.values().sum()
       + result.excluded_seconds.values().sum()
-    == stretches.sum(seconds_in)
-  claim is_by_condition(result.used, stretches, scale)
-  claim is_by_reason(result.excluded_seconds, stretches, scale)
-  claim is_by_why(result.left_out_seconds, stretches)
+    == segments.sum(seconds_in)
+  claim is_by_condition(result.used, segments, scale)
+  claim is_by_reason(result.excluded_seconds, segments, scale)
+  claim is_by_why(result.left_out_seconds, segments)
   claim every _, evidence in result.used { is_believable(evidence, scale.interval_seconds) }
-  claim if are_plausible(stretches) {
+  claim if are_plausible(segments) {
     every condition, evidence in result.used {
       is_sound(evidence) and is_within(evidence, condition, scale)
     }
   }
 
-  intervals = evidence_by_interval(stretches)
-  implausible_ends = ends_of_implausible(stretches)
+  intervals = evidence_by_interval(segments)
+  implausible_ends = ends_of_implausible(segments)
   prove every heading: Heading, measure: Measure {
-    total_under(stretches, scale, heading, measure) == intervals.entry_list()
+    total_under(segments, scale, heading, measure) == intervals.entry_list()
       .sum(interval => share(interval, implausible_ends, scale, heading, measure))
   } by {
-    regroup(stretches, intervals, implausible_ends, scale, heading, measure)
+    regroup(segments, intervals, implausible_ends, scale, heading, measure)
   }
 
-  var excluded_seconds = seconds_by_reason(stretches)
+  var excluded_seconds = seconds_by_reason(segments)
   used =
     evidence_by_condition(intervals.entry_list(), implausible_ends, scale, edit excluded_seconds)
-  Account { used, left_out_seconds: seconds_by_why(stretches), excluded_seconds }
+  Account { used, left_out_seconds: seconds_by_why(segments), excluded_seconds }
 }
 
 // The end of one of the meter's intervals, and what its usable seconds add up to.
@@ -475,90 +467,90 @@ fn evidence_by_condition(
   used
 }
 
-spec fn is_by_interval(intervals: Map<Second, Evidence>, stretches: [Stretch]) -> Bool {
-  stretches.all(stretch => stretch.verdict is not :usable(_) or intervals.has(stretch.interval_end))
+spec fn is_by_interval(intervals: Map<Second, Evidence>, segments: [Segment]) -> Bool {
+  segments.all(segment => segment.verdict is not :usable(_) or intervals.has(segment.interval_end))
     and every end: Second, measure: Measure {
-      amount_of(intervals.get(end), measure) == interval_total(stretches, end, measure)
+      amount_of(intervals.get(end), measure) == interval_total(segments, end, measure)
     }
 }
 
 // Each interval that has usable seconds, by its end.
-fn evidence_by_interval(stretches: [Stretch]) -> Map<Second, Evidence> {
-  claim result.values().sum(evidence => evidence.seconds) == stretches.sum(usable_in)
-  claim is_by_interval(result, stretches)
-  claim if are_plausible(stretches) { result.values().all(is_sound) }
+fn evidence_by_interval(segments: [Segment]) -> Map<Second, Evidence> {
+  claim result.values().sum(evidence => evidence.seconds) == segments.sum(usable_in)
+  claim is_by_interval(result, segments)
+  claim if are_plausible(segments) { result.values().all(is_sound) }
 
   var intervals = Map<Second, Evidence>()
-  for index, stretch in stretches {
+  for index, segment in segments {
     invariant intervals.values().sum(evidence => evidence.seconds)
-      == stretches[..index].sum(usable_in)
-    invariant is_by_interval(intervals, stretches[..index])
-    invariant if are_plausible(stretches) {
+      == segments[..index].sum(usable_in)
+    invariant is_by_interval(intervals, segments[..index])
+    invariant if are_plausible(segments) {
       every _, interval in intervals { is_sound(interval) }
     }
 
-    :usable(sample) = stretch.verdict else continue
-    intervals.get_or_insert(stretch.interval_end, Evidence {})
-      .add(evidence_of(sample, stretch.span))
+    :usable(snapshot) = segment.verdict else continue
+    intervals.get_or_insert(segment.interval_end, Evidence {})
+      .add(evidence_of(snapshot, segment.span))
   }
 
   intervals
 }
 
 // The end of each interval that has a second whose efficiency is too high.
-fn ends_of_implausible(stretches: [Stretch]) -> Set<Second> {
-  claim every end: Second { result.has(end) == has_implausible(stretches, end) }
+fn ends_of_implausible(segments: [Segment]) -> Set<Second> {
+  claim every end: Second { result.has(end) == has_implausible(segments, end) }
 
-  implausible = stretches.filter(stretch => stretch.verdict is :excluded(:implausible))
-  Set.of(implausible.map(stretch => stretch.interval_end))
+  implausible = segments.filter(segment => segment.verdict is :excluded(:implausible))
+  Set.of(implausible.map(segment => segment.interval_end))
 }
 
-fn evidence_of(sample: Sample, span: Span) -> Evidence {
+fn evidence_of(snapshot: Snapshot, span: Span) -> Evidence {
   claim result.seconds == span.end - span.start
-  claim result.cooling_joules == align.cooling_of(sample) * (span.end - span.start)
-  claim result.electric_joules == sample.watts * (span.end - span.start)
-  claim result.condenser_total == (sample.condenser else 0) * (span.end - span.start)
-  claim if align.is_plausible(sample) { is_sound(result) }
+  claim result.cooling_joules == align.cooling_of(snapshot) * (span.end - span.start)
+  claim result.electric_joules == snapshot.watts * (span.end - span.start)
+  claim result.condenser_total == (snapshot.condenser else 0) * (span.end - span.start)
+  claim if align.is_plausible(snapshot) { is_sound(result) }
 
   seconds = span.seconds()
   Evidence {
     seconds,
-    cooling_joules: i128(sample.cooling_watts()) * seconds,
-    electric_joules: i128(sample.watts) * seconds,
-    condenser_total: i128(sample.condenser else 0) * seconds,
+    cooling_joules: i128(snapshot.cooling_watts()) * seconds,
+    electric_joules: i128(snapshot.watts) * seconds,
+    condenser_total: i128(snapshot.condenser else 0) * seconds,
   }
 }
 
-fn seconds_by_reason(stretches: [Stretch]) -> Map<Reason, Int> {
+fn seconds_by_reason(segments: [Segment]) -> Map<Reason, Int> {
   claim result.values().sum()
-    == stretches.sum(seconds_in) - stretches.sum(usable_in) - stretches.sum(left_out_in)
+    == segments.sum(seconds_in) - segments.sum(usable_in) - segments.sum(left_out_in)
   claim every reason: Reason {
-    (result.get(reason) else 0) == excluded_for(reason, stretches)
+    (result.get(reason) else 0) == excluded_for(reason, segments)
   }
 
   var totals = Map<Reason, Int>()
-  for index, stretch in stretches {
+  for index, segment in segments {
     // The prover finds this by itself, but only after a long search.
     invariant totals.values().sum()
-      == stretches[..index].sum(seconds_in)
-        - stretches[..index].sum(usable_in)
-        - stretches[..index].sum(left_out_in)
+      == segments[..index].sum(seconds_in)
+        - segments[..index].sum(usable_in)
+        - segments[..index].sum(left_out_in)
 
-    if stretch.verdict is :excluded(reason) {
-      totals.get_or_insert(reason, 0) += stretch.span.seconds()
+    if segment.verdict is :excluded(reason) {
+      totals.get_or_insert(reason, 0) += segment.span.seconds()
     }
   }
 
   totals
 }
 
-fn seconds_by_why(stretches: [Stretch]) -> Map<Text, Int> {
-  claim result.values().sum() == stretches.sum(left_out_in)
-  claim is_by_why(result, stretches)
+fn seconds_by_why(segments: [Segment]) -> Map<Text, Int> {
+  claim result.values().sum() == segments.sum(left_out_in)
+  claim is_by_why(result, segments)
 
   var totals = Map<Text, Int>()
-  for stretch in stretches {
-    if stretch.verdict is :left_out(why) { totals.get_or_insert(why, 0) += stretch.span.seconds() }
+  for segment in segments {
+    if segment.verdict is :left_out(why) { totals.get_or_insert(why, 0) += segment.span.seconds() }
   }
 
   totals

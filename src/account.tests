@@ -1,5 +1,4 @@
-import ./history { Value }
-import ./samples { history_of }
+import ./history { Value, history_of }
 
 // Each L/s is 41.9 kW of cooling.
 fn usable(
@@ -8,19 +7,19 @@ fn usable(
   liters_per_second: Value,
   watts: Value,
   interval_end: Int,
-) -> Stretch {
-  sample = Sample { flow: liters_per_second * 1000, entering: 17_000, leaving: 7_000, watts }
-  Stretch { span: Span { start, end }, verdict: :usable(sample), interval_end }
+) -> Segment {
+  snapshot = Snapshot { flow: liters_per_second * 1000, entering: 17_000, leaving: 7_000, watts }
+  Segment { span: Span { start, end }, verdict: :usable(snapshot), interval_end }
 }
 
-fn excluded(start: Int, end: Int, reason: Reason) -> Stretch {
-  Stretch { span: Span { start, end }, verdict: :excluded(reason), interval_end: end }
+fn excluded(start: Int, end: Int, reason: Reason) -> Segment {
+  Segment { span: Span { start, end }, verdict: :excluded(reason), interval_end: end }
 }
 
 fn bands_of(band_watts: BandWatts) -> Scale { Scale { interval_seconds: 10, band_watts } }
 
 test "time and energy add up by band and by reason" {
-  account = of_stretches(
+  account = of_segments(
     [
       excluded(0, 5, :off),
       usable(5, 15, 1, 10_000, interval_end: 15),
@@ -52,7 +51,7 @@ test "a load that swings within one of the meter's intervals counts at its avera
     excluded(4, 6, :flow_faulty),
     usable(6, 10, 5, 25_000, interval_end: 10),
   ]
-  expect of_stretches(swing, bands_of(100_000)).used == Map.of_pairs([
+  expect of_segments(swing, bands_of(100_000)).used == Map.of_pairs([
     (
       Condition { load: 1 },
       Evidence { seconds: 8, cooling_joules: 1_005_600, electric_joules: 200_000 },
@@ -62,8 +61,8 @@ test "a load that swings within one of the meter's intervals counts at its avera
 
 test "a load on the edge of two bands is in the upper one" {
   steady = [usable(0, 10, 1, 10_000, interval_end: 10)]
-  expect of_stretches(steady, bands_of(41_900)).used.keys() == [Condition { load: 1 }]
-  expect of_stretches(steady, bands_of(41_901)).used.keys() == [Condition { load: 0 }]
+  expect of_segments(steady, bands_of(41_900)).used.keys() == [Condition { load: 1 }]
+  expect of_segments(steady, bands_of(41_901)).used.keys() == [Condition { load: 0 }]
 }
 
 // ## A model that judges each of the meter's intervals by itself
@@ -114,7 +113,7 @@ fn in_steps(thousandths: Int, unit: degrees.Unit) -> Value {
 fn account_of(
   slots: [Slot],
   length: Length,
-  left_out: [Omission],
+  left_out: [Stretch],
   period: Span,
   bands: degrees.Bands,
   has_condenser: Bool,
@@ -147,21 +146,21 @@ type Start = Int where -2 <= it <= 48
 type Why = Int where 1 <= it <= 2
 type Listed = List<(Start, Length, Why)> where it.size <= 3
 
-fn omissions_in(listed: Listed) -> List<Omission> {
+fn stretches_in(listed: Listed) -> List<Stretch> {
   listed.map(((start, length, why)) => {
-    Omission { span: Span { start, end: start + max(1, 3 * length - 12) }, why: "why {why}" }
+    Stretch { span: Span { start, end: start + max(1, 3 * length - 12) }, why: "why {why}" }
   })
 }
 
-fn why_at(left_out: [Omission], second: Int) -> Text? {
-  left_out.first_where(omission => omission.span.start <= second < omission.span.end)?.why
+fn why_at(left_out: [Stretch], second: Int) -> Text? {
+  left_out.first_where(stretch => stretch.span.start <= second < stretch.span.end)?.why
 }
 
 // The evidence in each condition, and the seconds under each `why` and each reason's label.
 fn model_account(
   slots: [Slot],
   length: Length,
-  left_out: [Omission],
+  left_out: [Stretch],
   period: Span,
   bands: degrees.Bands,
   has_condenser: Bool,
@@ -227,7 +226,7 @@ test "whatever is read or missed, only the intervals that can be believed are ev
   if end <= cut_from_start { return }
   period = Span { start: cut_from_start, end }
   has_condenser = each(false, true)
-  left_out = each(List<Omission>(), omissions_in(listed))
+  left_out = each(List<Stretch>(), stretches_in(listed))
   found = account_of(slots, length, left_out, period, bands, has_condenser)
   var by_label =
     Map.of_pairs(found.excluded_seconds.map((reason, seconds) => ("{reason.label}", seconds)))
@@ -246,7 +245,7 @@ test "false readings in time that's left out change nothing" (
   bands: degrees.Bands,
 ) {
   if slots.is_empty() { return }
-  left_out = omissions_in(listed)
+  left_out = stretches_in(listed)
   has_spikes = each(false, true)
   true_slots = if has_spikes { slots } else { slots.map(slot => Slot { ..slot, spike: none }) }
   var misread = copy true_slots
@@ -270,7 +269,7 @@ test "false readings in time that's left out change nothing" (
 type Pace = Int where 1 <= it <= 12
 
 // A reading every `pace` seconds, which is `error` too high if it's taken in `left_out`.
-fn misread_sensor(pace: Pace, truth: Value, error: Int, left_out: [Omission]) -> History {
+fn misread_sensor(pace: Pace, truth: Value, error: Int, left_out: [Stretch]) -> History {
   var readings = List<(Int, Value?)>()
   for index in 0..60 / pace {
     at = index * pace - 2
@@ -285,7 +284,7 @@ test "a believable reading that's left out changes nothing, however long it hold
   listed: Listed,
   start: Offset,
 ) {
-  left_out = omissions_in(listed)
+  left_out = stretches_in(listed)
   var power = List<(Int, Value?)>()
   for at in -4..52 by 4 { power.push((at, 70_000)) }
   chiller = Operation(history_of(4, power), 10_000, 0)

@@ -1,8 +1,8 @@
-// Lines up a chiller's histories, and cuts the period into stretches that are each usable, left out
+// Lines up a chiller's histories, and cuts the period into segments that are each usable, left out
 // or excluded. `condenser` is none throughout for a chiller that has no condenser point.
 import ./evaporator { Water }
 import ./history { History, Second, Signal, Span, Value }
-import ./omissions { Omission }
+import ./stretches { Stretch }
 import ./operation { Operation, Phase }
 
 // Water takes 4.19 J to warm 1 mL by 1 K, to within 0.5% from 0 to 20 °C.
@@ -42,8 +42,8 @@ pub table Reason   | label: Str {
   cop_too_low      | "efficiency too low to be true"
 }
 
-// The readings that a usable stretch rests on.
-pub data Sample {
+// The readings that a usable segment rests on.
+pub data Snapshot {
   flow: Value,
   entering: Value,
   leaving: Value,
@@ -51,23 +51,23 @@ pub data Sample {
   watts: Value,
 }
 
-pub type Verdict = usable(Sample) | left_out(why: Text) | excluded(Reason)
+pub type Verdict = usable(Snapshot) | left_out(why: Text) | excluded(Reason)
 
-// `interval_end` tells one of the meter's intervals from another, in a stretch that's usable or
+// `interval_end` tells one of the meter's intervals from another, in a segment that's usable or
 // has too high an efficiency.
-pub data Stretch { span: Span, verdict: Verdict, interval_end: Second }
+pub data Segment { span: Span, verdict: Verdict, interval_end: Second }
 
 // The cooling in whole watts: 4.19 J for each mL and kelvin. The claims have their own figures, so
 // that they don't follow a slip in the constants above.
-pub spec fn cooling_of(sample: Sample) -> Int {
-  sample.flow * (sample.entering - sample.leaving) * 419 / (100 * 1000)
+pub spec fn cooling_of(snapshot: Snapshot) -> Int {
+  snapshot.flow * (snapshot.entering - snapshot.leaving) * 419 / (100 * 1000)
 }
 
-pub spec fn is_plausible(sample: Sample) -> Bool {
-  sample.flow > 0 and 0 < cooling_of(sample) <= 20 * sample.watts
+pub spec fn is_plausible(snapshot: Snapshot) -> Bool {
+  snapshot.flow > 0 and 0 < cooling_of(snapshot) <= 20 * snapshot.watts
 }
 
-pub fn Sample.cooling_watts(self) -> Int {
+pub fn Snapshot.cooling_watts(self) -> Int {
   claim result == cooling_of(self)
 
   @flow * (@entering - @leaving) * centijoules_per_ml_kelvin / 100_000
@@ -79,20 +79,20 @@ spec fn is_condenser_at(reading: Value?, condenser: History?, second: Int) -> Bo
   reading is some(value) and sensor.is_fresh(second, value)
 }
 
-// Whether all that `sample` holds was fresh at `second`, with the chiller well inside a run.
+// Whether all that `snapshot` holds was fresh at `second`, with the chiller well inside a run.
 spec fn is_trustworthy(
-  sample: Sample,
+  snapshot: Snapshot,
   chiller: Operation,
   water: Water,
   condenser: History?,
   second: Int,
 ) -> Bool {
-  water.flow.is_fresh(second, sample.flow)
-    and water.entering.is_fresh(second, sample.entering)
-    and water.leaving.is_fresh(second, sample.leaving)
-    and is_condenser_at(sample.condenser, condenser, second)
-    and chiller.power.is_fresh(second, sample.watts)
-    and chiller.is_in(:steady(sample.watts), second)
+  water.flow.is_fresh(second, snapshot.flow)
+    and water.entering.is_fresh(second, snapshot.entering)
+    and water.leaving.is_fresh(second, snapshot.leaving)
+    and is_condenser_at(snapshot.condenser, condenser, second)
+    and chiller.power.is_fresh(second, snapshot.watts)
+    and chiller.is_in(:steady(snapshot.watts), second)
 }
 
 // Whether the water may have stopped in the meter's interval that has `second`, in the startup time
@@ -111,24 +111,24 @@ spec fn is_near_stop(chiller: Operation, water: Water, second: Int) -> Bool {
 spec fn has_left_out_reading(
   water: Water,
   condenser: History?,
-  left_out: [Omission],
+  left_out: [Stretch],
   second: Int,
 ) -> Bool {
-  omissions.has_reading(left_out, water.flow, second)
-    or omissions.has_reading(left_out, water.entering, second)
-    or omissions.has_reading(left_out, water.leaving, second)
-    or (condenser is some(sensor) and omissions.has_reading(left_out, sensor, second))
+  stretches.has_reading(left_out, water.flow, second)
+    or stretches.has_reading(left_out, water.entering, second)
+    or stretches.has_reading(left_out, water.leaving, second)
+    or (condenser is some(sensor) and stretches.has_reading(left_out, sensor, second))
 }
 
 spec fn is_good(
-  sample: Sample,
+  snapshot: Snapshot,
   chiller: Operation,
   water: Water,
   condenser: History?,
   second: Int,
 ) -> Bool {
-  is_trustworthy(sample, chiller, water, condenser, second)
-    and is_plausible(sample)
+  is_trustworthy(snapshot, chiller, water, condenser, second)
+    and is_plausible(snapshot)
     and not is_near_stop(chiller, water, second)
 }
 
@@ -154,19 +154,19 @@ spec fn applies(
     :leaving_faulty => water.leaving.is_faulty(second)
     :condenser_silent => condenser is some(sensor) and sensor.is_silent(second)
     :condenser_faulty => condenser is some(sensor) and sensor.is_faulty(second)
-    :no_flow | :not_cooling | :implausible => any sample: Sample {
-      is_trustworthy(sample, chiller, water, condenser, second) and fails_check(reason, sample)
+    :no_flow | :not_cooling | :implausible => any snapshot: Snapshot {
+      is_trustworthy(snapshot, chiller, water, condenser, second) and fails_check(reason, snapshot)
     }
     :near_stop => is_near_stop(chiller, water, second)
     :scrap | :near_left_out | :near_implausible | :cop_too_low => false
   }
 }
 
-spec fn fails_check(reason: Reason, sample: Sample) -> Bool {
+spec fn fails_check(reason: Reason, snapshot: Snapshot) -> Bool {
   match reason {
-    :no_flow => sample.flow <= 0
-    :not_cooling => sample.flow > 0 and cooling_of(sample) <= 0
-    :implausible => sample.flow > 0 and cooling_of(sample) > 20 * sample.watts
+    :no_flow => snapshot.flow <= 0
+    :not_cooling => snapshot.flow > 0 and cooling_of(snapshot) <= 0
+    :implausible => snapshot.flow > 0 and cooling_of(snapshot) > 20 * snapshot.watts
     else => false
   }
 }
@@ -189,8 +189,8 @@ spec fn comes_first(
     :entering_silent | :entering_faulty => is_steady and has_flow
     :leaving_silent | :leaving_faulty => is_steady and has_flow and has_entering
     :condenser_silent | :condenser_faulty => is_steady and has_flow and has_entering and has_leaving
-    :near_stop => any sample: Sample {
-      is_trustworthy(sample, chiller, water, condenser, second) and is_plausible(sample)
+    :near_stop => any snapshot: Snapshot {
+      is_trustworthy(snapshot, chiller, water, condenser, second) and is_plausible(snapshot)
     }
     else => true
   }
@@ -202,15 +202,15 @@ spec fn is_fair(
   chiller: Operation,
   water: Water,
   condenser: History?,
-  left_out: [Omission],
+  left_out: [Stretch],
   second: Int,
 ) -> Bool {
   match verdict {
-    :usable(sample) => is_good(sample, chiller, water, condenser, second)
+    :usable(snapshot) => is_good(snapshot, chiller, water, condenser, second)
       and not has_left_out_reading(water, condenser, left_out, second)
     :left_out(_) => false
     :excluded(:near_left_out) => has_left_out_reading(water, condenser, left_out, second)
-      and any sample: Sample { is_good(sample, chiller, water, condenser, second) }
+      and any snapshot: Snapshot { is_good(snapshot, chiller, water, condenser, second) }
     :excluded(reason) => applies(reason, chiller, water, condenser, second)
       and comes_first(reason, chiller, water, condenser, second)
   }
@@ -220,108 +220,109 @@ spec fn is_fair(
 // any other readings.
 proof fn good_second_is_usable(
   verdict: Verdict,
-  sample: Sample,
+  snapshot: Snapshot,
   chiller: Operation,
   water: Water,
   condenser: History?,
-  left_out: [Omission],
+  left_out: [Stretch],
   second: Int,
 ) {
   require is_fair(verdict, chiller, water, condenser, left_out, second)
-  claim if is_good(sample, chiller, water, condenser, second) {
+  claim if is_good(snapshot, chiller, water, condenser, second) {
     verdict
       == if has_left_out_reading(water, condenser, left_out, second) {
         :excluded(:near_left_out)
       } else {
-        :usable(sample)
+        :usable(snapshot)
       }
   }
 }
 
-spec fn is_in_its_interval(stretch: Stretch, chiller: Operation) -> Bool {
-  stretch.verdict is not :usable(_) | :excluded(:implausible)
-    or (stretch.span.end <= stretch.interval_end
-      and chiller.power.lasts_until(stretch.span.start, stretch.interval_end))
+spec fn is_in_its_interval(segment: Segment, chiller: Operation) -> Bool {
+  segment.verdict is not :usable(_) | :excluded(:implausible)
+    or (segment.span.end <= segment.interval_end
+      and chiller.power.lasts_until(segment.span.start, segment.interval_end))
 }
 
-pub fn stretches(
+pub fn segments(
   chiller: Operation,
   water: Water,
   condenser: History?,
-  left_out: [Omission],
+  left_out: [Stretch],
   period: Span,
-) -> List<Stretch> {
-  // The stretches cover the period with no gap and no overlap.
+) -> List<Segment> {
+  // The segments cover the period with no gap and no overlap.
   claim result.size > 0
   claim result[0].span.start == period.start and result[result.size - 1].span.end == period.end
   claim every i in 1..result.size { result[i].span.start == result[i - 1].span.end }
-  claim result.sum(stretch => stretch.span.end - stretch.span.start) == period.end - period.start
+  claim result.sum(segment => segment.span.end - segment.span.start) == period.end - period.start
 
-  claim every stretch in result {
-    if stretch.verdict is :usable(sample) {
-      every second in stretch.span.start..stretch.span.end {
-        is_trustworthy(sample, chiller, water, condenser, second)
+  claim every segment in result {
+    if segment.verdict is :usable(snapshot) {
+      every second in segment.span.start..segment.span.end {
+        is_trustworthy(snapshot, chiller, water, condenser, second)
       }
     }
   }
 
   // A second that's left out gets its `why`, whatever its readings. Of the others, a usable second
   // makes physical sense, and an excluded second's reason is true of it.
-  claim every stretch in result {
-    every second in stretch.span.start..stretch.span.end {
-      if stretch.verdict is :left_out(why) {
-        omissions.gives(left_out, second, why)
+  claim every segment in result {
+    every second in segment.span.start..segment.span.end {
+      if segment.verdict is :left_out(why) {
+        stretches.gives(left_out, second, why)
       } else {
-        not omissions.has(left_out, second)
-          and is_fair(stretch.verdict, chiller, water, condenser, left_out, second)
+        not stretches.has(left_out, second)
+          and is_fair(segment.verdict, chiller, water, condenser, left_out, second)
       }
     }
   }
 
-  claim every stretch in result {
-    if stretch.verdict is :usable(sample) { is_plausible(sample) }
+  claim every segment in result {
+    if segment.verdict is :usable(snapshot) { is_plausible(snapshot) }
   }
 
-  // No usable stretch has any time that's left out.
-  claim every stretch in result, omission in left_out {
-    if stretch.verdict is :usable(_) {
-      omission.span.end <= stretch.span.start or stretch.span.end <= omission.span.start
+  // No usable segment has any time that's left out.
+  claim every segment in result, stretch in left_out {
+    if segment.verdict is :usable(_) {
+      stretch.span.end <= segment.span.start or segment.span.end <= stretch.span.start
     }
   } by {
-    prove omissions.has(left_out, omission.span.start)
-    prove if stretch.verdict is :usable(_) { not omissions.has(left_out, stretch.span.start) }
+    prove stretches.has(left_out, stretch.span.start)
+    prove if segment.verdict is :usable(_) { not stretches.has(left_out, segment.span.start) }
   }
 
   // Nor does it rest on a flow or a temperature that was read in such time.
-  claim every stretch in result, second in stretch.span.start..stretch.span.end {
-    if stretch.verdict is :usable(_) {
+  claim every segment in result, second in segment.span.start..segment.span.end {
+    if segment.verdict is :usable(_) {
       not has_left_out_reading(water, condenser, left_out, second)
     }
   }
 
   // No good second is lost, unless the engineer left out it or one of its readings.
-  claim every stretch in result, second in stretch.span.start..stretch.span.end, sample: Sample {
-    if is_good(sample, chiller, water, condenser, second) and not omissions.has(left_out, second) {
-      stretch.verdict
+  claim every segment in result, second in segment.span.start..segment.span.end, snapshot: Snapshot {
+    if is_good(snapshot, chiller, water, condenser, second)
+        and not stretches.has(left_out, second) {
+      segment.verdict
         == if has_left_out_reading(water, condenser, left_out, second) {
           :excluded(:near_left_out)
         } else {
-          :usable(sample)
+          :usable(snapshot)
         }
     }
   } by {
-    good_second_is_usable(stretch.verdict, sample, chiller, water, condenser, left_out, second)
+    good_second_is_usable(segment.verdict, snapshot, chiller, water, condenser, left_out, second)
   }
 
-  // A stretch that's usable, or has too high an efficiency, lies within one of the meter's
+  // A segment that's usable, or has too high an efficiency, lies within one of the meter's
   // intervals, and says which.
-  claim every stretch in result { is_in_its_interval(stretch, chiller) }
+  claim every segment in result { is_in_its_interval(segment, chiller) }
 
-  // A usable stretch is charged its whole interval's average power. None of that electricity was
+  // A usable segment is charged its whole interval's average power. None of that electricity was
   // taken while the chiller was off, starting or stopping.
-  claim every stretch in result {
-    if stretch.verdict is :usable(_) {
-      every second in stretch.interval_end - chiller.power.limit..stretch.interval_end {
+  claim every segment in result {
+    if segment.verdict is :usable(_) {
+      every second in segment.interval_end - chiller.power.limit..segment.interval_end {
         chiller.is_settled(second)
       }
     }
@@ -329,10 +330,10 @@ pub fn stretches(
 
   // Nor did the water show a stop in that interval, in the startup time before it, or in the five
   // minutes after it.
-  claim every stretch in result {
-    interval_start = stretch.interval_end - chiller.power.limit
-    if stretch.verdict is :usable(_) {
-      every second in interval_start - chiller.startup_seconds..stretch.interval_end + 300 {
+  claim every segment in result {
+    interval_start = segment.interval_end - chiller.power.limit
+    if segment.verdict is :usable(_) {
+      every second in interval_start - chiller.startup_seconds..segment.interval_end + 300 {
         not water.is_seen_stopped(second)
       }
     }
@@ -340,26 +341,26 @@ pub fn stretches(
 
   // And after any earlier stop, however long ago, the water was seen to be cooled by the time that
   // startup time began.
-  claim every stretch in result, seen: Int {
-    latest_start = stretch.interval_end - chiller.power.limit - chiller.startup_seconds
-    if stretch.verdict is :usable(_) and seen < latest_start and water.is_seen_stopped(seen) {
+  claim every segment in result, seen: Int {
+    latest_start = segment.interval_end - chiller.power.limit - chiller.startup_seconds
+    if segment.verdict is :usable(_) and seen < latest_start and water.is_seen_stopped(seen) {
       any later in seen..=latest_start { water.is_seen_cooled(later) }
     }
   } by {
-    prove if stretch.verdict is :usable(_) {
-      not water.may_be_stopped(stretch.interval_end - chiller.power.limit - chiller.startup_seconds)
+    prove if segment.verdict is :usable(_) {
+      not water.may_be_stopped(segment.interval_end - chiller.power.limit - chiller.startup_seconds)
     }
 
     water.stop_ends_in_cooling(
       seen,
-      stretch.interval_end - chiller.power.limit - chiller.startup_seconds,
+      segment.interval_end - chiller.power.limit - chiller.startup_seconds,
     )
   }
 
   stops = water.stops_before(period.end + chiller.power.limit + shutdown_seconds)
   held_over = held_over_times(water, condenser, left_out)
 
-  var found = List<Stretch>(), start = period.start, held = omissions.at(left_out, period.start)
+  var found = List<Segment>(), start = period.start, held = stretches.at(left_out, period.start)
   while start < period.end {
     invariant start <= held.until
     invariant every second in start..held.until { held.is_true_of(left_out, second) }
@@ -370,16 +371,16 @@ pub fn stretches(
     }
 
     // This searches the whole list, so it's only asked again when its answer may have changed.
-    if start == held.until { held = omissions.at(left_out, start) }
+    if start == held.until { held = stretches.at(left_out, start) }
     rest = Span { start, end: min(held.until, period.end) }
-    stretch = if held.why is some(why) {
-      Stretch { span: rest, verdict: :left_out(why), interval_end: rest.end }
+    segment = if held.why is some(why) {
+      Segment { span: rest, verdict: :left_out(why), interval_end: rest.end }
     } else {
-      first_stretch(chiller, water, condenser, left_out, stops, held_over, rest)
+      first_segment(chiller, water, condenser, left_out, stops, held_over, rest)
     }
 
-    start = stretch.span.end
-    found.push(stretch)
+    start = segment.span.end
+    found.push(segment)
   }
 
   found
@@ -389,13 +390,13 @@ spec fn are_held_over(
   times: Set<Second>,
   water: Water,
   condenser: History?,
-  left_out: [Omission],
+  left_out: [Stretch],
 ) -> Bool {
-  omissions.are_held_over(times, left_out, water.flow)
-    and omissions.are_held_over(times, left_out, water.entering)
-    and omissions.are_held_over(times, left_out, water.leaving)
+  stretches.are_held_over(times, left_out, water.flow)
+    and stretches.are_held_over(times, left_out, water.entering)
+    and stretches.are_held_over(times, left_out, water.leaving)
     and if condenser is some(sensor) {
-      omissions.are_held_over(times, left_out, sensor)
+      stretches.are_held_over(times, left_out, sensor)
     } else {
       true
     }
@@ -403,33 +404,33 @@ spec fn are_held_over(
 
 // When the readings were taken that may hold after time that's left out. They're found once, since
 // searching `left_out` for every reading would be slow.
-fn held_over_times(water: Water, condenser: History?, left_out: [Omission]) -> Set<Second> {
+fn held_over_times(water: Water, condenser: History?, left_out: [Stretch]) -> Set<Second> {
   claim are_held_over(result, water, condenser, left_out)
 
-  var times = omissions.held_over(left_out, water.flow)
-  times.add_all(omissions.held_over(left_out, water.entering))
-  times.add_all(omissions.held_over(left_out, water.leaving))
-  if condenser is some(sensor) { times.add_all(omissions.held_over(left_out, sensor)) }
+  var times = stretches.held_over(left_out, water.flow)
+  times.add_all(stretches.held_over(left_out, water.entering))
+  times.add_all(stretches.held_over(left_out, water.leaving))
+  if condenser is some(sensor) { times.add_all(stretches.held_over(left_out, sensor)) }
   times
 }
 
 // Returns the beginning of `rest`, up to the first change in any history.
-fn first_stretch(
+fn first_segment(
   chiller: Operation,
   water: Water,
   condenser: History?,
-  left_out: [Omission],
+  left_out: [Stretch],
   stops: [Span],
   held_over: Set<Second>,
   rest: Span,
-) -> Stretch {
-  proved require every second in rest.start..rest.end { not omissions.has(left_out, second) }
+) -> Segment {
+  proved require every second in rest.start..rest.end { not stretches.has(left_out, second) }
   proved require are_held_over(held_over, water, condenser, left_out)
   proved require water.has_stops(stops, rest.end + chiller.power.limit + shutdown_seconds)
   claim result.span.start == rest.start and result.span.end <= rest.end
-  claim if result.verdict is :usable(sample) {
+  claim if result.verdict is :usable(snapshot) {
     every second in result.span.start..result.span.end {
-      is_trustworthy(sample, chiller, water, condenser, second)
+      is_trustworthy(snapshot, chiller, water, condenser, second)
     }
   }
 
@@ -437,7 +438,7 @@ fn first_stretch(
     is_fair(result.verdict, chiller, water, condenser, left_out, second)
   }
 
-  claim if result.verdict is :usable(sample) { is_plausible(sample) }
+  claim if result.verdict is :usable(snapshot) { is_plausible(snapshot) }
   claim is_in_its_interval(result, chiller)
 
   power = chiller.at(rest.start)
@@ -458,7 +459,7 @@ fn first_stretch(
     }
   }
 
-  Stretch { span: Span { start: rest.start, end }, verdict, interval_end: power.until }
+  Segment { span: Span { start: rest.start, end }, verdict, interval_end: power.until }
 }
 
 fn judge(
@@ -468,7 +469,7 @@ fn judge(
   leaving: Signal,
   condenser: Signal? = none,
 ) -> Verdict {
-  sample = Sample {
+  snapshot = Snapshot {
     watts: steady_watts(phase),
     flow: fresh_value(flow, silent: :flow_silent, faulty: :flow_faulty),
     entering: fresh_value(entering, silent: :entering_silent, faulty: :entering_faulty),
@@ -478,11 +479,11 @@ fn judge(
     return :excluded(reason)
   }
 
-  if sample.flow <= 0 { return :excluded(:no_flow) }
-  cooling = sample.cooling_watts()
+  if snapshot.flow <= 0 { return :excluded(:no_flow) }
+  cooling = snapshot.cooling_watts()
   if cooling <= 0 { return :excluded(:not_cooling) }
-  if cooling > max_plausible_cop * sample.watts { return :excluded(:implausible) }
-  :usable(sample)
+  if cooling > max_plausible_cop * snapshot.watts { return :excluded(:implausible) }
+  :usable(snapshot)
 }
 
 fn steady_watts(phase: Phase) -> Value {

@@ -1,9 +1,8 @@
-import ./history { History, Limit, Reading }
-import ./samples { history_of }
+import ./history { History, Limit, Reading, history_of }
 
 test "10 L/s that's cooled by 5 K is 209.5 kW of cooling" {
-  sample = Sample { flow: 10_000, entering: 12_000, leaving: 7_000, watts: 1 }
-  expect sample.cooling_watts() == 209_500
+  snapshot = Snapshot { flow: 10_000, entering: 12_000, leaving: 7_000, watts: 1 }
+  expect snapshot.cooling_watts() == 209_500
 }
 
 test "readings that make no physical sense are excluded" {
@@ -17,8 +16,8 @@ test "readings that make no physical sense are excluded" {
 }
 
 test "any values can be judged" (watts: Value, flow: Value, entering: Value, leaving: Value) {
-  if judge(:steady(watts), :fresh(flow), :fresh(entering), :fresh(leaving)) is :usable(sample) {
-    expect watts > 0 and flow > 0 and entering > leaving and sample.cooling_watts() > 0
+  if judge(:steady(watts), :fresh(flow), :fresh(entering), :fresh(leaving)) is :usable(snapshot) {
+    expect watts > 0 and flow > 0 and entering > leaving and snapshot.cooling_watts() > 0
   }
 }
 
@@ -93,11 +92,11 @@ fn model_verdict(
   five_minutes: Int,
   water: Water,
   condenser: History?,
-  left_out: [Omission],
+  left_out: [Stretch],
   second: Int,
 ) -> Verdict {
-  for omission in left_out {
-    if omission.span.start <= second < omission.span.end { return :left_out(omission.why) }
+  for stretch in left_out {
+    if stretch.span.start <= second < stretch.span.end { return :left_out(stretch.why) }
   }
 
   interval = unexpired(power, second) else return :excluded(:power_missing)
@@ -133,13 +132,13 @@ fn model_verdict(
     if sign_of_stop(water, near) == true { return :excluded(:near_stop) }
   }
 
-  for omission in left_out {
-    if readings.any(reading => omission.span.start <= reading.at < omission.span.end) {
+  for stretch in left_out {
+    if readings.any(reading => stretch.span.start <= reading.at < stretch.span.end) {
       return :excluded(:near_left_out)
     }
   }
 
-  :usable(Sample { flow, entering, leaving, condenser: warmth, watts })
+  :usable(Snapshot { flow, entering, leaving, condenser: warmth, watts })
 }
 
 data Mishaps {
@@ -151,7 +150,7 @@ data Mishaps {
 }
 
 // Each has its start, its length in steps of three seconds, and the number of its `why`.
-type Stretches = List<(Tick, Short, Short)> where it.size <= 4
+type Listed = List<(Tick, Short, Short)> where it.size <= 4
 
 fn slowed(sensor: History, pace: Limit) -> History {
   readings = sensor.readings.map(reading => (reading.at * pace, reading.value))
@@ -164,7 +163,7 @@ fn slowed_span(span: Span, pace: Limit) -> Span {
 
 test "every second gets the model's verdict" (
   mishaps: Mishaps,
-  listed: Stretches,
+  listed: Listed,
   interval: Short,
   startup: Short,
   slack: Short,
@@ -179,16 +178,16 @@ test "every second gets the model's verdict" (
 
   condenser = each(none, some(readings_with(mishaps.condenser, 4, 171_000, 2 + slack)))
   period = Span { start: start - 5, end: 50 }
-  omitted = listed.map(((from, steps, why)) => Omission {
+  omitted = listed.map(((from, steps, why)) => Stretch {
     span: Span { start: from, end: from + 3 * steps },
     why: "{why}",
   })
 
-  left_out = each(List<Omission>(), omitted)
+  left_out = each(List<Stretch>(), omitted)
 
   // All of that is shorter than five minutes, so it's also tried with 100 seconds for each one.
   pace = each(1, 100)
-  found = stretches(
+  found = segments(
     Operation(slowed(power, pace), running_watts, (startup - 1) * pace),
     Water {
       flow: slowed(water.flow, pace),
@@ -196,14 +195,14 @@ test "every second gets the model's verdict" (
       leaving: slowed(water.leaving, pace),
     },
     condenser.map(sensor => slowed(sensor, pace)),
-    left_out.map(omission => Omission { ..omission, span: slowed_span(omission.span, pace) }),
+    left_out.map(stretch => Stretch { ..stretch, span: slowed_span(stretch.span, pace) }),
     slowed_span(period, pace),
   )
 
   var verdicts = List<Verdict>()
-  for stretch in found {
-    expect stretch.span.seconds() % pace == 0
-    verdicts.grow_by(stretch.span.seconds() / pace, stretch.verdict)
+  for segment in found {
+    expect segment.span.seconds() % pace == 0
+    verdicts.grow_by(segment.span.seconds() / pace, segment.verdict)
   }
 
   expect verdicts == List.filled_by(

@@ -1,6 +1,6 @@
 // The water that a chiller cools, and the stops that it shows. A meter only has averages, so it can
 // miss a short stop. It misses a long one too, if the chiller draws enough on standby.
-import ./history { History, Second, Signal, Span }
+import ./history { History, Second, Signal, Span, covers }
 
 // The flow through a chiller's evaporator, and the temperatures of the water that enters and
 // leaves.
@@ -56,10 +56,6 @@ pub spec fn Water.has_stops(self, stops: [Span], end: Int) -> Bool {
 
 spec fn are_in_order(stops: [Span]) -> Bool {
   every i in 0..stops.size, j in 0..i { stops[j].end <= stops[i].start }
-}
-
-spec fn covers(stops: [Span], second: Int) -> Bool {
-  any stop in stops { stop.start <= second < stop.end }
 }
 
 // A stop may have begun at any time, so this goes back to the first reading.

@@ -1,5 +1,4 @@
-import ./history { Value }
-import ./samples { history_of }
+import ./history { Value, history_of }
 
 // One letter for each of 12 seconds, where a reading of flow holds for 2 s.
 fn stopped(flow: [(Int, Value?)], entering: [(Int, Value?)]) -> Text {

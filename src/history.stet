@@ -20,6 +20,10 @@ pub data Span { start: Second, end: Second } where start < end
 
 pub fn Span.seconds(self) -> Int { @end - @start }
 
+pub spec fn covers(spans: [Span], second: Int) -> Bool {
+  any span in spans { span.start <= second < span.end }
+}
+
 // A reading with no value is the sensor reporting a fault.
 pub data Reading { at: Second, value: Value? }
 

@@ -1,4 +1,12 @@
-import ./samples { history_of }
+// A history of `(second, value)` pairs. Other modules' tests use it too.
+pub fn history_of(limit: Limit, readings: [(Int, Value?)]) -> History {
+  var built = History(limit)
+  for (at, value) in readings {
+    built.add(Reading { at, value }) catch _ { panic("out of order") }
+  }
+
+  built
+}
 
 test "a reading holds from its own second until its limit" {
   sensor = history_of(60, [(100, 7)])

@@ -169,7 +169,7 @@ fn study(servers: Servers, plant: Plant, chiller: Chiller, period: Span) -> Acco
     is_operation_of(running, plant, chiller, period)
       and is_water_of(water, plant, chiller, period)
       and is_condenser_of(condenser, plant, chiller, period)
-      and left_out == plant.omissions_of(chiller.name)
+      and left_out == plant.stretches_of(chiller.name)
       and span == period
       and band_watts == plant.band_watts()
       and bands.unit == plant.condenser_unit
@@ -187,7 +187,7 @@ fn study(servers: Servers, plant: Plant, chiller: Chiller, period: Span) -> Acco
     ),
     () => read_operation(servers.meters, plant, chiller, period),
   )
-  left_out = plant.omissions_of(chiller.name)
+  left_out = plant.stretches_of(chiller.name)
   account.of_period(
     running,
     water,

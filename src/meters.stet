@@ -8,14 +8,14 @@ import ./units
 // The interval isn't known until the server answers, so the first request allows for the longest.
 const max_interval_seconds = 3600
 
-type Interval = Int where 1 <= it <= max_interval_seconds
+type IntervalSeconds = Int where 1 <= it <= max_interval_seconds
 
 pub data Meters { api: web.Client }
 
 // `values` has one item for each interval from `start` on, with null for one that was missed.
 data Page is Json {
   unit: Text,
-  interval_seconds: Interval,
+  interval_seconds: IntervalSeconds,
   start: Moment,
   values: List<F64?>,
   has_more: Bool,

@@ -1,5 +1,5 @@
 // When a chiller ran, going by its power meter, and which part of each run was steady.
-import ./history { Held, History, Second, Span, Value }
+import ./history { Held, History, Second, Span, Value, covers }
 
 pub type Phase = steady(watts: Value) | off | starting | stopping | near_gap | no_reading
 
@@ -42,10 +42,6 @@ spec fn are_runs(runs: [Span], power: History, running_watts: Int) -> Bool {
 
 spec fn are_apart(runs: [Span]) -> Bool {
   every i in 0..runs.size, j in 0..i { runs[j].end < runs[i].start }
-}
-
-spec fn covers(runs: [Span], second: Int) -> Bool {
-  any run in runs { run.start <= second < run.end }
 }
 
 // A gap in the meter ends a run, since the chiller may have stopped and started again during it.

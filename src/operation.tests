@@ -1,4 +1,4 @@
-import ./samples { history_of }
+import ./history { history_of }
 
 // One letter for each second, for a meter whose interval is 2 s and a startup time of 3 s. The
 // chiller runs at 10 W or more.

@@ -2,7 +2,7 @@
 import json { Json }
 import ./degrees
 import ./history { Span, WholeSecond }
-import ./omissions { Omission }
+import ./stretches { Stretch }
 
 // A ton of refrigeration is 12,000 Btu an hour.
 pub const watts_per_ton = 3_516.852842
@@ -47,9 +47,13 @@ type Chillers = List<Chiller>
     Set.of(it.map(chiller => chiller.name)).size == it.size, "two have the same name",
     Set.of(it.map(chiller => chiller.meter)).size == it.size, "two have the same meter"
 
-// A stretch of time whose readings the engineer knows to be bad. With no `chiller`, it's for all.
-pub data LeaveOut is Json { chiller: Name? = none, from: WholeSecond, to: WholeSecond, why: Name }
-  where from < to, "from has to be before to"
+// A stretch as it's written in `leave_out`. With no `chiller`, it's for all of them.
+pub data StretchEntry is Json {
+  chiller: Name? = none,
+  from: WholeSecond,
+  to: WholeSecond,
+  why: Name,
+} where from < to, "from has to be before to"
 
 pub data Plant is Json {
   chillers: Chillers,
@@ -60,7 +64,7 @@ pub data Plant is Json {
   band_width: BandWidth = 100,
   condenser_unit: degrees.Unit = :celsius,
   condenser_band_width: degrees.Width = 2,
-  leave_out: List<LeaveOut> = [],
+  leave_out: List<StretchEntry> = [],
 }
 
 pub fn Plant.has_condensers(self) -> Bool {
@@ -90,25 +94,25 @@ pub fn Plant.unknown_chiller(self) -> Name? {
 }
 
 // Whether `entry` leaves out `second` for the chiller that's called `name`.
-spec fn leaves_out(entry: LeaveOut, name: Str, second: Int) -> Bool {
+spec fn leaves_out(entry: StretchEntry, name: Str, second: Int) -> Bool {
   entry.from.seconds() <= second < entry.to.seconds()
     and if entry.chiller is some(named) { named == name } else { true }
 }
 
-pub fn Plant.omissions_of(self, name: Str) -> List<Omission> {
+pub fn Plant.stretches_of(self, name: Str) -> List<Stretch> {
   // A chiller loses all the time that's listed for it, and none that's only listed for another.
   claim every second: Int {
-    omissions.has(result, second) == any entry in @leave_out { leaves_out(entry, name, second) }
+    stretches.has(result, second) == any entry in @leave_out { leaves_out(entry, name, second) }
   }
 
   // A second's `why` is that of a stretch that's for this chiller and has that second.
   claim every second: Int, why: Text {
-    if omissions.gives(result, second, why) {
+    if stretches.gives(result, second, why) {
       any entry in @leave_out { entry.why == why and leaves_out(entry, name, second) }
     }
   }
 
-  @leave_out.filter(entry => entry.chiller is none or entry.chiller == name).map(entry => Omission {
+  @leave_out.filter(entry => entry.chiller is none or entry.chiller == name).map(entry => Stretch {
     span: Span { start: entry.from.seconds(), end: entry.to.seconds() },
     why: entry.why,
   })
