@@ -66,64 +66,66 @@ fn patient_client(url: Url) -> web.Client {
   web.Client { site: web.site(url), timeout: 60s, retry }
 }
 
+// The time that's read from both servers: `period`, and enough on each side to judge its edges like
+// the rest. A meter's interval isn't known until its server answers, so this allows for the
+// longest.
+// - The period may begin late in an interval. Before that one come the startup time and two more,
+//   which show whether the chiller was already running.
+// - It may end early in an interval, and the next shows whether the chiller was about to stop.
+//
+// The trends are read from one freshness limit earlier still. So this also sets how long before the
+// period a stop in the water can be seen, which README.md gives as a limit.
+fn span_to_read(plant: Plant, period: Span) -> Span {
+  // That's three hourly intervals before and two after. The claim has its own figure for an hour,
+  // so that it doesn't follow a slip in the constant.
+  claim result.start == period.start - plant.startup_minutes * 60 - 3 * 3600
+  claim result.end == period.end + 2 * 3600
+
+  Span {
+    start: period.start - plant.startup_minutes * 60 - 3 * meters.max_interval_seconds,
+    end: period.end + 2 * meters.max_interval_seconds,
+  }
+}
+
 // Whether `found` is what the trend server had for `point`, and has this freshness limit.
-spec fn is_trend(
-  found: History,
-  point: Str,
-  quantity: Quantity,
-  minutes: Int,
-  from: Int,
-  to: Int,
-) -> Bool {
+spec fn is_trend(found: History, point: Str, quantity: Quantity, minutes: Int, span: Span) -> Bool {
   found.limit == minutes * 60
-    and any Trends.history(_, asked, kind, _, span) returned answer {
-      asked == point
-        and kind == quantity
-        and span.start == from
-        and span.end == to
-        and identical(answer, found)
+    and any Trends.history(_, asked, kind, _, asked_span) returned answer {
+      asked == point and kind == quantity and asked_span == span and identical(answer, found)
     }
 }
 
 // Whether each history is its own sensor's, with the plant file's limit for that sensor.
-spec fn is_water_of(water: Water, plant: Plant, chiller: Chiller, period: Span) -> Bool {
+spec fn is_water_of(water: Water, plant: Plant, chiller: Chiller, span: Span) -> Bool {
   limits = plant.freshness_minutes
-  from = period.start - plant.startup_minutes * 60 - 10_800
-  to = period.end + 7200
-  is_trend(water.flow, chiller.flow, :flow, limits.flow, from, to)
-    and is_trend(water.entering, chiller.entering, :temperature, limits.temperature, from, to)
-    and is_trend(water.leaving, chiller.leaving, :temperature, limits.temperature, from, to)
+  is_trend(water.flow, chiller.flow, :flow, limits.flow, span)
+    and is_trend(water.entering, chiller.entering, :temperature, limits.temperature, span)
+    and is_trend(water.leaving, chiller.leaving, :temperature, limits.temperature, span)
 }
 
 // Whether there's a history just if the chiller has a condenser point, and it's that point's.
-spec fn is_condenser_of(found: History?, plant: Plant, chiller: Chiller, period: Span) -> Bool {
+spec fn is_condenser_of(found: History?, plant: Plant, chiller: Chiller, span: Span) -> Bool {
   minutes = plant.freshness_minutes.temperature
-  from = period.start - plant.startup_minutes * 60 - 10_800
-  to = period.end + 7200
   if chiller.condenser is some(point) {
-    found is some(sensor) and is_trend(sensor, point, :condenser, minutes, from, to)
+    found is some(sensor) and is_trend(sensor, point, :condenser, minutes, span)
   } else {
     found is none
   }
 }
 
 // Whether `running` has this chiller's own meter, and the plant file's settings for it.
-spec fn is_operation_of(running: Operation, plant: Plant, chiller: Chiller, period: Span) -> Bool {
+spec fn is_operation_of(running: Operation, plant: Plant, chiller: Chiller, span: Span) -> Bool {
   running.running_watts == chiller.running_kw.units
     and running.startup_seconds == plant.startup_minutes * 60
-    and any Meters.history(_, meter, span, startup_seconds) returned power {
-      meter == chiller.meter
-        and span == period
-        and startup_seconds == running.startup_seconds
-        and identical(power, running.power)
+    and any Meters.history(_, meter, asked_span) returned power {
+      meter == chiller.meter and asked_span == span and identical(power, running.power)
     }
 }
 
-fn read_water(server: Trends, plant: Plant, chiller: Chiller, period: Span) -> Water {
-  claim if succeeds { is_water_of(result, plant, chiller, period) }
+fn read_water(server: Trends, plant: Plant, chiller: Chiller, span: Span) -> Water {
+  claim if succeeds { is_water_of(result, plant, chiller, span) }
 
   limits = plant.freshness_minutes
-  span = meters.surroundings(period, plant.startup_minutes * 60)
   Water {
     flow: read_point(server, chiller.flow, :flow, limits.flow, span),
     entering: read_point(server, chiller.entering, :temperature, limits.temperature, span),
@@ -131,46 +133,39 @@ fn read_water(server: Trends, plant: Plant, chiller: Chiller, period: Span) -> W
   }
 }
 
-fn read_condenser(server: Trends, plant: Plant, chiller: Chiller, period: Span) -> History? {
-  claim if succeeds { is_condenser_of(result, plant, chiller, period) }
+fn read_condenser(server: Trends, plant: Plant, chiller: Chiller, span: Span) -> History? {
+  claim if succeeds { is_condenser_of(result, plant, chiller, span) }
 
-  span = meters.surroundings(period, plant.startup_minutes * 60)
   read_point(server, try chiller.condenser, :condenser, plant.freshness_minutes.temperature, span)
 }
 
-fn read_point(
-  server: Trends,
-  point: Str,
-  quantity: Quantity,
-  minutes: Int,
-  period: Span,
-) -> History {
-  server.history(point, quantity, minutes * 60, period) catch e {
+fn read_point(server: Trends, point: Str, quantity: Quantity, minutes: Int, span: Span) -> History {
+  server.history(point, quantity, minutes * 60, span) catch e {
     fail Unreadable { source: "{point} from the trend server", why: e.operator_message() }
   }
 }
 
-fn read_operation(server: Meters, plant: Plant, chiller: Chiller, period: Span) -> Operation {
-  claim if succeeds { is_operation_of(result, plant, chiller, period) }
+fn read_operation(server: Meters, plant: Plant, chiller: Chiller, span: Span) -> Operation {
+  claim if succeeds { is_operation_of(result, plant, chiller, span) }
 
-  startup_seconds = plant.startup_minutes * 60
-  power = server.history(chiller.meter, period, startup_seconds) catch e {
+  power = server.history(chiller.meter, span) catch e {
     fail Unreadable { source: "{chiller.meter} from the meter server", why: e.operator_message() }
   }
 
-  Operation(power, chiller.running_watts(), startup_seconds)
+  Operation(power, chiller.running_watts(), plant.startup_minutes * 60)
 }
 
 // The two servers are read at the same time, but each is asked for only one page at a time.
 fn study(servers: Servers, plant: Plant, chiller: Chiller, period: Span) -> Account {
   // An account rests only on histories that were read to their end, under the plant file's
   // settings.
-  claim before account.of_period(running, water, condenser, left_out, span, band_watts, bands) {
-    is_operation_of(running, plant, chiller, period)
-      and is_water_of(water, plant, chiller, period)
-      and is_condenser_of(condenser, plant, chiller, period)
+  claim before account.of_period(running, water, condenser, left_out, judged, band_watts, bands) {
+    asked = span_to_read(plant, period)
+    is_operation_of(running, plant, chiller, asked)
+      and is_water_of(water, plant, chiller, asked)
+      and is_condenser_of(condenser, plant, chiller, asked)
       and left_out == plant.stretches_of(chiller.name)
-      and span == period
+      and judged == period
       and band_watts == plant.band_watts()
       and bands.unit == plant.condenser_unit
       and bands.width == plant.condenser_band_width
@@ -180,12 +175,13 @@ fn study(servers: Servers, plant: Plant, chiller: Chiller, period: Span) -> Acco
     last account.of_period returned found and identical(found, result)
   }
 
+  span = span_to_read(plant, period)
   ((water, condenser), running) = tasks.all(
     () => (
-      read_water(servers.trends, plant, chiller, period),
-      read_condenser(servers.trends, plant, chiller, period),
+      read_water(servers.trends, plant, chiller, span),
+      read_condenser(servers.trends, plant, chiller, span),
     ),
-    () => read_operation(servers.meters, plant, chiller, period),
+    () => read_operation(servers.meters, plant, chiller, span),
   )
   left_out = plant.stretches_of(chiller.name)
   account.of_period(

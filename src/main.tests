@@ -9,3 +9,10 @@ pub fn with_main(plant: Str, variables: [Text], scene: fn()) {
   given = variables.map(variable => variable[..])
   scenarios.run(main, autostart: false, settings: given, files: files, scene)
 }
+
+test "the startup time and three hours are read before the period, and two hours after it" {
+  chiller = Chiller { name: "A", flow: "f", entering: "e", leaving: "l", meter: "m" }
+  ten_minutes = Plant { chillers: [chiller], startup_minutes: 10 }
+  expect span_to_read(ten_minutes, Span { start: 10_800, end: 14_400 })
+    == Span { start: -600, end: 21_600 }
+}

@@ -5,8 +5,7 @@ import web
 import ./history { History, Reading, Span }
 import ./units
 
-// The interval isn't known until the server answers, so the first request allows for the longest.
-const max_interval_seconds = 3600
+pub const max_interval_seconds = 3600
 
 type IntervalSeconds = Int where 1 <= it <= max_interval_seconds
 
@@ -21,19 +20,9 @@ data Page is Json {
   has_more: Bool,
 }
 
-// `period`, and enough on each side to tell whether a chiller was starting or stopping in it. The
-// period may begin late in an interval. Before that interval come the startup time and two more,
-// which show whether the chiller was already running.
-pub fn surroundings(period: Span, startup_seconds: Size) -> Span {
-  Span {
-    start: period.start - startup_seconds - 3 * max_interval_seconds,
-    end: period.end + 2 * max_interval_seconds,
-  }
-}
-
-// Reads the surroundings of `period`.
+// Reads the intervals in `span`.
 // A value says nothing about any interval but its own, so that's its freshness limit.
-pub fn Meters.history(self, meter: Str, period: Span, startup_seconds: Size) -> History {
+pub fn Meters.history(self, meter: Str, span: Span) -> History {
   claim if succeeds {
     every Meters.page returned page { page.interval_seconds == result.limit }
   }
@@ -41,11 +30,11 @@ pub fn Meters.history(self, meter: Str, period: Span, startup_seconds: Size) -> 
   // It asks for this meter, and for each page from the end of the one before.
   claim before Meters.page(_, asked, from, to) {
     asked == meter
-      and to == period.end + 7200
+      and to == span.end
       and if Meters.page called {
         last Meters.page returned page and from == page.start_of(page.values.size)
       } else {
-        from == period.start - startup_seconds - 10_800
+        from == span.start
       }
   }
 
@@ -53,7 +42,7 @@ pub fn Meters.history(self, meter: Str, period: Span, startup_seconds: Size) -> 
   claim if succeeds { Meters.page never failed }
   claim if succeeds {
     last Meters.page returned page
-      and (not page.has_more or page.start_of(page.values.size) >= period.end + 7200)
+      and (not page.has_more or page.start_of(page.values.size) >= span.end)
   }
 
   // It has every value that was recorded, at the start of its own interval, and nothing else.
@@ -67,7 +56,7 @@ pub fn Meters.history(self, meter: Str, period: Span, startup_seconds: Size) -> 
     }
   }
 
-  Span { start, end: to } = surroundings(period, startup_seconds)
+  Span { start, end: to } = span
 
   var from = start, page = @page(meter, from, to)
   var found = History(page.interval_seconds)

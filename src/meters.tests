@@ -1,9 +1,7 @@
-// The period is from 03:00 to 04:00 on the first day of 1970, and startup takes ten minutes.
+// Reads from ten minutes before 1970 until 06:00 on its first day.
 fn read_from(edit http: web.FakeHttp) -> History {
   server = Meters { api: web.Client { site: web.site("https://meters.example") } }
-  with Http = edit http {
-    server.history("M1", Span { start: 10_800, end: 14_400 }, 600)
-  }
+  with Http = edit http { server.history("M1", Span { start: -600, end: 21_600 }) }
 }
 
 fn answering(pages: [Text]) -> web.FakeHttp {
@@ -23,7 +21,7 @@ fn page(start: Str, values: Str, has_more: Bool, unit: Str = "kW", interval: Int
     """
 }
 
-test "it asks for more than the period, and for each page from the end of the last" {
+test "it asks for the whole span, and for each page from the end of the last" {
   var http = answering([page("01:00", "1, null, 2", true), page("02:00", "1", false, unit: "kWh")])
   power = read_from(edit http)
   expect power.limit == 900

@@ -21,13 +21,13 @@ data Page is Json { unit: Text, samples: List<Sample>, next: Text?? }
 // for it would seem to have a faulty sensor.
 data Sample is Json { time: Moment, value: F64??, status: Text = "ok" }
 
-// Reads all that bears on `period`, which includes earlier readings that are still fresh in it.
-pub fn Trends.history(self, point: Str, quantity: Quantity, limit: Limit, period: Span) -> History {
+// Reads `span` and one freshness limit before it, since those readings may still be fresh in it.
+pub fn Trends.history(self, point: Str, quantity: Quantity, limit: Limit, span: Span) -> History {
   claim if succeeds { result.limit == limit }
 
   // It asks for this point and all of that time, and follows each page's cursor.
   claim before Trends.page(_, asked, from, to, _) {
-    asked == point and from.seconds() == period.start - limit and to.seconds() == period.end
+    asked == point and from.seconds() == span.start - limit and to.seconds() == span.end
   }
 
   claim before Trends.page(_, _, _, _, cursor) {
@@ -39,14 +39,14 @@ pub fn Trends.history(self, point: Str, quantity: Quantity, limit: Limit, period
   }
 
   // There's only a history if no page failed, and the last one said so or followed one that got
-  // past the period.
+  // past the span.
   claim if succeeds { Trends.page never failed }
   claim if succeeds {
-    (last Trends.page returned page and page.next is some(none)) or is_past_end(1, period)
+    (last Trends.page returned page and page.next is some(none)) or is_past_end(1, span)
   }
 
   // It asks for nothing beyond that.
-  claim before Trends.page(_, _, _, _, _) { not is_past_end(1, period) }
+  claim before Trends.page(_, _, _, _, _) { not is_past_end(1, span) }
 
   // It has a reading for each second that has a sample, and each of its readings is a sample.
   claim if succeeds {
@@ -61,8 +61,8 @@ pub fn Trends.history(self, point: Str, quantity: Quantity, limit: Limit, period
     }
   }
 
-  from = Moment.from_seconds(period.start - limit)
-  to = Moment.from_seconds(period.end)
+  from = Moment.from_seconds(span.start - limit)
+  to = Moment.from_seconds(span.end)
 
   var found = History(limit), latest: Moment? = none, cursor: Text? = none, stalled_pages = 0
   var has_reached_end = false
@@ -71,7 +71,7 @@ pub fn Trends.history(self, point: Str, quantity: Quantity, limit: Limit, period
       every sample in fetched.samples { found.has_reading_at(sample.time.seconds()) }
     }
 
-    invariant has_reached_end == is_past_end(0, period) and not is_past_end(1, period)
+    invariant has_reached_end == is_past_end(0, span) and not is_past_end(1, span)
 
     page = @page(point, from, to, cursor)
     size_before = found.readings.size
@@ -99,13 +99,13 @@ fn Trends.page(self, point: Str, from: Moment, to: Moment, cursor: Text?) -> Pag
   @api.get_json<Page>("/history?point={point}&from={from}&to={to}&cursor={next}")
 }
 
-// Whether the page that's `back` calls before the latest one reaches the end of `period`.
-spec fn is_past_end(back: Size, period: Span) -> Bool {
+// Whether the page that's `back` calls before the latest one reaches the end of `span`.
+spec fn is_past_end(back: Size, span: Span) -> Bool {
   calls = Trends.page.calls
   back < calls.size
     and calls[calls.size - 1 - back].result is some(page)
     and page.samples.last() is some(sample)
-    and sample.time.seconds() >= period.end
+    and sample.time.seconds() >= span.end
 }
 
 // Whether `reading` is one of this page's samples, in this page's unit.

@@ -1,4 +1,4 @@
-// The period begins with the second hour of 1970, and the freshness limit is ten minutes.
+// The span begins with the second hour of 1970, and the freshness limit is ten minutes.
 fn read_from(edit http: web.FakeHttp, hours: Int = 1) -> List<Reading> {
   server = Trends { api: web.Client { site: web.site("https://trends.example") } }
   with Http = edit http {
@@ -27,7 +27,7 @@ fn sample(time: Str, rest: Str = `"value": 1`) -> Text {
   "\{\"time\": \"1970-01-01T{time}\", {rest}\}"
 }
 
-test "it asks from one freshness limit before the period, and follows the cursor" {
+test "it asks from one freshness limit before the span, and follows the cursor" {
   var http = web.FakeHttp {
     replies: [web.reply(200, page([], `"a+b=&"`)), web.reply(200, page([]))],
   }
@@ -74,13 +74,13 @@ test "samples in one second have to be in order too, so that an older one never 
 }
 
 // The server has no third page, so asking for one would fail.
-test "it stops one page after the end of the period, even if the server would go on" {
+test "it stops one page after the end of the span, even if the server would go on" {
   at_end = page([sample("02:00:00Z")], `"2"`)
   expect read_pages([at_end, page([sample("02:00:01Z")], `"3"`)]).size == 2
   expect read_pages([at_end, page([], each(`"2"`, `"3"`, "null"))]).size == 1
 }
 
-test "a sensor's first sample after a silence may be long after the period" {
+test "a sensor's first sample after a silence may be long after the span" {
   late = page([`{"time": "1971-01-01T00:00:00Z", "value": 1}`], `"2"`)
   expect read_pages([late, page([], `"3"`)]).size == 1
 }
@@ -191,7 +191,7 @@ test "a history is the same if each page is a window of time, however long its s
 type Count = Int where 2 <= it <= 12
 type Position = Int where 0 <= it <= 10
 
-// Each is later than every true sample: within the period, at its very end, and far beyond it.
+// Each is later than every true sample: within the span, at its very end, and far beyond it.
 table StrayDate | time: Str {
   within        | "1970-01-01T01:59:59Z"
   at_end        | "1970-01-01T02:00:00Z"
