@@ -35,21 +35,30 @@ data Servers { trends: Trends, meters: Meters }
 // `source` is a point or a meter, and the server that has it.
 data Unreadable { source: Text, why: Text }
 
+// A missing address is reported before anything about a token.
 fn connect() -> Servers {
-  trends_url = settings.url("TRENDS_URL") else fail settings.invalid("TRENDS_URL", "isn't set")
-  meters_url = settings.url("METERS_URL") else fail settings.invalid("METERS_URL", "isn't set")
-  var trends_api = patient_client(trends_url), meters_api = patient_client(meters_url)
-  if settings.has("TRENDS_TOKEN") {
-    require_safe_address("TRENDS_TOKEN", "TRENDS_URL", trends_url)
-    trends_api.auth = web.bearer_from_env("TRENDS_TOKEN", trends_url)
+  trends_url = required_url("TRENDS_URL")
+  meters_url = required_url("METERS_URL")
+  Servers {
+    trends: Trends { api: client_for(trends_url, "TRENDS_URL", "TRENDS_TOKEN") },
+    meters: Meters { api: client_for(meters_url, "METERS_URL", "METERS_TOKEN") },
+  }
+}
+
+fn required_url(name: Literal) -> Url {
+  settings.url(name) else fail settings.invalid(name, "isn't set")
+}
+
+// Building servers are slow, and every call only reads, so one that fails can be made again.
+fn client_for(url: Url, url_name: Literal, token_name: Literal) -> web.Client {
+  retry = web.Retry { statuses: [429, 500, 502, 503, 504], first_delay: 1s }
+  var client = web.Client { site: web.site(url), timeout: 60s, retry }
+  if settings.has(token_name) {
+    require_safe_address(token_name, url_name, url)
+    client.auth = web.bearer_from_env(token_name, url)
   }
 
-  if settings.has("METERS_TOKEN") {
-    require_safe_address("METERS_TOKEN", "METERS_URL", meters_url)
-    meters_api.auth = web.bearer_from_env("METERS_TOKEN", meters_url)
-  }
-
-  Servers { trends: Trends { api: trends_api }, meters: Meters { api: meters_api } }
+  client
 }
 
 // The HTTP library refuses the same addresses, but its advice is for a programmer.
@@ -58,12 +67,6 @@ fn require_safe_address(token_name: Literal, url_name: Literal, url: Url) {
   is_loopback = origin.host is some(host) and net.is_loopback(host.lower_ascii())
   if origin.scheme == "https" or is_loopback { return }
   fail error.other("{token_name} is set, so {url_name} has to be an https or a loopback address")
-}
-
-// Building servers are slow, and every call only reads, so one that fails can be made again.
-fn patient_client(url: Url) -> web.Client {
-  retry = web.Retry { statuses: [429, 500, 502, 503, 504], first_delay: 1s }
-  web.Client { site: web.site(url), timeout: 60s, retry }
 }
 
 // The time that's read from both servers: `period`, and enough on each side to judge its edges like
@@ -247,14 +250,7 @@ fn main() -> u8 {
 
   options = cli.read<Options>("chillers") catch e { return cli.report(e) }
   plant = settings.json_file<Plant>(options.plant.path()) catch e { return complain(2, "{e}") }
-  if plant.lacks_condenser() is some(name) {
-    return complain(2, "{name} has no condenser: give every chiller one, or none")
-  }
-
-  if plant.unknown_chiller() is some(name) {
-    return complain(2, "leave_out names {name}, which isn't one of the chillers")
-  }
-
+  if plant.mistake() is some(message) { return complain(2, message) }
   servers = connect() catch e { return io.report(2, "chillers: {e}") }
 
   period = Span { start: options.from.seconds(), end: options.to.seconds() }

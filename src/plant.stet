@@ -71,14 +71,24 @@ pub fn Plant.has_condensers(self) -> Bool {
   @chillers.any(chiller => chiller.condenser is not none)
 }
 
+// The two checks that aren't `where` rules like the others. A rule's message is fixed, and these
+// have to name the chiller that's wrong.
+pub fn Plant.mistake(self) -> Text? {
+  if @lacks_condenser() is some(name) {
+    return "{name} has no condenser: give every chiller one, or none"
+  }
+
+  "leave_out names {try @unknown_chiller()}, which isn't one of the chillers"
+}
+
 // The first chiller that has no condenser point, if another has one.
-pub fn Plant.lacks_condenser(self) -> Name? {
+fn Plant.lacks_condenser(self) -> Name? {
   if not @has_condensers() { return none }
   @chillers.first_where(chiller => chiller.condenser is none)?.name
 }
 
 // The first name in `leave_out` that isn't a chiller's.
-pub fn Plant.unknown_chiller(self) -> Name? {
+fn Plant.unknown_chiller(self) -> Name? {
   claim (result is none) == every entry in @leave_out {
     if entry.chiller is some(name) {
       any chiller in @chillers { chiller.name == name }
