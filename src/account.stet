@@ -1,12 +1,10 @@
 // Adds up a chiller's segments: the evidence in each condition, and the time lost for each reason.
 part proofs/account
 
-import ./align { Reason, Snapshot, Segment }
+import ./align { Reason, Records, Segment, Snapshot }
 import ./degrees
-import ./evaporator { Water }
-import ./history { History, Limit, Second, Span }
+import ./history { Limit, Second, Span }
 import ./stretches { Stretch }
-import ./operation { Operation }
 
 // Band n has the loads from n band widths up to, but not including, n + 1.
 pub type Band = Int
@@ -72,10 +70,7 @@ pub data Account {
 pub fn Account.used_seconds(self) -> Int { @used.values().sum(evidence => evidence.seconds) }
 
 pub fn of_period(
-  chiller: Operation,
-  water: Water,
-  condenser: History?,
-  left_out: [Stretch],
+  records: Records,
   period: Span,
   band_watts: BandWatts,
   condenser_bands: degrees.Bands,
@@ -88,21 +83,21 @@ pub fn of_period(
 
   // It's counted in its own condition or under its own reason, and its energy goes with it.
   spec asked = Scale {
-    interval_seconds: chiller.power.limit,
+    interval_seconds: records.operation.power.limit,
     band_watts,
-    condenser: if condenser is none { none } else { condenser_bands },
-    left_out,
+    condenser: if records.condenser is none { none } else { condenser_bands },
+    left_out: records.left_out,
   }
 
-  spec judged = align.segments(chiller, water, condenser, left_out, period)
+  spec judged = records.segments(period)
   claim is_by_condition(result.used, judged, asked)
   claim is_by_reason(result.excluded_seconds, judged, asked)
   claim is_by_why(result.left_out_seconds, judged)
 
   // No second that's left out, or dropped for too high an efficiency, adds to any evidence, even
   // through its interval's average power.
-  claim is_clear_of(left_out, result.used, judged, asked) by {
-    dropped_time_adds_nothing(left_out, result.used, judged, asked)
+  claim is_clear_of(records.left_out, result.used, judged, asked) by {
+    dropped_time_adds_nothing(records.left_out, result.used, judged, asked)
   }
 
   // The engineer never sees a row with no time behind it, an impossible COP, or a mean load or
@@ -112,16 +107,16 @@ pub fn of_period(
   }
 
   // Nor a row that rests on a scrap of one of the meter's intervals, or has a COP under 0.5.
-  claim every _, evidence in result.used { is_believable(evidence, chiller.power.limit) }
+  claim every _, evidence in result.used { is_believable(evidence, records.operation.power.limit) }
 
   scale = Scale {
-    interval_seconds: chiller.power.limit,
+    interval_seconds: records.operation.power.limit,
     band_watts,
-    condenser: condenser.map(_ => condenser_bands),
-    left_out,
+    condenser: records.condenser.map(_ => condenser_bands),
+    left_out: records.left_out,
   }
 
-  of_segments(align.segments(chiller, water, condenser, left_out, period), scale)
+  of_segments(records.segments(period), scale)
 }
 
 spec fn seconds_in(segment: Segment) -> Int { segment.span.end - segment.span.start }

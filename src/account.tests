@@ -1,4 +1,6 @@
-import ./history { Value, history_of }
+import ./evaporator { Water }
+import ./history { History, Value, history_of }
+import ./operation { Operation }
 
 // Each L/s is 41.9 kW of cooling.
 fn usable(
@@ -136,9 +138,9 @@ fn account_of(
     leaving: history_of(100, [(-3, 7_000)]),
   }
 
-  chiller = Operation(history_of(length, power), 10_000, 0)
+  operation = Operation(history_of(length, power), 10_000, 0)
   condenser: History? = if has_condenser { history_of(1, warmth) } else { none }
-  of_period(chiller, water, condenser, left_out, period, 100_000, bands)
+  of_period(Records { operation, water, condenser, left_out }, period, 100_000, bands)
 }
 
 // Each has its start, its length and its `why`. Most are short, to leave most of an interval.
@@ -287,7 +289,7 @@ test "a believable reading that's left out changes nothing, however long it hold
   left_out = stretches_in(listed)
   var power = List<(Int, Value?)>()
   for at in -4..52 by 4 { power.push((at, 70_000)) }
-  chiller = Operation(history_of(4, power), 10_000, 0)
+  operation = Operation(history_of(4, power), 10_000, 0)
   bands = degrees.Bands { unit: :celsius, width: 2 }
   accounts = [0, 1000].map(error => {
     water = Water {
@@ -297,7 +299,12 @@ test "a believable reading that's left out changes nothing, however long it hold
     }
 
     condenser = misread_sensor(paces[3], 225_000, error, left_out)
-    of_period(chiller, water, condenser, left_out, Span { start, end: 48 }, 100_000, bands)
+    of_period(
+      Records { operation, water, condenser, left_out },
+      Span { start, end: 48 },
+      100_000,
+      bands,
+    )
   })
 
   expect accounts[0] == accounts[1]
@@ -329,9 +336,9 @@ test "with true readings, a chiller gets its true COP however its load changes" 
     leaving: history_of(100, [(0, 7_000)]),
   }
 
-  chiller = Operation(history_of(8, power), 10_000, 0)
+  operation = Operation(history_of(8, power), 10_000, 0)
   bands = degrees.Bands { unit: :celsius, width: 2 }
-  for _, evidence in of_period(chiller, water, none, [], period, 100_000, bands).used {
+  for _, evidence in of_period(Records { operation, water }, period, 100_000, bands).used {
     expect (F64(evidence.cooling_joules) / F64(evidence.electric_joules)).to_fixed(2) == "{cop}.00"
   }
 }

@@ -187,20 +187,19 @@ test "every second gets the model's verdict" (
 
   // All of that is shorter than five minutes, so it's also tried with 100 seconds for each one.
   pace = each(1, 100)
-  found = segments(
-    Operation(slowed(power, pace), running_watts, (startup - 1) * pace),
-    Water {
+  records = Records {
+    operation: Operation(slowed(power, pace), running_watts, (startup - 1) * pace),
+    water: Water {
       flow: slowed(water.flow, pace),
       entering: slowed(water.entering, pace),
       leaving: slowed(water.leaving, pace),
     },
-    condenser.map(sensor => slowed(sensor, pace)),
-    left_out.map(stretch => Stretch { ..stretch, span: slowed_span(stretch.span, pace) }),
-    slowed_span(period, pace),
-  )
+    condenser: condenser.map(sensor => slowed(sensor, pace)),
+    left_out: left_out.map(stretch => Stretch { ..stretch, span: slowed_span(stretch.span, pace) }),
+  }
 
   var verdicts = List<Verdict>()
-  for segment in found {
+  for segment in records.segments(slowed_span(period, pace)) {
     expect segment.span.seconds() % pace == 0
     verdicts.grow_by(segment.span.seconds() / pace, segment.verdict)
   }

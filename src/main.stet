@@ -11,6 +11,7 @@ import system
 import tasks
 import web
 import ./account { Account }
+import ./align { Records }
 import ./evaporator { Water }
 import ./history { History, Span, WholeSecond }
 import ./meters { Meters }
@@ -162,12 +163,12 @@ fn read_operation(server: Meters, plant: Plant, chiller: Chiller, span: Span) ->
 fn study(servers: Servers, plant: Plant, chiller: Chiller, period: Span) -> Account {
   // An account rests only on histories that were read to their end, under the plant file's
   // settings.
-  claim before account.of_period(running, water, condenser, left_out, judged, band_watts, bands) {
+  claim before account.of_period(records, judged, band_watts, bands) {
     asked = span_to_read(plant, period)
-    is_operation_of(running, plant, chiller, asked)
-      and is_water_of(water, plant, chiller, asked)
-      and is_condenser_of(condenser, plant, chiller, asked)
-      and left_out == plant.stretches_of(chiller.name)
+    is_operation_of(records.operation, plant, chiller, asked)
+      and is_water_of(records.water, plant, chiller, asked)
+      and is_condenser_of(records.condenser, plant, chiller, asked)
+      and records.left_out == plant.stretches_of(chiller.name)
       and judged == period
       and band_watts == plant.band_watts()
       and bands.unit == plant.condenser_unit
@@ -179,23 +180,15 @@ fn study(servers: Servers, plant: Plant, chiller: Chiller, period: Span) -> Acco
   }
 
   span = span_to_read(plant, period)
-  ((water, condenser), running) = tasks.all(
+  ((water, condenser), operation) = tasks.all(
     () => (
       read_water(servers.trends, plant, chiller, span),
       read_condenser(servers.trends, plant, chiller, span),
     ),
     () => read_operation(servers.meters, plant, chiller, span),
   )
-  left_out = plant.stretches_of(chiller.name)
-  account.of_period(
-    running,
-    water,
-    condenser,
-    left_out,
-    period,
-    plant.band_watts(),
-    plant.condenser_bands(),
-  )
+  records = Records { operation, water, condenser, left_out: plant.stretches_of(chiller.name) }
+  account.of_period(records, period, plant.band_watts(), plant.condenser_bands())
 }
 
 fn complain(exit_code: u8, message: Str) -> u8 {
