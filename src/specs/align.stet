@@ -2,7 +2,7 @@
 part of align
 
 // The cooling in whole watts: 4.19 J for each mL and kelvin. The claims have their own figures, so
-// that they don't follow a slip in the constants above.
+// that they don't follow a slip in align.stet's constants.
 pub spec fn cooling_of(snapshot: Snapshot) -> Int {
   snapshot.flow * (snapshot.entering - snapshot.leaving) * 419 / (100 * 1000)
 }
