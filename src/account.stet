@@ -42,15 +42,19 @@ fn Evidence.condition(self, scale: Scale) -> Condition {
   }
 }
 
+// What excludes all the usable seconds of one of the meter's intervals. One that has several gets
+// the first.
+pub type Flaw = too_little_usable | partly_left_out | partly_cop_too_high | cop_too_low
+
 // Why the usable seconds of the meter's interval up to `end` aren't evidence, if they aren't.
 // They're charged its average power, so they're judged together, and have to be most of it. Any
 // second of it that's left out is in that average too. So is one whose efficiency is too high,
 // which may be a true rise in load.
-fn Evidence.flaw(self, end: Second, implausible_ends: Set<Second>, scale: Scale) -> Reason? {
-  if 4 * @seconds < 3 * scale.interval_seconds { return :scrap }
+fn Evidence.flaw(self, end: Second, implausible_ends: Set<Second>, scale: Scale) -> Flaw? {
+  if 4 * @seconds < 3 * scale.interval_seconds { return :too_little_usable }
   whole = Span { start: end - scale.interval_seconds, end }
-  if stretches.overlap(scale.left_out, whole) { return :near_left_out }
-  if implausible_ends.has(end) { return :near_implausible }
+  if stretches.overlap(scale.left_out, whole) { return :partly_left_out }
+  if implausible_ends.has(end) { return :partly_cop_too_high }
   if 2 * @cooling_joules < @electric_joules { return :cop_too_low }
   none
 }
@@ -66,6 +70,7 @@ pub data Account {
   used: Map<Condition, Evidence>,
   left_out_seconds: Map<Text, Int> = Map(),  // by `why`
   excluded_seconds: Map<Reason, Int>,
+  flawed_seconds: Map<Flaw, Int> = Map(),
 }
 
 pub fn Account.used_seconds(self) -> Int { @used.values().sum(evidence => evidence.seconds) }
@@ -80,6 +85,7 @@ pub fn of_period(
   claim result.used.values().sum(evidence => evidence.seconds)
       + result.left_out_seconds.values().sum()
       + result.excluded_seconds.values().sum()
+      + result.flawed_seconds.values().sum()
     == period.end - period.start
 
   // It's counted in its own condition or under its own reason, and its energy goes with it.
@@ -92,7 +98,8 @@ pub fn of_period(
 
   spec judged = records.segments(period)
   claim is_by_condition(result.used, judged, asked)
-  claim is_by_reason(result.excluded_seconds, judged, asked)
+  claim is_by_flaw(result.flawed_seconds, judged, asked)
+  claim is_by_reason(result.excluded_seconds, judged)
   claim is_by_why(result.left_out_seconds, judged)
 
   // No second that's left out, or dropped for too high an efficiency, adds to any evidence, even
@@ -124,9 +131,11 @@ fn of_segments(segments: [Segment], scale: Scale) -> Account {
   claim result.used.values().sum(evidence => evidence.seconds)
       + result.left_out_seconds.values().sum()
       + result.excluded_seconds.values().sum()
+      + result.flawed_seconds.values().sum()
     == segments.sum(seconds_in)
   claim is_by_condition(result.used, segments, scale)
-  claim is_by_reason(result.excluded_seconds, segments, scale)
+  claim is_by_flaw(result.flawed_seconds, segments, scale)
+  claim is_by_reason(result.excluded_seconds, segments)
   claim is_by_why(result.left_out_seconds, segments)
   claim every _, evidence in result.used { is_believable(evidence, scale.interval_seconds) }
   claim if are_plausible(segments) {
@@ -144,16 +153,20 @@ fn of_segments(segments: [Segment], scale: Scale) -> Account {
     regroup(segments, intervals, implausible_ends, scale, heading, measure)
   }
 
-  var excluded_seconds = seconds_by_reason(segments)
-  used =
-    evidence_by_condition(intervals.entry_list(), implausible_ends, scale, edit excluded_seconds)
-  Account { used, left_out_seconds: seconds_by_why(segments), excluded_seconds }
+  var flawed_seconds = Map<Flaw, Int>()
+  used = evidence_by_condition(intervals.entry_list(), implausible_ends, scale, edit flawed_seconds)
+  Account {
+    used,
+    left_out_seconds: seconds_by_why(segments),
+    excluded_seconds: seconds_by_reason(segments),
+    flawed_seconds,
+  }
 }
 
 // The end of one of the meter's intervals, and what its usable seconds add up to.
 type Interval = MapEntry<Second, Evidence>
 
-// Puts each interval in its condition, or else adds its seconds to `excluded`.
+// Puts each interval in its condition, or else adds its seconds to `flawed`.
 //
 // The meter only gives an interval's average power, so the cooling is averaged over the same
 // interval before it picks a band. Otherwise a load that swings within an interval would make the
@@ -162,10 +175,10 @@ fn evidence_by_condition(
   intervals: [Interval],
   implausible_ends: Set<Second>,
   scale: Scale,
-  edit excluded: Map<Reason, Int>,
+  edit flawed: Map<Flaw, Int>,
 ) -> Map<Condition, Evidence> {
-  claim result.values().sum(evidence => evidence.seconds) + excluded.values().sum()
-    == intervals.sum(interval => interval.value.seconds) + (old excluded).values().sum()
+  claim result.values().sum(evidence => evidence.seconds) + flawed.values().sum()
+    == intervals.sum(interval => interval.value.seconds) + (old flawed).values().sum()
   claim every condition: Condition, measure: Measure {
     amount_of(result.get(condition), measure) == intervals.sum(
       interval => share(
@@ -178,10 +191,9 @@ fn evidence_by_condition(
     )
   }
 
-  claim every reason: Reason {
-    (excluded.get(reason) else 0) - ((old excluded).get(reason) else 0) == intervals.sum(
-      interval => share(interval, implausible_ends, scale, :excluded(reason), :time)
-    )
+  claim every flaw: Flaw {
+    (flawed.get(flaw) else 0) - ((old flawed).get(flaw) else 0)
+      == intervals.sum(interval => share(interval, implausible_ends, scale, :flawed(flaw), :time))
   }
 
   claim every _, evidence in result { is_believable(evidence, scale.interval_seconds) }
@@ -193,8 +205,8 @@ fn evidence_by_condition(
 
   var used = Map<Condition, Evidence>()
   for index, interval in intervals {
-    invariant used.values().sum(evidence => evidence.seconds) + excluded.values().sum()
-      == intervals[..index].sum(done => done.value.seconds) + (old excluded).values().sum()
+    invariant used.values().sum(evidence => evidence.seconds) + flawed.values().sum()
+      == intervals[..index].sum(done => done.value.seconds) + (old flawed).values().sum()
     invariant every condition: Condition, measure: Measure {
       amount_of(used.get(condition), measure) == intervals[..index].sum(
         done => share(
@@ -207,9 +219,9 @@ fn evidence_by_condition(
       )
     }
 
-    invariant every reason: Reason {
-      (excluded.get(reason) else 0) - ((old excluded).get(reason) else 0) == intervals[..index].sum(
-        done => share(done, implausible_ends, scale, :excluded(reason), :time)
+    invariant every flaw: Flaw {
+      (flawed.get(flaw) else 0) - ((old flawed).get(flaw) else 0) == intervals[..index].sum(
+        done => share(done, implausible_ends, scale, :flawed(flaw), :time)
       )
     }
 
@@ -221,8 +233,8 @@ fn evidence_by_condition(
     }
 
     MapEntry { key: end, value: usable } = interval
-    if usable.flaw(end, implausible_ends, scale) is some(reason) {
-      excluded.get_or_insert(reason, 0) += usable.seconds
+    if usable.flaw(end, implausible_ends, scale) is some(flaw) {
+      flawed.get_or_insert(flaw, 0) += usable.seconds
     } else {
       condition = usable.condition(scale)
       edit total = used.get_or_insert(condition, Evidence {})
@@ -261,7 +273,7 @@ fn evidence_by_interval(segments: [Segment]) -> Map<Second, Evidence> {
 fn ends_of_implausible(segments: [Segment]) -> Set<Second> {
   claim every end: Second { result.has(end) == has_implausible(segments, end) }
 
-  implausible = segments.filter(segment => segment.verdict is :excluded(:implausible))
+  implausible = segments.filter(segment => segment.verdict is :excluded(:cop_too_high))
   Set.of(implausible.map(segment => segment.interval_end))
 }
 
@@ -284,9 +296,7 @@ fn evidence_of(snapshot: Snapshot, span: Span) -> Evidence {
 fn seconds_by_reason(segments: [Segment]) -> Map<Reason, Int> {
   claim result.values().sum()
     == segments.sum(seconds_in) - segments.sum(usable_in) - segments.sum(left_out_in)
-  claim every reason: Reason {
-    (result.get(reason) else 0) == excluded_for(reason, segments)
-  }
+  claim is_by_reason(result, segments)
 
   var totals = Map<Reason, Int>()
   for index, segment in segments {

@@ -44,6 +44,7 @@ test "time and energy add up by band and by reason" {
     ),
   ])
   expect account.excluded_seconds == Map.of_pairs([(Reason.off, 12), (Reason.flow_silent, 2)])
+  expect account.flawed_seconds.is_empty()
   expect account.used_seconds() == 28
 }
 
@@ -158,7 +159,7 @@ fn why_at(left_out: [Stretch], second: Int) -> Text? {
   left_out.first_where(stretch => stretch.span.start <= second < stretch.span.end)?.why
 }
 
-// The evidence in each condition, and the seconds under each `why` and each reason's label.
+// The evidence in each condition, and the seconds under each `why`, reason and flaw.
 fn model_account(
   slots: [Slot],
   length: Length,
@@ -178,11 +179,11 @@ fn model_account(
       if why is some(label) {
         excluded.increment(label)
       } else if slot.faults.has(late) {
-        excluded.increment("flow sensor faulty")
+        excluded.increment("flow_faulty")
       } else if has_condenser and slot.condenser_fault == late {
-        excluded.increment("condenser temperature sensor faulty")
+        excluded.increment("condenser_faulty")
       } else if F64(slot.flow_steps(late) * step_watts) / F64(slot.watts()) > 20.0 {
-        excluded.increment("efficiency too high to be true")
+        excluded.increment("cop_too_high")
         has_too_high = true
       } else {
         if has_condenser { readings.push(slot.thousandths(late)) }
@@ -194,13 +195,13 @@ fn model_account(
     if seconds == 0 { continue }
     electricity = slot.watts() * seconds
     if F64(seconds) / F64(length) < 0.75 {
-      excluded.get_or_insert("too little of the meter interval", 0) += seconds
+      excluded.get_or_insert("too_little_usable", 0) += seconds
     } else if has_left_out {
-      excluded.get_or_insert("next to time left out", 0) += seconds
+      excluded.get_or_insert("partly_left_out", 0) += seconds
     } else if has_too_high {
-      excluded.get_or_insert("next to efficiency too high", 0) += seconds
+      excluded.get_or_insert("partly_cop_too_high", 0) += seconds
     } else if F64(cooling) / F64(electricity) < 0.5 {
-      excluded.get_or_insert("efficiency too low to be true", 0) += seconds
+      excluded.get_or_insert("cop_too_low", 0) += seconds
     } else {
       mean = (F64(readings.sum()) / F64(10 * seconds) + 0.5).floor() / 100.0
       condenser = if has_condenser { (mean / F64(bands.width)).floor().to_int() } else { none }
@@ -230,10 +231,11 @@ test "whatever is read or missed, only the intervals that can be believed are ev
   has_condenser = each(false, true)
   left_out = each(List<Stretch>(), stretches_in(listed))
   found = account_of(slots, length, left_out, period, bands, has_condenser)
-  var by_label =
-    Map.of_pairs(found.excluded_seconds.map((reason, seconds) => ("{reason.label}", seconds)))
-  for why, seconds in found.left_out_seconds { by_label[why] = seconds }
-  expect (found.used, by_label)
+  var by_name =
+    Map.of_pairs(found.excluded_seconds.map((reason, total) => ("{reason.name}", total)))
+  for flaw, seconds in found.flawed_seconds { by_name["{flaw.name}"] = seconds }
+  for why, seconds in found.left_out_seconds { by_name[why] = seconds }
+  expect (found.used, by_name)
     == model_account(slots, length, left_out, period, bands, has_condenser)
 }
 

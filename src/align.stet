@@ -24,33 +24,27 @@ pub data Records {
   left_out: List<Stretch> = [],
 }
 
-// These are in the report's order. A second that has several gets the first, except that the five
-// about the power and the chiller's state count as one. `near_implausible` and those after
-// `near_stop` are given to an interval's usable seconds together, in account's own order. A second
-// is also `near_left_out` by itself, if it would be usable but for a reading that's left out.
-pub table Reason   | label: Str {
-  power_missing    | "no power reading"
-  off              | "chiller off"
-  starting         | "starting up"
-  stopping         | "shutting down"
-  near_power_gap   | "next to a gap in power readings"
-  flow_silent      | "flow sensor silent"
-  flow_faulty      | "flow sensor faulty"
-  entering_silent  | "entering temperature sensor silent"
-  entering_faulty  | "entering temperature sensor faulty"
-  leaving_silent   | "leaving temperature sensor silent"
-  leaving_faulty   | "leaving temperature sensor faulty"
-  condenser_silent | "condenser temperature sensor silent"
-  condenser_faulty | "condenser temperature sensor faulty"
-  no_flow          | "no water flowing"
-  not_cooling      | "water not being cooled"
-  implausible      | "efficiency too high to be true"
-  near_implausible | "next to efficiency too high"
-  near_stop        | "next to a stop in cooling"
-  scrap            | "too little of the meter interval"
-  near_left_out    | "next to time left out"
-  cop_too_low      | "efficiency too low to be true"
-}
+// What excludes a second by itself. One that has several gets the first, except that the five about
+// the power and the chiller's state count as one.
+pub type Reason =
+  | power_missing
+  | off
+  | starting
+  | stopping
+  | near_power_gap
+  | flow_silent
+  | flow_faulty
+  | entering_silent
+  | entering_faulty
+  | leaving_silent
+  | leaving_faulty
+  | condenser_silent
+  | condenser_faulty
+  | no_flow
+  | not_cooling
+  | cop_too_high
+  | near_stop
+  | left_out_reading
 
 // The readings that a usable segment rests on.
 pub data Snapshot {
@@ -121,7 +115,11 @@ pub fn Records.segments(self, period: Span) -> List<Segment> {
   claim every segment in result, second in segment.span.start..segment.span.end, snapshot: Snapshot {
     if @is_good(snapshot, second) and not stretches.has(@left_out, second) {
       segment.verdict
-        == if @has_left_out_reading(second) { :excluded(:near_left_out) } else { :usable(snapshot) }
+        == if @has_left_out_reading(second) {
+          :excluded(:left_out_reading)
+        } else {
+          :usable(snapshot)
+        }
     }
   } by {
     @good_second_is_usable(segment.verdict, snapshot, second)
@@ -242,7 +240,7 @@ fn Records.first_segment(self, stops: [Span], held_over: Set<Second>, rest: Span
     if evaporator.overlap(stops, Span { start: since, end: power.until + shutdown_seconds }) {
       verdict = :excluded(:near_stop)
     } else if read_at.any(time => time is some(at) and held_over.has(at)) {
-      verdict = :excluded(:near_left_out)
+      verdict = :excluded(:left_out_reading)
     }
   }
 
@@ -269,7 +267,7 @@ fn judge(
   if snapshot.flow <= 0 { return :excluded(:no_flow) }
   cooling = snapshot.cooling_watts()
   if cooling <= 0 { return :excluded(:not_cooling) }
-  if cooling > max_plausible_cop * snapshot.watts { return :excluded(:implausible) }
+  if cooling > max_plausible_cop * snapshot.watts { return :excluded(:cop_too_high) }
   :usable(snapshot)
 }
 

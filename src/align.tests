@@ -12,7 +12,7 @@ test "readings that make no physical sense are excluded" {
     == :excluded(:not_cooling)
   expect judge(:steady(10_475), :fresh(10_000), :fresh(12_000), :fresh(7_000)) is :usable(_)
   expect judge(:steady(10_474), :fresh(10_000), :fresh(12_000), :fresh(7_000))
-    == :excluded(:implausible)
+    == :excluded(:cop_too_high)
 }
 
 test "any values can be judged" (watts: Value, flow: Value, entering: Value, leaving: Value) {
@@ -124,7 +124,7 @@ fn model_verdict(
   if flow <= 0 { return :excluded(:no_flow) }
   if entering <= leaving { return :excluded(:not_cooling) }
   if 4.19 * F64(flow) * F64(entering - leaving) / 1000.0 / F64(watts) > 20.0 {
-    return :excluded(:implausible)
+    return :excluded(:cop_too_high)
   }
 
   if may_be_stopped(water, interval.at - startup) { return :excluded(:near_stop) }
@@ -134,7 +134,7 @@ fn model_verdict(
 
   for stretch in left_out {
     if readings.any(reading => stretch.span.start <= reading.at < stretch.span.end) {
-      return :excluded(:near_left_out)
+      return :excluded(:left_out_reading)
     }
   }
 

@@ -1,7 +1,7 @@
 // Lays out the report: how the chillers differ, who ranks first, the efficiency in each condition,
 // and where the time went.
 import unicode
-import ./account { Account, Band, Condition, Evidence }
+import ./account { Account, Band, Condition, Evidence, Flaw }
 import ./align { Reason }
 import ./difference { Difference }
 import ./history { Span }
@@ -334,6 +334,42 @@ fn load_table(plant: Plant, rows: [Row]) -> Text {
   unicode.format_table(cells, columns.map(column => column.align))
 }
 
+// The rows for excluded time, in order. Each counts a second's reason, an interval's flaw, or both.
+table Exclusion    | label: Str                            | reason: Reason?   | flaw: Flaw? {
+  power_missing    | "no power reading"                    | :power_missing    | none
+  off              | "chiller off"                         | :off              | none
+  starting         | "starting up"                         | :starting         | none
+  stopping         | "shutting down"                       | :stopping         | none
+  near_power_gap   | "next to a gap in power readings"     | :near_power_gap   | none
+  flow_silent      | "flow sensor silent"                  | :flow_silent      | none
+  flow_faulty      | "flow sensor faulty"                  | :flow_faulty      | none
+  entering_silent  | "entering temperature sensor silent"  | :entering_silent  | none
+  entering_faulty  | "entering temperature sensor faulty"  | :entering_faulty  | none
+  leaving_silent   | "leaving temperature sensor silent"   | :leaving_silent   | none
+  leaving_faulty   | "leaving temperature sensor faulty"   | :leaving_faulty   | none
+  condenser_silent | "condenser temperature sensor silent" | :condenser_silent | none
+  condenser_faulty | "condenser temperature sensor faulty" | :condenser_faulty | none
+  no_flow          | "no water flowing"                    | :no_flow          | none
+  not_cooling      | "water not being cooled"              | :not_cooling      | none
+  cop_too_high     | "efficiency too high to be true"      | :cop_too_high     | none
+  near_too_high    | "next to efficiency too high"         | none              | :partly_cop_too_high
+  near_stop        | "next to a stop in cooling"           | :near_stop        | none
+  too_little       | "too little of the meter interval"    | none              | :too_little_usable
+  near_left_out    | "next to time left out"               | :left_out_reading | :partly_left_out
+  cop_too_low      | "efficiency too low to be true"       | none              | :cop_too_low
+}
+
+// No excluded time is missing from the table, or is in it twice.
+claim every reason: Reason { Exclusion.all.count(row => row.reason == reason) == 1 }
+claim every flaw: Flaw { Exclusion.all.count(row => row.flaw == flaw) == 1 }
+
+fn Exclusion.seconds_in(self, own: Account) -> Int {
+  var seconds = 0
+  if @reason is some(reason) { seconds += own.excluded_seconds.get(reason) else 0 }
+  if @flaw is some(flaw) { seconds += own.flawed_seconds.get(flaw) else 0 }
+  seconds
+}
+
 fn time_table(plant: Plant, period: Span, accounts: [Account]) -> Text {
   var cells: List<List<Text>> = [["Chiller", "Time", "Seconds", "Hours"]]
   whys = Set.of(plant.leave_out.map(entry => entry.why))
@@ -344,9 +380,11 @@ fn time_table(plant: Plant, period: Span, accounts: [Account]) -> Text {
       cells.push(time_row(chiller.name, "excluded: left out ({why})", seconds))
     }
 
-    for reason in Reason.all {
-      seconds = accounts[index].excluded_seconds.get(reason) else continue
-      cells.push(time_row(chiller.name, "excluded: {reason.label}", seconds))
+    for exclusion in Exclusion.all {
+      seconds = exclusion.seconds_in(accounts[index])
+      if seconds > 0 {
+        cells.push(time_row(chiller.name, "excluded: {exclusion.label}", seconds))
+      }
     }
 
     cells.push(time_row(chiller.name, "whole period", period.seconds()))

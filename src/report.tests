@@ -86,14 +86,11 @@ test "a chiller that never ran at a load takes nobody's place there" {
 
 test "each reason is printed in its own words, beside its own seconds" {
   excluded_seconds = Map.of_pairs([
-    (Reason.near_implausible, 21),
-    (Reason.near_left_out, 20),
+    (Reason.left_out_reading, 12),
     (Reason.condenser_faulty, 19),
     (Reason.condenser_silent, 18),
-    (Reason.cop_too_low, 17),
-    (Reason.scrap, 16),
     (Reason.near_stop, 15),
-    (Reason.implausible, 14),
+    (Reason.cop_too_high, 14),
     (Reason.not_cooling, 13),
     (Reason.no_flow, 12),
     (Reason.leaving_faulty, 11),
@@ -108,37 +105,43 @@ test "each reason is printed in its own words, beside its own seconds" {
     (Reason.off, 2),
     (Reason.power_missing, 1),
   ])
-  expect excluded_seconds.size == Reason.all.size
+  flawed_seconds = Map.of_pairs([
+    (Flaw.partly_cop_too_high, 21),
+    (Flaw.partly_left_out, 8),
+    (Flaw.cop_too_low, 17),
+    (Flaw.too_little_usable, 16),
+  ])
+  expect excluded_seconds.size == Reason.all.size and flawed_seconds.size == Flaw.all.size
 
   plant = Plant { chillers: [chiller("A")] }
-  expect time_table(plant, Span { start: 0, end: 231 }, [Account { used: Map(), excluded_seconds }])
-    == """
-      Chiller  Time                                           Seconds  Hours
-      A        used                                                 0   0.00
-      A        excluded: no power reading                           1   0.00
-      A        excluded: chiller off                                2   0.00
-      A        excluded: starting up                                3   0.00
-      A        excluded: shutting down                              4   0.00
-      A        excluded: next to a gap in power readings            5   0.00
-      A        excluded: flow sensor silent                         6   0.00
-      A        excluded: flow sensor faulty                         7   0.00
-      A        excluded: entering temperature sensor silent         8   0.00
-      A        excluded: entering temperature sensor faulty         9   0.00
-      A        excluded: leaving temperature sensor silent         10   0.00
-      A        excluded: leaving temperature sensor faulty         11   0.00
-      A        excluded: condenser temperature sensor silent       18   0.00
-      A        excluded: condenser temperature sensor faulty       19   0.00
-      A        excluded: no water flowing                          12   0.00
-      A        excluded: water not being cooled                    13   0.00
-      A        excluded: efficiency too high to be true            14   0.00
-      A        excluded: next to efficiency too high               21   0.00
-      A        excluded: next to a stop in cooling                 15   0.00
-      A        excluded: too little of the meter interval          16   0.00
-      A        excluded: next to time left out                     20   0.00
-      A        excluded: efficiency too low to be true             17   0.00
-      A        whole period                                       231   0.06
+  own = Account { used: Map(), excluded_seconds, flawed_seconds }
+  expect time_table(plant, Span { start: 0, end: 231 }, [own]) == """
+    Chiller  Time                                           Seconds  Hours
+    A        used                                                 0   0.00
+    A        excluded: no power reading                           1   0.00
+    A        excluded: chiller off                                2   0.00
+    A        excluded: starting up                                3   0.00
+    A        excluded: shutting down                              4   0.00
+    A        excluded: next to a gap in power readings            5   0.00
+    A        excluded: flow sensor silent                         6   0.00
+    A        excluded: flow sensor faulty                         7   0.00
+    A        excluded: entering temperature sensor silent         8   0.00
+    A        excluded: entering temperature sensor faulty         9   0.00
+    A        excluded: leaving temperature sensor silent         10   0.00
+    A        excluded: leaving temperature sensor faulty         11   0.00
+    A        excluded: condenser temperature sensor silent       18   0.00
+    A        excluded: condenser temperature sensor faulty       19   0.00
+    A        excluded: no water flowing                          12   0.00
+    A        excluded: water not being cooled                    13   0.00
+    A        excluded: efficiency too high to be true            14   0.00
+    A        excluded: next to efficiency too high               21   0.00
+    A        excluded: next to a stop in cooling                 15   0.00
+    A        excluded: too little of the meter interval          16   0.00
+    A        excluded: next to time left out                     20   0.00
+    A        excluded: efficiency too low to be true             17   0.00
+    A        whole period                                       231   0.06
 
-      """
+    """
 }
 
 // ## With condenser points

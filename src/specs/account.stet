@@ -45,12 +45,12 @@ spec fn is_partly_left_out(end: Int, scale: Scale) -> Bool {
 // Whether some of the meter's interval up to `end` has too high an efficiency.
 spec fn has_implausible(segments: [Segment], end: Int) -> Bool {
   any segment in segments {
-    segment.interval_end == end and segment.verdict is :excluded(:implausible)
+    segment.interval_end == end and segment.verdict is :excluded(:cop_too_high)
   }
 }
 
 // Where an interval's usable seconds are counted.
-spec type Heading = used(load: Int, condenser: Int?) | excluded(Reason)
+spec type Heading = used(load: Int, condenser: Int?) | flawed(Flaw)
 
 // They're in the bands of their average load and condenser temperature, if they're at least 75% of
 // the interval, none of it is left out or too efficient, and their COP is at least 0.5.
@@ -63,10 +63,10 @@ spec fn heading_for(
   warmth: Int,
   scale: Scale,
 ) -> Heading {
-  if 100 * seconds < 75 * scale.interval_seconds { return :excluded(:scrap) }
-  if is_partly_left_out(end, scale) { return :excluded(:near_left_out) }
-  if is_partly_implausible { return :excluded(:near_implausible) }
-  if 10 * cooling < 5 * electricity { return :excluded(:cop_too_low) }
+  if 100 * seconds < 75 * scale.interval_seconds { return :flawed(:too_little_usable) }
+  if is_partly_left_out(end, scale) { return :flawed(:partly_left_out) }
+  if is_partly_implausible { return :flawed(:partly_cop_too_high) }
+  if 10 * cooling < 5 * electricity { return :flawed(:cop_too_low) }
   :used(cooling / seconds / scale.band_watts, scale.condenser?.band_for(warmth, seconds))
 }
 
@@ -186,11 +186,17 @@ spec fn excluded_for(reason: Reason, segments: [Segment]) -> Int {
   })
 }
 
-// Whether each reason has just the segments and the intervals that it excludes.
-spec fn is_by_reason(totals: Map<Reason, Int>, segments: [Segment], scale: Scale) -> Bool {
+// Whether each reason has just the segments that it excludes.
+spec fn is_by_reason(totals: Map<Reason, Int>, segments: [Segment]) -> Bool {
   every reason: Reason {
-    (totals.get(reason) else 0)
-      == excluded_for(reason, segments) + total_under(segments, scale, :excluded(reason), :time)
+    (totals.get(reason) else 0) == excluded_for(reason, segments)
+  }
+}
+
+// Whether each flaw has the usable seconds of just the intervals that it excludes.
+spec fn is_by_flaw(totals: Map<Flaw, Int>, segments: [Segment], scale: Scale) -> Bool {
+  every flaw: Flaw {
+    (totals.get(flaw) else 0) == total_under(segments, scale, :flawed(flaw), :time)
   }
 }
 

@@ -67,11 +67,11 @@ spec fn Records.applies(self, reason: Reason, second: Int) -> Bool {
     :leaving_faulty => @water.leaving.is_faulty(second)
     :condenser_silent => @condenser is some(sensor) and sensor.is_silent(second)
     :condenser_faulty => @condenser is some(sensor) and sensor.is_faulty(second)
-    :no_flow | :not_cooling | :implausible => any snapshot: Snapshot {
+    :no_flow | :not_cooling | :cop_too_high => any snapshot: Snapshot {
       @is_trustworthy(snapshot, second) and fails_check(reason, snapshot)
     }
     :near_stop => @is_near_stop(second)
-    :scrap | :near_left_out | :near_implausible | :cop_too_low => false
+    :left_out_reading => @has_left_out_reading(second)
   }
 }
 
@@ -79,13 +79,13 @@ spec fn fails_check(reason: Reason, snapshot: Snapshot) -> Bool {
   match reason {
     :no_flow => snapshot.flow <= 0
     :not_cooling => snapshot.flow > 0 and cooling_of(snapshot) <= 0
-    :implausible => snapshot.flow > 0 and cooling_of(snapshot) > 20 * snapshot.watts
+    :cop_too_high => snapshot.flow > 0 and cooling_of(snapshot) > 20 * snapshot.watts
     else => false
   }
 }
 
 // A sensor is only blamed if the chiller is steady, and the sensors before it are fresh. A stop is
-// only blamed if nothing else is wrong.
+// only blamed if the readings are otherwise good, and a left-out reading if nothing else is wrong.
 spec fn Records.comes_first(self, reason: Reason, second: Int) -> Bool {
   is_steady = any watts: Value { @operation.is_in(:steady(watts), second) }
   has_flow = any flow: Int { @water.flow.is_fresh(second, flow) }
@@ -99,6 +99,7 @@ spec fn Records.comes_first(self, reason: Reason, second: Int) -> Bool {
     :near_stop => any snapshot: Snapshot {
       @is_trustworthy(snapshot, second) and is_plausible(snapshot)
     }
+    :left_out_reading => any snapshot: Snapshot { @is_good(snapshot, second) }
     else => true
   }
 }
@@ -108,8 +109,6 @@ spec fn Records.is_fair(self, verdict: Verdict, second: Int) -> Bool {
   match verdict {
     :usable(snapshot) => @is_good(snapshot, second) and not @has_left_out_reading(second)
     :left_out(_) => false
-    :excluded(:near_left_out) => @has_left_out_reading(second)
-      and any snapshot: Snapshot { @is_good(snapshot, second) }
     :excluded(reason) => @applies(reason, second) and @comes_first(reason, second)
   }
 }
@@ -120,12 +119,16 @@ proof fn Records.good_second_is_usable(self, verdict: Verdict, snapshot: Snapsho
   require @is_fair(verdict, second)
   claim if @is_good(snapshot, second) {
     verdict
-      == if @has_left_out_reading(second) { :excluded(:near_left_out) } else { :usable(snapshot) }
+      == if @has_left_out_reading(second) {
+        :excluded(:left_out_reading)
+      } else {
+        :usable(snapshot)
+      }
   }
 }
 
 spec fn Records.is_in_its_interval(self, segment: Segment) -> Bool {
-  segment.verdict is not :usable(_) | :excluded(:implausible)
+  segment.verdict is not :usable(_) | :excluded(:cop_too_high)
     or (segment.span.end <= segment.interval_end
       and @operation.power.lasts_until(segment.span.start, segment.interval_end))
 }
