@@ -14,14 +14,8 @@ pub type BandWatts = Int where it >= 1
 // A band of load, with a band of condenser temperature if the chiller has a condenser point.
 pub data Condition { load: Band, condenser: Band? = none }
 
-// The length of the meter's intervals, the bands that they're sorted into, and the time that they
-// mustn't have any of.
-data Scale {
-  interval_seconds: Limit,
-  band_watts: BandWatts,
-  condenser: degrees.Bands? = none,
-  left_out: List<Stretch> = [],
-}
+// The bands that the meter's intervals are sorted into.
+data Scale { band_watts: BandWatts, condenser: degrees.Bands? = none }
 
 // `condenser_total` adds up each second's condenser reading, if there's a sensor.
 pub data Evidence {
@@ -42,29 +36,24 @@ fn Evidence.condition(self, scale: Scale) -> Condition {
   }
 }
 
-// What excludes all the usable seconds of one of the meter's intervals. One that has several gets
-// the first.
-pub type Flaw = too_little_usable | partly_left_out | partly_cop_too_high | cop_too_low
-
-// Why the usable seconds of the meter's interval up to `end` aren't evidence, if they aren't.
-// They're charged its average power, so they're judged together, and have to be most of it. Any
-// second of it that's left out is in that average too. So is one whose efficiency is too high,
-// which may be a true rise in load.
-fn Evidence.flaw(self, end: Second, implausible_ends: Set<Second>, scale: Scale) -> Flaw? {
-  if 4 * @seconds < 3 * scale.interval_seconds { return :too_little_usable }
-  whole = Span { start: end - scale.interval_seconds, end }
-  if stretches.overlap(scale.left_out, whole) { return :partly_left_out }
-  if implausible_ends.has(end) { return :partly_cop_too_high }
-  if 2 * @cooling_joules < @electric_joules { return :cop_too_low }
-  none
-}
-
 fn Evidence.add(edit self, other: Evidence) {
   @seconds += other.seconds
   @cooling_joules += other.cooling_joules
   @electric_joules += other.electric_joules
   @condenser_total += other.condenser_total
 }
+
+// What excludes all the usable seconds of one of the meter's intervals. One that has several gets
+// the first.
+pub type Flaw = too_little_usable | partly_left_out | partly_cop_too_high | cop_too_low
+
+// One of the meter's intervals: what its usable seconds add up to, and what spoils them, if
+// anything.
+data Interval { usable: Evidence, flaw: Flaw? }
+
+// A chiller's period, ready to be cut into its meter's intervals. The segments stop at the period's
+// edges, but an interval can be spoiled by a stretch that's beyond them.
+data Timeline { segments: List<Segment>, interval_seconds: Limit, left_out: List<Stretch> = [] }
 
 pub data Account {
   used: Map<Condition, Evidence>,
@@ -82,30 +71,29 @@ pub fn of_period(
   condenser_bands: degrees.Bands,
 ) -> Account {
   // Every second of the period is counted once.
-  claim result.used.values().sum(evidence => evidence.seconds)
-      + result.left_out_seconds.values().sum()
-      + result.excluded_seconds.values().sum()
-      + result.flawed_seconds.values().sum()
-    == period.end - period.start
+  claim seconds_counted(result) == period.end - period.start
 
   // It's counted in its own condition or under its own reason, and its energy goes with it.
   spec asked = Scale {
-    interval_seconds: records.operation.power.limit,
     band_watts,
     condenser: if records.condenser is none { none } else { condenser_bands },
+  }
+
+  spec judged = Timeline {
+    segments: records.segments(period),
+    interval_seconds: records.operation.power.limit,
     left_out: records.left_out,
   }
 
-  spec judged = records.segments(period)
-  claim is_by_condition(result.used, judged, asked)
-  claim is_by_flaw(result.flawed_seconds, judged, asked)
-  claim is_by_reason(result.excluded_seconds, judged)
-  claim is_by_why(result.left_out_seconds, judged)
+  claim judged.is_by_condition(result.used, asked)
+  claim judged.is_by_flaw(result.flawed_seconds, asked)
+  claim is_by_reason(result.excluded_seconds, judged.segments)
+  claim is_by_why(result.left_out_seconds, judged.segments)
 
   // No second that's left out, or dropped for too high an efficiency, adds to any evidence, even
   // through its interval's average power.
-  claim is_clear_of(records.left_out, result.used, judged, asked) by {
-    dropped_time_adds_nothing(records.left_out, result.used, judged, asked)
+  claim judged.is_all_from_clear_time(result.used, asked) by {
+    judged.dropped_time_adds_nothing(result.used, asked)
   }
 
   // The engineer never sees a row with no time behind it, an impossible COP, or a mean load or
@@ -117,136 +105,84 @@ pub fn of_period(
   // Nor a row that rests on a scrap of one of the meter's intervals, or has a COP under 0.5.
   claim every _, evidence in result.used { is_believable(evidence, records.operation.power.limit) }
 
-  scale = Scale {
+  timeline = Timeline {
+    segments: records.segments(period),
     interval_seconds: records.operation.power.limit,
-    band_watts,
-    condenser: records.condenser.map(_ => condenser_bands),
     left_out: records.left_out,
   }
 
-  of_segments(records.segments(period), scale)
+  timeline.add_up(Scale { band_watts, condenser: records.condenser.map(_ => condenser_bands) })
 }
 
-fn of_segments(segments: [Segment], scale: Scale) -> Account {
-  claim result.used.values().sum(evidence => evidence.seconds)
-      + result.left_out_seconds.values().sum()
-      + result.excluded_seconds.values().sum()
-      + result.flawed_seconds.values().sum()
-    == segments.sum(seconds_in)
-  claim is_by_condition(result.used, segments, scale)
-  claim is_by_flaw(result.flawed_seconds, segments, scale)
-  claim is_by_reason(result.excluded_seconds, segments)
-  claim is_by_why(result.left_out_seconds, segments)
-  claim every _, evidence in result.used { is_believable(evidence, scale.interval_seconds) }
-  claim if are_plausible(segments) {
-    every condition, evidence in result.used {
-      is_sound(evidence) and is_within(evidence, condition, scale)
-    }
-  }
+fn Timeline.add_up(self, scale: Scale) -> Account {
+  proved require align.are_in_order(@segments)
+  claim seconds_counted(result) == @segments.sum(seconds_in)
+  claim @is_by_condition(result.used, scale)
+  claim @is_by_flaw(result.flawed_seconds, scale)
+  claim is_by_reason(result.excluded_seconds, @segments)
+  claim is_by_why(result.left_out_seconds, @segments)
+  claim every _, evidence in result.used { is_believable(evidence, @interval_seconds) }
+  claim if are_plausible(@segments) { are_sound_and_within(result.used, scale) }
 
-  intervals = evidence_by_interval(segments)
-  implausible_ends = ends_of_implausible(segments)
-  prove every heading: Heading, measure: Measure {
-    total_under(segments, scale, heading, measure) == intervals.entry_list()
-      .sum(interval => share(interval, implausible_ends, scale, heading, measure))
-  } by {
-    regroup(segments, intervals, implausible_ends, scale, heading, measure)
-  }
-
-  var flawed_seconds = Map<Flaw, Int>()
-  used = evidence_by_condition(intervals.entry_list(), implausible_ends, scale, edit flawed_seconds)
+  intervals = @intervals()
   Account {
-    used,
-    left_out_seconds: seconds_by_why(segments),
-    excluded_seconds: seconds_by_reason(segments),
-    flawed_seconds,
+    used: evidence_by_condition(intervals, scale),
+    left_out_seconds: seconds_by_why(@segments),
+    excluded_seconds: seconds_by_reason(@segments),
+    flawed_seconds: seconds_by_flaw(intervals),
   }
 }
 
-// The end of one of the meter's intervals, and what its usable seconds add up to.
-type Interval = MapEntry<Second, Evidence>
+// ## Judging the meter's intervals
 
-// Puts each interval in its condition, or else adds its seconds to `flawed`.
-//
-// The meter only gives an interval's average power, so the cooling is averaged over the same
-// interval before it picks a band. Otherwise a load that swings within an interval would make the
-// chiller look better than it is at high loads, and worse at low ones.
-fn evidence_by_condition(
-  intervals: [Interval],
-  implausible_ends: Set<Second>,
-  scale: Scale,
-  edit flawed: Map<Flaw, Int>,
-) -> Map<Condition, Evidence> {
-  claim result.values().sum(evidence => evidence.seconds) + flawed.values().sum()
-    == intervals.sum(interval => interval.value.seconds) + (old flawed).values().sum()
-  claim every condition: Condition, measure: Measure {
-    amount_of(result.get(condition), measure) == intervals.sum(
-      interval => share(
-        interval,
-        implausible_ends,
-        scale,
-        :used(condition.load, condition.condenser),
-        measure,
-      )
-    )
+// Each interval that has usable seconds.
+fn Timeline.intervals(self) -> List<Interval> {
+  proved require align.are_in_order(@segments)
+  claim result.sum(interval => interval.usable.seconds) == @segments.sum(usable_in)
+  claim every scale: Scale, heading: Heading, measure: Measure {
+    @total_under(scale, heading, measure) == total_share(result, scale, heading, measure)
   }
 
-  claim every flaw: Flaw {
-    (flawed.get(flaw) else 0) - ((old flawed).get(flaw) else 0)
-      == intervals.sum(interval => share(interval, implausible_ends, scale, :flawed(flaw), :time))
+  claim are_believable(result, @interval_seconds)
+  claim if are_plausible(@segments) { are_sound(result) }
+
+  too_high = spans_of_cop_too_high(@segments)
+  by_end = evidence_by_interval(@segments)
+  found = by_end.map((end, usable) => Interval { usable, flaw: @flaw_of(end, usable, too_high) })
+  prove every scale: Scale, heading: Heading, measure: Measure {
+    @total_under(scale, heading, measure) == total_share(found, scale, heading, measure)
+  } by {
+    @regroup(by_end, found, scale, heading, measure)
   }
 
-  claim every _, evidence in result { is_believable(evidence, scale.interval_seconds) }
-  claim if are_sound(intervals) {
-    every condition, evidence in result {
-      is_sound(evidence) and is_within(evidence, condition, scale)
-    }
-  }
-
-  var used = Map<Condition, Evidence>()
-  for index, interval in intervals {
-    invariant used.values().sum(evidence => evidence.seconds) + flawed.values().sum()
-      == intervals[..index].sum(done => done.value.seconds) + (old flawed).values().sum()
-    invariant every condition: Condition, measure: Measure {
-      amount_of(used.get(condition), measure) == intervals[..index].sum(
-        done => share(
-          done,
-          implausible_ends,
-          scale,
-          :used(condition.load, condition.condenser),
-          measure,
-        )
-      )
-    }
-
-    invariant every flaw: Flaw {
-      (flawed.get(flaw) else 0) - ((old flawed).get(flaw) else 0) == intervals[..index].sum(
-        done => share(done, implausible_ends, scale, :flawed(flaw), :time)
-      )
-    }
-
-    invariant every _, evidence in used { is_believable(evidence, scale.interval_seconds) }
-    invariant if are_sound(intervals) {
-      every condition, evidence in used {
-        is_sound(evidence) and is_within(evidence, condition, scale)
-      }
-    }
-
-    MapEntry { key: end, value: usable } = interval
-    if usable.flaw(end, implausible_ends, scale) is some(flaw) {
-      flawed.get_or_insert(flaw, 0) += usable.seconds
-    } else {
-      condition = usable.condition(scale)
-      edit total = used.get_or_insert(condition, Evidence {})
-      total.add(usable)
-      prove if are_sound(intervals) { is_sound(total) and is_within(total, condition, scale) }
-    }
-  }
-
-  used
+  found
 }
 
-// Each interval that has usable seconds, by its end.
+// The usable seconds of the interval up to `end` are charged its average power, so they're judged
+// together, and have to be most of it. Any second of it that's left out is in that average too. So
+// is one whose efficiency is too high, which may be a true rise in load.
+fn Timeline.flaw_of(self, end: Second, usable: Evidence, too_high: [Span]) -> Flaw? {
+  proved require are_spans_of_cop_too_high(too_high, @segments)
+  claim result == @flaw_for(end, usable.seconds, usable.cooling_joules, usable.electric_joules)
+
+  if 4 * usable.seconds < 3 * @interval_seconds { return :too_little_usable }
+  whole = Span { start: end - @interval_seconds, end }
+  if stretches.overlap(@left_out, whole) { return :partly_left_out }
+  if history.overlap(too_high, whole) { return :partly_cop_too_high }
+  if 2 * usable.cooling_joules < usable.electric_joules { return :cop_too_low }
+  none
+}
+
+fn spans_of_cop_too_high(segments: [Segment]) -> List<Span> {
+  proved require align.are_in_order(segments)
+  claim are_spans_of_cop_too_high(result, segments)
+
+  segments
+    .filter(segment => segment.verdict is :excluded(:cop_too_high))
+    .map(segment => segment.span)
+}
+
+// What each interval's usable seconds add up to, by its end.
 fn evidence_by_interval(segments: [Segment]) -> Map<Second, Evidence> {
   claim result.values().sum(evidence => evidence.seconds) == segments.sum(usable_in)
   claim is_by_interval(result, segments)
@@ -269,14 +205,6 @@ fn evidence_by_interval(segments: [Segment]) -> Map<Second, Evidence> {
   intervals
 }
 
-// The end of each interval that has a second whose efficiency is too high.
-fn ends_of_implausible(segments: [Segment]) -> Set<Second> {
-  claim every end: Second { result.has(end) == has_implausible(segments, end) }
-
-  implausible = segments.filter(segment => segment.verdict is :excluded(:cop_too_high))
-  Set.of(implausible.map(segment => segment.interval_end))
-}
-
 fn evidence_of(snapshot: Snapshot, span: Span) -> Evidence {
   claim result.seconds == span.end - span.start
   claim result.cooling_joules == align.cooling_of(snapshot) * (span.end - span.start)
@@ -291,6 +219,49 @@ fn evidence_of(snapshot: Snapshot, span: Span) -> Evidence {
     electric_joules: i128(snapshot.watts) * seconds,
     condenser_total: i128(snapshot.condenser else 0) * seconds,
   }
+}
+
+// ## The totals
+
+// The meter only gives an interval's average power, so the cooling is averaged over the same
+// interval before it picks a band. Otherwise a load that swings within an interval would make the
+// chiller look better than it is at high loads, and worse at low ones.
+fn evidence_by_condition(intervals: [Interval], scale: Scale) -> Map<Condition, Evidence> {
+  claim result.values().sum(evidence => evidence.seconds) == intervals.sum(unflawed_in)
+  claim has_shares_of(result, intervals, scale)
+  claim are_as_believable(result, intervals)
+  claim if are_sound(intervals) { are_sound_and_within(result, scale) }
+
+  var used = Map<Condition, Evidence>()
+  for index, interval in intervals {
+    invariant used.values().sum(evidence => evidence.seconds) == intervals[..index].sum(unflawed_in)
+    invariant has_shares_of(used, intervals[..index], scale)
+    invariant are_as_believable(used, intervals)
+    invariant if are_sound(intervals) { are_sound_and_within(used, scale) }
+
+    if interval.flaw is not none { continue }
+    condition = interval.usable.condition(scale)
+    edit total = used.get_or_insert(condition, Evidence {})
+    total.add(interval.usable)
+    prove if are_sound(intervals) { is_sound(total) and is_within(total, condition, scale) }
+  }
+
+  used
+}
+
+fn seconds_by_flaw(intervals: [Interval]) -> Map<Flaw, Int> {
+  claim result.values().sum()
+    == intervals.sum(interval => interval.usable.seconds) - intervals.sum(unflawed_in)
+  claim every scale: Scale, flaw: Flaw {
+    (result.get(flaw) else 0) == total_share(intervals, scale, :flawed(flaw), :time)
+  }
+
+  var totals = Map<Flaw, Int>()
+  for interval in intervals {
+    if interval.flaw is some(flaw) { totals.get_or_insert(flaw, 0) += interval.usable.seconds }
+  }
+
+  totals
 }
 
 fn seconds_by_reason(segments: [Segment]) -> Map<Reason, Int> {

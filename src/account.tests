@@ -18,7 +18,10 @@ fn excluded(start: Int, end: Int, reason: Reason) -> Segment {
   Segment { span: Span { start, end }, verdict: :excluded(reason), interval_end: end }
 }
 
-fn bands_of(band_watts: BandWatts) -> Scale { Scale { interval_seconds: 10, band_watts } }
+// The meter's intervals are 10 s long.
+fn of_segments(segments: [Segment], band_watts: BandWatts) -> Account {
+  Timeline { segments, interval_seconds: 10 }.add_up(Scale { band_watts })
+}
 
 test "time and energy add up by band and by reason" {
   account = of_segments(
@@ -30,7 +33,7 @@ test "time and energy add up by band and by reason" {
       usable(27, 35, 2, 20_000, interval_end: 35),
       excluded(35, 42, :off),
     ],
-    bands_of(100_000),
+    band_watts: 100_000,
   )
 
   expect account.used == Map.of_pairs([
@@ -54,7 +57,7 @@ test "a load that swings within one of the meter's intervals counts at its avera
     excluded(4, 6, :flow_faulty),
     usable(6, 10, 5, 25_000, interval_end: 10),
   ]
-  expect of_segments(swing, bands_of(100_000)).used == Map.of_pairs([
+  expect of_segments(swing, band_watts: 100_000).used == Map.of_pairs([
     (
       Condition { load: 1 },
       Evidence { seconds: 8, cooling_joules: 1_005_600, electric_joules: 200_000 },
@@ -64,8 +67,8 @@ test "a load that swings within one of the meter's intervals counts at its avera
 
 test "a load on the edge of two bands is in the upper one" {
   steady = [usable(0, 10, 1, 10_000, interval_end: 10)]
-  expect of_segments(steady, bands_of(41_900)).used.keys() == [Condition { load: 1 }]
-  expect of_segments(steady, bands_of(41_901)).used.keys() == [Condition { load: 0 }]
+  expect of_segments(steady, band_watts: 41_900).used.keys() == [Condition { load: 1 }]
+  expect of_segments(steady, band_watts: 41_901).used.keys() == [Condition { load: 0 }]
 }
 
 // ## A model that judges each of the meter's intervals by itself

@@ -72,6 +72,7 @@ pub fn Records.segments(self, period: Span) -> List<Segment> {
   claim result.size > 0
   claim result[0].span.start == period.start and result[result.size - 1].span.end == period.end
   claim every i in 1..result.size { result[i].span.start == result[i - 1].span.end }
+  claim are_in_order(result)
   claim result.sum(segment => segment.span.end - segment.span.start) == period.end - period.start
 
   claim every segment in result {
@@ -237,7 +238,7 @@ fn Records.first_segment(self, stops: [Span], held_over: Set<Second>, rest: Span
   if verdict is :usable(_) {
     since = power.until - @operation.power.limit - @operation.startup_seconds
     read_at = [flow.read_at, entering.read_at, leaving.read_at, warmth?.read_at]
-    if evaporator.overlap(stops, Span { start: since, end: power.until + shutdown_seconds }) {
+    if history.overlap(stops, Span { start: since, end: power.until + shutdown_seconds }) {
       verdict = :excluded(:near_stop)
     } else if read_at.any(time => time is some(at) and held_over.has(at)) {
       verdict = :excluded(:left_out_reading)

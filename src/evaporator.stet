@@ -1,6 +1,6 @@
 // The water that a chiller cools, and the stops that it shows. A meter only has averages, so it can
 // miss a short stop. It misses a long one too, if the chiller draws enough on standby.
-import ./history { History, Second, Signal, Span, covers }
+import ./history { History, Second, Signal, Span, are_in_order, covers }
 
 // The flow through a chiller's evaporator, and the temperatures of the water that enters and
 // leaves.
@@ -54,10 +54,6 @@ pub spec fn Water.has_stops(self, stops: [Span], end: Int) -> Bool {
   }
 }
 
-spec fn are_in_order(stops: [Span]) -> Bool {
-  every i in 0..stops.size, j in 0..i { stops[j].end <= stops[i].start }
-}
-
 // A stop may have begun at any time, so this goes back to the first reading.
 pub fn Water.stops_before(self, end: Second) -> List<Span> {
   claim @has_stops(result, end)
@@ -91,16 +87,6 @@ fn Water.first_reading_or(self, end: Second) -> Second {
   entering = @entering.readings.first()?.at else end
   leaving = @leaving.readings.first()?.at else end
   min(min(flow, entering), min(leaving, end))
-}
-
-// Whether any of `stops` has a second of `span`.
-pub fn overlap(stops: [Span], span: Span) -> Bool {
-  proved require are_in_order(stops)
-  claim result == any second in span.start..span.end { covers(stops, second) }
-
-  next = stops.get(stops.partition_point(stop => stop.end <= span.start)) else return false
-  prove covers(stops, max(next.start, span.start))
-  next.start < span.end
 }
 
 fn Water.state_at(self, second: Second) -> HeldState {

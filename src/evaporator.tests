@@ -11,7 +11,7 @@ fn stopped(flow: [(Int, Value?)], entering: [(Int, Value?)]) -> Text {
   stops = water.stops_before(12)
   var letters = ""
   for start in 0..12 {
-    letters.add(if overlap(stops, Span { start, end: start + 1 }) { "x" } else { "." })
+    letters.add(if history.overlap(stops, Span { start, end: start + 1 }) { "x" } else { "." })
   }
 
   letters

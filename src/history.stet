@@ -24,6 +24,20 @@ pub spec fn covers(spans: [Span], second: Int) -> Bool {
   any span in spans { span.start <= second < span.end }
 }
 
+pub spec fn are_in_order(spans: [Span]) -> Bool {
+  every i in 0..spans.size, j in 0..i { spans[j].end <= spans[i].start }
+}
+
+// Whether any of `spans` has a second of `span`.
+pub fn overlap(spans: [Span], span: Span) -> Bool {
+  proved require are_in_order(spans)
+  claim result == any second in span.start..span.end { covers(spans, second) }
+
+  next = spans.get(spans.partition_point(one => one.end <= span.start)) else return false
+  prove covers(spans, max(next.start, span.start))
+  next.start < span.end
+}
+
 // A reading with no value is the sensor reporting a fault.
 pub data Reading { at: Second, value: Value? }
 

@@ -1,6 +1,13 @@
 // The rules for adding up, as account.stet's claims state them. None of this runs.
 part of account
 
+spec fn seconds_counted(account: Account) -> Int {
+  account.used.values().sum(evidence => evidence.seconds)
+    + account.left_out_seconds.values().sum()
+    + account.excluded_seconds.values().sum()
+    + account.flawed_seconds.values().sum()
+}
+
 spec fn seconds_in(segment: Segment) -> Int { segment.span.end - segment.span.start }
 
 spec fn usable_in(segment: Segment) -> Int {
@@ -38,109 +45,103 @@ spec fn interval_total(segments: [Segment], end: Int, measure: Measure) -> Int {
   segments.sum(segment => if segment.interval_end == end { amount_in(segment, measure) } else { 0 })
 }
 
-spec fn is_partly_left_out(end: Int, scale: Scale) -> Bool {
-  any second in end - scale.interval_seconds..end { stretches.has(scale.left_out, second) }
+spec fn Timeline.is_partly_left_out(self, end: Int) -> Bool {
+  any second in end - @interval_seconds..end { stretches.has(@left_out, second) }
 }
 
-// Whether some of the meter's interval up to `end` has too high an efficiency.
-spec fn has_implausible(segments: [Segment], end: Int) -> Bool {
+spec fn has_cop_too_high(segments: [Segment], second: Int) -> Bool {
   any segment in segments {
-    segment.interval_end == end and segment.verdict is :excluded(:cop_too_high)
+    segment.verdict is :excluded(:cop_too_high) and segment.span.start <= second < segment.span.end
   }
+}
+
+spec fn Timeline.is_partly_cop_too_high(self, end: Int) -> Bool {
+  any second in end - @interval_seconds..end { has_cop_too_high(@segments, second) }
+}
+
+spec fn are_spans_of_cop_too_high(spans: [Span], segments: [Segment]) -> Bool {
+  history.are_in_order(spans) and every second: Int {
+    history.covers(spans, second) == has_cop_too_high(segments, second)
+  }
+}
+
+// An interval's usable seconds have no flaw if they're at least 75% of it, none of it is left out
+// or too efficient, and their COP is at least 0.5.
+spec fn Timeline.flaw_for(self, end: Int, seconds: Int, cooling: Int, electricity: Int) -> Flaw? {
+  if 100 * seconds < 75 * @interval_seconds { return :too_little_usable }
+  if @is_partly_left_out(end) { return :partly_left_out }
+  if @is_partly_cop_too_high(end) { return :partly_cop_too_high }
+  if 10 * cooling < 5 * electricity { return :cop_too_low }
+  none
 }
 
 // Where an interval's usable seconds are counted.
 spec type Heading = used(load: Int, condenser: Int?) | flawed(Flaw)
 
-// They're in the bands of their average load and condenser temperature, if they're at least 75% of
-// the interval, none of it is left out or too efficient, and their COP is at least 0.5.
-spec fn heading_for(
-  end: Int,
-  is_partly_implausible: Bool,
-  seconds: Int,
-  cooling: Int,
-  electricity: Int,
-  warmth: Int,
-  scale: Scale,
-) -> Heading {
-  if 100 * seconds < 75 * scale.interval_seconds { return :flawed(:too_little_usable) }
-  if is_partly_left_out(end, scale) { return :flawed(:partly_left_out) }
-  if is_partly_implausible { return :flawed(:partly_cop_too_high) }
-  if 10 * cooling < 5 * electricity { return :flawed(:cop_too_low) }
-  :used(cooling / seconds / scale.band_watts, scale.condenser?.band_for(warmth, seconds))
+// With no flaw, they're in the bands of their average load and condenser temperature.
+spec fn heading_for(flaw: Flaw?, seconds: Int, cooling: Int, warmth: Int, scale: Scale) -> Heading {
+  if flaw is some(found) { return :flawed(found) }
+  load = if seconds == 0 { 0 } else { cooling / seconds }
+  :used(load / scale.band_watts, scale.condenser?.band_for(warmth, seconds))
 }
 
-spec fn heading_of(segments: [Segment], end: Int, scale: Scale) -> Heading {
-  heading_for(
-    end,
-    has_implausible(segments, end),
-    interval_total(segments, end, :time),
-    interval_total(segments, end, :cooling),
-    interval_total(segments, end, :electricity),
-    interval_total(segments, end, :warmth),
-    scale,
-  )
+spec fn Timeline.heading_of(self, end: Int, scale: Scale) -> Heading {
+  seconds = interval_total(@segments, end, :time)
+  cooling = interval_total(@segments, end, :cooling)
+  flaw = @flaw_for(end, seconds, cooling, interval_total(@segments, end, :electricity))
+  heading_for(flaw, seconds, cooling, interval_total(@segments, end, :warmth), scale)
 }
 
-// What one of `segments` adds under `heading`.
-spec fn part_of(
+// What one of the segments adds under `heading`.
+spec fn Timeline.part_of(
+  self,
   segment: Segment,
-  segments: [Segment],
   scale: Scale,
   heading: Heading,
   measure: Measure,
 ) -> Int {
-  is_under = heading_of(segments, segment.interval_end, scale) == heading
-  if is_under { amount_in(segment, measure) } else { 0 }
+  if @heading_of(segment.interval_end, scale) == heading { amount_in(segment, measure) } else { 0 }
 }
 
-spec fn total_under(segments: [Segment], scale: Scale, heading: Heading, measure: Measure) -> Int {
-  segments.sum(segment => part_of(segment, segments, scale, heading, measure))
+spec fn Timeline.total_under(self, scale: Scale, heading: Heading, measure: Measure) -> Int {
+  @segments.sum(segment => @part_of(segment, scale, heading, measure))
 }
 
 // Whether each condition has the time, energy and condenser readings of just the usable segments
 // in that condition.
-spec fn is_by_condition(used: Map<Condition, Evidence>, segments: [Segment], scale: Scale) -> Bool {
+spec fn Timeline.is_by_condition(self, used: Map<Condition, Evidence>, scale: Scale) -> Bool {
   every condition: Condition, measure: Measure {
     amount_of(used.get(condition), measure)
-      == total_under(segments, scale, :used(condition.load, condition.condenser), measure)
+      == @total_under(scale, :used(condition.load, condition.condenser), measure)
   }
 }
 
 // Whether all of the evidence is from segments that have no time that's left out, and whose power
 // values have none either, nor any that was dropped for too high an efficiency.
-spec fn is_clear_of(
-  left_out: [Stretch],
+spec fn Timeline.is_all_from_clear_time(
+  self,
   used: Map<Condition, Evidence>,
-  segments: [Segment],
   scale: Scale,
 ) -> Bool {
   every condition: Condition, measure: Measure {
-    amount_of(used.get(condition), measure)
-      == segments
-        .filter(segment => is_clear(segment, segments, left_out, scale.interval_seconds))
-        .sum(
-          segment => part_of(
-            segment,
-            segments,
-            scale,
-            :used(condition.load, condition.condenser),
-            measure,
-          )
-        )
+    heading: Heading = :used(condition.load, condition.condenser)
+    amount_of(used.get(condition), measure) == @segments
+      .filter(segment => @is_clear(segment))
+      .sum(segment => @part_of(segment, scale, heading, measure))
   }
 }
 
-spec fn is_clear(
-  segment: Segment,
-  segments: [Segment],
-  left_out: [Stretch],
-  interval_seconds: Int,
-) -> Bool {
-  not has_implausible(segments, segment.interval_end) and every stretch in left_out {
+spec fn Timeline.is_clear(self, segment: Segment) -> Bool {
+  end = segment.interval_end
+  (every stretch in @left_out {
     is_apart(stretch.span, segment.span.start, segment.span.end)
-      and is_apart(stretch.span, segment.interval_end - interval_seconds, segment.interval_end)
-  }
+      and is_apart(stretch.span, end - @interval_seconds, end)
+  })
+    and every other in @segments {
+      if other.verdict is :excluded(:cop_too_high) {
+        is_apart(other.span, end - @interval_seconds, end)
+      }
+    }
 }
 
 spec fn is_apart(span: Span, start: Int, end: Int) -> Bool {
@@ -164,6 +165,10 @@ spec fn is_within(evidence: Evidence, condition: Condition, scale: Scale) -> Boo
     } else {
       condition.condenser is none
     }
+}
+
+spec fn are_sound_and_within(used: Map<Condition, Evidence>, scale: Scale) -> Bool {
+  every condition, evidence in used { is_sound(evidence) and is_within(evidence, condition, scale) }
 }
 
 spec fn has_load(evidence: Evidence, band: Int, band_watts: Int) -> Bool {
@@ -194,9 +199,9 @@ spec fn is_by_reason(totals: Map<Reason, Int>, segments: [Segment]) -> Bool {
 }
 
 // Whether each flaw has the usable seconds of just the intervals that it excludes.
-spec fn is_by_flaw(totals: Map<Flaw, Int>, segments: [Segment], scale: Scale) -> Bool {
+spec fn Timeline.is_by_flaw(self, totals: Map<Flaw, Int>, scale: Scale) -> Bool {
   every flaw: Flaw {
-    (totals.get(flaw) else 0) == total_under(segments, scale, :flawed(flaw), :time)
+    (totals.get(flaw) else 0) == @total_under(scale, :flawed(flaw), :time)
   }
 }
 
@@ -211,29 +216,51 @@ spec fn is_by_why(totals: Map<Text, Int>, segments: [Segment]) -> Bool {
   }
 }
 
+// ## The same totals by intervals, which is how the code finds them
+
 // What an interval adds under `heading`.
-spec fn share(
-  interval: Interval,
-  implausible_ends: Set<Second>,
+spec fn share(interval: Interval, scale: Scale, heading: Heading, measure: Measure) -> Int {
+  Evidence { seconds, cooling_joules, condenser_total, .. } = interval.usable
+  own = heading_for(interval.flaw, seconds, cooling_joules, condenser_total, scale)
+  if own == heading { amount_of(interval.usable, measure) } else { 0 }
+}
+
+spec fn total_share(
+  intervals: [Interval],
   scale: Scale,
   heading: Heading,
   measure: Measure,
 ) -> Int {
-  Evidence { seconds, cooling_joules, electric_joules, condenser_total } = interval.value
-  own = heading_for(
-    interval.key,
-    implausible_ends.has(interval.key),
-    seconds,
-    cooling_joules,
-    electric_joules,
-    condenser_total,
-    scale,
-  )
-  if own == heading { amount_of(interval.value, measure) } else { 0 }
+  intervals.sum(interval => share(interval, scale, heading, measure))
+}
+
+spec fn has_shares_of(used: Map<Condition, Evidence>, intervals: [Interval], scale: Scale) -> Bool {
+  every condition: Condition, measure: Measure {
+    amount_of(used.get(condition), measure)
+      == total_share(intervals, scale, :used(condition.load, condition.condenser), measure)
+  }
+}
+
+spec fn unflawed_in(interval: Interval) -> Int {
+  if interval.flaw is none { interval.usable.seconds } else { 0 }
 }
 
 spec fn are_sound(intervals: [Interval]) -> Bool {
-  every interval in intervals { is_sound(interval.value) }
+  every interval in intervals { is_sound(interval.usable) }
+}
+
+spec fn are_believable(intervals: [Interval], interval_seconds: Int) -> Bool {
+  every interval in intervals {
+    if interval.flaw is none { is_believable(interval.usable, interval_seconds) }
+  }
+}
+
+spec fn are_as_believable(used: Map<Condition, Evidence>, intervals: [Interval]) -> Bool {
+  every interval_seconds: Limit {
+    if are_believable(intervals, interval_seconds) {
+      every _, evidence in used { is_believable(evidence, interval_seconds) }
+    }
+  }
 }
 
 spec fn is_by_interval(intervals: Map<Second, Evidence>, segments: [Segment]) -> Bool {

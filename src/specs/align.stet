@@ -11,6 +11,10 @@ pub spec fn is_plausible(snapshot: Snapshot) -> Bool {
   snapshot.flow > 0 and 0 < cooling_of(snapshot) <= 20 * snapshot.watts
 }
 
+pub spec fn are_in_order(segments: [Segment]) -> Bool {
+  every i in 0..segments.size, j in 0..i { segments[j].span.end <= segments[i].span.start }
+}
+
 // There's a reading exactly when there's a sensor, and it's that sensor's fresh one.
 spec fn is_condenser_at(reading: Value?, condenser: History?, second: Int) -> Bool {
   sensor = condenser else return reading is none
