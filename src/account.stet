@@ -197,9 +197,8 @@ fn evidence_by_interval(segments: [Segment]) -> Map<Second, Evidence> {
       every _, interval in intervals { is_sound(interval) }
     }
 
-    :usable(snapshot) = segment.verdict else continue
-    intervals.get_or_insert(segment.interval_end, Evidence {})
-      .add(evidence_of(snapshot, segment.span))
+    :usable(snapshot, end) = segment.verdict else continue
+    intervals.get_or_insert(end, Evidence {}).add(evidence_of(snapshot, segment.span))
   }
 
   intervals

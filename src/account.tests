@@ -11,11 +11,11 @@ fn usable(
   interval_end: Int,
 ) -> Segment {
   snapshot = Snapshot { flow: liters_per_second * 1000, entering: 17_000, leaving: 7_000, watts }
-  Segment { span: Span { start, end }, verdict: :usable(snapshot), interval_end }
+  Segment { span: Span { start, end }, verdict: :usable(snapshot, interval_end) }
 }
 
 fn excluded(start: Int, end: Int, reason: Reason) -> Segment {
-  Segment { span: Span { start, end }, verdict: :excluded(reason), interval_end: end }
+  Segment { span: Span { start, end }, verdict: :excluded(reason) }
 }
 
 // The meter's intervals are 10 s long.

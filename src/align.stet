@@ -3,9 +3,9 @@
 part specs/align
 
 import ./evaporator { Water }
-import ./history { History, Second, Signal, Span, Value }
+import ./history { Held, History, Second, Signal, Span, Value }
+import ./operation { HeldPhase, Operation, Phase }
 import ./stretches { Stretch }
-import ./operation { Operation, Phase }
 
 // Water takes 4.19 J to warm 1 mL by 1 K, to within 0.5% from 0 to 20 °C.
 const centijoules_per_ml_kelvin = 419
@@ -55,11 +55,11 @@ pub data Snapshot {
   watts: Value,
 }
 
-pub type Verdict = usable(Snapshot) | left_out(why: Text) | excluded(Reason)
+// `interval_end` is the end of the meter's interval whose average power is in the snapshot.
+pub type Verdict = usable(Snapshot, interval_end: Second) | left_out(why: Text) | excluded(Reason)
 
-// `interval_end` tells one of the meter's intervals from another, in a segment that's usable or
-// has too high an efficiency.
-pub data Segment { span: Span, verdict: Verdict, interval_end: Second }
+// Seconds in which nothing changes, so that they all get one verdict.
+pub data Segment { span: Span, verdict: Verdict }
 
 pub fn Snapshot.cooling_watts(self) -> Int {
   claim result == cooling_of(self)
@@ -69,111 +69,68 @@ pub fn Snapshot.cooling_watts(self) -> Int {
 
 pub fn Records.segments(self, period: Span) -> List<Segment> {
   // The segments cover the period with no gap and no overlap.
-  claim result.size > 0
-  claim result[0].span.start == period.start and result[result.size - 1].span.end == period.end
-  claim every i in 1..result.size { result[i].span.start == result[i - 1].span.end }
-  claim are_in_order(result)
+  claim are_in_order(result) and are_end_to_end(result, period)
   claim result.sum(segment => segment.span.end - segment.span.start) == period.end - period.start
 
-  claim every segment in result {
-    if segment.verdict is :usable(snapshot) {
-      every second in segment.span.start..segment.span.end { @is_trustworthy(snapshot, second) }
-    }
+  // Each second gets the verdict that the rules give it.
+  claim every segment in result, second in segment.span.start..segment.span.end {
+    @is_fair(segment.verdict, second)
   }
 
-  // A second that's left out gets its `why`, whatever its readings. Of the others, a usable second
-  // makes physical sense, and an excluded second's reason is true of it.
-  claim every segment in result {
-    every second in segment.span.start..segment.span.end {
-      if segment.verdict is :left_out(why) {
-        stretches.gives(@left_out, second, why)
-      } else {
-        not stretches.has(@left_out, second) and @is_fair(segment.verdict, second)
-      }
-    }
-  }
-
-  claim every segment in result {
-    if segment.verdict is :usable(snapshot) { is_plausible(snapshot) }
-  }
+  // The other claims follow from that one. They stay because they name the harm that must never
+  // happen, and would fail if `is_fair` and the code had the same slip.
 
   // No usable segment has any time that's left out.
   claim every segment in result, stretch in @left_out {
-    if segment.verdict is :usable(_) {
+    if segment.verdict is :usable(_, _) {
       stretch.span.end <= segment.span.start or segment.span.end <= stretch.span.start
     }
   } by {
     prove stretches.has(@left_out, stretch.span.start)
-    prove if segment.verdict is :usable(_) { not stretches.has(@left_out, segment.span.start) }
-  }
-
-  // Nor does it rest on a flow or a temperature that was read in such time.
-  claim every segment in result, second in segment.span.start..segment.span.end {
-    if segment.verdict is :usable(_) { not @has_left_out_reading(second) }
+    prove if segment.verdict is :usable(_, _) { not stretches.has(@left_out, segment.span.start) }
   }
 
   // No good second is lost, unless the engineer left out it or one of its readings.
-  claim every segment in result, second in segment.span.start..segment.span.end, snapshot: Snapshot {
-    if @is_good(snapshot, second) and not stretches.has(@left_out, second) {
-      segment.verdict
-        == if @has_left_out_reading(second) {
-          :excluded(:left_out_reading)
-        } else {
-          :usable(snapshot)
-        }
+  claim every segment in result, second in segment.span.start..segment.span.end, good: Snapshot {
+    if @is_good(good, second) and not stretches.has(@left_out, second) {
+      @keeps(segment.verdict, good, second)
     }
   } by {
-    @good_second_is_usable(segment.verdict, snapshot, second)
+    @good_second_is_kept(segment.verdict, good, second)
   }
-
-  // A segment that's usable, or has too high an efficiency, lies within one of the meter's
-  // intervals, and says which.
-  claim every segment in result { @is_in_its_interval(segment) }
 
   // A usable segment is charged its whole interval's average power. None of that electricity was
   // taken while the chiller was off, starting or stopping.
   claim every segment in result {
-    if segment.verdict is :usable(_) {
-      every second in segment.interval_end - @operation.power.limit..segment.interval_end {
-        @operation.is_settled(second)
-      }
+    if segment.verdict is :usable(_, end) {
+      every second in end - @operation.power.limit..end { @operation.is_settled(second) }
     }
   }
 
   // Nor did the water show a stop in that interval, in the startup time before it, or in the five
   // minutes after it.
   claim every segment in result {
-    interval_start = segment.interval_end - @operation.power.limit
-    if segment.verdict is :usable(_) {
-      every second in interval_start - @operation.startup_seconds..segment.interval_end + 300 {
-        not @water.is_seen_stopped(second)
-      }
+    if segment.verdict is :usable(_, end) {
+      every second in @latest_start_for(end)..end + 300 { not @water.is_seen_stopped(second) }
     }
   }
 
   // And after any earlier stop, however long ago, the water was seen to be cooled by the time that
   // startup time began.
   claim every segment in result, seen: Int {
-    latest_start = segment.interval_end - @operation.power.limit - @operation.startup_seconds
-    if segment.verdict is :usable(_) and seen < latest_start and @water.is_seen_stopped(seen) {
-      any later in seen..=latest_start { @water.is_seen_cooled(later) }
+    if segment.verdict is :usable(_, end)
+        and seen < @latest_start_for(end)
+        and @water.is_seen_stopped(seen) {
+      any later in seen..=@latest_start_for(end) { @water.is_seen_cooled(later) }
     }
   } by {
-    prove if segment.verdict is :usable(_) {
-      not @water.may_be_stopped(
-        segment.interval_end - @operation.power.limit - @operation.startup_seconds
-      )
+    if segment.verdict is :usable(_, end) {
+      prove not @water.may_be_stopped(@latest_start_for(end))
+      @water.stop_ends_in_cooling(seen, @latest_start_for(end))
     }
-
-    @water.stop_ends_in_cooling(
-      seen,
-      segment.interval_end - @operation.power.limit - @operation.startup_seconds,
-    )
   }
 
-  stops = @water.stops_before(period.end + @operation.power.limit + shutdown_seconds)
-  held_over = @held_over_times()
-
+  hazards = @hazards_for(period)
   var found = List<Segment>(), start = period.start, held = stretches.at(@left_out, period.start)
   while start < period.end {
     invariant start <= held.until
@@ -188,9 +145,9 @@ pub fn Records.segments(self, period: Span) -> List<Segment> {
     if start == held.until { held = stretches.at(@left_out, start) }
     rest = Span { start, end: min(held.until, period.end) }
     segment = if held.why is some(why) {
-      Segment { span: rest, verdict: :left_out(why), interval_end: rest.end }
+      Segment { span: rest, verdict: :left_out(why) }
     } else {
-      @first_segment(stops, held_over, rest)
+      @first_segment(rest, hazards)
     }
 
     start = segment.span.end
@@ -200,76 +157,92 @@ pub fn Records.segments(self, period: Span) -> List<Segment> {
   found
 }
 
-// When the readings were taken that may hold after time that's left out. They're found once, since
-// searching `left_out` for every reading would be slow.
-fn Records.held_over_times(self) -> Set<Second> {
-  claim @are_held_over(result)
+// What can exclude a second whose own readings are good: the stops in the water, and the times of
+// the left-out readings that may hold after their stretch. They're found once, since searching for
+// them at every reading would be slow.
+data Hazards { stops: List<Span>, held_over: Set<Second> }
 
-  var times = stretches.held_over(@left_out, @water.flow)
-  times.add_all(stretches.held_over(@left_out, @water.entering))
-  times.add_all(stretches.held_over(@left_out, @water.leaving))
-  if @condenser is some(sensor) { times.add_all(stretches.held_over(@left_out, sensor)) }
-  times
+fn Records.hazards_for(self, period: Span) -> Hazards {
+  claim @has_hazards(result, period.end)
+
+  var held_over = stretches.held_over(@left_out, @water.flow)
+  held_over.add_all(stretches.held_over(@left_out, @water.entering))
+  held_over.add_all(stretches.held_over(@left_out, @water.leaving))
+  if @condenser is some(sensor) { held_over.add_all(stretches.held_over(@left_out, sensor)) }
+  stops = @water.stops_before(period.end + @operation.power.limit + shutdown_seconds)
+  Hazards { stops, held_over }
 }
 
 // Returns the beginning of `rest`, up to the first change in any history.
-fn Records.first_segment(self, stops: [Span], held_over: Set<Second>, rest: Span) -> Segment {
+fn Records.first_segment(self, rest: Span, hazards: Hazards) -> Segment {
   proved require every second in rest.start..rest.end { not stretches.has(@left_out, second) }
-  proved require @are_held_over(held_over)
-  proved require @water.has_stops(stops, rest.end + @operation.power.limit + shutdown_seconds)
+  proved require @has_hazards(hazards, rest.end)
   claim result.span.start == rest.start and result.span.end <= rest.end
-  claim if result.verdict is :usable(snapshot) {
-    every second in result.span.start..result.span.end { @is_trustworthy(snapshot, second) }
-  }
-
   claim every second in result.span.start..result.span.end { @is_fair(result.verdict, second) }
 
-  claim if result.verdict is :usable(snapshot) { is_plausible(snapshot) }
-  claim @is_in_its_interval(result)
-
-  power = @operation.at(rest.start)
-  flow = @water.flow.at(rest.start)
-  entering = @water.entering.at(rest.start)
-  leaving = @water.leaving.at(rest.start)
-  warmth = @condenser?.at(rest.start)
-  var end = min(min(rest.end, power.until), min(flow.until, min(entering.until, leaving.until)))
-  if warmth is some(held) { end = min(end, held.until) }
-  var verdict = judge(power.phase, flow.signal, entering.signal, leaving.signal, warmth?.signal)
-  if verdict is :usable(_) {
-    since = power.until - @operation.power.limit - @operation.startup_seconds
-    read_at = [flow.read_at, entering.read_at, leaving.read_at, warmth?.read_at]
-    if history.overlap(stops, Span { start: since, end: power.until + shutdown_seconds }) {
-      verdict = :excluded(:near_stop)
-    } else if read_at.any(time => time is some(at) and held_over.has(at)) {
-      verdict = :excluded(:left_out_reading)
-    }
+  signals = Signals {
+    power: @operation.at(rest.start),
+    flow: @water.flow.at(rest.start),
+    entering: @water.entering.at(rest.start),
+    leaving: @water.leaving.at(rest.start),
+    condenser: @condenser?.at(rest.start),
   }
 
-  Segment { span: Span { start: rest.start, end }, verdict, interval_end: power.until }
+  span = Span { start: rest.start, end: min(rest.end, signals.until()) }
+  Segment { span, verdict: @judge(signals, hazards) }
 }
 
-fn judge(
-  phase: Phase,
-  flow: Signal,
-  entering: Signal,
-  leaving: Signal,
-  condenser: Signal? = none,
-) -> Verdict {
-  snapshot = Snapshot {
-    watts: steady_watts(phase),
-    flow: fresh_value(flow, silent: :flow_silent, faulty: :flow_faulty),
-    entering: fresh_value(entering, silent: :entering_silent, faulty: :entering_faulty),
-    leaving: fresh_value(leaving, silent: :leaving_silent, faulty: :leaving_faulty),
-    condenser: condenser_value(condenser),
-  } catch reason {
-    return :excluded(reason)
+// Tries the reasons in their order.
+fn Records.judge(self, signals: Signals, hazards: Hazards) -> Verdict {
+  proved require history.are_in_order(hazards.stops)
+
+  snapshot = signals.snapshot() catch reason { return :excluded(reason) }
+  if snapshot.absurdity() is some(reason) { return :excluded(reason) }
+
+  interval_end = signals.power.until
+  around = Span {
+    start: interval_end - @operation.power.limit - @operation.startup_seconds,
+    end: interval_end + shutdown_seconds,
   }
 
-  if snapshot.flow <= 0 { return :excluded(:no_flow) }
-  cooling = snapshot.cooling_watts()
-  if cooling <= 0 { return :excluded(:not_cooling) }
-  if cooling > max_plausible_cop * snapshot.watts { return :excluded(:cop_too_high) }
-  :usable(snapshot)
+  if history.overlap(hazards.stops, around) { return :excluded(:near_stop) }
+  if signals.any_was_read_at(hazards.held_over) { return :excluded(:left_out_reading) }
+  :usable(snapshot, interval_end)
+}
+
+// Why these readings make no physical sense, if they don't.
+fn Snapshot.absurdity(self) -> Reason? {
+  if @flow <= 0 { return :no_flow }
+  cooling = @cooling_watts()
+  if cooling <= 0 { return :not_cooling }
+  if cooling > max_plausible_cop * @watts { return :cop_too_high }
+  none
+}
+
+// What each of a chiller's histories shows at one second.
+data Signals { power: HeldPhase, flow: Held, entering: Held, leaving: Held, condenser: Held? }
+
+// The first second at which any of them may be different.
+fn Signals.until(self) -> Second {
+  until = min(min(@power.until, @flow.until), min(@entering.until, @leaving.until))
+  if @condenser is some(held) { min(until, held.until) } else { until }
+}
+
+fn Signals.any_was_read_at(self, times: Set<Second>) -> Bool {
+  [@flow.read_at, @entering.read_at, @leaving.read_at, @condenser?.read_at].any(
+    time => time is some(at) and times.has(at)
+  )
+}
+
+// Fails with the first reason that the meter or a sensor has no good value.
+fn Signals.snapshot(self) -> Snapshot {
+  Snapshot {
+    watts: steady_watts(@power.phase),
+    flow: fresh_value(@flow.signal, silent: :flow_silent, faulty: :flow_faulty),
+    entering: fresh_value(@entering.signal, silent: :entering_silent, faulty: :entering_faulty),
+    leaving: fresh_value(@leaving.signal, silent: :leaving_silent, faulty: :leaving_faulty),
+    condenser: condenser_value(@condenser?.signal),
+  }
 }
 
 fn steady_watts(phase: Phase) -> Value {

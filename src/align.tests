@@ -5,18 +5,21 @@ test "10 L/s that's cooled by 5 K is 209.5 kW of cooling" {
   expect snapshot.cooling_watts() == 209_500
 }
 
+fn absurdity_of(watts: Value, flow: Value, entering: Value, leaving: Value) -> Reason? {
+  Snapshot { flow, entering, leaving, watts }.absurdity()
+}
+
 test "readings that make no physical sense are excluded" {
-  expect judge(:steady(50_000), :fresh(0), :fresh(12_000), :fresh(7_000)) == :excluded(:no_flow)
-  expect judge(:steady(50_000), :fresh(-9), :fresh(7_000), :fresh(12_000)) == :excluded(:no_flow)
-  expect judge(:steady(50_000), :fresh(10_000), :fresh(7_000), :fresh(7_000))
-    == :excluded(:not_cooling)
-  expect judge(:steady(10_475), :fresh(10_000), :fresh(12_000), :fresh(7_000)) is :usable(_)
-  expect judge(:steady(10_474), :fresh(10_000), :fresh(12_000), :fresh(7_000))
-    == :excluded(:cop_too_high)
+  expect absurdity_of(50_000, 0, 12_000, 7_000) == :no_flow
+  expect absurdity_of(50_000, -9, 7_000, 12_000) == :no_flow
+  expect absurdity_of(50_000, 10_000, 7_000, 7_000) == :not_cooling
+  expect absurdity_of(10_475, 10_000, 12_000, 7_000) is none
+  expect absurdity_of(10_474, 10_000, 12_000, 7_000) == :cop_too_high
 }
 
 test "any values can be judged" (watts: Value, flow: Value, entering: Value, leaving: Value) {
-  if judge(:steady(watts), :fresh(flow), :fresh(entering), :fresh(leaving)) is :usable(snapshot) {
+  snapshot = Snapshot { flow, entering, leaving, watts }
+  if snapshot.absurdity() is none {
     expect watts > 0 and flow > 0 and entering > leaving and snapshot.cooling_watts() > 0
   }
 }
@@ -138,7 +141,7 @@ fn model_verdict(
     }
   }
 
-  :usable(Snapshot { flow, entering, leaving, condenser: warmth, watts })
+  :usable(Snapshot { flow, entering, leaving, condenser: warmth, watts }, interval.at + power.limit)
 }
 
 data Mishaps {
@@ -201,7 +204,13 @@ test "every second gets the model's verdict" (
   var verdicts = List<Verdict>()
   for segment in records.segments(slowed_span(period, pace)) {
     expect segment.span.seconds() % pace == 0
-    verdicts.grow_by(segment.span.seconds() / pace, segment.verdict)
+    verdict: Verdict = if segment.verdict is :usable(snapshot, end) {
+      :usable(snapshot, end / pace)
+    } else {
+      segment.verdict
+    }
+
+    verdicts.grow_by(segment.span.seconds() / pace, verdict)
   }
 
   expect verdicts == List.filled_by(

@@ -30,7 +30,7 @@ proof fn Timeline.regroup(
     @part_of(segment, scale, heading, measure)
       == rows.sum(row => @cell(row.key, segment, scale, heading, measure))
   } by {
-    if rows.find_where(row => row.key == segment.interval_end) is some(at) {
+    if rows.find_where(row => is_in_interval(segment, row.key)) is some(at) {
       sum_differs_at(rows, at, row => @cell(row.key, segment, scale, heading, measure), _ => 0)
     }
   }
@@ -57,13 +57,13 @@ spec fn Timeline.cell(
   heading: Heading,
   measure: Measure,
 ) -> Int {
-  if segment.interval_end == end { @part_of(segment, scale, heading, measure) } else { 0 }
+  if is_in_interval(segment, end) { @part_of(segment, scale, heading, measure) } else { 0 }
 }
 
 proof fn Timeline.dropped_time_adds_nothing(self, used: Map<Condition, Evidence>, scale: Scale) {
   require @is_by_condition(used, scale)
   require every segment in @segments, stretch in @left_out {
-    if segment.verdict is :usable(_) {
+    if segment.verdict is :usable(_, _) {
       is_apart(stretch.span, segment.span.start, segment.span.end)
     }
   }

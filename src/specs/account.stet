@@ -11,7 +11,7 @@ spec fn seconds_counted(account: Account) -> Int {
 spec fn seconds_in(segment: Segment) -> Int { segment.span.end - segment.span.start }
 
 spec fn usable_in(segment: Segment) -> Int {
-  if segment.verdict is :usable(_) { seconds_in(segment) } else { 0 }
+  if segment.verdict is :usable(_, _) { seconds_in(segment) } else { 0 }
 }
 
 spec fn left_out_in(segment: Segment) -> Int {
@@ -22,7 +22,7 @@ spec fn left_out_in(segment: Segment) -> Int {
 spec type Measure = time | cooling | electricity | warmth
 
 spec fn amount_in(segment: Segment, measure: Measure) -> Int {
-  :usable(snapshot) = segment.verdict else return 0
+  :usable(snapshot, _) = segment.verdict else return 0
   match measure {
     :time => seconds_in(segment)
     :cooling => align.cooling_of(snapshot) * seconds_in(segment)
@@ -41,8 +41,16 @@ spec fn amount_of(found: Evidence?, measure: Measure) -> Int {
   }
 }
 
+spec fn is_in_interval(segment: Segment, end: Int) -> Bool {
+  segment.verdict is :usable(_, own_end) and own_end == end
+}
+
 spec fn interval_total(segments: [Segment], end: Int, measure: Measure) -> Int {
-  segments.sum(segment => if segment.interval_end == end { amount_in(segment, measure) } else { 0 })
+  segments.sum(segment => if is_in_interval(segment, end) {
+    amount_in(segment, measure)
+  } else {
+    0
+  })
 }
 
 spec fn Timeline.is_partly_left_out(self, end: Int) -> Bool {
@@ -100,7 +108,8 @@ spec fn Timeline.part_of(
   heading: Heading,
   measure: Measure,
 ) -> Int {
-  if @heading_of(segment.interval_end, scale) == heading { amount_in(segment, measure) } else { 0 }
+  :usable(_, end) = segment.verdict else return 0
+  if @heading_of(end, scale) == heading { amount_in(segment, measure) } else { 0 }
 }
 
 spec fn Timeline.total_under(self, scale: Scale, heading: Heading, measure: Measure) -> Int {
@@ -132,7 +141,7 @@ spec fn Timeline.is_all_from_clear_time(
 }
 
 spec fn Timeline.is_clear(self, segment: Segment) -> Bool {
-  end = segment.interval_end
+  :usable(_, end) = segment.verdict else return false
   (every stretch in @left_out {
     is_apart(stretch.span, segment.span.start, segment.span.end)
       and is_apart(stretch.span, end - @interval_seconds, end)
@@ -179,7 +188,7 @@ spec fn has_load(evidence: Evidence, band: Int, band_watts: Int) -> Bool {
 
 spec fn are_plausible(segments: [Segment]) -> Bool {
   every segment in segments {
-    if segment.verdict is :usable(snapshot) { align.is_plausible(snapshot) }
+    if segment.verdict is :usable(snapshot, _) { align.is_plausible(snapshot) }
   }
 }
 
@@ -264,7 +273,11 @@ spec fn are_as_believable(used: Map<Condition, Evidence>, intervals: [Interval])
 }
 
 spec fn is_by_interval(intervals: Map<Second, Evidence>, segments: [Segment]) -> Bool {
-  segments.all(segment => segment.verdict is not :usable(_) or intervals.has(segment.interval_end))
+  segments.all(segment => if segment.verdict is :usable(_, end) {
+    intervals.has(end)
+  } else {
+    true
+  })
     and every end: Second, measure: Measure {
       amount_of(intervals.get(end), measure) == interval_total(segments, end, measure)
     }

@@ -15,6 +15,13 @@ pub spec fn are_in_order(segments: [Segment]) -> Bool {
   every i in 0..segments.size, j in 0..i { segments[j].span.end <= segments[i].span.start }
 }
 
+spec fn are_end_to_end(segments: [Segment], period: Span) -> Bool {
+  segments.size > 0
+    and segments[0].span.start == period.start
+    and segments[segments.size - 1].span.end == period.end
+    and every i in 1..segments.size { segments[i].span.start == segments[i - 1].span.end }
+}
+
 // There's a reading exactly when there's a sensor, and it's that sensor's fresh one.
 spec fn is_condenser_at(reading: Value?, condenser: History?, second: Int) -> Bool {
   sensor = condenser else return reading is none
@@ -108,33 +115,42 @@ spec fn Records.comes_first(self, reason: Reason, second: Int) -> Bool {
   }
 }
 
-// Whether `verdict` is the one that `second` deserves, going by its readings.
+// Whether `verdict` is the one that `second` deserves. A second that's left out gets its `why`,
+// whatever its readings. A usable one says which of the meter's intervals it's in.
 spec fn Records.is_fair(self, verdict: Verdict, second: Int) -> Bool {
+  is_listed = stretches.has(@left_out, second)
   match verdict {
-    :usable(snapshot) => @is_good(snapshot, second) and not @has_left_out_reading(second)
-    :left_out(_) => false
-    :excluded(reason) => @applies(reason, second) and @comes_first(reason, second)
+    :left_out(why) => stretches.gives(@left_out, second, why)
+    :usable(snapshot, interval_end) => not is_listed
+      and @is_good(snapshot, second)
+      and not @has_left_out_reading(second)
+      and @operation.power.lasts_until(second, interval_end)
+    :excluded(reason) => not is_listed and @applies(reason, second) and @comes_first(reason, second)
   }
 }
 
-// A good second can only fairly be excluded for a reading that's left out, and can't be usable with
-// any other readings.
-proof fn Records.good_second_is_usable(self, verdict: Verdict, snapshot: Snapshot, second: Int) {
+// Whether `verdict` makes `second` usable with just these readings, unless one of them is left out.
+spec fn Records.keeps(self, verdict: Verdict, good: Snapshot, second: Int) -> Bool {
+  if @has_left_out_reading(second) { return verdict == :excluded(:left_out_reading) }
+  verdict is :usable(snapshot, _) and snapshot == good
+}
+
+proof fn Records.good_second_is_kept(self, verdict: Verdict, good: Snapshot, second: Int) {
   require @is_fair(verdict, second)
-  claim if @is_good(snapshot, second) {
-    verdict
-      == if @has_left_out_reading(second) {
-        :excluded(:left_out_reading)
-      } else {
-        :usable(snapshot)
-      }
+  claim if @is_good(good, second) and not stretches.has(@left_out, second) {
+    @keeps(verdict, good, second)
   }
 }
 
-spec fn Records.is_in_its_interval(self, segment: Segment) -> Bool {
-  segment.verdict is not :usable(_) | :excluded(:cop_too_high)
-    or (segment.span.end <= segment.interval_end
-      and @operation.power.lasts_until(segment.span.start, segment.interval_end))
+// The latest that a chiller can start, and have settled by the meter's interval that ends at `end`.
+spec fn Records.latest_start_for(self, end: Int) -> Int {
+  end - @operation.power.limit - @operation.startup_seconds
+}
+
+// Whether `hazards` has all that bears on the seconds before `end`.
+spec fn Records.has_hazards(self, hazards: Hazards, end: Int) -> Bool {
+  @water.has_stops(hazards.stops, end + @operation.power.limit + 300)
+    and @are_held_over(hazards.held_over)
 }
 
 spec fn Records.are_held_over(self, times: Set<Second>) -> Bool {
