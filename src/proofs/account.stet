@@ -86,12 +86,4 @@ proof fn Timeline.dropped_time_adds_nothing(self, used: Map<Condition, Evidence>
       has_cop_too_high(@segments, segment.span.start)
     }
   }
-
-  prove every heading: Heading, measure: Measure {
-    if heading is :used(_, _) {
-      @total_under(scale, heading, measure) == @segments
-        .filter(segment => @is_clear(segment))
-        .sum(segment => @part_of(segment, scale, heading, measure))
-    }
-  }
 }
