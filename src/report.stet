@@ -359,11 +359,17 @@ table Exclusion    | label: Str                            | reason: Reason?   |
   cop_too_low      | "efficiency too low to be true"       | none              | :cop_too_low
 }
 
-// No excluded time is missing from the table, or is in it twice.
+// Each reason and each flaw has just one row, so no time is missing or is shown twice.
 claim every reason: Reason { Exclusion.all.count(row => row.reason == reason) == 1 }
 claim every flaw: Flaw { Exclusion.all.count(row => row.flaw == flaw) == 1 }
 
 fn Exclusion.seconds_in(self, own: Account) -> Int {
+  claim result
+    == own.excluded_seconds.entry_list()
+        .sum(entry => if entry.key == @reason { entry.value } else { 0 })
+      + own.flawed_seconds.entry_list()
+        .sum(entry => if entry.key == @flaw { entry.value } else { 0 })
+
   var seconds = 0
   if @reason is some(reason) { seconds += own.excluded_seconds.get(reason) else 0 }
   if @flaw is some(flaw) { seconds += own.flawed_seconds.get(flaw) else 0 }
