@@ -1,18 +1,25 @@
 # Chillers
 
-Shows which chiller does the most with its electricity at each load and condenser temperature. It pages
-through flow and temperature histories on a trend server and power on a meter server, lines them up
-second by second, and leaves out startups, shutdowns, silent sensors and readings that can't be true.
+A chiller is a machine that uses electricity to cool water, which then cools a building. A building
+often has several, and each is at its best at a different load. This command tells a building engineer
+which chiller does the most with its electricity at each load, so that they know which one to run.
+
+It reads water flows and temperatures from a trend server, and electric power from a meter server. It
+lines them up second by second, and sets aside startups, shutdowns, silent sensors and readings that
+can't be true. It then prints each chiller's efficiency, with the hours of evidence behind it.
 
 ## Try it
 
+You need `stet` and Python 3. Run these from this folder. The demo's servers make up a building with two
+chillers, and stop by themselves after ten minutes.
+
     stet build
-    python3 demo/servers.py &    # a made-up building, which stops after ten minutes
+    python3 demo/servers.py &
     export TRENDS_URL=http://127.0.0.1:8601 METERS_URL=http://127.0.0.1:8602
     sleep 1
     tmp/main demo/plant.json --from 2026-07-01T00:00:00Z --to 2026-07-08T00:00:00Z
 
-Part of the report:
+The report has these among its lines:
 
     CH-2 uses 12.8% less electricity than CH-1, on 45.19 hours in like conditions.
     CH-1 ranks first at 300-450 kW with the condenser at 22 to 24 degC.
@@ -33,23 +40,50 @@ Part of the report:
     CH-2     excluded: next to a stop in cooling               2100    0.58
     CH-2     excluded: too little of the meter interval         399    0.11
 
-COP is the cooling delivered for each unit of electricity, so higher is better. kW/ton is the same
-thing upside down.
+## Reading the report
 
-A chiller works harder when its condenser is warm, so like is compared with like. A *condition* is one
-band of load with one band of condenser temperature, and two chillers are only compared in those where
-both have enough evidence. The first line charges both for the same cooling in each of those, the
-smaller of their two amounts, at their own COPs there. The percentage is of the larger total, and the
-hours add up the smaller of their two times.
+The *load* is how much cooling a chiller delivers. Its *COP* is the cooling that it delivers for each
+unit of electricity, so higher is better. kW/ton is the same thing upside down. The last table says
+where every second of the period went.
+
+A chiller gives off heat through its *condenser*, and works harder when the water or air there is warm.
+So like is compared with like. A *condition* is one band of load with one band of condenser temperature,
+and two chillers are only compared in those where both have enough evidence. The first line charges both
+for the same cooling in each of those, which is the smaller of their two amounts, at their own COPs
+there. The percentage is of the larger total, and the hours add up the smaller of their two times.
 
 If the plant file has no condenser points, the report goes by load alone and has no percentage. It then
 favors whichever chiller ran in milder weather.
 
-`TRENDS_TOKEN` and `METERS_TOKEN`, if set, are sent as bearer tokens, and need an https or a loopback
-address. The exit code is 0 for a report, 1 if a history couldn't be read, 2 for a mistake in the
-options, settings or plant file, and 3 if the report couldn't be written.
+## Running it on your own building
 
-## Leaving out a stretch that you know is bad
+Write a plant file like demo/plant.json, and set `TRENDS_URL` and `METERS_URL` to your servers. If you
+set `TRENDS_TOKEN` or `METERS_TOKEN`, it's sent as a bearer token, and its server needs an https or a
+loopback address. The period runs from `--from` until just before `--to`.
+
+The exit code is 0 for a report, 1 if a history couldn't be read, 2 for a mistake in the options,
+settings or plant file, and 3 if the report couldn't be written.
+
+### The plant file
+
+Each of its `chillers` has a `name`, a `meter`, and three *points*, which are sensors on the trend
+server. They're the chilled water's `flow`, and its `entering` and `leaving` temperatures. The rest is
+optional:
+
+| Field | Default | Meaning |
+|-|-|-|
+| `condenser`, in a chiller | none | The point for the water or air entering its condenser. Give every chiller one, or none. They may share one |
+| `running_kw`, in a chiller | 10 | Below this power, the chiller is off |
+| `freshness_minutes` | `{"flow": 15, "temperature": 15}` | How long a reading holds. Set it above the longest time that a healthy sensor stays quiet |
+| `startup_minutes` | 20 | How long a chiller takes to settle |
+| `min_evidence_minutes` | 120 | What a chiller needs at a load, or in a condition, to be ranked there |
+| `load_unit` | `"kW"` | The unit of cooling load, `"kW"` or `"tons"` |
+| `band_width` | 100 | The width of each band of load, in that unit |
+| `condenser_unit` | `"degC"` | The report's unit of condenser temperature, `"degC"` or `"degF"` |
+| `condenser_band_width` | 2 | The width of each band of it, from 1 to 100 whole degrees |
+| `leave_out` | `[]` | Stretches of time that aren't evidence. Each has `from`, `to` and `why`, and may have `chiller` |
+
+### Leaving out a stretch that you know is bad
 
 During maintenance, readings can be false but believable. List such stretches in the plant file, in any
 order:
@@ -82,13 +116,40 @@ show a stop. Until that sensor's next reading, a second that would have been usa
 left out". So a steady sensor, which is seldom recorded, can cost some time after a stretch, up to its
 freshness limit.
 
-## Where a COP can still be wrong
+### What the servers answer
 
-A meter's interval is only evidence if at least three quarters of it is usable, at a COP of at least
-0.5. None of it is used if any second is counted as "efficiency too high to be true", which is a COP
-over 20, since the readings can't tell a true rise in load from a false spike. That keeps out the worst
-readings, but not these:
+A server that speaks anything but these two JSON APIs needs an adapter, and so does a meter that stamps
+the end of each interval.
 
+Times are RFC 3339. The trend server answers `GET /history?point=…&from=…&to=…` with samples in order
+of time. Unless `next` is null, it's asked again with that as `&cursor=…`. Once a sample has reached
+`to`, it's only asked once more, to check that the next page doesn't go back in time. A null value is
+a fault, and so is a `status` other than the default `"ok"`, which may be in any mix of capitals and
+small letters. Only a sample with a bad status may leave out `value`.
+
+    {"unit": "gpm", "samples": [{"time": "2026-07-01T05:06:12Z", "value": 475.5}], "next": null}
+
+The meter server answers `GET /intervals?meter=…&from=…&to=…` with a value for each interval from
+`start` on, or null for one that it missed. An interval is at most an hour. If `has_more`, it's asked
+again from the end of the page.
+
+    {"unit": "kW", "interval_seconds": 300, "start": "2026-07-01T05:00:00Z", "values": [0.8, null], "has_more": false}
+
+Flow may be in L/s, L/min, m3/h, m3/s or US gpm, temperature in degC, degF or K, and power in W, kW or
+MW, or as each interval's Wh or kWh.
+
+## Limits
+
+### Where a COP can still be wrong
+
+A meter gives the average power of each interval, such as five minutes. An interval is only evidence if
+at least three quarters of it is usable, at a COP of at least 0.5. None of it is used if any second is
+counted as "efficiency too high to be true", which is a COP over 20, since the readings can't tell a true
+rise in load from a false spike. That keeps out the worst readings, but not these:
+
+- **A frozen meter** is trusted, however long it repeats one value.
+- **A broken temperature sensor that reads 0 °C** is taken to give a good reading.
+- **A wrong flow point in the plant file** isn't noticed, since chillers may share one.
 - **A wrong power value that leaves the COP between 0.5 and 20** is used, and can change a rank. In six
   hours at 70 kW, five minutes that read 838 kW take a COP from 5.99 to 5.19.
 - **A load that changes in the unseen quarter of an interval** is in its power, but not in its cooling.
@@ -105,159 +166,80 @@ readings, but not these:
 - **A stop that false readings hide** is missed, even in a stretch that's left out. If the meter and the
   water both show a stopped chiller running, leave out its startup too.
 
-Even with condenser points, these aren't corrected for:
+These aren't corrected for, even with condenser points:
 
+- **Glycol in the water.** Cooling is worked out for plain water, so glycol flatters a chiller.
 - **A difference within a band.** A chiller at 18.1 °C is compared with one at 19.9 °C as if they were
   alike, and so are two loads in one band. `Mean condenser` and `Mean load` show how far apart they
   were. Narrower bands help, but leave less evidence in each.
 - **The chilled water's temperature.** A chiller that makes colder water works harder, and looks worse.
 
-## The plant file
+### Stretches
 
-See demo/plant.json. Each of its `chillers` has a `name`, three points on the trend server (`flow`,
-and the `entering` and `leaving` temperatures of the chilled water) and a `meter`. The rest is
-optional:
+- A stretch with a mistyped date does nothing, since a stretch may lie outside the period. The only sign
+  is that its row is missing.
+- One left-out minute can cost two meter intervals, if it has some of each. With an hourly meter, that's
+  two hours.
 
-| Field | Default | Meaning |
-|-|-|-|
-| `condenser`, in a chiller | none | The point for the water or air entering its condenser. Give every chiller one, or none. They may share one |
-| `running_kw`, in a chiller | 10 | Below this power, the chiller is off |
-| `freshness_minutes` | `{"flow": 15, "temperature": 15}` | How long a reading holds. Set it above the longest time that a healthy sensor stays quiet |
-| `startup_minutes` | 20 | How long a chiller takes to settle |
-| `min_evidence_minutes` | 120 | What a chiller needs at a load, or in a condition, to be ranked there |
-| `load_unit` | `"kW"` | The unit of cooling load, `"kW"` or `"tons"` |
-| `band_width` | 100 | The width of each band of load, in that unit |
-| `condenser_unit` | `"degC"` | The report's unit of condenser temperature, `"degC"` or `"degF"` |
-| `condenser_band_width` | 2 | The width of each band of it, from 1 to 100 whole degrees |
-| `leave_out` | `[]` | Stretches of time that aren't evidence. Each has `from`, `to` and `why`, and may have `chiller` |
+### Servers
 
-## What the servers answer
+- A server that keeps failing isn't retried for long. If many calls fail, the retries can stop after about
+  30 s, and then there's no report.
+- A sample's `value` has to be a number or null, even if its status is bad. Text such as `"ERR"` means
+  that there's no report.
+- Only one extra page is read to confirm that a trend has reached its end. So if a page ends with a stray
+  date beyond `to`, and the next is empty or has only such dates, the rest of the period looks like a
+  silent sensor.
 
-A server that speaks anything but these two JSON APIs needs an adapter, and so does a meter that stamps
-the end of each interval.
+### Time and memory
 
-Times are RFC 3339. The trend server answers `GET /history?point=…&from=…&to=…` with samples in order
-of time. Unless `next` is null, it's asked again with that as `&cursor=…`. Once a sample has reached
-`to`, it's only asked once more, to check that the next page doesn't go back in time. A null value is
-a fault, and so is a `status` other than the default `"ok"`, which may be in any mix of capitals and
-small letters. Only a sample with a bad status may leave out `value`.
+- A year of two chillers with five-minute meters, which is about four million readings, took about 4 s of
+  processor time and 175 MB.
+- One-second meters need much more memory. A month of two took about 500 MB, and a year took 7 GB.
+- One-second meters also make `leave_out` slow, since each interval is checked against every stretch.
+  With them, 1,095 stretches took a year from 37 s to 82 s.
+- The time for `leave_out` also grows with the square of its length. In a year of five-minute meters,
+  1,000 stretches weren't noticed, but 100,000 added nearly three minutes.
+- The percentage is exact, so its time grows with the square of the number of like conditions. Some
+  thousands aren't noticed, but a year in which each of 105,000 intervals had its own took 22 s.
 
-    {"unit": "gpm", "samples": [{"time": "2026-07-01T05:06:12Z", "value": 475.5}], "next": null}
+## What's proved, and what's only tested
 
-An empty page is enough to confirm that a trend has reached its end. So if a page ends with a stray
-date beyond `to`, and the next is empty or has only such dates, the rest of the period looks like a
-silent sensor.
+Stet's compiler proves these for any readings that the tool fetches:
 
-The meter server answers `GET /intervals?meter=…&from=…&to=…` with a value for each interval from
-`start` on, or null for one that it missed. An interval is at most an hour. If `has_more`, it's asked
-again from the end of the page.
+- **The readings are the servers' own.** Each chiller is judged on its own points and meter, with the
+  plant file's settings. If a page can't be read, there's no report.
+- **No reading is used past its freshness limit,** or after a newer one.
+- **No chiller is judged on time when its readings show that it was off, starting or stopping.**
+- **Every second is counted once,** as used or under a reason that's true of it. A second is only
+  excluded if a rule in NOTES.md excludes it.
+- **A meter's interval is only evidence if it passes the checks** under "Where a COP can still be wrong".
+- **Time that's left out adds nothing to a COP, a rank or a percentage.** Nor does a power value that
+  covers any of it, or a flow or a temperature that was read in it. Such readings can still change which
+  other seconds are used, as when they show a stop.
+- **Chillers are only compared where both have enough evidence.** Each COP, rank and percentage is
+  worked out from just the seconds that were used in its conditions, and is rounded correctly.
 
-    {"unit": "kW", "interval_seconds": 300, "start": "2026-07-01T05:00:00Z", "values": [0.8, null], "has_more": false}
+These are only tested:
 
-Flow may be in L/s, L/min, m3/h, m3/s or US gpm, temperature in degC, degF or K, and power in W, kW or
-MW, or as each interval's Wh or kWh.
-
-## What's proved, and what's tested
-
-These rules are proved, for any pages that the servers send, except where a line says "only tested".
-The proofs are about the figures, and stop where those are turned into text. So printing is only
-tested: the wording, the order, which name goes where, and every column of both tables.
-
-**Reading the servers**
-- A history's readings all come from its pages, with their own times, values and faults, and no
-  second that has a sample or a power value is left without a reading.
-- Each page is asked for from where the one before left off. A history is only used if no page failed,
-  and either a page said that it was the last, or the server's dates reached the end of the time asked
-  for.
-- If a trend page reaches that end but says that there's more, exactly one more is read.
-- A chiller is studied on its own points and meter, with the plant file's freshness limits, startup
-  time and running power. A power value's limit is its meter's interval.
-- There's no report if only some chillers have a condenser point, or if `leave_out` names a chiller
-  that the plant doesn't have.
-- If a history can't be read, there's no report and the exit code is 1.
-- Only tested: the URLs, retries and tokens; reading JSON; which pages are refused, such as those
-  that go back in time; that good pages are accepted; unit conversion and each sensor's range;
-  that the last of a second's samples is the one that's kept; and that what's fetched on each side of
-  the period is enough.
-
-**Judging each second**
-- A second is usable exactly when all of these hold:
-  - It isn't left out, and its flow and temperatures weren't read in time that is.
-  - Its flow, temperatures and power are each their sensor's latest reading, and within its freshness
-    limit. That includes the condenser's temperature, if it has such a point.
-  - The meter shows the chiller running through its whole interval, the startup time and one interval
-    before that, and one interval after.
-  - Water flows and is cooled, at a COP of at most 20.
-  - The water's sensors show no stop in that interval, in the startup time before it, or in the five
-    minutes after it. A stop lasts until the water is seen to be cooled again, however long they're
-    silent or faulty.
-- So a usable second's power is never averaged over time when the meter or the water showed a stop, over
-  the startup time after that, or over the five minutes before the water showed it. A stop that none of
-  the fetched readings show isn't covered, and nor is its restart.
-- An excluded second's reason is true of it. A sensor is only blamed if the chiller is steady, and the
-  sensors before it in the report's order are fresh. A second is only "next to a stop in cooling" if its
-  readings are otherwise good, and a left-out reading is only blamed if nothing else is wrong.
-- Only tested: the choice among starting up, shutting down and being next to a gap, where more than
-  one is true. It's compared with a model that judges each second by itself.
-
-**Adding up**
-- Every second of the period is counted once: under its own reason, or with the other usable seconds
-  of its meter interval.
-- An interval's usable seconds all get the first of these that fits:
-  - "too little of the meter interval", if they're under three quarters of it
-  - "next to time left out", if any of it is left out
-  - "next to efficiency too high", if any of it is counted as "efficiency too high to be true"
-  - "efficiency too low to be true", if their COP is under 0.5
-  - "used", in the condition of their average load and their mean condenser temperature, to the nearest
-    hundredth. Without condenser points, a condition is just a band of load.
-- No power value is evidence if some of its interval was dropped for too high an efficiency.
-- A condition's cooling, electricity and condenser readings come from just the seconds that it counts.
-  Its COP is from 0.5 to 20, and its mean load is inside its band. So is its mean condenser temperature,
-  to the nearest hundredth.
-- Only tested: turning `band_width` and `load_unit` into watts.
-
-**Leaving out**
-- A chiller's second is left out exactly when a stretch has it that's for that chiller, or for all. So
-  another chiller's stretches take none of its time.
-- It's counted under the `why` of such a stretch, whatever its readings.
-- It adds nothing to the evidence that COPs, ranks and percentages are made from. Nor does the power
-  value of an interval that has such a second.
-- No second is evidence while it rests on a flow or a temperature that was read in such time.
-- Left-out readings can still change which other seconds are used. They say whether the chiller was
-  running, and one that holds after its stretch can make an efficiency too high.
-- Only tested: which `why` it gets if stretches overlap, and that an empty list gives the same report
-  as none.
-
-**Ranking**
-- Each chiller has a row for each condition that it has used seconds in, with its own evidence there,
-  and its COP to the nearest hundredth.
-- It gets a place exactly when both it and another have the plant file's minimum of evidence in that
-  condition. It comes behind just those that have enough and a higher COP, to the nearest hundredth.
-- The "ranks first" lines are made from all of the first places, and from nothing else.
-- Only tested: working out the columns for mean load, mean condenser, kW/ton and hours from a row's
-  evidence.
-
-**The difference**
-- With condenser points, a difference is worked out for each pair of chillers, from their own evidence
-  in just the conditions where both have the plant file's minimum. They have too little evidence exactly
-  when there's no such condition.
-- The percentage is the nearest tenth to the exact one, and they're level exactly when that's 0.0. The
-  time adds up the smaller of their two in each condition.
-- A chiller never comes out as using less unless it has the higher COP in one of those conditions.
-
-Also only tested are reading the plant file and the command line, and that a plant gets the same
-report in any units and with any size of page. That these rules give a chiller its true COP is tested
-on a made-up one with a steady load, whose sensors record each of its stops, and on one that never
-stops, whose load changes in any way.
+- Reading the command line, the plant file and the servers' JSON, converting units, and deciding which
+  pages and numbers to refuse or accept.
+- The URLs, retries and tokens, and that enough is fetched on each side of the period.
+- Which of a second's samples is kept, which `why` it gets if stretches overlap, and the choice among
+  starting up, shutting down and being next to a gap.
+- Printing the report, which includes its wording and order, and working out its columns for means,
+  kW/ton and hours.
+- That a plant gets the same report in any units and with any size of page, and that these rules give a
+  made-up chiller its true COP.
 
 It isn't proved that the tool never panics. Its arithmetic is checked for overflow at run time, and a
 panic ends it with exit code 101 and no report.
 
-A year of two chillers, with about four million readings, took about 4 s of processor time and 175 MB.
-Without condenser points, it took about 3 s and 138 MB.
+## Working on it
 
-The time for `leave_out` grows with the square of its length. In that year, 1,000 stretches weren't
-noticed, 10,000 added 3 s, and 100,000 added nearly three minutes.
+NOTES.md has the exact rules. `stet prove` proves the claims, and `stet test --scripts` runs the tests.
 
-The percentage is exact, so its time grows with the square of the number of like conditions. Some
-thousands aren't noticed, but a year in which each of 105,000 intervals had its own took 22 s.
+src/main.stet reads each chiller's histories, through trends.stet and meters.stet. align.stet judges each
+second, account.stet judges each meter interval and adds up the evidence, and report.stet prints it. The
+tests that run the whole tool are in src/end_to_end/, with a file for each subject, and they share the
+one fake building in src/fixtures/.
